@@ -1,0 +1,120 @@
+// Which plural form a language uses for a number, by the rules of Unicode's CLDR.
+
+pub type Form = zero | one | two | few | many | other
+
+// A sample number. Some forms are only for fractions, and a half is enough to reach them all.
+pub data Number { whole: Size, has_half: Bool = false }
+
+// How a language counts things. Each rule is named after one of the languages that follow it.
+type Counting =
+  | english
+  | danish
+  | icelandic
+  | persian
+  | tigrinya
+  | french
+  | spanish
+  | polish
+  | ukrainian
+  | croatian
+  | czech
+  | lithuanian
+  | romanian
+  | sami
+  | arabic
+  | vietnamese
+
+table counting(code: Str) -> Counting? {
+  "nb" or "nn" or "no" or "sv" or "fi" or "et" => :english
+  "en" or "de" or "nl" or "el" or "bg" or "hu" => :english
+  "sq" or "tr" or "ku" or "ckb" or "ps" or "ur" => :english
+  "so" or "sw" or "ta"                         => :english
+  "da"                                         => :danish
+  "is"                                         => :icelandic
+  "fa" or "am" or "hi"                         => :persian
+  "ti" or "pa"                                 => :tigrinya
+  "fr" or "pt"                                 => :french
+  "es" or "it" or "pt-pt"                      => :spanish
+  "pl"                                         => :polish
+  "uk" or "ru"                                 => :ukrainian
+  "hr" or "bs" or "sr"                         => :croatian
+  "cs" or "sk"                                 => :czech
+  "lt"                                         => :lithuanian
+  "ro"                                         => :romanian
+  "se" or "sma" or "smj" or "smn" or "sms"     => :sami
+  "ar"                                         => :arabic
+  "vi" or "th" or "zh" or "ja" or "ko" or "id" => :vietnamese
+  else                                         => none
+}
+
+pub type Rules { code: Text, counting: Counting? }
+
+// Returns the rules for a tag such as "nb" or "en-GB". An unknown language only has `other`.
+pub fn Rules.new(tag: Str) -> Rules {
+  code = language_code(tag)
+  Rules { code, counting: counting(tag.lower_ascii().replace("_", "-")) else counting(code) }
+}
+
+// Returns a tag without its region or script, such as "en" for "en-GB".
+pub fn language_code(tag: Str) -> Text { tag.cut('-').0.cut('_').0.lower_ascii() }
+
+pub fn Rules.is_known(self) -> Bool { @counting is not none }
+
+// The form for an amount, as in "2 days".
+pub fn Rules.cardinal(self, number: Number) -> Form {
+  rule = @counting else return :other
+  if number.has_half { fraction_form(rule, number.whole) } else { whole_form(rule, number.whole) }
+}
+
+fn whole_form(rule: Counting, n: Size) -> Form {
+  match rule {
+    :english | :danish | :spanish | :polish | :czech | :romanian | :sami | :arabic if n == 1 => :one
+    :persian | :tigrinya | :french if n <= 1 => :one
+    :icelandic | :ukrainian | :croatian | :lithuanian if ending(n) == 1 => :one
+    :sami | :arabic if n == 2 => :two
+    :polish | :ukrainian | :croatian if 2 <= ending(n) <= 4 => :few
+    :czech if 2 <= n <= 4 => :few
+    :lithuanian if 2 <= ending(n) <= 9 => :few
+    :romanian if n == 0 or 1 <= n % 100 <= 19 => :few
+    :polish | :ukrainian => :many
+    :french | :spanish if n > 0 and n % 1_000_000 == 0 => :many
+    :arabic if n == 0 => :zero
+    :arabic if 3 <= n % 100 <= 10 => :few
+    :arabic if n % 100 >= 11 => :many
+    else => :other
+  }
+}
+
+// The form for `whole` and a half.
+table fraction_form(rule: Counting, whole: Size) -> Form {
+  :danish or :french    | 0..=1 => :one
+  :persian              | 0     => :one
+  :romanian             | _     => :few
+  :czech or :lithuanian | _     => :many
+  _                     | _     => :other
+}
+
+// The form for a position, as in "2nd day".
+pub fn Rules.ordinal(self, number: Number) -> Form {
+  if number.has_half { return :other }
+  n = number.whole
+  match @code {
+    "en" if ending(n) == 1 => :one
+    "en" if ending(n) == 2 => :two
+    "en" | "uk" if ending(n) == 3 => :few
+    "sv" if 1 <= ending(n) <= 2 => :one
+    "fr" | "ro" | "vi" | "sq" | "hi" if n == 1 => :one
+    "hu" if n is 1 | 5 => :one
+    "it" if n is 8 | 11 | 80 | 800 => :many
+    "sq" if ending(n) == 4 => :many
+    "hi" if n is 2 | 3 => :two
+    "hi" if n == 4 => :few
+    "hi" if n == 6 => :many
+    else => :other
+  }
+}
+
+// The part of a number that a noun agrees with: its last digit, or its last two if they're a teen.
+fn ending(n: Size) -> Int {
+  if 11 <= n % 100 <= 19 { n % 100 } else { n % 10 }
+}
