@@ -1,0 +1,71 @@
+fn parts_of(source: Str) -> List<Part> {
+  match parse(source) {
+    :parsed(parts) => parts
+    :broken(reason) => panic("{reason}")
+  }
+}
+
+test "text, placeholders and includes" {
+  expect parts_of("").is_empty()
+  expect parts_of(`Hei, { beløp }{@felles.nav}`)
+    == [:text("Hei, "), :placeholder(Placeholder { name: "beløp" }), :include("felles.nav")]
+}
+
+test "a placeholder may have a format" {
+  (source, format) = each(
+    (`{x, number}`, Format.number),
+    (`{x, number, percent}`, Format.percent),
+    (`{x, number, currency}`, Format.money("kr")),
+    (`{x, number, ::currency/EUR .00}`, Format.money("EUR")),
+    (`{x, date, long}`, Format.date),
+    (`{x,time}`, Format.time),
+  )
+  expect parts_of(source) == [:placeholder(Placeholder { name: "x", format })]
+}
+
+test "# is the count of the plural that it's directly inside" {
+  choice = Choice { name: "n", kind: :plural, offset: 1, labels: [:exact(0), :form(:one), :other] }
+  count = Part.placeholder(Placeholder { name: "n", format: :number, offset: 1 })
+  expect parts_of(`#{n, plural, offset:1 =0 {} one {'#'} other {#}}`)
+    == [:text("#"), :choice(choice, [[], [:text("#")], [count]])]
+  expect parts_of(`{n, plural, other {{s, select, other {#}}}}`)
+    is [:choice(_, [[:choice(_, [[:text("#")]])]])]
+}
+
+test "apostrophes quote only special characters" {
+  expect parts_of(`it's '{a}' and ''`) == [:text(`it's {a} and '`)]
+  expect parts_of(`d'{name}`) == [:text(`d{name}`)]
+}
+
+test "a mistake says what and where" {
+  (source, reason) = each(
+    (`Blå {navn`, "expected `}` at character 10"),
+    (`a}`, "nothing opened the } at character 2"),
+    (`{{navn}}`, "expected a name at character 2"),
+    (`{@ }`, "expected the key of a message at character 4"),
+    (`{n, flertall, other {}}`, "there's no type called flertall at character 5"),
+    (`{n, plural, one {a}}`, "expected a branch called other at character 20"),
+    (`{n, plural, en {a} other {}}`, "en isn't a plural form at character 13"),
+    (`{n, plural, =-1 {a} other {}}`, "expected a whole number at character 14"),
+    (`{n, plural, offset:9999999999 other {}}`, "the offset is too large at character 30"),
+    (`{s, select, a {} a {} other {}}`, "the branch a is repeated at character 18"),
+  )
+  expect parse(source) == :broken(reason)
+}
+
+test "endless nesting is a mistake and not a crash" {
+  expect parse(`{s, select, other {`.repeat(5000)) == :broken("its choices are nested too deeply")
+}
+
+test "includes are found in every branch" {
+  expect includes(parts_of(`{@a} {s, select, x {{@b}} other {{@c}}}`)) == ["a", "b", "c"]
+}
+
+test "no run of tokens crashes the parser" (picks: List<u8>) {
+  tokens = ["\{", "}", "'", "#", "@", ",", " ", "ø", "=1", `{n, plural,`, `other {`, "offset:"]
+  _ = parse(picks.map(pick => tokens[pick % tokens.size]).join(""))
+}
+
+test "any text reads back once it's quoted" (text: Text) {
+  expect parts_of("'\{" + text.replace("'", "''") + "'") == [:text("\{" + text)]
+}
