@@ -1,0 +1,101 @@
+// Every language's messages, and which of them a reader gets.
+import graph
+import ./plurals { Rules }
+import ./syntax { Message }
+
+// A position in `Catalog.languages`.
+pub type LanguageId = Size
+
+// The language that the others are translated from.
+pub const source: LanguageId = 0
+
+// One language's texts by their keys, and the languages that it names as its fallbacks.
+pub data Translation { tag: Text, texts: Map<Text, Text>, fallbacks: List<LanguageId> = [] }
+
+pub data Language {
+  tag: Text,
+  rules: Rules,
+  messages: Map<Text, Message>,
+  fallbacks: List<LanguageId>,  // All that are tried after this one, nearest first.
+}
+
+pub type Catalog { pub readonly languages: List<Language> }
+
+// A message, and the language that it was found in.
+pub data Found { language: LanguageId, message: Message }
+
+// The first translation is the source language's.
+pub fn Catalog.new(translations: [Translation]) -> Catalog {
+  require translations.all(it => it.fallbacks.all(id => id < translations.size))
+
+  var languages = List<Language>()
+  for id, translation in translations {
+    languages.push(Language {
+      tag: translation.tag,
+      rules: Rules(translation.tag),
+      messages: Map.of_pairs(translation.texts.map((key, text) => (copy key, syntax.parse(text)))),
+      fallbacks: all_fallbacks(translations, id),
+    })
+  }
+
+  Catalog { languages }
+}
+
+// Follows fallbacks of fallbacks, and then the source's. Two languages may name each other.
+fn all_fallbacks(translations: [Translation], reader: LanguageId) -> List<LanguageId> {
+  var tried = Set<LanguageId>()
+  for start in [reader, source] {
+    tried.add_all(graph.reachable<LanguageId>([start], id => translations[id].fallbacks))
+  }
+
+  tried.keys().filter(id => id != reader)
+}
+
+pub fn Catalog.tag(self, id: LanguageId) -> Str { @languages[id].tag }
+
+// Returns the keys that any language has, sorted.
+pub fn Catalog.keys(self) -> List<Text> {
+  Set.of(@languages.flat_map(language => language.messages.keys())).keys().sorted()
+}
+
+spec fn Catalog.lacks(self, id: Int, key: Str) -> Bool {
+  0 <= id < @languages.size and not @languages[id].messages.has(key)
+}
+
+// Returns the message that a reader gets. Every fallback is decided here.
+pub fn Catalog.find(self, reader: LanguageId, key: Str) -> Found? {
+  require reader < @languages.size
+
+  // A reader's own message always wins, whatever is in it, so empty text stays empty.
+  claim if @languages[reader].messages.get(key) is some(own) {
+    result is some(found) and found.language == reader and found.message == own
+  }
+
+  // The message is unchanged, and is credited to the language that wrote it.
+  claim if result is some(found) {
+    @languages[found.language].messages.get(key) == found.message
+  }
+
+  // A fallback is the nearest one that has the message.
+  claim if result is some(found) and @lacks(reader, key) {
+    any at, id in @languages[reader].fallbacks {
+      id == found.language
+        and every nearer in 0..at { @lacks(@languages[reader].fallbacks[nearer], key) }
+    }
+  }
+
+  // A reader goes without only if every fallback lacks it too.
+  claim if result is none {
+    every id in @languages[reader].fallbacks { @lacks(id, key) }
+  }
+
+  own = @languages[reader]
+  if own.messages.get(key) is some(message) { return Found { language: reader, message } }
+  for language in own.fallbacks {
+    if @languages[language].messages.get(key) is some(message) {
+      return Found { language, message }
+    }
+  }
+
+  none
+}
