@@ -1,0 +1,129 @@
+// Puts a message together as one reader gets it, with its fallbacks and includes followed.
+import ./catalog { Catalog, Found, LanguageId }
+import ./loops
+import ./syntax { Choice, Part, Placeholder }
+
+// A few dozen messages that each include the next twice would otherwise fill any memory.
+const max_included_size = 100_000
+
+pub data Reading {
+  reader: LanguageId,
+  origin: LanguageId?,  // The language that the message itself was found in.
+  pieces: List<Piece> = [],
+  borrowed: Map<Text, LanguageId> = Map(),  // The included messages that came from a fallback.
+  gaps: List<Gap> = [],
+}
+
+// A part of a message, and the language that it's written in.
+pub data Piece { language: LanguageId, content: Content }
+
+pub type Content =
+  | text(Text)
+  | placeholder(Placeholder)
+  | choice(Choice, branches: List<List<Piece>>)
+  | gap(Gap)
+
+// Why the reader gets nothing at some place.
+pub type Gap =
+  | missing(key: Text)
+  | broken(key: Text, language: LanguageId, reason: Text)
+  | circular(keys: List<Text>)
+  | too_large
+
+// Loops belong to a reader, since a fallback can close one that no single file has.
+pub type Reader { id: LanguageId, loops: Map<(Text, Text), List<Text>> }
+
+pub fn Reader.new(catalog: Catalog, id: LanguageId) -> Reader {
+  var includes = loops.Includes()
+  for key in catalog.keys() {
+    if catalog.find(id, key)?.message is some(:parsed(parts)) {
+      includes[key] = syntax.includes(parts)
+    }
+  }
+
+  var reader = Reader { id, loops: Map() }
+  for key, included in includes {
+    for next in included {
+      if loops.loop_through(includes, key, next) is some(keys) { reader.loops[(key, next)] = keys }
+    }
+  }
+
+  reader
+}
+
+pub fn Reader.read(self, catalog: Catalog, key: Str) -> Reading {
+  blank = Reading { reader: @id, origin: catalog.find(@id, key)?.language }
+  var builder = Builder { catalog, reader: self, root: key, reading: blank }
+  pieces = builder.message(key) catch _ {
+    builder.reading = blank
+    builder.gap(:too_large)
+  }
+
+  Reading { ..builder.reading, pieces }
+}
+
+type Builder {
+  catalog: read Catalog,
+  reader: read Reader,
+  root: Str,
+  reading: Reading,
+  included_size: Int = 0,
+}
+
+type TooLarge {}
+
+fn Builder.message(edit self, key: Str) -> List<Piece> {
+  Found { language, message } = @catalog.find(@reader.id, key) else return @gap(:missing(key))
+  if language != @reader.id and key != @root { @reading.borrowed[key] = language }
+  match message {
+    :parsed(parts) => @parts(parts, key, language)
+    :broken(reason) => @gap(:broken(key, language, reason))
+  }
+}
+
+fn Builder.parts(edit self, parts: [Part], key: Str, language: LanguageId) -> List<Piece> {
+  max_depth 1000
+
+  var pieces = List<Piece>()
+  for part in parts {
+    if key != @root {
+      @included_size += if part is :text(text) { text.size } else { 1 }
+    }
+
+    if @included_size > max_included_size { fail TooLarge {} }
+
+    match part {
+      :text(text) => pieces.push(Piece { language, content: :text(text) })
+      :placeholder(placeholder) =>
+        pieces.push(Piece { language, content: :placeholder(placeholder) })
+      :choice(choice, branches) => {
+        filled = branches.map(branch => @parts(branch, key, language))
+        pieces.push(Piece { language, content: :choice(choice, filled) })
+      }
+      :include(next) => pieces.append(@include(key, next))
+    }
+  }
+
+  pieces
+}
+
+// An include that's part of a loop isn't followed at all.
+fn Builder.include(edit self, key: Str, next: Str) -> List<Piece> {
+  keys = @reader.loops.get((copy key, copy next)) else return @message(next)
+  @gap(:circular(keys))
+}
+
+fn Builder.gap(edit self, gap: Gap) -> List<Piece> {
+  _ = @reading.gaps.push_unique(gap)
+  [Piece { language: @reader.id, content: :gap(gap) }]
+}
+
+// Calls `visit` on each piece, in every branch.
+pub fn each_piece(pieces: [Piece], visit: fn(Piece)) {
+  for piece in pieces {
+    visit(piece)
+    if piece.content is :choice(_, branches) {
+      for branch in branches { each_piece(branch, visit) }
+    }
+  }
+}
