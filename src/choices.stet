@@ -1,0 +1,131 @@
+// Which branch a value picks, and which values are worth trying.
+import ./plurals { Form, Number, Rules }
+import ./syntax { Choice, Label }
+
+pub type Value =
+  | number(Int)
+  | half_past(Int)  // That number and a half.
+  | word(Text)
+  | unlisted  // Any word that no select names.
+
+pub Value is Shown {
+  fn text(self) -> Text {
+    match self {
+      :number(number) => "{number}"
+      :half_past(number) => "{number}.5"
+      :word(word) => word
+      :unlisted => "other"
+    }
+  }
+}
+
+// Returns whether a number is negative once `offset` is taken off it, and its size then.
+pub fn Value.less(self, offset: u32) -> (Bool, Number)? {
+  halves = match self {
+    :number(number) => 2 * (number - offset)
+    :half_past(number) => 2 * (number - offset) + 1
+    :word(_) | :unlisted => return none
+  }
+
+  (halves < 0, Number { whole: Size(halves.abs() / 2), has_half: halves % 2 != 0 })
+}
+
+// A choice, with the rules of the language that it's written in.
+pub data Fork { choice: Choice, rules: Rules }
+
+fn Fork.form(self, value: Value) -> Form {
+  (_, number) = value.less(@choice.offset) else return :other
+  match @choice.kind {
+    :plural => @rules.cardinal(number)
+    :selectordinal => @rules.ordinal(number)
+    :select => :other
+  }
+}
+
+// Whether a label is for just this value.
+fn names(label: Label, value: Value) -> Bool {
+  match label {
+    :exact(number) => value == :number(number)
+    :word(word) => value.text() == word
+    :form(_) | :other => false
+  }
+}
+
+// Returns the position of the branch that a value picks.
+pub fn Fork.pick(self, value: Value) -> Size {
+  labels = @choice.labels
+  labels.find_where(label => names(label, value))
+    else labels.find(:form(@form(value)))
+    else labels.find(:other)
+    else panic("every choice has a branch called other")
+}
+
+// Returns values that between them pick every branch that can be picked, the most natural first.
+fn Fork.probes(self) -> List<Value> {
+  var values = @choice.labels.filter_map(named_value)
+  if @choice.kind is :select { return values + [:unlisted] }
+
+  // The rules repeat every hundred, apart from a few that are about these larger numbers.
+  offset = Int(@choice.offset)
+  for number in 1..=200 + values.size { values.push(:number(offset + number)) }
+  for number in [0, 800, 1_000_000, 2_000_000] { values.push(:number(offset + number)) }
+  for number in [1, 2, 0] { values.push(:half_past(offset + number)) }
+  Set.of(values).keys()
+}
+
+fn named_value(label: Label) -> Value? {
+  match label {
+    :exact(number) => :number(number)
+
+    // A plural may look at the same value as a select, so digits have to count as a number.
+    :word(word) if word.to_int() is some(n) and Size.of(n) is not none and "{n}" == word =>
+      :number(n)
+    :word(word) => :word(word)
+    :form(_) | :other => none
+  }
+}
+
+// Returns one value for each way that these forks, which look at the same name, can go together.
+pub fn distinct_values(forks: [Fork]) -> List<Value> {
+  is_count = forks.any(fork => fork.choice.kind is not :select)
+  var by_outcome = Map<List<(Size, Form)>, Value>()
+  for value in Set.of(forks.flat_map(fork => fork.probes())) {
+    if is_count and value is :unlisted { continue }
+    outcome = forks.map(fork => (fork.pick(value), fork.form(value)))
+    if not by_outcome.has(outcome) { by_outcome[outcome] = value }
+  }
+
+  by_outcome.values()
+}
+
+// Says of each branch whether it tells the reader the value without printing it. "One day" does in
+// English, but not in Ukrainian, where the same branch is used for 21.
+pub fn Fork.telling_branches(self) -> List<Bool> {
+  var counts = List.filled(@choice.labels.size, 0)
+  for value in @probes() {
+    if value is :number(_) | :word(_) { counts[@pick(value)] += 1 }
+  }
+
+  counts.map(count => count == 1)
+}
+
+// Returns the labels that no value picks.
+pub fn Fork.unused_labels(self) -> List<Label> {
+  used = Set.of(@probes().map(value => @choice.labels[@pick(value)]))
+  @choice.labels.filter(label => not used.has(label))
+}
+
+// Returns the forms that the language needs for everyday numbers, and that are left to `other`.
+// Each comes with a number that needs it.
+pub fn Fork.lacking_forms(self) -> Map<Form, Value> {
+  var lacking = Map<Form, Value>()
+  for value in @probes() {
+    form = @form(value)
+    is_everyday = value is :number(number) and number < 1_000_000
+    if is_everyday and form is not :other and @choice.labels[@pick(value)] is :other {
+      if not lacking.has(form) { lacking[form] = value }
+    }
+  }
+
+  lacking
+}

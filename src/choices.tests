@@ -1,0 +1,63 @@
+// Builds a fork from a kind and its labels, such as "plural, one other".
+fn fork(tag: Str, description: Str) -> Fork {
+  words = description.words().map(word => {
+    if word.has(',') or word.has(':') { "{word}" } else { "{word} \{}" }
+  })
+
+  :parsed([:choice(choice, _)]) = syntax.parse("\{n, {words.join(" ")}}") else panic("not a choice")
+  Fork { choice, rules: Rules(tag) }
+}
+
+test "an exact number comes before a form, and other comes last, in any order" {
+  ukrainian = fork("uk", "plural, other one =1")
+  expect [1, 21, 5].map(n => ukrainian.pick(:number(n))) == [2, 1, 0]
+}
+
+test "an offset applies to forms, and not to exact numbers" {
+  guests = fork("en", "plural, offset:1 =1 one other")
+  expect [1, 2, 3].map(n => guests.pick(:number(n))) == [0, 1, 2]
+  expect Value.half_past(0).less(2) == (true, Number { whole: 1, has_half: true })
+}
+
+test "values tell every language's branches apart" {
+  forks = [fork("nb", "plural, =0 one other"), fork("pl", "plural, one few many other")]
+  expect distinct_values(forks).map(value => value.text()) == ["0", "1", "2", "5", "1.5"]
+  expect distinct_values([fork("nb", "select, mor other"), fork("en", "select, far other")])
+    == [:word("mor"), :unlisted, :word("far")]
+}
+
+test "a select and a plural can share a number" {
+  expect distinct_values([fork("nb", "select, 7 other"), fork("nb", "plural, one other")])
+    == [:number(7), :number(1), :number(2)]
+}
+
+test "a branch tells the value only if just one value picks it" {
+  expect fork("en", "plural, =0 one other").telling_branches() == [true, true, false]
+  expect fork(each("uk", "fr"), "plural, one other").telling_branches() == [false, false]
+  expect fork("nb", "select, mor other").telling_branches() == [true, false]
+}
+
+test "a branch that can't be picked is found" {
+  expect fork("nb", "plural, =1 one few other").unused_labels() == [:form(:one), :form(:few)]
+  expect fork("uk", "plural, =1 one few many other").unused_labels().is_empty()
+  expect fork("fr", "plural, one many other").unused_labels().is_empty()
+}
+
+test "a form that has no branch is found" {
+  expect fork("pl", "plural, one other").lacking_forms().map((form, n) => "{form.name} {n}")
+    == ["few 2", "many 5"]
+  expect fork("en", "plural, =1 other").lacking_forms().is_empty()
+  expect fork("fr", "plural, one other").lacking_forms().is_empty()
+}
+
+test "no number goes a way that the distinct values miss" (whole: u32, has_half: Bool, offset: u8) {
+  tags = "nb da is fa ti fr es pl uk hr cs lt ro se ar vi it en sv sq hi hu"
+  var forks = List<Fork>()
+  for tag in tags.words() {
+    forks.push(fork(tag, "plural, offset:{offset} zero one two few many other"))
+    forks.push(fork(tag, "selectordinal, offset:{offset} one two few many other"))
+  }
+
+  value: Value = if has_half { :half_past(whole) } else { :number(whole) }
+  expect distinct_values(forks).any(tried => forks.all(it => it.pick(tried) == it.pick(value)))
+}
