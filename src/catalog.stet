@@ -1,7 +1,8 @@
 // Every language's messages, and which of them a reader gets.
 import graph
+import ./choices { Fork }
 import ./plurals { Rules }
-import ./syntax { Message }
+import ./syntax { Choice, Message }
 
 // A position in `Catalog.languages`.
 pub type LanguageId = Size
@@ -52,6 +53,11 @@ fn all_fallbacks(translations: [Translation], reader: LanguageId) -> List<Langua
 }
 
 pub fn Catalog.tag(self, id: LanguageId) -> Str { @languages[id].tag }
+
+// A choice follows the rules of the language that it's written in, whoever is reading.
+pub fn Catalog.fork(self, written_in: LanguageId, choice: Choice) -> Fork {
+  Fork { choice, rules: @languages[written_in].rules }
+}
 
 // Returns the keys that any language has, sorted.
 pub fn Catalog.keys(self) -> List<Text> {

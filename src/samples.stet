@@ -1,0 +1,166 @@
+// Chooses a few samples that between them reach every branch of a message, in every language.
+// Trying every combination of values would bury the designer in rows, so this works on conditions.
+import ./catalog { Catalog }
+import ./choices { Fork, Value }
+import ./reading { Piece, Reading, each_piece }
+
+// The values that a message's choices look at, by name.
+pub type Sample = Map<Text, Value>
+
+// The values that each name may have. A name that isn't listed may have any.
+pub type Condition { allowed: Map<Text, List<Value>> = Map() }
+
+pub fn Condition.only(sample: Sample) -> Condition {
+  var condition = Condition {}
+  for name, value in sample { condition.allowed[name] = [value] }
+  condition
+}
+
+pub fn Condition.holds_for(self, sample: Sample) -> Bool {
+  @allowed.all((name, values) => sample.get(name) is some(value) and values.has(value))
+}
+
+fn Condition.example(self) -> Sample {
+  Map.of_pairs(@allowed.map((name, values) => (copy name, copy values[0])))
+}
+
+fn Condition.overlaps(self, other: Condition) -> Bool {
+  other.allowed.all((name, values) => {
+    own = @allowed.get(name) else return true
+    own.any(value => values.has(value))
+  })
+}
+
+// Narrows this to where `other` holds too. The two have to overlap.
+fn Condition.narrow(edit self, other: Condition) {
+  for name, values in other.allowed {
+    @allowed.get_or_insert(name, values).retain(value => values.has(value))
+  }
+}
+
+// Returns this condition with `name` limited to `values`, or none if it could never hold then.
+fn Condition.limited(self, name: Str, values: [Value]) -> Condition? {
+  var limited = copy self
+  edit left = limited.allowed.get_or_insert(name, values)
+  left.retain(value => values.has(value))
+  if left.is_empty() { none } else { limited }
+}
+
+// A branch, or the top level of a message, and when a reader gets it.
+pub data Route {
+  condition: Condition,
+  printed: List<Text>,  // The placeholders that are directly in it.
+  implied: Text?,       // A name whose value the reader can tell from getting this branch.
+}
+
+// The values that are worth trying for one message.
+pub type Space { values: Map<Text, List<Value>> }
+
+pub fn Space.new(catalog: Catalog, readings: [Reading]) -> Space {
+  forks = readings.flat_map(reading => forks_of(catalog, reading))
+  var values = Map<Text, List<Value>>()
+  for name, group in forks.group_by(fork => copy fork.choice.name) {
+    values[name] = choices.distinct_values(group)
+  }
+
+  Space { values }
+}
+
+// Returns each different choice that a reading has.
+pub fn forks_of(catalog: Catalog, reading: Reading) -> List<Fork> {
+  var forks = List<Fork>()
+  each_piece(reading.pieces, piece => {
+    if piece.content is :choice(choice, _) {
+      _ = forks.push_unique(catalog.fork(piece.language, choice))
+    }
+  })
+
+  forks
+}
+
+// Returns a route for the top level, and one for each branch that can be reached.
+pub fn Space.routes(self, catalog: Catalog, reading: Reading) -> List<Route> {
+  @routes_under(catalog, reading.pieces, Condition {}, none)
+}
+
+fn Space.routes_under(
+  self,
+  catalog: Catalog,
+  pieces: [Piece],
+  condition: Condition,
+  implied: Str?,
+) -> List<Route> {
+  var routes: List<Route> = [Route { condition, printed: [], implied }]
+  for piece in pieces {
+    if piece.content is :placeholder(placeholder) {
+      _ = routes[0].printed.push_unique(placeholder.name)
+    }
+
+    :choice(choice, branches) = piece.content else continue
+    fork = catalog.fork(piece.language, choice)
+    is_telling = fork.telling_branches()
+    for at, values in @values_of(choice.name).group_by(value => fork.pick(value)) {
+      inner = condition.limited(choice.name, values) else continue
+      told: Str? = if is_telling[at] { choice.name[..] } else { none }
+      routes.append(@routes_under(catalog, branches[at], inner, told))
+    }
+  }
+
+  routes
+}
+
+fn Space.values_of(self, name: Str) -> [Value] {
+  from self
+
+  @values.get(name) else panic("the space was made from the same readings")
+}
+
+// Returns samples such that each condition holds for at least one of them.
+pub fn Space.cover(self, conditions: [Condition]) -> List<Sample> {
+  var merged = List<Condition>()
+  for condition in conditions {
+    match merged.find_where(earlier => earlier.overlaps(condition)) {
+      some(at) => merged[at].narrow(condition)
+      none => merged.push(condition)
+    }
+  }
+
+  samples = merged.map(condition => {
+    var complete = Condition { allowed: @values }
+    complete.narrow(condition)
+    complete.example()
+  })
+
+  samples.sorted_by(sample => sample.map((name, value) => @rank(name, value)))
+}
+
+fn Space.rank(self, name: Str, value: Value) -> Size {
+  @values_of(name).find(value) else panic("samples only have the space's values")
+}
+
+// Returns values for which `wanted` holds and none of `avoided` does, if there are any.
+pub fn Space.find_outside(self, wanted: Condition, avoided: [Condition]) -> Sample? {
+  in_the_way = avoided.filter(other => wanted.overlaps(other))
+  first = in_the_way.first() else return wanted.example()
+  if in_the_way.any(other => @escape(wanted, other) is none) { return none }
+
+  // Split on a name that can get out of the first one's way, and try both halves.
+  name = try @escape(wanted, first)
+  taken = try first.allowed.get(name)
+  for values in [@values_of(name).filter(value => not taken.has(value)), copy taken] {
+    half = wanted.limited(name, values) else continue
+    if @find_outside(half, in_the_way) is some(sample) { return sample }
+  }
+
+  none
+}
+
+// Returns a name for which `wanted` allows a value that `other` doesn't.
+fn Space.escape(self, wanted: Condition, other: Condition) -> Text? {
+  for name, taken in other.allowed {
+    values = wanted.allowed.get(name) else @values_of(name)
+    if values.any(value => not taken.has(value)) { return name }
+  }
+
+  none
+}
