@@ -127,3 +127,14 @@ pub fn each_piece(pieces: [Piece], visit: fn(Piece)) {
     }
   }
 }
+
+// Returns the name of each value that the reading prints or chooses by, in order of first use.
+pub fn Reading.names(self) -> List<Text> {
+  var names = Set<Text>()
+  each_piece(@pieces, piece => match piece.content {
+    :placeholder(Placeholder { name, .. }) | :choice(Choice { name, .. }, _) => { names.add(name) }
+    :text(_) | :gap(_) => {}
+  })
+
+  names.keys()
+}

@@ -1,0 +1,109 @@
+// Fills a reading in with a sample, which gives the words on a reader's screen.
+import unicode
+import ./catalog { Catalog, LanguageId }
+import ./choices { Value }
+import ./plurals
+import ./reading { Gap, Piece, Reading }
+import ./samples { Sample }
+import ./syntax { Placeholder }
+
+pub data Span { text: Text, language: LanguageId, kind: SpanKind }
+pub type SpanKind = words | value | gap
+
+// `names` are the message's placeholders in all languages. A stand-in depends on a placeholder's
+// position there, so that two that were swapped look different.
+pub fn fill(catalog: Catalog, reading: Reading, sample: Sample, names: [Text]) -> List<Span> {
+  fill_pieces(catalog, reading.pieces, sample, names)
+}
+
+fn fill_pieces(catalog: Catalog, pieces: [Piece], sample: Sample, names: [Text]) -> List<Span> {
+  pieces.flat_map(piece => {
+    language = piece.language
+    match piece.content {
+      :text(text) => [Span { text, language, kind: :words }]
+      :gap(gap) => [Span { text: gap_text(gap), language, kind: :gap }]
+      :placeholder(placeholder) => {
+        value = value_of(placeholder, sample, names)
+        [Span { text: written(value, placeholder, catalog.tag(language)), language, kind: :value }]
+      }
+      :choice(choice, branches) => {
+        value = sample.get(choice.name) else panic("a sample has a value for every choice")
+        fill_pieces(catalog, branches[catalog.fork(language, choice).pick(value)], sample, names)
+      }
+    }
+  })
+}
+
+pub fn plain_text(spans: [Span]) -> Text { spans.map(span => span.text[..]).join("") }
+
+fn gap_text(gap: Gap) -> Text {
+  match gap {
+    :missing(key) => "‹missing {key}›"
+    :broken(key, _, _) => "‹broken {key}›"
+    :circular(_) => "‹loop›"
+    :too_large => "‹too large›"
+  }
+}
+
+const people: List<Text> = ["Kari", "Ola", "Amina", "Piotr", "Máret", "Yusuf", "Olena", "Linh"]
+
+// A placeholder whose name begins or ends with one of these is taken to be that kind of value.
+const person_words: List<Text> = ["navn", "namn", "name"]
+const date_words: List<Text> = ["dato", "date", "frist", "deadline"]
+
+const amount_words: List<Text> = [
+  "beløp", "belop", "amount", "sum", "total", "sats", "inntekt", "income",
+]
+
+const count_words: List<Text> = [
+  "antall", "count", "nummer", "number", "dager", "days", "uker", "weeks",
+]
+
+// Returns the sample's value if it has one that can be printed, and otherwise a stand-in.
+fn value_of(placeholder: Placeholder, sample: Sample, names: [Text]) -> Value {
+  if sample.get(placeholder.name) is some(value) and value is not :unlisted { return value }
+
+  position = names.find(placeholder.name) else panic("every placeholder is among the names")
+  person = Value.word(people[position % people.size])
+  date = Value.word("{(position % 28 + 1).zero_pad(2)}.03.2027")
+  amount = Value.number(12_450 + 1000 * position)
+  count = Value.number(3 + position)
+  match placeholder.format {
+    :date => date
+    :time => :word("{((9 + position) % 24).zero_pad(2)}:30")
+    :percent => :number(60 + position)
+    :number if suggests(placeholder.name, count_words) => count
+    :number | :money(_) => amount
+    :plain if suggests(placeholder.name, person_words) => person
+    :plain if suggests(placeholder.name, date_words) => date
+    :plain if suggests(placeholder.name, amount_words) => amount
+    :plain if suggests(placeholder.name, count_words) => count
+    :plain => person
+  }
+}
+
+fn suggests(name: Str, words: [Text]) -> Bool {
+  lower = unicode.lower(name)
+  words.any(word => lower.starts_with(word) or lower.ends_with(word))
+}
+
+// The marks that go between thousands, and before a fraction.
+table separators(code: Str) -> (Str, Str) {
+  "en" or "so" or "ti" or "ar" or "ur" or "th" or "zh" or "ja" or "ko" => (",", ".")
+  "da" or "de" or "nl" or "is" or "es" or "it" or "ro" or "tr" or "vi" => (".", ",")
+  else => ("\u{a0}", ",")
+}
+
+fn written(value: Value, placeholder: Placeholder, tag: Str) -> Text {
+  (is_negative, number) = value.less(placeholder.offset) else return value.text()
+  code = plurals.language_code(tag)
+  (thousands, decimal) = separators(code)
+  sign = if is_negative { "-" } else { "" }
+  fraction = if number.has_half { "{decimal}5" } else { "" }
+  digits = "{sign}{number.whole.with_commas().replace(",", thousands)}{fraction}"
+  match placeholder.format {
+    :percent => "{digits}\u{a0}%"
+    :money(unit) => "{digits}\u{a0}{unit}"
+    :plain | :number | :date | :time => digits
+  }
+}

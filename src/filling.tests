@@ -1,0 +1,47 @@
+import ./fixtures { catalog_of }
+import ./reading { Reader }
+
+// Fills in message "a" for the last language, with `n` as the value of every choice.
+fn spans_of(lines: [Str], n: Value = :unlisted) -> List<Span> {
+  catalog = catalog_of(lines)
+  reading = Reader(catalog, catalog.languages.size - 1).read(catalog, "a")
+  fill(catalog, reading, Map.of_pairs([("n", n)]), reading.names())
+}
+
+fn shown(lines: [Str], n: Value = :unlisted) -> Text {
+  plain_text(spans_of(lines, n)).replace("\u{a0}", "_")
+}
+
+test "stand-ins suit their names, and differ from each other" {
+  expect shown([`nb a={fra} {til} {sluttDato} {Beløp} {antallBarn}`])
+    == "Kari Ola 03.03.2027 15_450 7"
+}
+
+test "stand-ins follow their formats" {
+  expect shown([`en a={a, number, currency} {b, number, percent} {c, date} {d, time}`])
+    == "12,450_kr 61_% 03.03.2027 12:30"
+}
+
+test "a count is written as its language writes it, less any offset" {
+  expect shown([`nb a={n, plural, other {# dager}}`], :half_past(1)) == "1,5 dager"
+  expect shown([`en a={n, plural, offset:1 other {# of {n}}}`], :number(1001)) == "1,000 of 1,001"
+  expect shown([`en a={n, plural, offset:1 other {#}}`], :number(0)) == "-1"
+}
+
+test "a fallback follows its own plural rules, and not the reader's" {
+  expect shown([`nb a={n, plural, one {# dag} other {# dager}}`, "uk"], :number(21)) == "21 dager"
+}
+
+test "spans say where each phrase came from" {
+  expect spans_of([`nb b=til {navn}`, `en a=Write {@b}{@c}`]) == [
+    Span { text: "Write ", language: 1, kind: :words },
+    Span { text: "til ", language: 0, kind: :words },
+    Span { text: "Kari", language: 0, kind: :value },
+    Span { text: "‹missing c›", language: 1, kind: :gap },
+  ]
+}
+
+test "an empty text or an empty branch shows nothing" {
+  expect spans_of(["nb a=Hei", "en a="]).is_empty()
+  expect spans_of([`nb a={n, plural, =0 {} other {#}}`], :number(0)).is_empty()
+}
