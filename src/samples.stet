@@ -53,6 +53,9 @@ pub data Route {
   implied: Text?,       // A name whose value the reader can tell from getting this branch.
 }
 
+// Whether a reader who gets this branch learns the value of `name`.
+pub fn Route.conveys(self, name: Str) -> Bool { @printed.has(name) or @implied == name }
+
 // The values that are worth trying for one message.
 pub type Space { values: Map<Text, List<Value>> }
 

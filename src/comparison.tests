@@ -1,0 +1,79 @@
+import ./fixtures { catalog_of }
+
+// Returns what's wrong with message "a" in the last language.
+fn problems_of(lines: [Str]) -> List<Text> {
+  audience = Audience(catalog_of(lines))
+  last = audience.catalog.languages.size - 1
+  audience.compare("a").versions[last].problems.map(problem => problem.describe(audience.catalog))
+}
+
+test "a renamed placeholder is both dropped and invented" {
+  expect problems_of([`nb a={navn} får {beløp}`, `en a={beløp} for {name}`])
+    == [`Drops {navn}`, `Invents {name}`]
+}
+
+test "order, repeats and formats aren't problems" {
+  expect problems_of([`nb a={x} {y}`, `en a={y, number} {x} {x}`]).is_empty()
+}
+
+test "a value that only picks a branch is a placeholder too" {
+  expect problems_of([`nb a={s, select, other {}}`, `en a={t, select, other {}}`])
+    == [`Drops {s}`, `Invents {t}`]
+}
+
+test "an amount that's dropped in one branch is flagged, and has a sample" {
+  lines = [
+    `nb a={sum} for {n, plural, one {én dag} other {# dager}}`,
+    `uk a={n, plural, one {{sum} один день} few {# дні} many {{sum} #} other {{sum} #}}`,
+  ]
+  expect problems_of(lines) == [`Drops {sum} when n = 2`, `Drops {n} when n = 21`]
+  expect Audience(catalog_of(lines)).compare("a").samples.map(problems.describe_sample)
+    == ["n = 1", "n = 2", "n = 5", "n = 21", "n = 1.5"]
+}
+
+test "a count may be spelled out where its branch has just one number" {
+  expect problems_of([`nb a={n} dager`, `en a={n, plural, =0 {None} one {A day} other {# days}}`])
+    .is_empty()
+}
+
+test "placeholders count wherever the reader gets them from" {
+  expect problems_of([`nb a={@b}`, `nb b={sum}`, `en a={sum}`]).is_empty()
+  expect problems_of([`nb a={@b}`, `nb b={sum}`, `en a={@b}`, "en b=money"]) == [`Drops {sum}`]
+}
+
+test "empty text is no problem, unless it loses a placeholder" {
+  expect problems_of(["nb a=Hei", "en a="]).is_empty()
+  expect problems_of([`nb a=Hei {navn}`, "en a="]) == [`Drops {navn}`]
+}
+
+test "a broken message is reported once, and isn't used as the original" {
+  expect problems_of([`nb a={navn}`, `en a={navn`])
+    == ["Broken: a in en: expected `}` at character 6"]
+  expect problems_of([each(`nb a={navn`, "nb"), `nn a={navn}`, "en a=Hi"]) == [`Drops {navn}`]
+}
+
+test "fallbacks and mixed languages" {
+  expect problems_of(["nb a=Hei", "en"]) == ["Untranslated: falls back to nb"]
+  expect problems_of(["nb b=oss", `en a=Call {@b}`]) == ["Mixes en and nb; b is from nb"]
+  expect problems_of([`nb a=Ring {@b}`, "nb b=oss", "en b=us"])
+    == ["Mixes nb and en", "Untranslated: falls back to nb"]
+  expect problems_of(["nb b=55 55 33 33", `en a=Call {@b}`]).is_empty()
+}
+
+test "loops and missing includes" {
+  expect problems_of([`nb a={@b}{@x}`, `nb b={@c}`, `nb c={@a}`])
+    == ["Loop: a → b → c → a", "Missing: x, and no fallback has it"]
+}
+
+test "plural forms" {
+  expect problems_of([`se a={n, plural, one {#} few {#} other {#}}`])
+    == ["Lacks the plural form two, as when n = 2", `No number picks the branch few of {n}`]
+  expect problems_of([`xx a={n, plural, one {#} other {#}}`])
+    == ["This program doesn't know the language's plural rules"]
+}
+
+test "a letter with many optional paragraphs needs few samples" {
+  letter = List.filled_by(60, i => "\{s{i}" + `, select, x {{navn}} y {} other {}}`).join(" ")
+  comparison = Audience(catalog_of(["nb a={letter}", "en a={letter}"])).compare("a")
+  expect comparison.samples.size == 3 and comparison.versions[1].problems.is_empty()
+}

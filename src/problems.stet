@@ -1,0 +1,70 @@
+// What can be wrong with a message for one reader, and how to say it.
+import ./catalog { Catalog, LanguageId }
+import ./plurals { Form }
+import ./reading { Gap }
+import ./samples { Sample }
+import ./syntax { Label }
+
+pub table Kind | mark: Str | is_serious: Bool | title: Str {
+  dropped      | "D"       | true             | "Dropped placeholder"
+  invented     | "I"       | true             | "Invented placeholder"
+  circular     | "L"       | true             | "Loop of includes"
+  missing      | "X"       | true             | "Missing, with no fallback"
+  broken       | "B"       | true             | "Broken message"
+  mixed        | "M"       | false            | "Mixed languages"
+  plural       | "P"       | false            | "Plural forms"
+  fallback     | "F"       | false            | "Fallback, untranslated"
+}
+
+pub type Problem =
+  | dropped(name: Text, when: Sample)  // The sample is empty if no choice has a part in it.
+  | invented(name: Text)
+  | gap(Gap)
+  | mixed(languages: List<LanguageId>, borrowed: Map<Text, LanguageId>)
+  | lacking_form(Form, when: Sample)
+  | unused_branch(name: Text, label: Label)
+  | unknown_rules
+  | fallback(LanguageId)
+
+pub fn Problem.kind(self) -> Kind {
+  match self {
+    :dropped(_, _) => :dropped
+    :invented(_) => :invented
+    :gap(:circular(_)) => :circular
+    :gap(:missing(_)) => :missing
+    :gap(:broken(_, _, _) | :too_large) => :broken
+    :mixed(_, _) => :mixed
+    :lacking_form(_, _) | :unused_branch(_, _) | :unknown_rules => :plural
+    :fallback(_) => :fallback
+  }
+}
+
+// Returns values that bring the problem out, if it takes any.
+pub fn Problem.example(self) -> Sample? {
+  if self is :dropped(_, when) | :lacking_form(_, when) { when } else { none }
+}
+
+pub fn Problem.describe(self, catalog: Catalog) -> Text {
+  match self {
+    :dropped(name, when) if when.is_empty() => "Drops \{{name}}"
+    :dropped(name, when) => "Drops \{{name}} when {describe_sample(when)}"
+    :invented(name) => "Invents \{{name}}"
+    :gap(:circular(keys)) => "Loop: {keys.join(" → ")}"
+    :gap(:missing(key)) => "Missing: {key}, and no fallback has it"
+    :gap(:broken(key, language, reason)) => "Broken: {key} in {catalog.tag(language)}: {reason}"
+    :gap(:too_large) => "Broken: its includes are too large or too deep to follow"
+    :mixed(languages, borrowed) => {
+      sources = borrowed.map((key, language) => "; {key} is from {catalog.tag(language)}")
+      "Mixes {languages.map(language => catalog.tag(language)).join(" and ")}{sources.join("")}"
+    }
+    :lacking_form(form, when) =>
+      "Lacks the plural form {form.name}, as when {describe_sample(when)}"
+    :unused_branch(name, label) => "No number picks the branch {label} of \{{name}}"
+    :unknown_rules => "This program doesn't know the language's plural rules"
+    :fallback(language) => "Untranslated: falls back to {catalog.tag(language)}"
+  }
+}
+
+pub fn describe_sample(sample: Sample) -> Text {
+  sample.map((name, value) => "{name} = {value}").join(", ")
+}
