@@ -1,0 +1,113 @@
+// Reads a folder that has a JSON file for each language, and perhaps languages.json.
+import io
+import json { Json }
+import scan
+import ./catalog { Catalog, LanguageId, Translation }
+import ./plurals
+
+const setup_file = "languages.json"
+
+// Unless languages.json names the source, it's the first of these that has a file.
+const usual_sources: List<Text> = ["nb", "no", "en"]
+
+data Setup is Json { source: Text? = none, fallbacks: Map<Text, List<Text>> = Map() }
+
+pub data LoadError { message: Text }
+
+pub fn load(folder: Path) -> Catalog {
+  var files = Map<Text, Text>()
+  for name in io.list_names(folder) {
+    if name == setup_file or tag_of(name) is not none {
+      files[name] = io.read_text("{folder}/{name}")
+    }
+  }
+
+  catalog_from(files)
+}
+
+// Returns the language of a file with a name such as nb.json or en-GB.json.
+fn tag_of(file: Str) -> Str? {
+  tag = try file.strip_suffix(".json")
+  code = plurals.language_code(tag)
+  is_tag = 2 <= code.size <= 3
+    and code.bytes.all(byte => byte.is_letter())
+    and tag.bytes.all(byte => byte.is_letter() or byte is '0'..='9' | '-' | '_')
+  if is_tag { tag } else { none }
+}
+
+fn catalog_from(files: Map<Text, Text>) -> Catalog {
+  var setup = Setup {}, texts = Map<Text, Map<Text, Text>>()
+  for name, contents in files {
+    {
+      match tag_of(name) {
+        some(tag) => texts[tag] = texts_of(contents)
+        none => setup = json.decode_strict<Setup>(contents)
+      }
+    } catch e {
+      fail json_error(name, contents, e)
+    }
+  }
+
+  tags = source_first(texts.keys(), setup)
+  for tag, _ in setup.fallbacks { _ = id_of(tags, tag) }
+  Catalog(tags.map(tag => Translation {
+    tag,
+    texts: texts.get(tag) else panic("the tags are its keys"),
+    fallbacks: fallbacks_of(tags, tag, setup),
+  }))
+}
+
+// The error's own text is meant for logs, and hides the key.
+fn json_error(file: Str, contents: Str, error: json.Error) -> LoadError {
+  line = error.offset.map(offset => ", line {scan.position(contents, offset).line}") else ""
+  subject = if error.path.is_empty() { "" } else { "{error.path} " }
+  LoadError { message: "{file}{line}: {subject}{error.reason}" }
+}
+
+fn texts_of(contents: Str) -> Map<Text, Text> {
+  // A repeated name is refused by `add_texts`, which can say which one it is.
+  document = json.parse_with(contents, json.Options { allow_duplicates: true })
+  var texts = Map<Text, Text>()
+  add_texts(document.root(), "", edit texts)
+  texts
+}
+
+// Nested objects give keys with dots in them. A null is a message that's absent.
+fn add_texts(object: json.Node, prefix: Str, edit texts: Map<Text, Text>) {
+  var names = Set<Text>()
+  for member in object.entries() {
+    if not names.add(member.name) { fail member.value.error("is given twice") }
+
+    key = "{prefix}{member.name}"
+    match member.value.value() {
+      :null => {}
+      :object(_) => add_texts(member.value, "{key}.", edit texts)
+      _ if texts.has(key) => fail member.value.error("is given twice")
+      else => texts[key] = member.value.text()
+    }
+  }
+}
+
+fn source_first(tags: [Text], setup: Setup) -> List<Text> {
+  if tags.is_empty() {
+    fail LoadError { message: "the folder has no message files, such as nb.json" }
+  }
+
+  usual = usual_sources.flat_map(code => {
+    tags.filter(tag => plurals.language_code(tag) == code).sorted_by(tag => tag.size)
+  })
+
+  source = tags[id_of(tags, setup.source else usual.first() else tags[0])]
+  tags.sorted_by(tag => (tag != source, tag[..]))
+}
+
+// A regional language such as en-GB falls back to en, unless it names its own fallbacks.
+fn fallbacks_of(tags: [Text], tag: Str, setup: Setup) -> List<LanguageId> {
+  if setup.fallbacks.get(tag) is some(named) { return named.map(other => id_of(tags, other)) }
+  if tags.find(plurals.language_code(tag)) is some(general) { [general] } else { [] }
+}
+
+fn id_of(tags: [Text], tag: Str) -> LanguageId {
+  tags.find(tag)
+    else fail LoadError { message: "{setup_file} names {tag}, but there's no {tag}.json" }
+}
