@@ -3,7 +3,7 @@ import unicode
 import ./catalog { Catalog, LanguageId }
 import ./choices { Fork }
 import ./filling { Span }
-import ./problems { Problem }
+import ./problems { Kind, Problem }
 import ./reading { Reader, Reading, each_piece }
 import ./samples { Condition, Route, Sample, Space }
 
@@ -19,6 +19,10 @@ pub data Version {
   names: List<Text>,
   routes: List<Route>,
   problems: List<Problem> = [],
+}
+
+pub fn Version.kinds(self) -> List<Kind> {
+  Kind.all.filter(kind => @problems.any(problem => problem.kind() == kind))
 }
 
 // A catalog that's ready to be read in each of its languages.

@@ -1,0 +1,4 @@
+{
+  "source": "nb",
+  "fallbacks": { "pl": ["en"], "uk": ["en"] }
+}

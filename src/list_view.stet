@@ -1,0 +1,64 @@
+// The list of messages, with each language's problems marked.
+import unicode
+import extra/term_ui as ui
+import extra/tui { Run }
+import ./app { App }
+import ./catalog
+import ./overview { Entry }
+import ./problems
+import ./styles
+
+pub fn show(edit app: App) {
+  ui.row(() => {
+    ui.label("What each language shows", style: styles.strong, width: :fill)
+    ui.label(app.entries.size.with_noun("message", "messages"), style: styles.muted)
+  })
+
+  ui.separator()
+  ui.with_size((width, _) => message_table(edit app, width))
+  ui.separator()
+  if app.entries.get(app.selected) is some(entry) { problem_summary(app, entry) }
+}
+
+fn message_table(edit app: App, width: Size) {
+  languages = app.catalog().languages
+  longest_key = app.entries.map(entry => unicode.display_width(entry.key)).max() else 0
+  var columns: List<ui.TableColumn> = [
+    ui.TableColumn { title: "Key", width: :fixed(min(max(longest_key, 3), width * 2 / 5)) },
+  ]
+  for language in languages {
+    columns.push(ui.TableColumn { title: language.tag, width: :fixed(max(language.tag.size, 3)) })
+  }
+
+  reader = catalog.source
+  heading = "As read in {app.catalog().tag(reader)}"
+  columns.push(ui.TableColumn { title: heading })
+  selected = ui.table_list("messages", columns, app.entries.size, app.selected, (row, column) => {
+    entry = app.entries[row]
+    if column == 0 { return ui.label(entry.key) }
+    match entry.kinds.get(column - 1) {
+      some([]) => ui.label("·", style: styles.muted)
+      some(kinds) => ui.styled_text(styles.marks(kinds), wraps: false)
+      none => ui.styled_text(styles.painted(entry.previews[reader], reader), wraps: false)
+    }
+  })
+
+  app.selected = selected
+}
+
+// Spells out the selected row's marks.
+fn problem_summary(app: App, entry: Entry) {
+  var runs = List<Run>()
+  for kind in problems.Kind.all {
+    var tags = List<Str>()
+    for language, kinds in entry.kinds {
+      if kinds.has(kind) { tags.push(app.catalog().tag(language)) }
+    }
+
+    if tags.is_empty() { continue }
+    runs.append(styles.marks([kind]))
+    runs.push(Run { text: " {kind.title}: {tags.join(", ")}   ", style: styles.muted })
+  }
+
+  ui.column(height: :fixed(2), () => ui.styled_text(runs))
+}

@@ -1,0 +1,42 @@
+// The colors of languages and problems.
+import extra/tui { Color, Run, Style }
+import ./catalog { LanguageId }
+import ./filling { Span }
+import ./problems { Kind }
+
+pub const muted = Style { dim: true }
+pub const strong = Style { bold: true }
+pub const alarm = Style { color: :red, bold: true }
+
+// Middle tones, which show on dark and light backgrounds. Red is kept for problems.
+const palette: List<u8> = [33, 35, 172, 170, 37, 99, 142, 131, 67, 70, 211, 94]
+
+fn language_color(language: LanguageId) -> Color {
+  if palette.get(language) is some(number) { return :numbered(number) }
+  :rgb(u8(60 + language * 47 % 131), u8(70 + language * 89 % 137), u8(70 + language * 61 % 149))
+}
+
+pub fn language_style(language: LanguageId) -> Style {
+  Style { color: language_color(language), bold: true }
+}
+
+pub fn kind_style(kind: Kind) -> Style {
+  if kind.is_serious { alarm } else { Style {} }
+}
+
+pub fn marks(kinds: [Kind]) -> List<Run> {
+  kinds.map(kind => Run { text: kind.mark, style: kind_style(kind) })
+}
+
+// A reader's own words are plain, so that any color means that a phrase is borrowed.
+pub fn painted(spans: [Span], reader: LanguageId) -> List<Run> {
+  spans.map(span => {
+    color: Color = if span.language == reader { :usual } else { language_color(span.language) }
+    style = if span.kind is :gap { alarm } else { Style { color, underline: span.kind is :value } }
+    Run { text: span.text, style }
+  })
+}
+
+test "no two of a thousand languages share a color" {
+  expect Set.of(List.filled_by(1000, language => language_color(language))).size == 1000
+}
