@@ -10,6 +10,7 @@ import ./samples { Condition, Route, Sample, Space }
 pub data Comparison {
   key: Text,
   versions: List<Version>,  // One for each language.
+  original: LanguageId?,    // The version whose placeholders the others should have.
   samples: List<Sample>,
   names: List<Text>,  // The placeholders of all the versions.
 }
@@ -23,6 +24,10 @@ pub data Version {
 
 pub fn Version.kinds(self) -> List<Kind> {
   Kind.all.filter(kind => @problems.any(problem => problem.kind() == kind))
+}
+
+fn Version.routes_for(self, sample: Sample) -> List<Route> {
+  @routes.filter(route => route.condition.holds_for(sample))
 }
 
 // A catalog that's ready to be read in each of its languages.
@@ -54,6 +59,7 @@ pub fn Audience.compare(self, key: Str) -> Comparison {
 
   Comparison {
     key,
+    original,
     samples: space.cover(worth_showing(versions)),
     names: Set.of(versions.flat_map(version => version.names)).keys(),
     versions,
@@ -62,6 +68,14 @@ pub fn Audience.compare(self, key: Str) -> Comparison {
 
 pub fn Comparison.fill(self, catalog: Catalog, reader: LanguageId, sample: Sample) -> List<Span> {
   filling.fill(catalog, @versions[reader].reading, sample, @names)
+}
+
+// Returns the placeholders that the original prints for this sample, and this reader doesn't get.
+pub fn Comparison.dropped_in(self, reader: LanguageId, sample: Sample) -> List<Text> {
+  original = @original else return []
+  taken = @versions[reader].routes_for(sample)
+  printed = Set.of(@versions[original].routes_for(sample).flat_map(route => route.printed))
+  printed.keys().filter(name => not taken.any(route => route.conveys(name)))
 }
 
 // Every problem's example, and every branch.

@@ -18,6 +18,7 @@ pub fn show(edit app: App) {
   ui.with_size((width, _) => message_table(edit app, width))
   ui.separator()
   if app.entries.get(app.selected) is some(entry) { problem_summary(app, entry) }
+  if ui.is_pressed(:enter, help: "open") { app.open(app.selected) }
 }
 
 fn message_table(edit app: App, width: Size) {
@@ -39,7 +40,10 @@ fn message_table(edit app: App, width: Size) {
     match entry.kinds.get(column - 1) {
       some([]) => ui.label("·", style: styles.muted)
       some(kinds) => ui.styled_text(styles.marks(kinds), wraps: false)
-      none => ui.styled_text(styles.painted(entry.previews[reader], reader), wraps: false)
+      none => {
+        preview = styles.painted(app.catalog(), entry.previews[reader], reader, app.shows_tags)
+        ui.styled_text(preview, wraps: false)
+      }
     }
   })
 

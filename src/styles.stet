@@ -1,6 +1,6 @@
 // The colors of languages and problems.
 import extra/tui { Color, Run, Style }
-import ./catalog { LanguageId }
+import ./catalog { Catalog, LanguageId }
 import ./filling { Span }
 import ./problems { Kind }
 
@@ -16,8 +16,8 @@ fn language_color(language: LanguageId) -> Color {
   :rgb(u8(60 + language * 47 % 131), u8(70 + language * 89 % 137), u8(70 + language * 61 % 149))
 }
 
-pub fn language_style(language: LanguageId) -> Style {
-  Style { color: language_color(language), bold: true }
+pub fn tag(catalog: Catalog, language: LanguageId) -> Run {
+  Run { text: catalog.tag(language), style: Style { color: language_color(language), bold: true } }
 }
 
 pub fn kind_style(kind: Kind) -> Style {
@@ -28,13 +28,31 @@ pub fn marks(kinds: [Kind]) -> List<Run> {
   kinds.map(kind => Run { text: kind.mark, style: kind_style(kind) })
 }
 
-// A reader's own words are plain, so that any color means that a phrase is borrowed.
-pub fn painted(spans: [Span], reader: LanguageId) -> List<Run> {
-  spans.map(span => {
-    color: Color = if span.language == reader { :usual } else { language_color(span.language) }
-    style = if span.kind is :gap { alarm } else { Style { color, underline: span.kind is :value } }
-    Run { text: span.text, style }
-  })
+// A reader's own words are plain, so that any color means that a phrase is borrowed. Tags say the
+// same without color, as in "Call [nb: oss]".
+pub fn painted(catalog: Catalog, spans: [Span], reader: LanguageId, has_tags: Bool) -> List<Run> {
+  var runs = List<Run>()
+  for phrase in spans.chunks_by(span => span.language) {
+    language = phrase[0].language
+    style = Style { color: if language == reader { :usual } else { language_color(language) } }
+    is_tagged = has_tags and language != reader
+    if is_tagged { runs.push(Run { text: "[{catalog.tag(language)}: ", style }) }
+    for span in phrase {
+      runs.push(Run { text: span.text, style: span_style(span, style) })
+    }
+
+    if is_tagged { runs.push(Run { text: "]", style }) }
+  }
+
+  runs
+}
+
+fn span_style(span: Span, words: Style) -> Style {
+  match span.kind {
+    :words => words
+    :value => Style { ..words, underline: true }
+    :gap => alarm
+  }
 }
 
 test "no two of a thousand languages share a color" {

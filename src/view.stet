@@ -2,9 +2,15 @@
 import extra/term_ui as ui
 import ./app { App }
 import ./list_view
+import ./message_view
 
 pub fn show(edit app: App) {
-  list_view.show(edit app)
+  opened = copy app.opened
+  match opened {
+    some(message) => message_view.show(edit app, message.value)
+    none => list_view.show(edit app)
+  }
+
   if ui.is_pressed(:char('q'), help: "quit") { ui.quit() }
   ui.key_help()
 }

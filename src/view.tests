@@ -3,6 +3,10 @@ import extra/tui { Frame }
 import ./fixtures { catalog_of }
 
 const down = "\x1b[B"
+const right = "\x1b[C"
+const left = "\x1b[D"
+const end = "\x1b[F"
+const escape = "\x1b"
 
 fn small_app() -> App {
   App(catalog_of([
@@ -45,4 +49,71 @@ test "the list marks each language's problems, beside the source's words" {
 
 test "the selected row's marks are spelled out" {
   expect lines_of(frame_after([down])).has("D Dropped placeholder: en")
+}
+
+fn color_of(frame: Frame, text: Str) -> tui.Color? {
+  frame.runs().flat_map(row => row).first_where(run => run.text.trim() == text)?.style.color
+}
+
+test "an open message has its languages side by side, for each sample" {
+  expect lines_of(frame_after([end, "\r"])).filter(line => not line.contains("─")).first_items(9)
+    == [
+      "lønn.dager",
+      "nb en D",
+      "original",
+      "n = 1",
+      "Én dag A day",
+      "n = 2",
+      "2 dager Days",
+      `! no {n}`,
+      `D en Drops {n} when n = 2`,
+    ]
+}
+
+test "a borrowed phrase has the color of its language's heading, and the reader's own has none" {
+  frame = frame_after(["\r"], App(catalog_of([
+    "nb a=Hei",
+    `nb b=lånt{@c}`,
+    `en a=own{@b}`,
+    "en c=again",
+  ])))
+  expect color_of(frame, "lånt") == color_of(frame, "nb")
+    and color_of(frame, "nb") != color_of(frame, "en")
+  expect color_of(frame, "lånt") != :usual and color_of(frame, "again") == :usual
+}
+
+test "t names the language of a borrowed phrase" {
+  expect lines_of(frame_after([down, down, "\r", "t"])).has("Ring oss Call [nb: oss]")
+}
+
+test "empty text leaves its cell empty, where absent text falls back" {
+  lines = lines_of(frame_after(["\r"], App(catalog_of(["nb a=Hei", "en a=", "pl"]))))
+  expect lines.has("original empty from nb") and lines.has("Hei Hei")
+}
+
+test "a loop is shown to its last step, however long it is" {
+  keys = List.filled_by(301, i => "step{i % 300}")
+  texts = List.filled_by(300, i => "nb {keys[i]}=\{@{keys[i + 1]}}")
+  var app = App(catalog_of(texts.map(text => text[..]))), session = ui.Session.new((80, 24))
+  var seen = Set<Text>()
+  session.send_keys("\r")
+  for _ in 0..40 {
+    for word in render(edit session, edit app).text().words() { seen.add(word) }
+    session.send_keys(down)
+  }
+
+  expect keys.filter(key => not seen.has(key)).is_empty()
+}
+
+test "n and p move between messages, and the list follows" {
+  expect lines_of(frame_after(["\r", "p"]))[0] == "felles.oss"
+  expect lines_of(frame_after(["\r", "nnnnnp"]))[0] == "hjem.ring"
+  expect ui.highlighted_text(frame_after(["\r", "n", escape])).contains("hjem.hei")
+}
+
+test "languages that don't fit are reached with the arrows" {
+  app = App(catalog_of(["nb a=Hei", "en a=Hi", "pl a=Cześć"]))
+  expect lines_of(frame_after(["\r"], app, (40, 12)))[..2] == ["a 1 more →", "nb en"]
+  expect lines_of(frame_after(["\r", right, right], app, (40, 12)))[..2] == ["a ← 1 more", "en pl"]
+  expect lines_of(frame_after(["\r", right, right, left], app, (40, 12)))[1] == "nb en"
 }

@@ -1,0 +1,124 @@
+// One message, with a column for each language and a row for each sample.
+import extra/term_ui as ui
+import extra/tui { Run }
+import ./app { App }
+import ./catalog { LanguageId }
+import ./comparison { Comparison }
+import ./problems { Problem }
+import ./samples { Sample }
+import ./styles
+
+// Five languages fit in 80 columns.
+const min_column_width = 14
+const column_gap = 2
+
+// The languages that are on the screen, and the width of each.
+data Columns { first: LanguageId, end: LanguageId, width: Size }
+
+fn Columns.new(languages: Size, wanted_first: LanguageId, screen_width: Size) -> Columns {
+  room = screen_width - 1 + column_gap  // The scrollbar takes one, and the last column has no gap.
+  count = (room / (min_column_width + column_gap)).clamp(1, languages)
+  first = min(wanted_first, languages - count)
+  Columns { first, end: first + count, width: max(room / count - column_gap, 1) }
+}
+
+fn Columns.row(self, cell: fn(LanguageId)) {
+  ui.row(gap: column_gap, () => {
+    for language in @first..@end { ui.column(width: :fixed(@width), () => cell(language)) }
+  })
+}
+
+pub fn show(edit app: App, message: Comparison) {
+  ui.with_size((width, _) => {
+    columns = Columns(message.versions.size, app.first_language, width)
+    title(message, columns)
+    columns.row(language => heading(app, message, language))
+    ui.separator()
+
+    // The list is named after the message, so that another one starts at its top.
+    ui.scroll_list("message {message.key}", message.samples.size + 1, at => {
+      match message.samples.get(at) {
+        some(sample) => sample_row(app, message, sample, columns)
+        none => problem_list(app, message)
+      }
+    })
+
+    if columns.first > 0 and ui.is_pressed(:left) { app.first_language = columns.first - 1 }
+    if columns.end < message.versions.size and ui.is_pressed(:right) {
+      app.first_language = columns.first + 1
+    }
+  })
+
+  if ui.is_pressed(:escape, help: "back") { app.close() }
+  if ui.is_pressed(:char('n'), help: "next") { app.open(app.selected + 1) }
+  if ui.is_pressed(:char('p'), help: "previous") { app.open(app.selected - 1) }
+  if ui.is_pressed(:char('t'), help: "tag borrowed text") { app.shows_tags = not app.shows_tags }
+}
+
+fn title(message: Comparison, columns: Columns) {
+  hidden_right = message.versions.size - columns.end
+  ui.row(gap: 2, () => {
+    ui.label(message.key, style: styles.strong, width: :fill)
+    if columns.first > 0 { ui.label("← {columns.first} more") }
+    if hidden_right > 0 { ui.label("{hidden_right} more →") }
+  })
+}
+
+fn heading(app: App, message: Comparison, language: LanguageId) {
+  version = message.versions[language]
+  ui.styled_text(
+    [styles.tag(app.catalog(), language), Run { text: " " }] + styles.marks(version.kinds()),
+    wraps: false,
+  )
+
+  // An empty cell is explained here, so that the cell itself is as empty as the reader's screen.
+  var notes = List<Text>()
+  if version.reading.origin is some(origin) and origin != language {
+    notes.push("from {app.catalog().tag(origin)}")
+  }
+
+  if message.original == language { notes.push("original") }
+  if version.reading.pieces.is_empty() { notes.push("empty") }
+  ui.label(notes.join(", "), style: styles.muted)
+}
+
+fn sample_row(app: App, message: Comparison, sample: Sample, columns: Columns) {
+  if not sample.is_empty() {
+    ui.text(problems.describe_sample(sample), style: styles.strong)
+  }
+
+  columns.row(language => {
+    ui.styled_text(
+      styles.painted(
+        app.catalog(),
+        message.fill(app.catalog(), language, sample),
+        language,
+        app.shows_tags,
+      )
+    )
+    for name in message.dropped_in(language, sample) {
+      ui.text("! no \{{name}}", style: styles.alarm)
+    }
+  })
+
+  ui.separator()
+}
+
+// Languages that have the same problem share a line.
+fn problem_list(app: App, message: Comparison) {
+  var all = List<(Problem, LanguageId)>()
+  for language, version in message.versions {
+    for problem in version.problems { all.push((problem, language)) }
+  }
+
+  if all.is_empty() { ui.label("No problems", style: styles.muted) }
+  all.sort_by(((problem, _)) => Int(problem.kind()))
+  for description, group in all.group_by(((problem, _)) => problem.describe(app.catalog())) {
+    tags =
+      group.flat_map(((_, language)) => [styles.tag(app.catalog(), language), Run { text: " " }])
+    ui.row(gap: 1, () => {
+      ui.styled_text(styles.marks([group[0].0.kind()]), width: :fixed(1))
+      ui.styled_text(tags + [Run { text: " {description}" }], width: :fill)
+    })
+  }
+}
