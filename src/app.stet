@@ -1,28 +1,54 @@
 // The state of the interface. This module knows nothing about the screen.
 import ./catalog { Catalog, LanguageId }
 import ./comparison { Audience, Comparison }
+import ./filters { Filter }
+import ./menus { Menu, Topic }
 import ./overview { Entry }
 
 // The state is copied for every key, so whatever is large is Frozen.
 pub type App {
-  pub readonly audience: Frozen<Audience>,
+  audience: Frozen<Audience>,
   pub readonly entries: Frozen<List<Entry>>,
+  pub readonly filter: Filter,
+  pub readonly rows: List<Size>,  // The positions of the entries that are listed.
   pub selected: Size = 0,
+  pub is_searching: Bool = false,
+  pub menu: Menu? = none,
   pub readonly opened: Frozen<Comparison>? = none,
   pub first_language: LanguageId = 0,  // The leftmost column, if the languages don't all fit.
   pub shows_tags: Bool = false,
 }
+  // The list is never left over from an earlier filter.
+  claim @rows == @filter.apply(@entries.value)
 
 pub fn App.new(take catalog: Catalog) -> App {
-  audience = Audience(catalog)
-  App { entries: Frozen.of(overview.entries(audience)), audience: Frozen.of(audience) }
+  audience = Frozen.of(Audience(catalog))
+  entries = Frozen.of(overview.entries(audience.value))
+  filter = Filter {}
+  App { audience, rows: filter.apply(entries.value), entries, filter }
 }
 
 pub fn App.catalog(self) -> read Catalog { @audience.catalog }
 
+pub fn App.entry(self, row: Int) -> read Entry? { @entries.value[try @rows.get(row)] }
+
+// The selected message stays selected if it's still listed.
+pub fn App.narrow(edit self, take filter: Filter) {
+  rows = filter.apply(@entries.value)
+  @selected = if @rows.get(@selected) is some(at) and rows.find(at) is some(row) { row } else { 0 }
+  @rows = rows
+  @filter = filter
+}
+
+pub fn App.search(edit self, wording: Str) { @narrow(Filter { ..@filter, wording }) }
+
+pub fn App.open_menu(edit self, topic: Topic) {
+  @menu = Menu(topic, @filter, @catalog(), @entries.value)
+}
+
 // Selects and opens the message in this row of the list, if there is such a row.
 pub fn App.open(edit self, row: Int) {
-  entry = @entries.get(row) else return
+  entry = @entry(row) else return
   @opened = Frozen.of(@audience.compare(entry.key))
   @selected = row
 }

@@ -4,6 +4,7 @@ import extra/term_ui as ui
 import extra/tui { Run }
 import ./app { App }
 import ./catalog
+import ./filter_view
 import ./overview { Entry }
 import ./problems
 import ./styles
@@ -11,14 +12,27 @@ import ./styles
 pub fn show(edit app: App) {
   ui.row(() => {
     ui.label("What each language shows", style: styles.strong, width: :fill)
-    ui.label(app.entries.size.with_noun("message", "messages"), style: styles.muted)
+    total = app.entries.size.with_noun("message", "messages")
+    ui.label("{app.rows.size.with_commas()} of {total}", style: styles.muted)
   })
 
+  filter_view.bar(edit app)
   ui.separator()
-  ui.with_size((width, _) => message_table(edit app, width))
+  if app.rows.is_empty() {
+    ui.label("No messages match.")
+    ui.spacer()
+  } else {
+    ui.with_size((width, _) => message_table(edit app, width))
+  }
+
   ui.separator()
-  if app.entries.get(app.selected) is some(entry) { problem_summary(app, entry) }
-  if ui.is_pressed(:enter, help: "open") { app.open(app.selected) }
+  if app.entry(app.selected) is some(entry) { problem_summary(app, entry) }
+  if not app.is_searching {
+    if ui.is_pressed(:enter, help: "open") { app.open(app.selected) }
+    filter_view.keys(edit app)
+  }
+
+  filter_view.menu_dialog(edit app)
 }
 
 fn message_table(edit app: App, width: Size) {
@@ -31,21 +45,28 @@ fn message_table(edit app: App, width: Size) {
     columns.push(ui.TableColumn { title: language.tag, width: :fixed(max(language.tag.size, 3)) })
   }
 
-  reader = catalog.source
+  reader = app.filter.language else catalog.source
   heading = "As read in {app.catalog().tag(reader)}"
   columns.push(ui.TableColumn { title: heading })
-  selected = ui.table_list("messages", columns, app.entries.size, app.selected, (row, column) => {
-    entry = app.entries[row]
-    if column == 0 { return ui.label(entry.key) }
-    match entry.kinds.get(column - 1) {
-      some([]) => ui.label("·", style: styles.muted)
-      some(kinds) => ui.styled_text(styles.marks(kinds), wraps: false)
-      none => {
-        preview = styles.painted(app.catalog(), entry.previews[reader], reader, app.shows_tags)
-        ui.styled_text(preview, wraps: false)
+  selected = ui.table_list(
+    "messages",
+    columns,
+    app.rows.size,
+    app.selected,
+    takes_focus: false,
+    (row, column) => {
+      entry = app.entry(row) else panic("the table only asks for its own rows")
+      if column == 0 { return ui.label(entry.key) }
+      match entry.kinds.get(column - 1) {
+        some([]) => ui.label("·", style: styles.muted)
+        some(kinds) => ui.styled_text(styles.marks(kinds), wraps: false)
+        none => {
+          preview = styles.painted(app.catalog(), entry.previews[reader], reader, app.shows_tags)
+          ui.styled_text(preview, wraps: false)
+        }
       }
-    }
-  })
+    },
+  )
 
   app.selected = selected
 }

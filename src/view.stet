@@ -11,6 +11,6 @@ pub fn show(edit app: App) {
     none => list_view.show(edit app)
   }
 
-  if ui.is_pressed(:char('q'), help: "quit") { ui.quit() }
+  if not app.is_searching and ui.is_pressed(:char('q'), help: "quit") { ui.quit() }
   ui.key_help()
 }

@@ -117,3 +117,40 @@ test "languages that don't fit are reached with the arrows" {
   expect lines_of(frame_after(["\r", right, right], app, (40, 12)))[..2] == ["a ← 1 more", "en pl"]
   expect lines_of(frame_after(["\r", right, right, left], app, (40, 12)))[1] == "nb en"
 }
+
+fn keys_after(groups: [Str]) -> Text {
+  firsts = lines_of(frame_after(groups)).map(line => copy line.cut(' ').0)
+  firsts.filter(word => word.has('.')).join(" ")
+}
+
+test "the list narrows as a search is typed, and its letters aren't shortcuts" {
+  expect keys_after(["/oss"]) == "felles.oss hjem.ring"
+  expect keys_after(["/call\r"]) == "hjem.ring"
+  expect keys_after(["/call", escape]) == keys_after([])
+  expect lines_of(frame_after(["/q\r\r"])).has("No messages match.")
+}
+
+test "the arrows move through the results while a search is typed" {
+  expect lines_of(frame_after(["/oss", down, "\r", "\r"]))[0] == "hjem.ring"
+}
+
+test "menus narrow by screen and problem together, and c clears them" {
+  by_screen = "s{down}{down}\r"
+  expect keys_after([by_screen]) == "hjem.hei hjem.ring"
+  expect keys_after([by_screen, "p{down}{down}\r"]) == "hjem.hei"
+  expect keys_after([by_screen, "p{down}{down}", escape]) == "hjem.hei hjem.ring"
+  expect keys_after([by_screen, "/x\r", "c"]) == keys_after([])
+}
+
+test "a menu says how many messages each choice leaves" {
+  expect lines_of(frame_after(["p"])).any(line => line.contains("Dropped placeholder (D) 2"))
+}
+
+test "choosing a language lists what its readers get" {
+  expect lines_of(frame_after(["l{end}\r"])).has("hjem.ring · M Call oss")
+}
+
+test "the selection survives narrowing, and n keeps to the narrowed list" {
+  expect lines_of(frame_after([down, down, "/oss\r", "\r"]))[0] == "hjem.ring"
+  expect lines_of(frame_after(["/oss\r", "\r", "n"]))[0] == "hjem.ring"
+}
