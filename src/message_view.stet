@@ -52,7 +52,6 @@ pub fn show(edit app: App, message: Comparison) {
   if ui.is_pressed(:escape, help: "back") { app.close() }
   if ui.is_pressed(:char('n'), help: "next") { app.open(app.selected + 1) }
   if ui.is_pressed(:char('p'), help: "previous") { app.open(app.selected - 1) }
-  if ui.is_pressed(:char('t'), help: "tag borrowed text") { app.shows_tags = not app.shows_tags }
 }
 
 fn title(message: Comparison, columns: Columns) {

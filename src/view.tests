@@ -154,3 +154,25 @@ test "the selection survives narrowing, and n keeps to the narrowed list" {
   expect lines_of(frame_after([down, down, "/oss\r", "\r"]))[0] == "hjem.ring"
   expect lines_of(frame_after(["/oss\r", "\r", "n"]))[0] == "hjem.ring"
 }
+
+test "? explains the colors and the marks" {
+  expect frame_after([each("", "\r"), "?"]).text().contains("Loop of includes")
+  expect frame_after(["?", escape]).text() == frame_after([]).text()
+}
+
+test "any keys at any size leave a listed message selected" (
+  picks: List<u8>,
+  width: u8,
+  height: u8,
+) {
+  set_time_limit(120s)
+  var app = small_app(), session = ui.Session.new((1 + width % 100, 1 + height % 30))
+  _ = render(edit session, edit app)
+  for pick in picks.first_items(60) {
+    events = session.active_events()
+    session.send_event(events[pick % events.size])
+    _ = render(edit session, edit app)
+    expect app.rows.is_empty() or app.selected < app.rows.size
+    if app.opened is some(message) { expect app.entry(app.selected)?.key == message.key }
+  }
+}
