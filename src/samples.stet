@@ -57,28 +57,29 @@ pub data Route {
 pub fn Route.conveys(self, name: Str) -> Bool { @printed.has(name) or @implied == name }
 
 // The values that are worth trying for one message.
-pub type Space { values: Map<Text, List<Value>> }
+pub type Space {
+  values: Map<Text, List<Value>>,
+  telling_branches: Map<Fork, List<Bool>>,  // Slow to work out, and includes may repeat a fork.
+}
 
 pub fn Space.new(catalog: Catalog, readings: [Reading]) -> Space {
-  forks = readings.flat_map(reading => forks_of(catalog, reading))
+  forks = Set.of(readings.flat_map(reading => forks_of(catalog, reading))).keys()
   var values = Map<Text, List<Value>>()
   for name, group in forks.group_by(fork => copy fork.choice.name) {
     values[name] = choices.distinct_values(group)
   }
 
-  Space { values }
+  Space { values, telling_branches: Map.of(forks, fork => (fork, fork.telling_branches())) }
 }
 
 // Returns each different choice that a reading has.
 pub fn forks_of(catalog: Catalog, reading: Reading) -> List<Fork> {
-  var forks = List<Fork>()
+  var forks = Set<Fork>()
   each_piece(reading.pieces, piece => {
-    if piece.content is :choice(choice, _) {
-      _ = forks.push_unique(catalog.fork(piece.language, choice))
-    }
+    if piece.content is :choice(choice, _) { forks.add(catalog.fork(piece.language, choice)) }
   })
 
-  forks
+  forks.keys()
 }
 
 // Returns a route for the top level, and one for each branch that can be reached.
@@ -101,7 +102,7 @@ fn Space.routes_under(
 
     :choice(choice, branches) = piece.content else continue
     fork = catalog.fork(piece.language, choice)
-    is_telling = fork.telling_branches()
+    is_telling = @telling_branches.get(fork) else panic("the space was made from this reading")
     for at, values in @values_of(choice.name).group_by(value => fork.pick(value)) {
       inner = condition.limited(choice.name, values) else continue
       told: Str? = if is_telling[at] { choice.name[..] } else { none }
