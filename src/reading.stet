@@ -5,6 +5,7 @@ import ./syntax { Choice, Part, Placeholder }
 
 // A few dozen messages that each include the next twice would otherwise fill any memory.
 const max_included_size = 100_000
+const max_included_depth = 1000
 
 pub data Reading {
   reader: LanguageId,
@@ -52,13 +53,9 @@ pub fn Reader.new(catalog: Catalog, id: LanguageId) -> Reader {
 }
 
 pub fn Reader.read(self, catalog: Catalog, key: Str) -> Reading {
-  blank = Reading { reader: @id, origin: catalog.find(@id, key)?.language }
-  var builder = Builder { catalog, reader: self, root: key, reading: blank }
-  pieces = builder.message(key) catch _ {
-    builder.reading = blank
-    builder.gap(:too_large)
-  }
-
+  reading = Reading { reader: @id, origin: catalog.find(@id, key)?.language }
+  var builder = Builder { catalog, reader: self, root: key, reading }
+  pieces = builder.message(key)
   Reading { ..builder.reading, pieces }
 }
 
@@ -68,9 +65,8 @@ type Builder {
   root: Str,
   reading: Reading,
   included_size: Int = 0,
+  depth: Int = 0,
 }
-
-type TooLarge {}
 
 fn Builder.message(edit self, key: Str) -> List<Piece> {
   Found { language, message } = @catalog.find(@reader.id, key) else return @gap(:missing(key))
@@ -82,15 +78,12 @@ fn Builder.message(edit self, key: Str) -> List<Piece> {
 }
 
 fn Builder.parts(edit self, parts: [Part], key: Str, language: LanguageId) -> List<Piece> {
-  max_depth 1000
-
+  @depth += 1
   var pieces = List<Piece>()
   for part in parts {
     if key != @root {
       @included_size += if part is :text(text) { text.size } else { 1 }
     }
-
-    if @included_size > max_included_size { fail TooLarge {} }
 
     match part {
       :text(text) => pieces.push(Piece { language, content: :text(text) })
@@ -104,13 +97,15 @@ fn Builder.parts(edit self, parts: [Part], key: Str, language: LanguageId) -> Li
     }
   }
 
+  @depth -= 1
   pieces
 }
 
 // An include that's part of a loop isn't followed at all.
 fn Builder.include(edit self, key: Str, next: Str) -> List<Piece> {
-  keys = @reader.loops.get((copy key, copy next)) else return @message(next)
-  @gap(:circular(keys))
+  if @reader.loops.get((copy key, copy next)) is some(keys) { return @gap(:circular(keys)) }
+  if @included_size > max_included_size or @depth > max_included_depth { return @gap(:too_large) }
+  @message(next)
 }
 
 fn Builder.gap(edit self, gap: Gap) -> List<Piece> {

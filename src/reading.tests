@@ -39,9 +39,9 @@ test "a fallback can close a loop for one reader alone" {
   expect read_a(0, lines).gaps.is_empty() and read_a(1, lines).gaps == [:circular(["a", "b", "a"])]
 }
 
-test "includes that multiply or never seem to end are cut off" {
+test "includes that multiply or never seem to end are cut off, and hide no loop" {
   (levels, copies) = each((60, 2), (1100, 1))
-  var lines: List<Text> = [`nb a={@0}`, "nb {levels}="]
+  var lines: List<Text> = [`nb a={@0}{@a}`, "nb {levels}="]
   for level in 0..levels { lines.push("nb {level}=" + "\{@{level + 1}}".repeat(copies)) }
-  expect read_a(0, lines.map(line => line[..])).gaps == [:too_large]
+  expect read_a(0, lines.map(line => line[..])).gaps == [:too_large, :circular(["a", "a"])]
 }
