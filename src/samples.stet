@@ -82,7 +82,7 @@ pub fn forks_of(catalog: Catalog, reading: Reading) -> List<Fork> {
   forks.keys()
 }
 
-// Returns a route for the top level, and one for each branch that can be reached.
+// Returns a route for the top level, and one for each branch that can be reached, without repeats.
 pub fn Space.routes(self, catalog: Catalog, reading: Reading) -> List<Route> {
   @routes_under(catalog, reading.pieces, Condition {}, none)
 }
@@ -106,7 +106,9 @@ fn Space.routes_under(
     for at, values in @values_of(choice.name).group_by(value => fork.pick(value)) {
       inner = condition.limited(choice.name, values) else continue
       told: Str? = if is_telling[at] { choice.name[..] } else { none }
-      routes.append(@routes_under(catalog, branches[at], inner, told))
+      for route in @routes_under(catalog, branches[at], inner, told) {
+        _ = routes.push_unique(route)
+      }
     }
   }
 

@@ -49,3 +49,8 @@ test "a way around every branch that prints is found, if there is one" {
   printing = routes[0].filter(route => route.printed.has("p")).map(route => route.condition)
   expect space.find_outside(Condition {}, printing).map(spelled) == expected
 }
+
+test "a phrase that's included many times adds its routes once" {
+  (_, routes) = explore([`nb a={@b}{@b}{@b}`, `nb b={n, plural, one {} other {#}}`])
+  expect routes[0].size == 3
+}
