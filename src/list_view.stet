@@ -6,8 +6,10 @@ import ./app { App }
 import ./catalog
 import ./filter_view
 import ./overview { Entry }
-import ./problems
+import ./problems { Kind }
 import ./styles
+
+const min_preview_width = 20
 
 pub fn show(edit app: App) {
   ui.row(() => {
@@ -35,19 +37,29 @@ pub fn show(edit app: App) {
   filter_view.menu_dialog(edit app)
 }
 
-fn message_table(edit app: App, width: Size) {
-  languages = app.catalog().languages
-  longest_key = app.entries.map(entry => unicode.display_width(entry.key)).max() else 0
-  var columns: List<ui.TableColumn> = [
-    ui.TableColumn { title: "Key", width: :fixed(min(max(longest_key, 3), width * 2 / 5)) },
-  ]
-  for language in languages {
-    columns.push(ui.TableColumn { title: language.tag, width: :fixed(max(language.tag.size, 3)) })
-  }
+// A column of marks, for one language or for all of them together.
+data MarkColumn { title: Str, width: Size, language: catalog.LanguageId? }
 
+fn mark_columns(app: App, room: Int) -> List<MarkColumn> {
+  separate = List.filled_by(app.catalog().languages.size, id => {
+    title = app.catalog().tag(id)
+    MarkColumn { title, width: max(title.size, 3), language: catalog.LanguageId(id) }
+  })
+
+  if separate.sum(column => column.width + 1) <= room { return separate }
+  if app.filter.language is some(id) { return [separate[id]] }
+  [MarkColumn { title: "All", width: Kind.all.size, language: none }]
+}
+
+fn message_table(edit app: App, width: Size) {
+  longest_key = app.entries.map(entry => unicode.display_width(entry.key)).max() else 0
+  key_width = min(max(longest_key, 3), width * 2 / 5)
+  marked = mark_columns(app, width - key_width - min_preview_width)
   reader = app.filter.language else catalog.source
   heading = "As read in {app.catalog().tag(reader)}"
-  columns.push(ui.TableColumn { title: heading })
+  columns = [ui.TableColumn { title: "Key", width: :fixed(key_width) }]
+    + marked.map(column => ui.TableColumn { title: column.title, width: :fixed(column.width) })
+    + [ui.TableColumn { title: heading }]
   selected = ui.table_list(
     "messages",
     columns,
@@ -57,24 +69,23 @@ fn message_table(edit app: App, width: Size) {
     (row, column) => {
       entry = app.entry(row) else panic("the table only asks for its own rows")
       if column == 0 { return ui.label(entry.key) }
-      match entry.kinds.get(column - 1) {
-        some([]) => ui.label("·", style: styles.muted)
-        some(kinds) => ui.styled_text(styles.marks(kinds), wraps: false)
-        none => {
-          preview = styles.painted(app.catalog(), entry.previews[reader], reader, app.shows_tags)
-          ui.styled_text(preview, wraps: false)
-        }
-      }
+      if marked.get(column - 1) is some(marks) { return mark_cell(entry.kinds_in(marks.language)) }
+      preview = styles.painted(app.catalog(), entry.previews[reader], reader, app.shows_tags)
+      ui.styled_text(preview, wraps: false)
     },
   )
-
   app.selected = selected
+}
+
+fn mark_cell(kinds: [Kind]) {
+  if kinds.is_empty() { return ui.label("·", style: styles.muted) }
+  ui.styled_text(styles.marks(kinds), wraps: false)
 }
 
 // Spells out the selected row's marks.
 fn problem_summary(app: App, entry: Entry) {
   var runs = List<Run>()
-  for kind in problems.Kind.all {
+  for kind in Kind.all {
     var tags = List<Str>()
     for language, kinds in entry.kinds {
       if kinds.has(kind) { tags.push(app.catalog().tag(language)) }

@@ -176,3 +176,8 @@ test "any keys at any size leave a listed message selected" (
     if app.opened is some(message) { expect app.entry(app.selected)?.key == message.key }
   }
 }
+
+test "languages share one column of marks if there's no room for one each" {
+  expect lines_of(frame_after([], size: (36, 24))).has("hjem.hei D Hei, Kari")
+  expect lines_of(frame_after(["l{down}\r"], size: (36, 24))).has("hjem.hei · Hei, Kari")
+}
