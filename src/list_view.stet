@@ -3,7 +3,7 @@ import unicode
 import extra/term_ui as ui
 import extra/tui { Run }
 import ./app { App }
-import ./catalog
+import ./catalog { LanguageId }
 import ./filter_view
 import ./overview { Entry }
 import ./problems { Kind }
@@ -38,12 +38,12 @@ pub fn show(edit app: App) {
 }
 
 // A column of marks, for one language or for all of them together.
-data MarkColumn { title: Str, width: Size, language: catalog.LanguageId? }
+data MarkColumn { title: Str, width: Size, language: LanguageId? }
 
 fn mark_columns(app: App, room: Int) -> List<MarkColumn> {
   separate = List.filled_by(app.catalog().languages.size, id => {
     title = app.catalog().tag(id)
-    MarkColumn { title, width: max(title.size, 3), language: catalog.LanguageId(id) }
+    MarkColumn { title, width: max(title.size, 3), language: LanguageId(id) }
   })
 
   if separate.sum(column => column.width + 1) <= room { return separate }
@@ -70,8 +70,7 @@ fn message_table(edit app: App, width: Size) {
       entry = app.entry(row) else panic("the table only asks for its own rows")
       if column == 0 { return ui.label(entry.key) }
       if marked.get(column - 1) is some(marks) { return mark_cell(entry.kinds_in(marks.language)) }
-      preview = styles.painted(app.catalog(), entry.previews[reader], reader, app.shows_tags)
-      ui.styled_text(preview, wraps: false)
+      preview_cell(app, entry, reader)
     },
   )
   app.selected = selected
@@ -80,6 +79,11 @@ fn message_table(edit app: App, width: Size) {
 fn mark_cell(kinds: [Kind]) {
   if kinds.is_empty() { return ui.label("·", style: styles.muted) }
   ui.styled_text(styles.marks(kinds), wraps: false)
+}
+
+fn preview_cell(app: App, entry: Entry, reader: LanguageId) {
+  runs = styles.painted(app.catalog(), entry.previews[reader], reader, app.shows_tags)
+  ui.styled_text(runs.map(run => Run { ..run, text: run.text.replace("\n", "↵") }), wraps: false)
 }
 
 // Spells out the selected row's marks.

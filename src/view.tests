@@ -181,3 +181,9 @@ test "languages share one column of marks if there's no room for one each" {
   expect lines_of(frame_after([], size: (36, 24))).has("hjem.hei D Hei, Kari")
   expect lines_of(frame_after(["l{down}\r"], size: (36, 24))).has("hjem.hei · Hei, Kari")
 }
+
+test "a line break is marked in the list, and kept in an open message" {
+  app = App(catalog_of(["nb a=Hilsen\noss"]))
+  expect lines_of(frame_after([], app)).has("a · Hilsen↵oss")
+  expect lines_of(frame_after(["\r"], app)).has("oss")
+}
