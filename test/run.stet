@@ -1,8 +1,8 @@
 // Types into the built program, PROGRAM, on a terminal of its own, and checks what it draws.
-//
-// Keep this to starting, a key or two and quitting. Test whole screens with a ui.Session.
+// It finds the one mistake in a catalog as large as a big application's.
 import exec
 import io
+import json
 import net
 import settings
 import tasks
@@ -11,8 +11,25 @@ import extra/tui
 // Plays the program's output on `screen`, which is a terminal emulator, until that shows `text`.
 fn wait_for(terminal: net.Conn, edit screen: tui.Pane, text: Str) {
   while not screen.frame(0).text().contains(text) {
-    output = tasks.limit_waits(10s, () => terminal.next()) catch _ { none }
+    output = tasks.limit_waits(60s, () => terminal.next()) catch _ { none }
     _ = screen.push(output else panic("it didn't show {text}, but {screen.frame(0).text()}"))
+  }
+}
+
+fn write_messages() {
+  io.make_folders("texts")
+  for tag in ["nb", "nn", "en", "so"] {
+    var texts = Map<Text, Text>()
+    for number in 0..10_000 {
+      texts["screen{number % 50}.text{number}"] =
+        `{sum} for {n, plural, one {# dag} other {# dager}}`
+    }
+
+    if tag == "en" {
+      texts["screen7.text9007"] = `{n, plural, one {{sum} for a day} other {# days}}`
+    }
+
+    io.save("texts/{tag}.json", json.encode(texts))
   }
 }
 
@@ -26,14 +43,15 @@ fn main() {
     input_permit: exec.any_input(),
   }
 
-  io.make_folders("texts")
-  io.save("texts/nb.json", `{"forside.hilsen": "Hei, {navn}!"}`)
-  io.save("texts/en.json", `{"forside.hilsen": "Hello!"}`)
-
+  write_messages()
   :started(child) = exec.start("{program} texts", options) else panic("it didn't start")
   terminal = Exec.stream(child, :input) else panic("it has no terminal")
   var screen = tui.Pane.new(80, 24, 0)
-  wait_for(terminal, edit screen, "Hei, Kari!")
+  wait_for(terminal, edit screen, "10,000 of 10,000 messages")
+  terminal.add("p\x1b[B\r".bytes)
+  wait_for(terminal, edit screen, " 1 of 10,000 messages")
+  terminal.add("\r".bytes)
+  wait_for(terminal, edit screen, `Drops {sum} when n = 2`)
   terminal.add("q".bytes)
 
   // Read to the end, since it can't end while the terminal's buffer is full.
