@@ -15,3 +15,18 @@ SPEC.md is a short brief, so these were decided without the owner.
 5. Every branch that a reader could get is shown by some sample.
 6. A borrowed phrase has the color of the language that it came from.
 7. Narrowing the list never hides a message that matches, and never shows one that doesn't.
+
+## Other rules
+- Unless languages.json names the source, it's nb, no or en, in that order, or else the first file.
+- A reader tries the fallbacks that their language names, then the ones that those name, and last the source and its fallbacks. A regional language that names none tries its general one first, as en-GB does en.
+- A null is absent. Blank or broken text isn't, so it doesn't fall back.
+- A file with bad JSON, a repeated key or a value that isn't text stops the program with exit code 1. A mistake inside one message only marks that message as broken.
+- Placeholders are compared with the original's after includes are followed, so writing an included phrase out isn't a problem. The original is the source's version, or if that's missing or broken, the next language's.
+- A reader is flagged for the problems of whatever they get, including a fallback's and an included message's.
+- A branch needn't print its count if just one whole number picks it, as with "one day" in English but not in Ukrainian.
+- A message is mixed only if a borrowed phrase has letters, so a borrowed telephone number is colored but not flagged.
+- A plural is flagged if it leaves to `other` a form that its language needs for a whole number below a million, if no number picks one of its branches, or if its language's rules aren't in src/plurals.stet.
+- Each include that's part of a circle is reported with the shortest full loop through it, and isn't followed.
+- Includes stop being followed after about 100,000 bytes or 1,000 levels, and choices nest at most 100 deep. Past those, the message is marked as broken.
+- A sample value is guessed from a placeholder's format or name, and is otherwise a first name. Dates, times, currencies and percentages are laid out the same way in every language, apart from the separators in numbers. Tags such as `<b>` are shown as they're written.
+- A search looks at keys, `{placeholder}` names and the filled-in text of every language, and ignores case and accents.
