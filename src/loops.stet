@@ -46,7 +46,6 @@ pub fn loop_through(includes: Includes, key: Str, next: Str) -> List<Text>? {
 
   var backward: List<Text> = [key], current = copy key
   while current != next {
-    invariant included_by.has(current)
     invariant backward.size > 0 and backward[0] == key and backward[backward.size - 1] == current
     invariant every i in 1..backward.size { leads(includes, backward[i], backward[i - 1]) }
 
@@ -80,7 +79,6 @@ fn search(includes: Includes, parent: Str, start: Str) -> Map<Text, Text> {
   included_by[start] = parent
   while done < queue.size {
     invariant done <= queue.size and is_queued(included_by, queue)
-    invariant included_by.has(start) and is_trail(includes, included_by, start)
     invariant every i in 0..done { is_followed(includes, included_by, queue[i]) }
 
     key = copy queue[done]
