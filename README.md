@@ -21,7 +21,7 @@ Give it a folder with a JSON file for each language, such as nb.json and en-GB.j
       "utbetaling.neste": "Du får {beløp, number, currency} for {@felles.dager}."
     }
 
-An optional languages.json names the source language, and the fallbacks to try before it.
+An optional languages.json names the source language, and the fallbacks to try before it. Each language in it needs a file.
 
     { "source": "nb", "fallbacks": { "pl": ["en"] } }
 
