@@ -43,3 +43,36 @@ test "every part has to match" {
   expect keys_for(Filter { screen: "hjem", wording: "søknaden", problem: :any_problem })
     == "hjem.send"
 }
+
+// Returns the keys that a search lists, in a catalog of these lines.
+fn search(lines: [Str], wording: Str) -> Text {
+  entries = overview.entries(Audience(catalog_of(lines)))
+  Filter { wording }.apply(entries).map(at => entries[at].key[..]).join(" ")
+}
+
+test "two choices on the same number are found only as they go together" {
+  lines = [
+    `nb a={n, plural, one {Én dag} other {# dager}} {n, plural, one {er igjen} other {gjenstår}}`,
+  ]
+  expect search(lines, each("en dag er igjen", "2 dager gjenstår")) == "a"
+  expect search(lines, each("dager er igjen", "dag gjenstår")) == ""
+}
+
+test "branches combine across includes and fallbacks" {
+  lines = [
+    `nb a={@hvem} har {@barn}`,
+    `nb hvem={k, select, m {Han} other {Hun}}`,
+    `nb barn={n, plural, one {ett barn} other {flere barn}}`,
+    `en hvem={k, select, m {He} other {They}}`,
+  ]
+  typed = each("han har flere barn", "hun har ett barn", "he har flere barn", "they har ett barn")
+  expect search(lines, typed) == "a"
+}
+
+test "sixty choices in a row combine freely, and still have two rows of samples" {
+  choices = List.filled_by(60, i => "\{s{i}, select, x \{ja{i}} other \{nei{i}}}")
+  line = "nb a={choices.join(" ")}"
+  expect Audience(catalog_of([line])).compare("a").samples.size == 2
+  expect search([line], "ja7 nei8 ja9") == "a"
+  expect search([line], "ja7 ja9") == ""
+}

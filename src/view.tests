@@ -1,6 +1,8 @@
 // A Session runs the view with no terminal.
+import system { FakeDisk }
 import extra/tui { Frame }
 import ./fixtures { catalog_of }
+import ./loading
 
 const down = "\x1b[B"
 const right = "\x1b[C"
@@ -186,4 +188,33 @@ test "a line break is marked in the list, and kept in an open message" {
   app = App(catalog_of(["nb a=Hilsen\noss"]))
   expect lines_of(frame_after([], app)).has("a · Hilsen↵oss")
   expect lines_of(frame_after(["\r"], app)).has("oss")
+}
+
+const demo_files = embed "../demo/"
+
+fn demo_app() -> App {
+  var disk = FakeDisk.new()
+  for (name, bytes) in demo_files { disk.files["demo/{name}"] = copy bytes }
+  with Fs, Disk, FileInfo, FileControl = take disk { App(loading.load("demo")) }
+}
+
+test "a search finds a sentence of the demo's, whether or not a row of samples has it" {
+  typed = each("far til ett barn", "mor til 2 barn", "mor til ett barn", "FATHER OF ONE CHILD")
+  frame = frame_after(["/{typed}\r"], demo_app())
+  expect frame.text().contains(" 1 of 17 messages")
+  expect ui.highlighted_text(frame).contains("soknad.barn")
+}
+
+test "a search finds neither a number that isn't a sample, nor words that no reader gets" {
+  typed = each("mor til 7 barn", "mor til one child")
+  expect lines_of(frame_after(["/{typed}\r"], demo_app())).has("No messages match.")
+}
+
+test "a search combines with the screen, and the menu counts what it finds on the others" {
+  (choose_klage, search) = ("s{down.repeat(3)}\r", "/far til ett barn\r")
+  lines = lines_of(frame_after([choose_klage, search], demo_app()))
+  expect lines[1].starts_with("Screen: klage") and lines.has("No messages match.")
+
+  menu = lines_of(frame_after([choose_klage, search, "s"], demo_app()))
+  expect menu.any(line => line.contains("soknad 1")) and menu.any(line => line.contains("klage 0"))
 }
