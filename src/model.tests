@@ -5,11 +5,11 @@ import ./catalog { Catalog, Translation }
 import ./comparison { Audience }
 
 // Each language falls back to the one before it.
-const tags: List<Text> = ["nb", "pl", "uk"]
+pub const tags: List<Text> = ["nb", "pl", "uk"]
 const key_count = 4
 
-type Node = words(Text) | value(Text) | include(Int) | choice(name: Text, Map<Text, List<Node>>)
-type World = List<Map<Int, List<Node>>>
+pub type Node = words(Text) | value(Text) | include(Int) | choice(name: Text, Map<Text, List<Node>>)
+pub type World = List<Map<Int, List<Node>>>
 
 fn random_nodes(edit rng: random.Rng, key: Int, depth: Int) -> List<Node> {
   List.filled_by(rng.below(4), _ => match rng.below(if depth < 2 { 7 } else { 5 }) {
@@ -56,7 +56,7 @@ fn source_of(nodes: [Node]) -> Text {
     .join("")
 }
 
-fn audience_of(world: World) -> Audience {
+pub fn audience_of(world: World) -> Audience {
   Audience(Catalog(List.filled_by(world.size, id => Translation {
     tag: tags[id],
     texts: Map.of_pairs(world[id].map((key, nodes) => ("{key}", source_of(nodes)))),
@@ -72,7 +72,7 @@ fn form_of(language: Int, number: Str) -> Str {
   if 2 <= n % 10 <= 4 and not is_teen { "few" } else { "many" }
 }
 
-fn label_for(language: Int, branches: Map<Text, List<Node>>, value: Str) -> Text {
+pub fn label_for(language: Int, branches: Map<Text, List<Node>>, value: Str) -> Text {
   for label in ["{value}", "={value}", "{form_of(language, value)}"] {
     if branches.has(label) { return label }
   }
