@@ -6,6 +6,7 @@ SPEC.md is a short brief, so these were decided without the owner.
 - **Whose language is an included message looked up in?** The reader's, even if the text around it is a fallback. That's how a Polish phrase ends up inside an English sentence.
 - **Whose plural rules does a fallback follow?** Those of the language that it's written in, and not the reader's.
 - **Does empty text drop the original's placeholders?** Yes. It stays empty, and is flagged too, since the brief says "any translation".
+- **Can a search find the words that mark a gap?** Yes. No real reader sees `‹missing klage.rett›`, but an open message shows it as what they get, and it's how to find what includes a missing key.
 
 ## Rules that must always hold
 1. A reader gets a fallback only when their language lacks the message, and then from the nearest language that has it.
@@ -15,6 +16,8 @@ SPEC.md is a short brief, so these were decided without the owner.
 5. Every branch that a reader could get is shown by some sample.
 6. A borrowed phrase has the color of the language that it came from.
 7. Narrowing the list never hides a message that matches, and never shows one that doesn't.
+8. If a reader can get the words that are typed, with the sample values, the search lists that message.
+9. A search never lists a message for a sentence that no reader can get from it.
 
 ## Other rules
 - Unless languages.json names the source, it's nb, no or en, in that order, or else the first file.
@@ -29,4 +32,5 @@ SPEC.md is a short brief, so these were decided without the owner.
 - Each include that's part of a circle is reported with the shortest full loop through it, and isn't followed.
 - Includes stop being followed after about 100,000 bytes or 1,000 levels, and choices nest at most 100 deep. Past those, the message is marked as broken.
 - A sample value is guessed from a placeholder's format or name, and is otherwise a first name. Dates, times, currencies and percentages are laid out the same way in every language, apart from the separators in numbers. Tags such as `<b>` are shown as they're written.
-- A search looks at keys, `{placeholder}` names and the filled-in text of every language, and ignores case and accents.
+- A search also finds keys and `{placeholder}` names, and ignores case, accents and the kind and number of spaces.
+- For a search, a placeholder's sample values are those above the open message's rows, and the stand-ins that are printed in them. Any other value can still pick branches, but a match can't touch the place where it's printed.

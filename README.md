@@ -13,6 +13,11 @@ The demo has mistakes on purpose. Press End, ↑ and Enter to open `utbetaling.n
 | An open message | ↑ ↓ scroll to more samples and the list of problems. ← → show languages that don't fit. `n` and `p` go to the next and previous message, and Esc goes back. |
 | Both | `t` names the language of each borrowed phrase, for when color won't do. `?` explains the marks, and `q` quits. |
 
+## Searching
+A search lists a message if the words that you type appear, in a row, in a text that some reader can get from it. That covers every combination of branches that can occur together, even if the open message has no row for it, and text that comes through includes and fallbacks.
+
+The files can't say which names and numbers real readers have. So **a filled-in name, number or date matches only the sample values that the open message shows for that placeholder.** In the demo, `mor til 2 barn` is found and `mor til 7 barn` isn't. If a screenshot has other values, type the words before or after them.
+
 ## Your files
 Give it a folder with a JSON file for each language, such as nb.json and en-GB.json. Keys may be flat or nested, and a key's first part is its screen. Texts are in ICU MessageFormat, and `{@key}` includes another message.
 
@@ -31,4 +36,4 @@ An optional languages.json names the source language, and the fallbacks to try b
 - When a translation is compared with the original, every placeholder name that it lacks is flagged as dropped, and exactly those that it adds are flagged as invented. Collecting the names, and finding one that's dropped in just some branches, are only tested.
 - The list always holds exactly the messages that pass the tests for screen, wording and problem, in order. Those three are themselves only tested.
 
-Everything else is only tested. Samples, borrowed phrases and drops in single branches are compared with a slow model on random catalogs. The plural rules were written by hand after CLDR and have example tests, but haven't been compared with CLDR's own data.
+Everything else is only tested. Samples, borrowed phrases, drops in single branches and searches are compared with a slow model on random catalogs. The plural rules were written by hand after CLDR and have example tests, but haven't been compared with CLDR's own data.

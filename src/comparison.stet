@@ -1,7 +1,7 @@
 // One message in every language: what each reader gets, what's wrong with it, and samples to show.
 import unicode
 import ./catalog { Catalog, LanguageId }
-import ./choices { Fork }
+import ./choices { Fork, Value }
 import ./filling { Span }
 import ./problems { Kind, Problem }
 import ./reading { Reader, Reading, each_piece }
@@ -12,7 +12,8 @@ pub data Comparison {
   versions: List<Version>,  // One for each language.
   original: LanguageId?,    // The version whose placeholders the others should have.
   samples: List<Sample>,
-  names: List<Text>,  // The placeholders of all the versions.
+  values: Map<Text, List<Value>>,  // Enough to reach every combination of branches.
+  names: List<Text>,               // The placeholders of all the versions.
 }
 
 pub data Version {
@@ -28,6 +29,10 @@ pub fn Version.kinds(self) -> List<Kind> {
 
 fn Version.routes_for(self, sample: Sample) -> List<Route> {
   @routes.filter(route => route.condition.holds_for(sample))
+}
+
+fn Version.prints(self, name: Str, sample: Sample) -> Bool {
+  @routes_for(sample).any(route => route.printed.has(name))
 }
 
 // A catalog that's ready to be read in each of its languages.
@@ -61,6 +66,7 @@ pub fn Audience.compare(self, key: Str) -> Comparison {
     key,
     original,
     samples: space.cover(worth_showing(versions)),
+    values: space.values,
     names: Set.of(versions.flat_map(version => version.names)).keys(),
     versions,
   }
@@ -68,6 +74,15 @@ pub fn Audience.compare(self, key: Str) -> Comparison {
 
 pub fn Comparison.fill(self, catalog: Catalog, reader: LanguageId, sample: Sample) -> List<Span> {
   filling.fill(catalog, @versions[reader].reading, sample, @names)
+}
+
+// Whether some row shows this value for a name. A word that no select names has a stand-in, which
+// is only shown where it's printed.
+pub fn Comparison.shows(self, name: Str, value: Value) -> Bool {
+  @samples.any(sample => {
+    sample.get(name) == value
+      and (value is not :unlisted or @versions.any(version => version.prints(name, sample)))
+  })
 }
 
 // Returns the placeholders that the original prints for this sample, and this reader doesn't get.

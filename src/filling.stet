@@ -23,8 +23,8 @@ fn fill_pieces(catalog: Catalog, pieces: [Piece], sample: Sample, names: [Text])
       :text(text) => [Span { text, language, kind: :words }]
       :gap(gap) => [Span { text: gap_text(gap), language, kind: :gap }]
       :placeholder(placeholder) => {
-        value = value_of(placeholder, sample, names)
-        [Span { text: written(value, placeholder, catalog.tag(language)), language, kind: :value }]
+        text = printed(placeholder, sample.get(placeholder.name), names, catalog.tag(language))
+        [Span { text, language, kind: :value }]
       }
       :choice(choice, branches) => {
         value = sample.get(choice.name) else panic("a sample has a value for every choice")
@@ -34,9 +34,14 @@ fn fill_pieces(catalog: Catalog, pieces: [Piece], sample: Sample, names: [Text])
   })
 }
 
+// `sampled` is the sample's value for the placeholder, if a choice looks at it.
+pub fn printed(placeholder: Placeholder, sampled: Value?, names: [Text], tag: Str) -> Text {
+  written(value_of(placeholder, sampled, names), placeholder, tag)
+}
+
 pub fn plain_text(spans: [Span]) -> Text { spans.map(span => span.text[..]).join("") }
 
-fn gap_text(gap: Gap) -> Text {
+pub fn gap_text(gap: Gap) -> Text {
   match gap {
     :missing(key) => "‹missing {key}›"
     :broken(key, _, _) => "‹broken {key}›"
@@ -60,8 +65,8 @@ const count_words: List<Text> = [
 ]
 
 // Returns the sample's value if it has one that can be printed, and otherwise a stand-in.
-fn value_of(placeholder: Placeholder, sample: Sample, names: [Text]) -> Value {
-  if sample.get(placeholder.name) is some(value) and value is not :unlisted { return value }
+fn value_of(placeholder: Placeholder, sampled: Value?, names: [Text]) -> Value {
+  if sampled is some(value) and value is not :unlisted { return value }
 
   position = names.find(placeholder.name) else panic("every placeholder is among the names")
   person = Value.word(people[position % people.size])

@@ -2,6 +2,7 @@
 import ./catalog { LanguageId }
 import ./overview { Entry }
 import ./problems { Kind }
+import ./queries { Query }
 
 pub type Wanted = everything | any_problem | only(Kind)
 
@@ -19,16 +20,16 @@ pub fn Filter.apply(self, entries: [Entry]) -> List<Size> {
   claim every at, entry in entries {
     result.has(at)
       == (is_on_screen(entry, @screen)
-        and has_wording(entry, overview.searchable(@wording))
+        and has_wording(entry, Query(@wording))
         and has_problem(entry, @problem, @language))
   }
 
-  wording = overview.searchable(@wording)
+  query = Query(@wording)
   var passed = List<Size>()
   for at, entry in entries {
     if is_on_screen(entry, @screen)
         and has_problem(entry, @problem, @language)
-        and has_wording(entry, wording) {
+        and has_wording(entry, query) {
       passed.push(at)
     }
   }
@@ -38,7 +39,7 @@ pub fn Filter.apply(self, entries: [Entry]) -> List<Size> {
 
 fn is_on_screen(entry: Entry, screen: Text?) -> Bool { screen is none or screen == entry.screen }
 
-fn has_wording(entry: Entry, wording: Str) -> Bool { entry.wording.contains(wording) }
+fn has_wording(entry: Entry, query: Query) -> Bool { entry.wording.has(query) }
 
 fn has_problem(entry: Entry, wanted: Wanted, language: LanguageId?) -> Bool {
   match wanted {

@@ -76,3 +76,61 @@ test "sixty choices in a row combine freely, and still have two rows of samples"
   expect search([line], "ja7 nei8 ja9") == "a"
   expect search([line], "ja7 ja9") == ""
 }
+
+test "words aren't found across two languages, two branches, or a key and its text" {
+  lines = [`nb a={s, select, x {mor} other {far}} til`, `en a={s, select, x {of} other {by}} one`]
+  expect search(lines, each("til of", "tilof", "mor far", "morfar", "far one", "a mor")) == ""
+}
+
+test "a word or a run of spaces may cross a branch's edge" {
+  lines = [`nb a=Barn{n, plural, one {et } other {a}} {s, select, x { } other {}} ER her`]
+  expect search(lines, each("barnet er her", "barna  er", "net e")) == "a"
+  expect search(lines, each("barn er", "barneter", "barn et")) == ""
+}
+
+test "a printed number agrees with every choice on it, in any language" {
+  lines = [`nb a={n} {n, plural, one {dag} other {dager}}`, `en a=Day {n}`]
+  expect search(lines, each("1 dag", "2 dager", "day 1", "day 2")) == "a"
+  expect search(lines, each("1 dager", "day 3")) == ""
+}
+
+test "a number that no row shows can pick branches, but can't be typed" {
+  lines = [`uk a=за {n, plural, one {# день} other {# дні}} {n, select, 1 {зараз} other {потім}}`]
+  rows = Audience(catalog_of(lines)).compare("a").samples
+  expect rows.map(row => problems.describe_sample(row)) == ["n = 1", "n = 2", "n = 5"]
+  expect search(lines, "день потім") == "a"
+  expect search(lines, each("21 день", "1 день потім", "за день")) == ""
+}
+
+test "a stand-in for any other word is found only if a row prints it" {
+  expect search([`nb a={s, select, mor {} other {}}{t, select, x {} other {Hei {s}}}`], "kari")
+    == "a"
+
+  lines = [`nb a={s, select, mor {} other {}}{t, select, x {Hei {s}} other {}}`]
+  expect search(lines, "hei mor") == "a" and search(lines, "kari") == ""
+}
+
+test "a gap is found by the words that mark it" {
+  expect search([`nb a=Se {@klage.rett}`], each("klage.rett", "missing")) == "a"
+}
+
+test "a long search is matched in full, wherever its spaces and branches fall" {
+  start = "x".repeat(each(50..70)) + "y".repeat(63)
+  line = "nb a={start}" + `{s, select, x { en } other {}} {s, select, x { to} other {tre}}`
+  expect search([line], "{start}{each(" en to", " tre")}") == "a"
+  expect search([line], "{start}{each(" en tre", " to", "y tre")}") == ""
+}
+
+test "a letter's start and end have to agree, however many ways there are to skip its middle" {
+  listed = List.filled_by(40, i => "\{p{i}, select, x \{punkt{i} } other \{}}").join("")
+  paragraphs = List
+    .filled_by(40, i => {
+      "\{p{i}, select, x \{\{q{i}, select, x \{avsnitt{i} } other \{}}} other \{ }}"
+    })
+    .join("")
+  (greeting, ending) =
+    (`{n, plural, one {Du} other {Dere}}`, `{n, plural, one {din} other {deres}}`)
+  line = "nb a={listed}{greeting} {paragraphs}{ending}"
+  expect search([line], each("du din", "punkt3 punkt39 dere avsnitt3 deres")) == "a"
+  expect search([line], each("du deres", "punkt3 du avsnitt4")) == ""
+}

@@ -1,15 +1,14 @@
 // What the list keeps about each message. It's worked out once, when the files are loaded.
-import text_search
-import unicode
 import ./catalog { Catalog, LanguageId }
 import ./comparison { Audience, Comparison }
 import ./filling { Span }
 import ./problems { Kind }
+import ./wordings { Wording }
 
 pub data Entry {
   key: Text,
   screen: Text,                // What's before the key's first dot, or empty if it has no dot.
-  wording: Text,               // All that a search looks at, with a line for each text.
+  wording: Wording,            // All that a search looks at.
   kinds: List<List<Kind>>,     // Each language's kinds of problem, the worst first.
   previews: List<List<Span>>,  // Each language's words for one sample.
 }
@@ -30,22 +29,8 @@ fn entry_of(catalog: Catalog, compared: Comparison) -> Entry {
   Entry {
     key: compared.key,
     screen: if compared.key.cut('.') is (screen, some(_)) { screen } else { "" },
-    wording: wording_of(catalog, compared),
+    wording: Wording(catalog, compared),
     kinds: compared.versions.map(version => version.kinds()),
     previews: List.filled_by(compared.versions.size, id => compared.fill(catalog, id, typical)),
   }
 }
-
-fn wording_of(catalog: Catalog, compared: Comparison) -> Text {
-  var texts = Set.of([compared.key] + compared.names.map(name => "\{{name}}"))
-  for reader in 0..compared.versions.size {
-    for sample in compared.samples {
-      texts.add(filling.plain_text(compared.fill(catalog, reader, sample)))
-    }
-  }
-
-  texts.map(text => searchable(text)).join("\n")
-}
-
-// Removes what a search ignores: case, accents, and the kind and number of spaces.
-pub fn searchable(text: Str) -> Text { unicode.words(text_search.fold(text)).join(" ") }

@@ -58,7 +58,7 @@ pub fn Route.conveys(self, name: Str) -> Bool { @printed.has(name) or @implied =
 
 // The values that are worth trying for one message.
 pub type Space {
-  values: Map<Text, List<Value>>,
+  pub readonly values: Map<Text, List<Value>>,
   telling_branches: Map<Fork, List<Bool>>,  // Slow to work out, and includes may repeat a fork.
 }
 

@@ -13,7 +13,7 @@ type Values = Map<Text, Text>
 
 const key_count = 3
 const selects: List<Text> = ["s", "t", "u"]
-const phrases: List<Text> = ["a", "b ", " É", " ", "A  b", "\ne\u{a0}", "ab", "1"]
+const phrases: List<Text> = ["a", "b ", " É", " ", "A  b", "\ne\u{a0}", "ab", "1", "a b ".repeat(9)]
 
 // These go every way that a plural can in the model's languages.
 const numbers: List<Text> = ["0", "1", "2", "3", "5", "21", "1.5"]

@@ -1,0 +1,78 @@
+// All that a search can find a message by: its key, its placeholders, and what its readers can get.
+import ./catalog { Catalog, LanguageId }
+import ./comparison { Comparison }
+import ./filling
+import ./outlines { Outline }
+import ./queries { Query }
+import ./reading { Piece }
+import ./syntax { Placeholder }
+
+pub type Wording {
+  fixed: List<u8>,  // A line for the key, each placeholder, and each text that never varies.
+  varying: List<Outline>,
+}
+
+pub fn Wording.new(catalog: Catalog, compared: Comparison) -> Wording {
+  labels = [compared.key] + compared.names.map(name => "\{{name}}")
+  var lines = Set.of(labels.map(label => queries.simplified(label).into_bytes()))
+  var varying = Set<Outline>()
+  for version in compared.versions {
+    var outline = Outline()
+    Outliner { catalog, compared }.add_pieces(edit outline, version.reading.pieces)
+    if outline.varies() { varying.add(outline) } else { lines.add(outline.bytes) }
+  }
+
+  Wording { fixed: lines.keys().join("\n"), varying: varying.keys() }
+}
+
+// A query has no line breaks, so it can't run from one text into the next.
+pub fn Wording.has(self, query: Query) -> Bool {
+  @fixed.contains(query.text) or @varying.any(outline => outline.has(query))
+}
+
+data Outliner { catalog: read Catalog, compared: read Comparison }
+
+fn Outliner.add_pieces(self, edit outline: Outline, pieces: [Piece]) {
+  for piece in pieces {
+    match piece.content {
+      :text(text) => outline.add_words(text)
+      :gap(gap) => outline.add_words(filling.gap_text(gap))
+      :placeholder(placeholder) => @add_placeholder(edit outline, placeholder, piece.language)
+      :choice(choice, branches) => {
+        fork = @catalog.fork(piece.language, choice)
+        values = @compared.values.get(choice.name) else panic("every choice has values")
+        outline.add_choice(
+          @id_of(choice.name),
+          values.map(value => fork.pick(value)),
+          (edit inner, at) => { @add_pieces(edit inner, branches[at]) },
+        )
+      }
+    }
+  }
+}
+
+// A value that choices look at has to agree with them, so it's a choice too, with a branch for each
+// value. One that the open message doesn't show can still pick their branches, but can't be typed.
+fn Outliner.add_placeholder(
+  self,
+  edit outline: Outline,
+  placeholder: Placeholder,
+  language: LanguageId,
+) {
+  (name, tag) = (placeholder.name[..], @catalog.tag(language))
+  values = @compared.values.get(name)
+    else return outline.add_words(filling.printed(placeholder, none, @compared.names, tag))
+
+  outline.add_choice(
+    @id_of(name),
+    List.filled_by(values.size, at => Size(at)),
+    (edit inner, at) => {
+      if not @compared.shows(name, values[at]) { return inner.add_unknown() }
+      inner.add_words(filling.printed(placeholder, values[at], @compared.names, tag))
+    },
+  )
+}
+
+fn Outliner.id_of(self, name: Str) -> Size {
+  @compared.names.find(name) else panic("every choice is among the names")
+}
