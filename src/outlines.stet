@@ -1,5 +1,6 @@
 // Searches all the texts that one reader can get from a message, without writing them out. Sixty
 // optional paragraphs make far too many for that.
+import ./fingerprints { Fingerprint }
 import ./queries { Progress, Query, Section }
 
 // The words of every branch, with marks around and between the branches. It's flat, and not a tree,
@@ -14,6 +15,8 @@ const unknown: u8 = 0xfc
 const choice_start: u8 = 0xfd
 const next_branch: u8 = 0xfe
 const choice_end: u8 = 0xff
+
+fn is_mark(byte: u8) -> Bool { byte >= choice_start }
 
 // `picks` has the branch for each of the name's values.
 data Choice { name: Size, picks: List<Size> }
@@ -51,6 +54,23 @@ pub fn Outline.add_choice(
 }
 
 pub fn Outline.varies(self) -> Bool { not @choices.is_empty() }
+
+// Covers every text that the outline has, since it lets whatever comes before any mark meet
+// whatever comes after any mark.
+pub fn Outline.fingerprint(self) -> Fingerprint {
+  var before = Set<u8>(), after = Set<u8>()
+  for at in 1..@bytes.size {
+    if is_mark(@bytes[at]) { before.add(@bytes[at - 1]) }
+    if is_mark(@bytes[at - 1]) { after.add(@bytes[at]) }
+  }
+
+  var fingerprint = Fingerprint.of(@bytes)
+  for first in before {
+    for second in after { fingerprint.add_pair(first, second) }
+  }
+
+  fingerprint
+}
 
 // Whether some values give a text that has the query in it.
 pub fn Outline.has(self, query: Query) -> Bool { @has_given(query, Given()) }
@@ -119,7 +139,7 @@ fn Outline.ends_of(self, section: Section, earlier_ends: [Size], given: Given) -
   var ends = List<Size>(), open = List<OpenChoice>(), progress = section.start
   var next_choice = 0, next_earlier = 0
   for at, byte in @bytes {
-    if byte < choice_start {
+    if not is_mark(byte) {
       progress = section.after(progress, byte)
       if section.is_complete(progress) { ends.push(at) }
       if earlier_ends.get(next_earlier) == at {

@@ -1,5 +1,6 @@
 // What was typed into the search box, made ready to be matched a byte at a time.
 import text_search
+import ./fingerprints { Fingerprint }
 
 // Removes what a search ignores: case, accents, and the kind and number of spaces. A space at
 // either end is kept, since it may separate this from the words around it.
@@ -23,7 +24,11 @@ pub type Progress = u64
 // A long query is cut into sections, so that the progress through each fits in one number.
 const section_size = 63
 
-pub type Query { pub readonly text: Text, pub readonly sections: List<Section> }
+pub type Query {
+  pub readonly text: Text,
+  pub readonly fingerprint: Fingerprint,
+  pub readonly sections: List<Section>,
+}
 
 pub type Section {
   reaches: [Progress; 256],  // For each byte, the bits that it can move a match on to.
@@ -39,7 +44,7 @@ pub fn Query.new(typed: Str) -> Query {
     sections.push(Section(bytes, is_first: sections.is_empty()))
   }
 
-  Query { text, sections }
+  Query { fingerprint: Fingerprint.of(text.bytes), text, sections }
 }
 
 fn Section.new(bytes: [u8], is_first: Bool) -> Section {

@@ -2,6 +2,7 @@
 import ./catalog { Catalog, LanguageId }
 import ./comparison { Comparison }
 import ./filling
+import ./fingerprints { Fingerprint }
 import ./outlines { Outline }
 import ./queries { Query }
 import ./reading { Piece }
@@ -9,7 +10,7 @@ import ./syntax { Placeholder }
 
 pub type Wording {
   fixed: List<u8>,  // A line for the key, each placeholder, and each text that never varies.
-  varying: List<Outline>,
+  varying: List<(Fingerprint, Outline)>,
 }
 
 pub fn Wording.new(catalog: Catalog, compared: Comparison) -> Wording {
@@ -22,12 +23,18 @@ pub fn Wording.new(catalog: Catalog, compared: Comparison) -> Wording {
     if outline.varies() { varying.add(outline) } else { lines.add(outline.bytes) }
   }
 
-  Wording { fixed: lines.keys().join("\n"), varying: varying.keys() }
+  Wording {
+    fixed: lines.keys().join("\n"),
+    varying: varying.map(outline => (outline.fingerprint(), copy outline)),
+  }
 }
 
 // A query has no line breaks, so it can't run from one text into the next.
 pub fn Wording.has(self, query: Query) -> Bool {
-  @fixed.contains(query.text) or @varying.any(outline => outline.has(query))
+  @fixed.contains(query.text)
+    or @varying.any(
+      ((fingerprint, outline)) => fingerprint.covers(query.fingerprint) and outline.has(query)
+    )
 }
 
 data Outliner { catalog: read Catalog, compared: read Comparison }
