@@ -17,9 +17,15 @@ pub data Item { filter: Filter, count: Size }
 
 pub fn Menu.new(topic: Topic, current: Filter, catalog: Catalog, entries: [Entry]) -> Menu {
   offered = alternatives(topic, current, catalog, entries)
+
+  // The items all have the same wording, and that's the slow part, so it's only searched for once.
+  found = Set.of(Filter { wording: current.wording }.apply(entries))
   Menu {
     topic,
-    items: offered.map(filter => Item { filter, count: filter.apply(entries).size }),
+    items: offered.map(filter => Item {
+      filter,
+      count: Filter { ..filter, wording: "" }.apply(entries).count(at => found.has(at)),
+    }),
     selected: offered.find(current) else panic("the current choice came from this menu"),
   }
 }
