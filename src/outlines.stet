@@ -85,6 +85,7 @@ fn Outline.has_given(self, query: Query, given: Given) -> Bool {
   for name, count in @repeated_names() {
     if given.has(name) { continue }
     if try_values(name, count, edit settled, trial => @may_have(query, trial)) { continue }
+    if settled.size == given.size + 1 { return false }  // This name was the first already.
 
     var restarted = copy given
     return try_values(name, count, edit restarted, trial => @has_given(query, trial))
@@ -117,8 +118,8 @@ fn Outline.repeated_names(self) -> Map<Size, Size> {
 // misses a match, and is exact once all the repeated names are given.
 fn Outline.may_have(self, query: Query, given: Given) -> Bool {
   var ends = List<Size>()
-  for section in query.sections {
-    ends = @ends_of(section, ends, given)
+  for at, section in query.sections {
+    ends = @ends_of(section, ends, given, stops_at_first: at == query.sections.size - 1)
     if ends.is_empty() { return false }
   }
 
@@ -135,13 +136,23 @@ fn OpenChoice.entering(self) -> Progress {
 }
 
 // Returns where a section can end, if the one before it can end at `earlier_ends`.
-fn Outline.ends_of(self, section: Section, earlier_ends: [Size], given: Given) -> List<Size> {
+fn Outline.ends_of(
+  self,
+  section: Section,
+  earlier_ends: [Size],
+  given: Given,
+  stops_at_first: Bool,
+) -> List<Size> {
   var ends = List<Size>(), open = List<OpenChoice>(), progress = section.start
   var next_choice = 0, next_earlier = 0
   for at, byte in @bytes {
     if not is_mark(byte) {
       progress = section.after(progress, byte)
-      if section.is_complete(progress) { ends.push(at) }
+      if section.is_complete(progress) {
+        ends.push(at)
+        if stops_at_first { break }
+      }
+
       if earlier_ends.get(next_earlier) == at {
         progress |= 1  // None of this section is matched yet, but it may begin here.
         next_earlier += 1
