@@ -134,3 +134,24 @@ test "a letter's start and end have to agree, however many ways there are to ski
   expect search([line], each("du din", "punkt3 punkt39 dere avsnitt3 deres")) == "a"
   expect search([line], each("du deres", "punkt3 du avsnitt4")) == ""
 }
+
+test "dozens of paragraphs that each nearly match are ruled out one by one" {
+  paragraphs = List
+    .filled_by(40, i => {
+      "\{p{i}, select, x \{\{n{i}, plural, one \{# dag } other \{# dager }}} other \{}}"
+    })
+    .join("")
+  line = "nb a=Hei {paragraphs.repeat(each(1, 2))}hilsen"
+  expect search([line], each("1 dag 2 dager", "2 dager hilsen")) == "a"
+  expect search([line], each("1 dager", "1 dager hilsen", "hei 1 dager hilsen")) == ""
+}
+
+test "paragraphs that each depend on two names are ruled out one by one too" {
+  paragraphs = List
+    .filled_by(30, i => {
+      "\{p{i}, select, x \{\{q{i}, select, x \{ja } other \{}}} other \{}}"
+    })
+    .join("")
+  line = "nb a={paragraphs}og {paragraphs}slutt"
+  expect search([line], "ja og ja slutt") == "a" and search([line], "ja og slutt") == ""
+}

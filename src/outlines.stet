@@ -7,7 +7,8 @@ import ./queries { Progress, Query, Section }
 // because each key that's typed has to read all of them.
 pub type Outline {
   pub readonly bytes: List<u8> = [],
-  choices: List<Choice> = [],  // One for each `choice_start`.
+  choices: List<Choice> = [],
+  branch_count: Size = 0,
 }
 
 // UTF-8 has none of these bytes, so nothing that's typed can match them.
@@ -18,11 +19,9 @@ const choice_end: u8 = 0xff
 
 fn is_mark(byte: u8) -> Bool { byte >= choice_start }
 
-// `picks` has the branch for each of the name's values.
+// `picks` has the branch for each of the name's values. An outline's branches are all numbered in
+// the order that they start.
 data Choice { name: Size, picks: List<Size> }
-
-// The names that have been given a value, and its position in their choices' `picks`.
-type Given = Map<Size, Size>
 
 pub fn Outline.new() -> Outline { Outline {} }
 
@@ -42,15 +41,20 @@ pub fn Outline.add_choice(
   picks: [Size],
   add_branch: fn(edit Outline, Size),
 ) {
-  used = Set.of(picks).keys()
-  positions: List<Size> = picks.map(pick => used.find(pick) else panic("it has every pick"))
-  @choices.push(Choice { name, picks: positions })
-  for at, branch in used {
-    @bytes.push(if at == 0 { choice_start } else { next_branch })
-    add_branch(edit self, branch)
+  var numbers = Map<Size, Size>()
+  for pick in picks {
+    if numbers.has(pick) { continue }
+    @bytes.push(if numbers.is_empty() { choice_start } else { next_branch })
+    numbers[pick] = @branch_count
+    @branch_count += 1
+    add_branch(edit self, pick)
   }
 
   @bytes.push(choice_end)
+  @choices.push(Choice {
+    name,
+    picks: picks.map(pick => numbers.get(pick) else panic("it was added")),
+  })
 }
 
 pub fn Outline.varies(self) -> Bool { not @choices.is_empty() }
@@ -72,79 +76,129 @@ pub fn Outline.fingerprint(self) -> Fingerprint {
   fingerprint
 }
 
+// The matches that may go into each branch, for each of a query's sections in turn.
+type Gates = List<Progress>
+
+// A name that several choices look at, so that they have to agree on its value.
+data Name { id: Size, value_count: Size }
+
 // Whether some values give a text that has the query in it.
-pub fn Outline.has(self, query: Query) -> Bool { @has_given(query, Given()) }
+pub fn Outline.has(self, query: Query) -> Bool {
+  var gates = List.filled(query.sections.size * @branch_count, Progress.max_value())
+  @may_have(query, edit gates) and @can_agree(query, gates, @repeated_names())
+}
 
-// Gives each repeated name the first value that leaves a match possible. If a name has none, this
-// starts again with that name. Backing up a name at a time would instead try every combination of
-// the paragraphs between two choices that disagree.
-fn Outline.has_given(self, query: Query, given: Given) -> Bool {
-  if not @may_have(query, given) { return false }
+fn Outline.repeated_names(self) -> List<Name> {
+  var seen = Set<Size>(), repeated = Set<Name>()
+  for choice in @choices {
+    if not seen.add(choice.name) {
+      repeated.add(Name { id: choice.name, value_count: choice.picks.size })
+    }
+  }
 
-  var settled = copy given
-  for name, count in @repeated_names() {
-    if given.has(name) { continue }
-    if try_values(name, count, edit settled, trial => @may_have(query, trial)) { continue }
-    if settled.size == given.size + 1 { return false }  // This name was the first already.
+  repeated.keys()
+}
 
-    var restarted = copy given
-    return try_values(name, count, edit restarted, trial => @has_given(query, trial))
+// Whether the names can be given values that keep a match, when the gates are known to allow one.
+// Each gets the first value that will do. If one has none, this starts again with that name, since
+// backing up a name at a time would try every combination of the paragraphs in between.
+fn Outline.can_agree(self, query: Query, gates: Gates, names: [Name]) -> Bool {
+  var settled = copy gates
+  for at, name in names {
+    if @first_value(query, settled, name, _ => true) is some(left) {
+      settled = left
+      continue
+    }
+
+    if at == 0 { return false }
+    others = names.filter(other => other != name)
+
+    // If this shuts anything, try again before splitting on the name. Otherwise each paragraph that
+    // nearly matches would double the work.
+    var narrowed = @narrowed(query, gates, name, others)
+    if narrowed != gates {
+      return @may_have(query, edit narrowed) and @can_agree(query, narrowed, names)
+    }
+
+    return @first_value(query, gates, name, left => @can_agree(query, left, others)) is not none
   }
 
   true
 }
 
-// Gives a name each of its values, until one passes.
-fn try_values(name: Size, count: Size, edit given: Given, passes: fn(Given) -> Bool) -> Bool {
-  for value in 0..count {
-    given[name] = value
-    if passes(given) { return true }
+// Returns the gates for the first value that may keep a match, and that `accepts` too.
+fn Outline.first_value(
+  self,
+  query: Query,
+  gates: Gates,
+  name: Name,
+  accepts: fn(Gates) -> Bool,
+) -> Gates? {
+  for value in 0..name.value_count {
+    var left = @given(gates, name, value)
+    if @may_have(query, edit left) and accepts(left) { return left }
   }
 
-  false
+  none
 }
 
-// Returns the names that several choices have to agree on, and how many values each has.
-fn Outline.repeated_names(self) -> Map<Size, Size> {
-  var seen = Set<Size>(), repeated = Map<Size, Size>()
+// Shuts out the matches that no value of `name` allows, alone or with any one of `others`.
+fn Outline.narrowed(self, query: Query, gates: Gates, name: Name, others: [Name]) -> Gates {
+  var needed = List.filled(gates.size, Progress(0))
+  for value in 0..name.value_count {
+    var left = @given(gates, name, value)
+    if not @may_have(query, edit left, reads_all: true) { continue }
+    for other in others { left = @narrowed(query, left, other, []) }
+    for at, gate in left { needed[at] |= gate }
+  }
+
+  needed
+}
+
+// Shuts the branches that this value doesn't pick.
+fn Outline.given(self, gates: Gates, name: Name, value: Size) -> Gates {
+  var left = copy gates
   for choice in @choices {
-    if not seen.add(choice.name) { repeated[choice.name] = choice.picks.size }
+    if choice.name != name.id { continue }
+    for branch in choice.picks {
+      if branch == choice.picks[value] { continue }
+      for at in branch..gates.size by @branch_count { left[at] = 0 }
+    }
   }
 
-  repeated
+  left
 }
 
-// A choice whose name isn't given takes any branch here, whatever the others took. So this never
-// misses a match, and is exact once all the repeated names are given.
-fn Outline.may_have(self, query: Query, given: Given) -> Bool {
+// A match may take any open branch here, whatever it took before. So this never misses one, and is
+// exact once the repeated names all have values. It narrows each gate that it gets to, so that only
+// the matches that came there are left.
+fn Outline.may_have(self, query: Query, edit gates: Gates, reads_all: Bool = false) -> Bool {
   var ends = List<Size>()
   for at, section in query.sections {
-    ends = @ends_of(section, ends, given, stops_at_first: at == query.sections.size - 1)
-    if ends.is_empty() { return false }
+    ends = @ends_of(
+      section,
+      ends,
+      edit gates[at * @branch_count..(at + 1) * @branch_count],
+      stops_at_first: at == query.sections.size - 1 and not reads_all,
+    )
   }
 
-  true
+  query.sections.is_empty() or not ends.is_empty()
 }
 
 // A choice that's being read, with the progress before it and after its branches so far.
-data OpenChoice { picked: Size?, branch: Size = 0, before: Progress, after: Progress = 0 }
-
-// Returns the progress at the start of the current branch. Nothing can match in one that isn't
-// taken.
-fn OpenChoice.entering(self) -> Progress {
-  if @picked is none or @picked == @branch { @before } else { 0 }
-}
+data OpenChoice { before: Progress, after: Progress }
 
 // Returns where a section can end, if the one before it can end at `earlier_ends`.
 fn Outline.ends_of(
   self,
   section: Section,
   earlier_ends: [Size],
-  given: Given,
+  edit gates: [Progress],
   stops_at_first: Bool,
 ) -> List<Size> {
   var ends = List<Size>(), open = List<OpenChoice>(), progress = section.start
-  var next_choice = 0, next_earlier = 0
+  var branch = 0, next_earlier = 0
   for at, byte in @bytes {
     if not is_mark(byte) {
       progress = section.after(progress, byte)
@@ -157,21 +211,19 @@ fn Outline.ends_of(
         progress |= 1  // None of this section is matched yet, but it may begin here.
         next_earlier += 1
       }
-    } else if byte == choice_start {
-      choice = @choices[next_choice]
-      next_choice += 1
-      picked = given.get(choice.name).map(value => choice.picks[value])
-      opened = OpenChoice { picked, before: progress }
-      progress = opened.entering()
-      open.push(opened)
-    } else if byte == next_branch {
-      edit inner = open[open.size - 1]
-      inner.after |= progress
-      inner.branch += 1
-      progress = inner.entering()
-    } else {
+    } else if byte == choice_end {
       closed = open.pop() else panic("a choice ends after it starts")
       progress |= closed.after
+    } else {
+      if byte == choice_start {
+        open.push(OpenChoice { before: progress, after: 0 })
+      } else {
+        open[open.size - 1].after |= progress
+      }
+
+      gates[branch] &= open[open.size - 1].before
+      progress = gates[branch]
+      branch += 1
     }
   }
 
