@@ -33,4 +33,4 @@ SPEC.md is a short brief, so these were decided without the owner.
 - Includes stop being followed after about 100,000 bytes or 1,000 levels, and choices nest at most 100 deep. Past those, the message is marked as broken.
 - A sample value is guessed from a placeholder's format or name, and is otherwise a first name. Dates, times, currencies and percentages are laid out the same way in every language, apart from the separators in numbers. Tags such as `<b>` are shown as they're written.
 - A search also finds keys and `{placeholder}` names, and ignores case, accents and the kind and number of spaces.
-- For a search, a placeholder's sample values are those above the open message's rows, and the stand-ins that are printed in them. Any other value can still pick branches, but a match can't touch the place where it's printed.
+- For a search, a placeholder's sample values are those above the open message's rows, and the stand-ins that are printed in them. Any other value can still pick branches, but a match can't touch the place where it's printed. That includes a count below a plural's offset.

@@ -73,6 +73,18 @@ fn Fork.probes(self) -> List<Value> {
   Set.of(values).keys()
 }
 
+// Returns counts that are less than the offset. They make poor samples, since # is then negative,
+// but their forms are those of the probes that are as far above it.
+pub fn Fork.values_below_offset(self) -> List<Value> {
+  if @choice.offset == 0 { return [] }
+  twice = 2 * Int(@choice.offset)
+  @probes().filter_map(value => match value {
+    :number(number) if @choice.offset < number <= twice => Value.number(twice - number)
+    :half_past(number) if number < twice => Value.half_past(twice - number - 1)
+    else => none
+  })
+}
+
 fn named_value(label: Label) -> Value? {
   match label {
     :exact(number) => :number(number)

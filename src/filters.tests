@@ -155,3 +155,11 @@ test "paragraphs that each depend on two names are ruled out one by one too" {
   line = "nb a={paragraphs}og {paragraphs}slutt"
   expect search([line], "ja og ja slutt") == "a" and search([line], "ja og slutt") == ""
 }
+
+test "a count below a plural's offset has its own combination of branches" {
+  lines = [
+    `nb a={n, plural, offset:1 =2 {Dere} other {Ingen}} {n, plural, offset:1 one {er} other {var}}`,
+  ]
+  expect search(lines, each("dere er", "ingen var", "ingen er")) == "a"
+  expect search(lines, "dere var") == ""
+}
