@@ -18,6 +18,8 @@ A search lists a message if the words that you type appear, in a row, in a text 
 
 The files can't say which names and numbers real readers have. So **a filled-in name, number or date matches only the sample values that the open message shows for that placeholder.** In the demo, `mor til 2 barn` is found and `mor til 7 barn` isn't. If a screenshot has other values, type the words before or after them.
 
+A search never gives up or guesses, so a contrived message can make it slow. That takes dozens of optional paragraphs that all have the typed words and all occur twice, and a search that spans both copies.
+
 ## Your files
 Give it a folder with a JSON file for each language, such as nb.json and en-GB.json. Keys may be flat or nested, and a key's first part is its screen. Texts are in ICU MessageFormat, and `{@key}` includes another message.
 

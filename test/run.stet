@@ -1,5 +1,5 @@
 // Types into the built program, PROGRAM, on a terminal of its own, and checks what it draws.
-// It finds the one mistake in a catalog as large as a big application's.
+// It finds the one mistake in a catalog as large as a big application's, and searches another.
 import exec
 import io
 import json
@@ -33,7 +33,27 @@ fn write_messages() {
   }
 }
 
-fn main() {
+// Every fourth message has two choices, and one more is a letter with sixty optional paragraphs.
+fn write_messages_to_search() {
+  io.remove_tree("texts")
+  io.make_folders("texts")
+  for tag in "nb nn en so pl uk de fr es sv".words() {
+    var texts = Map<Text, Text>()
+    for number in 1..20_000 {
+      choices = `{rolle, select, mor {mor} other {far}} til {n, plural, one {ett} other {#}} barn`
+      texts["screen{number % 50}.text{number}"] =
+        "Sak {number} ({tag}): {if number % 4 == 0 { choices } else { "mottatt" }}"
+    }
+
+    paragraphs =
+      List.filled_by(60, i => "\{p{i}, select, x \{Del {i} ({tag}). } other \{}}").join("")
+    texts["brev"] = "{paragraphs}Detaljer: {paragraphs}Hilsen oss"
+    io.save("texts/{tag}.json", json.encode(texts))
+  }
+}
+
+// Runs the program on texts/, and quits it after `use`.
+fn with_program<E>(use: fn(net.Conn, edit tui.Pane) fails E) {
   program = settings.program("PROGRAM") else panic("PROGRAM isn't set")
   options = exec.Start {
     input: :terminal,
@@ -43,18 +63,41 @@ fn main() {
     input_permit: exec.any_input(),
   }
 
-  write_messages()
   :started(child) = exec.start("{program} texts", options) else panic("it didn't start")
   terminal = Exec.stream(child, :input) else panic("it has no terminal")
   var screen = tui.Pane.new(80, 24, 0)
-  wait_for(terminal, edit screen, "10,000 of 10,000 messages")
-  terminal.add("p\x1b[B\r".bytes)
-  wait_for(terminal, edit screen, " 1 of 10,000 messages")
-  terminal.add("\r".bytes)
-  wait_for(terminal, edit screen, `Drops {sum} when n = 2`)
+  use(terminal, edit screen)
   terminal.add("q".bytes)
 
   // Read to the end, since it can't end while the terminal's buffer is full.
   while tasks.limit_waits(10s, () => terminal.next()) is not none {}
   if not exec.wait_for_end(child) is :exited(0) { panic("it didn't end cleanly") }
+}
+
+fn main() {
+  write_messages()
+  with_program((terminal, edit screen) => {
+    wait_for(terminal, edit screen, "10,000 of 10,000 messages")
+    terminal.add("p\x1b[B\r".bytes)
+    wait_for(terminal, edit screen, " 1 of 10,000 messages")
+    terminal.add("\r".bytes)
+    wait_for(terminal, edit screen, `Drops {sum} when n = 2`)
+  })
+
+  write_messages_to_search()
+  with_program((terminal, edit screen) => {
+    for (typed, count) in [
+      ("far til ett barn", "4,999"),
+      ("sak 19996 (sv): mor til 2 barn", "1"),
+      ("mor til 7 barn", "0"),
+      ("del 41 (uk). detaljer: del 41 (uk). hilsen", "1"),
+      ("del 41 (uk). detaljer: hilsen", "0"),
+    ] {
+      wait_for(terminal, edit screen, "20,000 of 20,000 messages")
+      terminal.add("/{typed}\r".bytes)
+      wait_for(terminal, edit screen, "Wording: {typed}")
+      wait_for(terminal, edit screen, " {count} of 20,000 messages")
+      terminal.add("c".bytes)
+    }
+  })
 }
