@@ -1,165 +1,157 @@
-// Checks comparisons of random catalogs against a slow model, which tries every combination of
-// values. The model has its own messages, fallbacks and plural rules.
-import random
-import ./catalog { Catalog, Translation }
-import ./comparison { Audience }
+// Checks comparisons of random catalogs against the slow model in worlds.tests, by trying every
+// combination of values.
+import random { Rng }
+import ./comparison { Version }
+import ./worlds { Gap, Node, Sight, Values, World, random_choice, random_include }
 
-// Each language falls back to the one before it.
-pub const tags: List<Text> = ["nb", "pl", "uk"]
-const key_count = 4
-
-pub type Node = words(Text) | value(Text) | include(Int) | choice(name: Text, Map<Text, List<Node>>)
-pub type World = List<Map<Int, List<Node>>>
-
-fn random_nodes(edit rng: random.Rng, key: Int, depth: Int) -> List<Node> {
+// No two phrases are the same, so each says which branch it's in.
+fn random_nodes(edit rng: Rng, key: Int, depth: Int) -> List<Node> {
   List.filled_by(rng.below(4), _ => match rng.below(if depth < 2 { 7 } else { 5 }) {
     0 | 1 => :value(["n", "sum", "navn"][rng.below(3)])
-    2 if key + 1 < key_count => :include(key + 1 + rng.below(key_count - key - 1))
-    5 => random_choice(edit rng, "n", ["=0", "=2", "one", "few", "many"], key, depth)
-    6 => random_choice(edit rng, "s", ["x", "y"], key, depth)
+    2 => random_include(edit rng, key)
+    5 | 6 => random_choice(edit rng, ["n", "s"][rng.below(2)], (edit inner) => {
+      random_nodes(edit inner, key, depth + 1)
+    })
     else => :words("w{rng.below(1_000_000_000)};")
   })
 }
 
-fn random_choice(edit rng: random.Rng, name: Str, labels: [Str], key: Int, depth: Int) -> Node {
-  var branches = Map<Text, List<Node>>()
-  branches["other"] = random_nodes(edit rng, key, depth + 1)
-  for label in labels {
-    if rng.below(2) == 0 { branches[label] = random_nodes(edit rng, key, depth + 1) }
-  }
-
-  :choice(name, branches)
-}
-
 fn random_world(seed: u32) -> World {
-  var rng = random.new(seed), world = List.filled(tags.size, Map<Int, List<Node>>())
-  for language in 0..tags.size {
-    for key in 0..key_count {
-      if language == 0 or rng.below(3) > 0 { world[language][key] = random_nodes(edit rng, key, 0) }
-    }
-  }
-
-  world
-}
-
-fn source_of(nodes: [Node]) -> Text {
-  nodes
-    .map(node => match node {
-      :words(words) => "{words}"
-      :value(name) => "\{{name}}"
-      :include(key) => "\{@{key}}"
-      :choice(name, branches) => {
-        written = branches.map((label, branch) => "{label} \{{source_of(branch)}}").join(" ")
-        "\{{name}, {if name == "n" { "plural" } else { "select" }}, {written}}"
-      }
-    })
-    .join("")
-}
-
-pub fn audience_of(world: World) -> Audience {
-  Audience(Catalog(List.filled_by(world.size, id => Translation {
-    tag: tags[id],
-    texts: Map.of_pairs(world[id].map((key, nodes) => ("{key}", source_of(nodes)))),
-    fallbacks: if id == 0 { [] } else { [id - 1] },
-  })))
-}
-
-fn form_of(language: Int, number: Str) -> Str {
-  n = number.to_int() else return "other"
-  is_teen = n / 10 % 10 == 1
-  if n == 1 or (language == 2 and n % 10 == 1 and not is_teen) { return "one" }
-  if language == 0 { return "other" }
-  if 2 <= n % 10 <= 4 and not is_teen { "few" } else { "many" }
-}
-
-pub fn label_for(language: Int, branches: Map<Text, List<Node>>, value: Str) -> Text {
-  for label in ["{value}", "={value}", "{form_of(language, value)}"] {
-    if branches.has(label) { return label }
-  }
-
-  "other"
+  var rng = random.new(seed)
+  worlds.random_world(edit rng, (edit inner, key) => random_nodes(edit inner, key, 0))
 }
 
 const numbers: List<Text> = List.filled_by(33, n => "{n}")
 
-type Seen { words: List<Text> = [], printed: Set<Text> = Set(), told: Set<Text> = Set() }
-data Visit { world: read World, reader: Int, n: Str, s: Str }
-
-fn Visit.message(self, key: Int, edit seen: Seen) {
-  var language = @reader
-  while not @world[language].has(key) { language -= 1 }
-  @nodes(@world[language].get(key) else panic("it has the key"), language, edit seen)
+fn all_values() -> List<Values> {
+  (numbers + ["1.5"]).flat_map(n => {
+    ["x", "y", "other"].map(s => Values.of_pairs([("n", n), ("s", s)]))
+  })
 }
 
-fn Visit.nodes(self, nodes: [Node], language: Int, edit seen: Seen) {
-  for node in nodes {
-    match node {
-      :words(words) => seen.words.push("{language}:{words}")
-      :value(name) => { seen.printed.add(name) }
-      :include(key) => @message(key, edit seen)
-      :choice(name, branches) => {
-        label = label_for(language, branches, if name == "n" { @n } else { @s })
-        if name == "n" and numbers.count(n => label_for(language, branches, n) == label) == 1 {
-          seen.told.add(name)
-        }
-
-        @nodes(branches.get(label) else panic("it has the label"), language, edit seen)
-      }
-    }
-  }
+fn phrases_in(sights: [Sight]) -> List<Text> {
+  sights.filter_map(sight => match sight {
+    :words(language, words) => "{language}:{words}"
+    :gap(gap) => gap.marking()
+    else => none
+  })
 }
 
-fn see(world: World, reader: Int, n: Str, s: Str) -> Seen {
-  var seen = Seen {}
-  Visit { world, reader, n, s }.message(0, edit seen)
-  seen
+fn names_in(sights: [Sight]) -> Set<Text> {
+  Set.of(sights.filter_map(sight => match sight {
+    :value(_, name) => name
+    :choice(_, choice, _) => choice.name
+    else => none
+  }))
 }
 
-fn see_all(world: World, reader: Int) -> List<Seen> {
-  (numbers + ["1.5"]).flat_map(n => ["x", "y", "z"].map(s => see(world, reader, n, s)))
+fn prints(sights: [Sight], name: Str) -> Bool {
+  sights.any(sight => sight is :value(_, printed) and printed == name)
 }
 
-fn loses(original: Seen, translation: Seen, name: Str) -> Bool {
-  original.printed.has(name)
-    and not translation.printed.has(name)
-    and not translation.told.has(name)
+// Whether the reader gets a branch that just one value of the name picks.
+fn tells(world: World, sights: [Sight], name: Str) -> Bool {
+  sights.any(sight => {
+    :choice(language, choice, label) = sight else return false
+    tag = world.languages[language].tag
+    choice.name == name and numbers.count(n => choice.label_for(tag, n) == label) == 1
+  })
+}
+
+fn is_readable(world: World, reader: Int) -> Bool {
+  world.look_up(reader, 0) is some((_, :nodes(_)))
+}
+
+fn is_dropped(version: Version, name: Str) -> Bool {
+  version.problems.any(problem => problem is :dropped(lost, _) and lost == name)
 }
 
 test "samples show what the model does, and reach every phrase that any values reach" (seed: u32) {
   set_time_limit(120s)
   world = random_world(seed)
-  audience = audience_of(world)
+  audience = world.audience()
   compared = audience.compare("0")
-  for reader in 0..tags.size {
+  for reader in 0..world.languages.size {
     var reached = Set<Text>()
     for sample in compared.samples {
-      spans = compared.fill(audience.catalog, reader, sample).filter(span => span.kind is :words)
-      words = spans.flat_map(span => {
-        span.text.trim_suffix(";").split(';').map(word => "{span.language}:{word};")
+      phrases = compared.fill(audience.catalog, reader, sample).flat_map(span => match span.kind {
+        :words => span.text.trim_suffix(";").split(';').map(word => "{span.language}:{word};")
+        :gap => [copy span.text]
+        :value => []
       })
 
-      (n, s) = (sample.get("n")?.text() else "0", sample.get("s")?.text() else "z")
-      expect words == see(world, reader, n, s).words
-      reached.extend(words)
+      values = Values.of_pairs(sample.map((name, value) => (copy name, value.text())))
+      expect phrases == phrases_in(world.see(reader, values))
+      reached.extend(phrases)
     }
 
-    expect reached == Set.of(see_all(world, reader).flat_map(seen => seen.words))
+    expect reached == Set.of(all_values().flat_map(values => phrases_in(world.see(reader, values))))
   }
 }
 
-test "a placeholder is flagged as dropped exactly when some values lose it" (seed: u32) {
+test "a placeholder is flagged exactly when it's invented, or some values lose it" (seed: u32) {
   set_time_limit(120s)
   world = random_world(seed)
-  compared = audience_of(world).compare("0")
-  originals = see_all(world, 0)
+  compared = world.audience().compare("0")
+  original = List.filled_by(world.languages.size, id => is_readable(world, id)).find(true)
+  expect compared.original == original
+
   for reader, version in compared.versions {
-    translations = see_all(world, reader)
-    for name in ["n", "sum", "navn"] {
-      is_lost =
-        List.filled_by(originals.size, i => loses(originals[i], translations[i], name)).has(true)
-      is_gone = compared.versions[0].names.has(name) and not version.names.has(name)
-      is_flagged = version.problems.any(problem => problem is :dropped(lost, _) and lost == name)
-      expect is_flagged == (is_lost or is_gone)
+    base = if is_readable(world, reader) { original else reader } else { reader }
+    (wanted, given) = (names_in(world.see(base, none)), names_in(world.see(reader, none)))
+    pairs = all_values().map(values => (world.see(base, values), world.see(reader, values)))
+    for name in ["n", "s", "sum", "navn"] {
+      is_lost = pairs.any(((theirs, own)) => {
+        prints(theirs, name) and not prints(own, name) and not tells(world, own, name)
+      })
+
+      expect is_dropped(version, name) == (is_lost or (wanted.has(name) and not given.has(name)))
+      expect version.problems.has(:invented(name)) == (given.has(name) and not wanted.has(name))
     }
+  }
+}
+
+fn number_of(key: Str) -> Int { key.to_int() else panic("the keys are numbers") }
+
+test "every gap that a reader has is flagged, and a loop is a shortest full one" (seed: u32) {
+  set_time_limit(120s)
+  world = random_world(seed)
+  for reader, version in world.audience().compare("0").versions {
+    var flagged = Set<Gap>()
+    for problem in version.problems {
+      :gap(gap) = problem else continue
+      match gap {
+        :missing(key) => { flagged.add(:missing(number_of(key))) }
+        :broken(key, _, _) => { flagged.add(:broken(number_of(key))) }
+        :circular(steps) => {
+          keys = steps.map(key => number_of(key))
+          flagged.add(:circle(keys[0], keys[1]))
+          expect keys.last() == keys[0]
+            and world.distance(reader, keys[1], keys[0]) == keys.size - 2
+          for at in 1..keys.size { expect world.includes(reader, keys[at - 1]).has(keys[at]) }
+        }
+        :too_large => panic("the model's messages are small")
+      }
+    }
+
+    met = world.see(reader, none).filter_map(sight => if sight is :gap(gap) { gap } else { none })
+    expect flagged == Set.of(met)
+  }
+}
+
+test "a message is flagged exactly when it falls back, or has words of two languages" (seed: u32) {
+  set_time_limit(120s)
+  world = random_world(seed)
+  for reader, version in world.audience().compare("0").versions {
+    origin = world.look_up(reader, 0)?.0
+    expect version.kinds().has(:fallback) == (origin is some(id) and id != reader)
+
+    var languages = Set<Int>()
+    if origin == reader { languages.add(reader) }
+    for sight in world.see(reader, none) {
+      if sight is :words(language, _) { languages.add(language) }
+    }
+
+    expect version.kinds().has(:mixed) == (languages.size > 1)
   }
 }

@@ -1,0 +1,189 @@
+// Random catalogs, and a slow model of what their readers get. It has its own messages, fallbacks,
+// loops and plural rules, and must stay independent of the code.
+import random { Rng }
+import ./catalog { Catalog, Translation }
+import ./comparison { Audience }
+
+pub type Node = words(Text) | value(Text) | include(Int) | choice(Choice)
+pub data Choice { name: Text, branches: Map<Text, List<Node>> }
+pub type Message = nodes(List<Node>) | broken
+
+pub data Language { tag: Text, fallbacks: List<Int>, messages: Map<Int, Message> }
+pub data World { languages: List<Language> }
+
+// The value of each name that a choice may look at. No select has a branch for "other".
+pub type Values = Map<Text, Text>
+
+const tags: List<Text> = ["nb", "pl", "uk", "en"]
+
+// The keys are 0 up to this one, which no language has.
+const absent_key = 4
+
+// Fallbacks may branch, go in circles or name their own language.
+pub fn random_world(edit rng: Rng, random_nodes: fn(edit Rng, Int) -> List<Node>) -> World {
+  var languages = List<Language>()
+  for id, tag in tags {
+    var messages = Map<Int, Message>()
+    for key in 0..absent_key {
+      if rng.below(if id == 0 { 12 } else { 3 }) == 0 { continue }
+      messages[key] = if rng.below(20) == 0 { :broken } else { :nodes(random_nodes(edit rng, key)) }
+    }
+
+    fallbacks = List.filled_by(rng.below(3), _ => Int(rng.below(tags.size)))
+    languages.push(Language { tag, fallbacks, messages })
+  }
+
+  // The tests open message 0, so someone has to have it.
+  if not languages.any(language => language.messages.has(0)) {
+    languages[0].messages[0] = :nodes(random_nodes(edit rng, 0))
+  }
+
+  World { languages }
+}
+
+// Most includes go to a later key, since one that's part of a loop isn't followed.
+pub fn random_include(edit rng: Rng, key: Int) -> Node {
+  if rng.below(4) == 0 or key + 1 == absent_key { return :include(rng.below(absent_key + 1)) }
+  :include(key + 1 + rng.below(absent_key - key - 1))
+}
+
+pub fn random_choice(edit rng: Rng, name: Str, random_branch: fn(edit Rng) -> List<Node>) -> Node {
+  var branches = Map<Text, List<Node>>()
+  branches["other"] = random_branch(edit rng)
+  labels = if name == "n" { "=0 =2 one few many" } else { "x y" }
+  for label in labels.words() {
+    if rng.below(2) == 0 { branches[label] = random_branch(edit rng) }
+  }
+
+  :choice(Choice { name, branches })
+}
+
+fn source_of(nodes: [Node]) -> Text {
+  nodes
+    .map(node => match node {
+      :words(words) => "{words}"
+      :value(name) => "\{{name}}"
+      :include(key) => "\{@{key}}"
+      :choice(Choice { name, branches }) => {
+        written = branches.map((label, branch) => "{label} \{{source_of(branch)}}").join(" ")
+        "\{{name}, {if name == "n" { "plural" } else { "select" }}, {written}}"
+      }
+    })
+    .join("")
+}
+
+pub fn World.audience(self) -> Audience {
+  Audience(Catalog(@languages.map(language => Translation {
+    tag: language.tag,
+    texts: Map.of_pairs(language.messages.map((key, message) => {
+      ("{key}", if message is :nodes(nodes) { source_of(nodes) } else { "\{" })
+    })),
+    fallbacks: language.fallbacks.map(id => Size(id)),
+  })))
+}
+
+// Returns the message that a reader gets, and its language.
+pub fn World.look_up(self, reader: Int, key: Int) -> (Int, Message)? {
+  for start in [reader, 0] {
+    var round: List<Int> = [start]
+    for _ in @languages {
+      for id in round {
+        if @languages[id].messages.get(key) is some(message) { return (id, message) }
+      }
+
+      round = round.flat_map(id => @languages[id].fallbacks)
+    }
+  }
+
+  none
+}
+
+fn includes_in(nodes: [Node]) -> List<Int> {
+  nodes.flat_map(node => match node {
+    :include(key) => [key]
+    :choice(choice) => choice.branches.values().flat_map(includes_in)
+    :words(_) | :value(_) => []
+  })
+}
+
+pub fn World.includes(self, reader: Int, key: Int) -> List<Int> {
+  if @look_up(reader, key) is some((_, :nodes(nodes))) { includes_in(nodes) } else { [] }
+}
+
+// Returns the fewest includes that lead from one message to another, if any do.
+pub fn World.distance(self, reader: Int, start: Int, goal: Int) -> Int? {
+  var round = Set.of([start])
+  for steps in 0..absent_key {
+    if round.has(goal) { return steps }
+    round = Set.of(round.keys().flat_map(key => @includes(reader, key)))
+  }
+
+  none
+}
+
+fn form_of(tag: Str, number: Str) -> Str {
+  n = number.to_int() else return "other"
+  is_teen = n / 10 % 10 == 1
+  if n == 1 or (tag == "uk" and n % 10 == 1 and not is_teen) { return "one" }
+  if tag is "nb" | "en" { return "other" }
+  if 2 <= n % 10 <= 4 and not is_teen { "few" } else { "many" }
+}
+
+pub fn Choice.label_for(self, tag: Str, value: Str) -> Text {
+  for label in ["{value}", "={value}", "{form_of(tag, value)}"] {
+    if @branches.has(label) { return label }
+  }
+
+  "other"
+}
+
+// What a reader comes across, in order.
+pub type Sight =
+  | words(language: Int, Text)
+  | value(language: Int, name: Text)
+  | choice(language: Int, Choice, label: Text)
+  | gap(Gap)
+
+pub type Gap = missing(key: Int) | broken(key: Int) | circle(key: Int, next: Int)
+
+// Reads message 0. With no values, it goes through every branch.
+pub fn World.see(self, reader: Int, values: Values?) -> List<Sight> {
+  Visit { world: self, reader, values }.message(0)
+}
+
+data Visit { world: read World, reader: Int, values: Values? }
+
+fn Visit.message(self, key: Int) -> List<Sight> {
+  match @world.look_up(@reader, key) {
+    none => [:gap(:missing(key))]
+    some((_, :broken)) => [:gap(:broken(key))]
+    some((language, :nodes(nodes))) => @nodes(nodes, key, language)
+  }
+}
+
+fn Visit.nodes(self, nodes: [Node], key: Int, language: Int) -> List<Sight> {
+  nodes.flat_map(node => match node {
+    :words(words) => [Sight.words(language, words)]
+    :value(name) => [Sight.value(language, name)]
+    :include(next) if @world.distance(@reader, next, key) is none => @message(next)
+    :include(next) => [Sight.gap(:circle(key, next))]
+    :choice(choice) => @labels(choice, language).flat_map(label => {
+      branch = choice.branches.get(label) else panic("it has the label")
+      [Sight.choice(language, choice, label)] + @nodes(branch, key, language)
+    })
+  })
+}
+
+fn Visit.labels(self, choice: Choice, language: Int) -> List<Text> {
+  values = @values else return choice.branches.keys()
+  value = values.get(choice.name) else panic("every choice has a value")
+  [choice.label_for(@world.languages[language].tag, value)]
+}
+
+pub fn Gap.marking(self) -> Text {
+  match self {
+    :missing(key) => "‹missing {key}›"
+    :broken(key) => "‹broken {key}›"
+    :circle(_, _) => "‹loop›"
+  }
+}
