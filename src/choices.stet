@@ -97,13 +97,18 @@ fn named_value(label: Label) -> Value? {
   }
 }
 
+// Returns which way a value goes at each of these forks, which look at the same name.
+pub fn outcome_of(forks: [Fork], value: Value) -> List<(Size, Form)> {
+  forks.map(fork => (fork.pick(value), fork.form(value)))
+}
+
 // Returns one value for each way that these forks, which look at the same name, can go together.
 pub fn distinct_values(forks: [Fork]) -> List<Value> {
   is_count = forks.any(fork => fork.choice.kind is not :select)
   var by_outcome = Map<List<(Size, Form)>, Value>()
   for value in Set.of(forks.flat_map(fork => fork.probes())) {
     if is_count and value is :unlisted { continue }
-    outcome = forks.map(fork => (fork.pick(value), fork.form(value)))
+    outcome = outcome_of(forks, value)
     if not by_outcome.has(outcome) { by_outcome[outcome] = value }
   }
 

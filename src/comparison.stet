@@ -59,7 +59,7 @@ pub fn Audience.compare(self, key: Str) -> Comparison {
       versions[id].problems = placeholder_problems(space, versions[at], versions[id])
     }
 
-    versions[id].problems.append(own_problems(@catalog, versions[id].reading))
+    versions[id].problems.append(own_problems(@catalog, space, versions[id].reading))
   }
 
   Comparison {
@@ -143,12 +143,12 @@ fn when_dropped(space: Space, original: Version, translation: Version, name: Str
 }
 
 // The problems that a reading has whatever the original says.
-fn own_problems(catalog: Catalog, reading: Reading) -> List<Problem> {
+fn own_problems(catalog: Catalog, space: Space, reading: Reading) -> List<Problem> {
   var found = reading.gaps.map(gap => Problem.gap(gap))
   languages = languages_of(reading)
   if languages.size > 1 { found.push(:mixed(languages, reading.borrowed)) }
 
-  for problem in samples.forks_of(catalog, reading).flat_map(plural_problems) {
+  for problem in samples.forks_of(catalog, reading).flat_map(fork => plural_problems(space, fork)) {
     _ = found.push_unique(problem)
   }
 
@@ -170,12 +170,14 @@ fn languages_of(reading: Reading) -> List<LanguageId> {
   languages.keys()
 }
 
-fn plural_problems(fork: Fork) -> List<Problem> {
+fn plural_problems(space: Space, fork: Fork) -> List<Problem> {
   if fork.choice.kind is :select { return [] }
   if not fork.rules.is_known() { return [:unknown_rules] }
 
   name = fork.choice.name
-  fork.lacking_forms()
-      .map((form, value) => Problem.lacking_form(form, Map.of_pairs([(name, value)])))
-    + fork.unused_labels().map(label => Problem.unused_branch(name, label))
+  lacking = fork.lacking_forms().map((form, value) => {
+    Problem.lacking_form(form, Map.of_pairs([(name, space.equivalent(name, value))]))
+  })
+
+  lacking + fork.unused_labels().map(label => Problem.unused_branch(name, label))
 }

@@ -72,6 +72,13 @@ test "plural forms" {
     == ["This program doesn't know the language's plural rules"]
 }
 
+test "a lacking form has a row, even if another language's offset reorders the samples" {
+  lines = [`nb a={n, plural, offset:2 other {#}}`, `pl a={n, plural, one {#} many {#} other {#}}`]
+  compared = Audience(catalog_of(lines)).compare("a")
+  [:lacking_form(:few, when)] = compared.versions[1].problems else panic("it has that one problem")
+  expect compared.samples.has(when) and problems.describe_sample(when) == "n = 4"
+}
+
 test "a letter with many optional paragraphs needs few samples" {
   letter = List.filled_by(60, i => "\{s{i}" + `, select, x {{navn}} y {} other {}}`).join(" ")
   comparison = Audience(catalog_of(["nb a={letter}", "en a={letter}"])).compare("a")

@@ -83,6 +83,14 @@ pub fn Space.possible_values(self) -> Map<Text, List<Value>> {
   values
 }
 
+// Returns the sample value that goes the same way as one of a fork's own probes, at every choice.
+pub fn Space.equivalent(self, name: Str, probe: Value) -> Value {
+  forks = @telling_branches.keys().filter(fork => fork.choice.name == name)
+  outcome = choices.outcome_of(forks, probe)
+  @values_of(name).first_where(value => choices.outcome_of(forks, value) == outcome)
+    else panic("the space has a value for every probe's outcome")
+}
+
 // Returns each different choice that a reading has.
 pub fn forks_of(catalog: Catalog, reading: Reading) -> List<Fork> {
   var forks = Set<Fork>()
