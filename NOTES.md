@@ -7,6 +7,7 @@ SPEC.md is a short brief, so these were decided without the owner.
 - **Whose plural rules does a fallback follow?** Those of the language that it's written in, and not the reader's.
 - **Does empty text drop the original's placeholders?** Yes. It stays empty, and is flagged too, since the brief says "any translation".
 - **Can a search find the words that mark a gap?** Yes. No real reader sees `‹missing klage.rett›`, but an open message shows it as what they get, and it's how to find what includes a missing key.
+- **Can a count be below a plural's offset?** Yes, down to 0, so a branch that only such a count picks has a row and is checked for drops. But a message is rarely written for one, so it doesn't stop "you and one other" from telling the count, or make a plural lack a form. Counts are never negative.
 
 ## Rules that must always hold
 1. A reader gets a fallback only when their language lacks the message, and then from the nearest language that has it.
@@ -33,4 +34,4 @@ SPEC.md is a short brief, so these were decided without the owner.
 - Includes stop being followed after about 100,000 bytes or 1,000 levels, and choices nest at most 100 deep. Past those, the message is marked as broken.
 - A sample value is guessed from a placeholder's format or name, and is otherwise a first name. Dates, times, currencies and percentages are laid out the same way in every language, apart from the separators in numbers. Tags such as `<b>` are shown as they're written.
 - A search also finds keys and `{placeholder}` names, and ignores case, accents and the kind and number of spaces.
-- For a search, a placeholder's sample values are those above the open message's rows, and the stand-ins that are printed in them. Any other value can still pick branches, but a match can't touch the place where it's printed. That includes a count below a plural's offset.
+- For a search, a placeholder's sample values are those above the open message's rows, and the stand-ins that are printed in them. Any other value can still pick branches, but a match can't touch the place where it's printed.

@@ -60,7 +60,7 @@ pub fn Fork.pick(self, value: Value) -> Size {
     else panic("every choice has a branch called other")
 }
 
-// Returns values that between them pick every branch that can be picked, the most natural first.
+// Returns the values that a choice is written for, with the most natural first.
 fn Fork.probes(self) -> List<Value> {
   var values = @choice.labels.filter_map(named_value)
   if @choice.kind is :select { return values + [:unlisted] }
@@ -74,8 +74,8 @@ fn Fork.probes(self) -> List<Value> {
 }
 
 // Returns counts that are less than the offset. They make poor samples, since # is then negative,
-// but their forms are those of the probes that are as far above it.
-pub fn Fork.values_below_offset(self) -> List<Value> {
+// but may pick a branch that no probe does. Their forms are those of the probes as far above it.
+fn Fork.values_below_offset(self) -> List<Value> {
   if @choice.offset == 0 { return [] }
   twice = 2 * Int(@choice.offset)
   @probes().filter_map(value => match value {
@@ -106,7 +106,8 @@ pub fn outcome_of(forks: [Fork], value: Value) -> List<(Size, Form)> {
 pub fn distinct_values(forks: [Fork]) -> List<Value> {
   is_count = forks.any(fork => fork.choice.kind is not :select)
   var by_outcome = Map<List<(Size, Form)>, Value>()
-  for value in Set.of(forks.flat_map(fork => fork.probes())) {
+  tried = forks.flat_map(fork => fork.probes()) + forks.flat_map(fork => fork.values_below_offset())
+  for value in Set.of(tried) {
     if is_count and value is :unlisted { continue }
     outcome = outcome_of(forks, value)
     if not by_outcome.has(outcome) { by_outcome[outcome] = value }
@@ -128,7 +129,8 @@ pub fn Fork.telling_branches(self) -> List<Bool> {
 
 // Returns the labels that no value picks.
 pub fn Fork.unused_labels(self) -> List<Label> {
-  used = Set.of(@probes().map(value => @choice.labels[@pick(value)]))
+  tried = @probes() + @values_below_offset()
+  used = Set.of(tried.map(value => @choice.labels[@pick(value)]))
   @choice.labels.filter(label => not used.has(label))
 }
 

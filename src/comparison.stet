@@ -66,7 +66,7 @@ pub fn Audience.compare(self, key: Str) -> Comparison {
     key,
     original,
     samples: space.cover(worth_showing(versions)),
-    values: space.possible_values(),
+    values: space.values,
     names: Set.of(versions.flat_map(version => version.names)).keys(),
     versions,
   }

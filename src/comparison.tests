@@ -79,6 +79,18 @@ test "a lacking form has a row, even if another language's offset reorders the s
   expect compared.samples.has(when) and problems.describe_sample(when) == "n = 4"
 }
 
+test "a branch that only a count below the offset picks has a row, and its drops are flagged" {
+  lines = [`nb a={sum}`, `en a={n, plural, offset:1 =2 {{sum}} one {Nothing} other {{sum}}}`]
+  expect problems_of(lines) == [`Drops {sum} when n = 0`, `Invents {n}`]
+  expect Audience(catalog_of(lines)).compare("a").samples.map(problems.describe_sample)
+    == ["n = 2", "n = 3", "n = 0"]
+}
+
+test "a count below the offset has no row if it only goes where others do" {
+  compared = Audience(catalog_of([`nb a={n, plural, offset:1 one {Én} other {#}}`])).compare("a")
+  expect compared.samples.map(problems.describe_sample) == ["n = 2", "n = 3"]
+}
+
 test "a letter with many optional paragraphs needs few samples" {
   letter = List.filled_by(60, i => "\{s{i}" + `, select, x {{navn}} y {} other {}}`).join(" ")
   comparison = Audience(catalog_of(["nb a={letter}", "en a={letter}"])).compare("a")

@@ -4,12 +4,14 @@ import random { Rng }
 import ./comparison { Version }
 import ./worlds { Gap, Node, Sight, Values, World, random_choice, random_include }
 
+const names: List<Text> = ["n", "m", "s", "sum", "navn"]
+
 // No two phrases are the same, so each says which branch it's in.
 fn random_nodes(edit rng: Rng, key: Int, depth: Int) -> List<Node> {
   List.filled_by(rng.below(4), _ => match rng.below(if depth < 2 { 7 } else { 5 }) {
-    0 | 1 => :value(["n", "sum", "navn"][rng.below(3)])
+    0 | 1 => :value(names[rng.below(names.size)])
     2 => random_include(edit rng, key)
-    5 | 6 => random_choice(edit rng, ["n", "s"][rng.below(2)], (edit inner) => {
+    5 | 6 => random_choice(edit rng, ["n", "n", "m", "s"][rng.below(4)], (edit inner) => {
       random_nodes(edit inner, key, depth + 1)
     })
     else => :words("w{rng.below(1_000_000_000)};")
@@ -19,14 +21,6 @@ fn random_nodes(edit rng: Rng, key: Int, depth: Int) -> List<Node> {
 fn random_world(seed: u32) -> World {
   var rng = random.new(seed)
   worlds.random_world(edit rng, (edit inner, key) => random_nodes(edit inner, key, 0))
-}
-
-const numbers: List<Text> = List.filled_by(33, n => "{n}")
-
-fn all_values() -> List<Values> {
-  (numbers + ["1.5"]).flat_map(n => {
-    ["x", "y", "other"].map(s => Values.of_pairs([("n", n), ("s", s)]))
-  })
 }
 
 fn phrases_in(sights: [Sight]) -> List<Text> {
@@ -53,8 +47,7 @@ fn prints(sights: [Sight], name: Str) -> Bool {
 fn tells(world: World, sights: [Sight], name: Str) -> Bool {
   sights.any(sight => {
     :choice(language, choice, label) = sight else return false
-    tag = world.languages[language].tag
-    choice.name == name and numbers.count(n => choice.label_for(tag, n) == label) == 1
+    choice.name == name and choice.is_told_by(world.languages[language].tag, label)
   })
 }
 
@@ -71,6 +64,7 @@ test "samples show what the model does, and reach every phrase that any values r
   world = random_world(seed)
   audience = world.audience()
   compared = audience.compare("0")
+  all_values = world.all_values()
   for reader in 0..world.languages.size {
     var reached = Set<Text>()
     for sample in compared.samples {
@@ -85,7 +79,7 @@ test "samples show what the model does, and reach every phrase that any values r
       reached.extend(phrases)
     }
 
-    expect reached == Set.of(all_values().flat_map(values => phrases_in(world.see(reader, values))))
+    expect reached == Set.of(all_values.flat_map(values => phrases_in(world.see(reader, values))))
   }
 }
 
@@ -96,11 +90,12 @@ test "a placeholder is flagged exactly when it's invented, or some values lose i
   original = List.filled_by(world.languages.size, id => is_readable(world, id)).find(true)
   expect compared.original == original
 
+  all_values = world.all_values()
   for reader, version in compared.versions {
     base = if is_readable(world, reader) { original else reader } else { reader }
     (wanted, given) = (names_in(world.see(base, none)), names_in(world.see(reader, none)))
-    pairs = all_values().map(values => (world.see(base, values), world.see(reader, values)))
-    for name in ["n", "s", "sum", "navn"] {
+    pairs = all_values.map(values => (world.see(base, values), world.see(reader, values)))
+    for name in names {
       is_lost = pairs.any(((theirs, own)) => {
         prints(theirs, name) and not prints(own, name) and not tells(world, own, name)
       })
@@ -153,5 +148,24 @@ test "a message is flagged exactly when it falls back, or has words of two langu
     }
 
     expect version.kinds().has(:mixed) == (languages.size > 1)
+  }
+}
+
+test "a plural's branch is called unused exactly when no number picks it" (seed: u32) {
+  set_time_limit(120s)
+  world = random_world(seed)
+  for reader, version in world.audience().compare("0").versions {
+    unused = world.see(reader, none).filter_map(sight => {
+      :choice(language, choice, label) = sight else return none
+      tag = world.languages[language].tag
+      is_picked = worlds.values_for(choice.name).any(value => choice.label_for(tag, value) == label)
+      if is_picked { none } else { "{choice.name} {label}" }
+    })
+
+    flagged = version.problems.filter_map(problem => {
+      if problem is :unused_branch(name, label) { "{name} {label}" } else { none }
+    })
+
+    expect Set.of(flagged) == Set.of(unused)
   }
 }

@@ -58,8 +58,8 @@ pub fn Route.conveys(self, name: Str) -> Bool { @printed.has(name) or @implied =
 
 // The values that are worth trying for one message.
 pub type Space {
-  values: Map<Text, List<Value>>,
-  telling_branches: Map<Fork, List<Bool>>,  // Slow to work out, and includes may repeat a fork.
+  pub readonly values: Map<Text, List<Value>>,  // Enough to reach every combination of branches.
+  telling_branches: Map<Fork, List<Bool>>,      // Slow to work out, and includes may repeat a fork.
 }
 
 pub fn Space.new(catalog: Catalog, readings: [Reading]) -> Space {
@@ -70,17 +70,6 @@ pub fn Space.new(catalog: Catalog, readings: [Reading]) -> Space {
   }
 
   Space { values, telling_branches: Map.of(forks, fork => (fork, fork.telling_branches())) }
-}
-
-// Returns enough values to reach every combination of branches, whether or not they'd make samples.
-pub fn Space.possible_values(self) -> Map<Text, List<Value>> {
-  var values = copy @values
-  for fork, _ in @telling_branches {
-    edit own = values.get(fork.choice.name) else panic("every fork has values")
-    for value in fork.values_below_offset() { _ = own.push_unique(value) }
-  }
-
-  values
 }
 
 // Returns the sample value that goes the same way as one of a fork's own probes, at every choice.

@@ -8,35 +8,18 @@ import ./filters { Filter }
 import ./overview
 import ./worlds { Node, Values, World, random_choice, random_include, random_world }
 
-const selects: List<Text> = ["s", "t", "u"]
 const phrases: List<Text> = ["a", "b ", " É", " ", "A  b", "\ne\u{a0}", "ab", "1", "a b ".repeat(9)]
-
-// These go every way that a plural can in the model's languages.
-const numbers: List<Text> = ["0", "1", "2", "3", "5", "21", "1.5"]
 
 fn random_nodes(edit rng: Rng, key: Int, depth: Int) -> List<Node> {
   count = rng.below(if depth == 0 { 7 } else { 3 })
   List.filled_by(count, _ => match rng.below(if depth < 2 { 10 } else { 6 }) {
-    0 => :value(["n", "n", "s", "navn"][rng.below(4)])
+    0 => :value(["n", "n", "m", "s", "navn"][rng.below(5)])
     1 => random_include(edit rng, key)
-    6..=9 => random_choice(edit rng, ["n", "s", "t", "u"][rng.below(4)], (edit inner) => {
+    6..=9 => random_choice(edit rng, ["n", "m", "s", "t", "u"][rng.below(5)], (edit inner) => {
       random_nodes(edit inner, key, depth + 1)
     })
     else => :words(phrases[rng.below(phrases.size)])
   })
-}
-
-fn all_values() -> List<Values> {
-  var all = numbers.map(n => Values.of_pairs([("n", n)]))
-  for name in selects {
-    all = all.flat_map(values => ["x", "y", "other"].map(word => {
-      var more = copy values
-      more[name] = word
-      more
-    }))
-  }
-
-  all
 }
 
 // What the open message shows: the values above its rows, and the stand-ins that are in them.
@@ -49,7 +32,7 @@ fn shown_by(compared: Comparison, catalog: Catalog) -> Shown {
     for reader in 0..compared.versions.size {
       row = filling.plain_text(compared.fill(catalog, reader, sample))
       for at, name in compared.names {
-        person = ["Kari", "Ola", "Amina", "Piotr", "Máret"][at]
+        person = ["Kari", "Ola", "Amina", "Piotr", "Máret", "Yusuf"][at]
         if row.contains(person) { shown.stand_ins[name] = person }
       }
     }
@@ -115,7 +98,7 @@ test "a search lists a message exactly when some reader can get the words" (seed
   shown = shown_by(compared, audience.catalog)
 
   var written = Set<Text>()
-  for values in all_values() {
+  for values in world.all_values(shown.values) {
     for reader in 0..world.languages.size { written.add(shown.written(world, reader, values)) }
   }
 

@@ -5,7 +5,7 @@ import ./catalog { Catalog, Translation }
 import ./comparison { Audience }
 
 pub type Node = words(Text) | value(Text) | include(Int) | choice(Choice)
-pub data Choice { name: Text, branches: Map<Text, List<Node>> }
+pub data Choice { name: Text, kind: Text, offset: Int, branches: Map<Text, List<Node>> }
 pub type Message = nodes(List<Node>) | broken
 
 pub data Language { tag: Text, fallbacks: List<Int>, messages: Map<Int, Message> }
@@ -15,6 +15,10 @@ pub data World { languages: List<Language> }
 pub type Values = Map<Text, Text>
 
 const tags: List<Text> = ["nb", "pl", "uk", "en"]
+
+// Plurals and ordinals look at these names, and selects look at the others.
+const counts: List<Text> = ["n", "m"]
+const numbers: List<Text> = List.filled_by(40, n => "{n}") + ["0.5", "1.5", "2.5", "3.5"]
 
 // The keys are 0 up to this one, which no language has.
 const absent_key = 4
@@ -48,14 +52,20 @@ pub fn random_include(edit rng: Rng, key: Int) -> Node {
 }
 
 pub fn random_choice(edit rng: Rng, name: Str, random_branch: fn(edit Rng) -> List<Node>) -> Node {
+  is_count = counts.has(name)
   var branches = Map<Text, List<Node>>()
   branches["other"] = random_branch(edit rng)
-  labels = if name == "n" { "=0 =2 one few many" } else { "x y" }
+  labels = if is_count { "={rng.below(2)} ={2 + rng.below(2)} one two few many" } else { "x y" }
   for label in labels.words() {
     if rng.below(2) == 0 { branches[label] = random_branch(edit rng) }
   }
 
-  :choice(Choice { name, branches })
+  if not is_count {
+    return :choice(Choice { name, kind: "select", offset: 0, branches })
+  }
+
+  kind = ["plural", "plural", "selectordinal"][rng.below(3)]
+  :choice(Choice { name, kind, offset: [0, 0, 1, 2][rng.below(4)], branches })
 }
 
 fn source_of(nodes: [Node]) -> Text {
@@ -64,9 +74,9 @@ fn source_of(nodes: [Node]) -> Text {
       :words(words) => "{words}"
       :value(name) => "\{{name}}"
       :include(key) => "\{@{key}}"
-      :choice(Choice { name, branches }) => {
+      :choice(Choice { name, kind, offset, branches }) => {
         written = branches.map((label, branch) => "{label} \{{source_of(branch)}}").join(" ")
-        "\{{name}, {if name == "n" { "plural" } else { "select" }}, {written}}"
+        "\{{name}, {kind}, {if offset > 0 { "offset:{offset} " } else { "" }}{written}}"
       }
     })
     .join("")
@@ -121,20 +131,46 @@ pub fn World.distance(self, reader: Int, start: Int, goal: Int) -> Int? {
   none
 }
 
-fn form_of(tag: Str, number: Str) -> Str {
-  n = number.to_int() else return "other"
+fn plural_form(tag: Str, n: Int) -> Str {
   is_teen = n / 10 % 10 == 1
   if n == 1 or (tag == "uk" and n % 10 == 1 and not is_teen) { return "one" }
   if tag is "nb" | "en" { return "other" }
   if 2 <= n % 10 <= 4 and not is_teen { "few" } else { "many" }
 }
 
+fn ordinal_form(tag: Str, n: Int) -> Str {
+  if n / 10 % 10 == 1 { return "other" }
+  match (tag, n % 10) {
+    ("en", 1) => "one"
+    ("en", 2) => "two"
+    ("en" | "uk", 3) => "few"
+    else => "other"
+  }
+}
+
+fn Choice.form_of(self, tag: Str, value: Str) -> Str {
+  number = value.to_int() else return "other"
+  n = (number - @offset).abs()
+  if @kind == "plural" { plural_form(tag, n) } else { ordinal_form(tag, n) }
+}
+
 pub fn Choice.label_for(self, tag: Str, value: Str) -> Text {
-  for label in ["{value}", "={value}", "{form_of(tag, value)}"] {
+  for label in ["{value}", "={value}", "{@form_of(tag, value)}"] {
     if @branches.has(label) { return label }
   }
 
   "other"
+}
+
+pub fn values_for(name: Str) -> List<Text> {
+  if counts.has(name) { numbers } else { ["x", "y", "other"] }
+}
+
+// Whether getting this branch tells a reader the value.
+pub fn Choice.is_told_by(self, tag: Str, label: Str) -> Bool {
+  if @kind == "select" { return label != "other" }
+  usual = numbers.filter(n => n.to_int() is some(whole) and (whole >= @offset or label == "={n}"))
+  usual.count(n => @label_for(tag, n) == label) == 1
 }
 
 // What a reader comes across, in order.
@@ -149,6 +185,34 @@ pub type Gap = missing(key: Int) | broken(key: Int) | circle(key: Int, next: Int
 // Reads message 0. With no values, it goes through every branch.
 pub fn World.see(self, reader: Int, values: Values?) -> List<Sight> {
   Visit { world: self, reader, values }.message(0)
+}
+
+// Returns every combination of values. Of those that pick the same branches everywhere, it only
+// takes the first, and any that are `kept`.
+pub fn World.all_values(self, kept: Set<(Text, Text)> = Set()) -> List<Values> {
+  var choices = List<(Text, Choice)>()
+  for reader in 0..@languages.size {
+    for sight in @see(reader, none) {
+      if sight is :choice(id, choice, "other") { choices.push((@languages[id].tag, choice)) }
+    }
+  }
+
+  var all: List<Values> = [Values()]
+  for name, own in choices.group_by(((_, choice)) => copy choice.name) {
+    var ways = Set<List<Text>>()
+    tried = values_for(name).filter(value => {
+      is_new = ways.add(own.map(((tag, choice)) => choice.label_for(tag, value)))
+      is_new or kept.has((copy name, copy value))
+    })
+
+    all = all.flat_map(values => tried.map(value => {
+      var more = copy values
+      more[name] = value
+      more
+    }))
+  }
+
+  all
 }
 
 data Visit { world: read World, reader: Int, values: Values? }
