@@ -2,14 +2,14 @@
 // combination of values.
 import random { Rng }
 import ./comparison { Version }
-import ./worlds { Gap, Node, Sight, Values, World, random_choice, random_include }
+import ./worlds { Gap, Node, Sight, Values, World, random_choice, random_include, random_value }
 
 const names: List<Text> = ["n", "m", "s", "sum", "navn"]
 
 // No two phrases are the same, so each says which branch it's in.
 fn random_nodes(edit rng: Rng, key: Int, depth: Int) -> List<Node> {
   List.filled_by(rng.below(4), _ => match rng.below(if depth < 2 { 7 } else { 5 }) {
-    0 | 1 => :value(names[rng.below(names.size)])
+    0 | 1 => random_value(edit rng, names)
     2 => random_include(edit rng, key)
     5 | 6 => random_choice(edit rng, ["n", "n", "m", "s"][rng.below(4)], (edit inner) => {
       random_nodes(edit inner, key, depth + 1)
@@ -33,14 +33,14 @@ fn phrases_in(sights: [Sight]) -> List<Text> {
 
 fn names_in(sights: [Sight]) -> Set<Text> {
   Set.of(sights.filter_map(sight => match sight {
-    :value(_, name) => name
+    :value(_, placeholder) => placeholder.name
     :choice(_, choice, _) => choice.name
     else => none
   }))
 }
 
 fn prints(sights: [Sight], name: Str) -> Bool {
-  sights.any(sight => sight is :value(_, printed) and printed == name)
+  sights.any(sight => sight is :value(_, printed) and printed.name == name)
 }
 
 // Whether the reader gets a branch that just one value of the name picks.

@@ -1,19 +1,19 @@
 // Checks searches of random catalogs against a slow model, which writes out every reader's text
 // for every combination of values. There are few words and names, so that they often repeat.
 import random { Rng }
-import ./catalog { Catalog }
 import ./comparison { Comparison }
 import ./filling
 import ./filters { Filter }
 import ./overview
-import ./worlds { Node, Values, World, random_choice, random_include, random_world }
+import ./samples { Sample }
+import ./worlds { Node, Placeholder, Values, World, random_choice, random_include, random_value }
 
 const phrases: List<Text> = ["a", "b ", " É", " ", "A  b", "\ne\u{a0}", "ab", "1", "a b ".repeat(9)]
 
 fn random_nodes(edit rng: Rng, key: Int, depth: Int) -> List<Node> {
   count = rng.below(if depth == 0 { 7 } else { 3 })
   List.filled_by(count, _ => match rng.below(if depth < 2 { 10 } else { 6 }) {
-    0 => :value(["n", "n", "m", "s", "navn"][rng.below(5)])
+    0 => random_value(edit rng, ["n", "n", "m", "s", "navn", "sum", "dato"])
     1 => random_include(edit rng, key)
     6..=9 => random_choice(edit rng, ["n", "m", "s", "t", "u"][rng.below(5)], (edit inner) => {
       random_nodes(edit inner, key, depth + 1)
@@ -22,18 +22,51 @@ fn random_nodes(edit rng: Rng, key: Int, depth: Int) -> List<Node> {
   })
 }
 
-// What the open message shows: the values above its rows, and the stand-ins that are in them.
-type Shown { values: Set<(Text, Text)> = Set(), stand_ins: Map<Text, Text> = Map() }
+const people: List<Text> = ["Kari", "Ola", "Amina", "Piotr", "Máret", "Yusuf", "Olena", "Linh"]
 
-fn shown_by(compared: Comparison, catalog: Catalog) -> Shown {
-  var shown = Shown {}
-  for sample in compared.samples {
-    for name, value in sample { shown.values.add((name, value.text())) }
-    for reader in 0..compared.versions.size {
-      row = filling.plain_text(compared.fill(catalog, reader, sample))
-      for at, name in compared.names {
-        person = ["Kari", "Ola", "Amina", "Piotr", "Máret", "Yusuf"][at]
-        if row.contains(person) { shown.stand_ins[name] = person }
+// `position` is the placeholder's among all of the message's.
+fn stand_in(placeholder: Placeholder, position: Int, tag: Str) -> Text {
+  amount = "{12 + position}{if tag == "en" { "," } else { "\u{a0}" }}450"
+  match (placeholder.format[..], placeholder.name[..]) {
+    ("date", _) | ("", "dato") => "0{position + 1}.03.2027"
+    ("time", _) => "{(9 + position).zero_pad(2)}:30"
+    ("number, percent", _) => "{60 + position}\u{a0}%"
+    ("number, currency", _) => "{amount}\u{a0}kr"
+    ("number", _) | ("", "sum") => amount
+    else => people[position]
+  }
+}
+
+fn formatted(placeholder: Placeholder, value: Str, tag: Str) -> Text {
+  number = value.to_float() else return value
+  digits = "{number - F64(placeholder.offset)}".replace(".", if tag == "en" { "." } else { "," })
+  match placeholder.format {
+    "number, percent" => "{digits}\u{a0}%"
+    "number, currency" => "{digits}\u{a0}kr"
+    else => digits
+  }
+}
+
+// An open message: its placeholders, the values above its rows, and the stand-ins that are in them.
+data Shown { world: read World, names: List<Text>, values: Set<(Text, Text)> = Set() }
+
+fn values_of(sample: Sample) -> Values {
+  Values.of_pairs(sample.map((name, value) => (copy name, value.text())))
+}
+
+fn Shown.new(world: World, compared: Comparison) -> Shown {
+  from world
+
+  var shown = Shown { world, names: compared.names }
+  for values in compared.samples.map(values_of) {
+    for name, value in values {
+      if value != "other" { shown.values.add((name, value)) }
+    }
+
+    for reader in 0..world.languages.size {
+      for sight in world.see(reader, values) {
+        :value(_, Placeholder { name, .. }) = sight else continue
+        shown.values.add((name, values.get(name) else "other"))
       }
     }
   }
@@ -41,26 +74,23 @@ fn shown_by(compared: Comparison, catalog: Catalog) -> Shown {
   shown
 }
 
-// A value that isn't a sample is printed as "?", which is never typed.
-fn Shown.printed(self, name: Str, value: Str?, tag: Str) -> Text {
-  is_chosen_by = @values.any(((other, _)) => other == name)
-  if is_chosen_by and value is some(text) and text != "other" {
-    if not @values.has((copy name, copy text)) { return "?" }
-    return if tag == "en" { text } else { text.replace(".", ",") }
-  }
-
-  @stand_ins.get(name) else "?"
+// A value that the open message doesn't show is printed as "?", which is never typed.
+fn Shown.printed(self, placeholder: Placeholder, value: Str, tag: Str) -> Text {
+  if not @values.has((copy placeholder.name, copy value)) { return "?" }
+  if value != "other" { return formatted(placeholder, value, tag) }
+  stand_in(placeholder, @names.find(placeholder.name) else panic("it's among them"), tag)
 }
 
-fn Shown.written(self, world: World, reader: Int, values: Values) -> Text {
-  world.see(reader, values)
-    .map(sight => match sight {
-      :words(_, words) => "{words}"
-      :value(language, name) => @printed(name, values.get(name), world.languages[language].tag)
-      :gap(gap) => gap.marking()
-      :choice(_, _, _) => ""
-    })
-    .join("")
+fn Shown.written(self, reader: Int, values: Values) -> Text {
+  parts = @world.see(reader, values).map(sight => match sight {
+    :words(_, words) => "{words}"
+    :value(id, placeholder) =>
+      @printed(placeholder, values.get(placeholder.name) else "other", @world.languages[id].tag)
+    :gap(gap) => gap.marking()
+    :choice(_, _, _) => ""
+  })
+
+  parts.join("")
 }
 
 fn plain(text: Str) -> Text {
@@ -86,20 +116,39 @@ fn random_search(edit rng: Rng, texts: [Text]) -> Text {
   stretch
     .map(char => "{char}")
     .join("")
-    .replace("?", ["1", "21", "1,5", "kari", "y", ""][rng.below(6)])
+    .replace("?", ["1", "21", "1,5", "kari", "y", "", "-1", "2 kr"][rng.below(8)])
+}
+
+fn random_world(edit rng: Rng) -> World {
+  worlds.random_world(edit rng, (edit inner, key) => random_nodes(edit inner, key, 0))
+}
+
+test "a row has the text that the model writes, with its numbers and dates" (seed: u32) {
+  set_time_limit(120s)
+  var rng = random.new(seed)
+  world = random_world(edit rng)
+  audience = world.audience()
+  compared = audience.compare("0")
+  shown = Shown(world, compared)
+  for sample in compared.samples {
+    for reader in 0..world.languages.size {
+      row = filling.plain_text(compared.fill(audience.catalog, reader, sample))
+      expect row == shown.written(reader, values_of(sample))
+    }
+  }
 }
 
 test "a search lists a message exactly when some reader can get the words" (seed: u32) {
   set_time_limit(120s)
   var rng = random.new(seed)
-  world = random_world(edit rng, (edit inner, key) => random_nodes(edit inner, key, 0))
+  world = random_world(edit rng)
   audience = world.audience()
   compared = audience.compare("0")
-  shown = shown_by(compared, audience.catalog)
+  shown = Shown(world, compared)
 
   var written = Set<Text>()
   for values in world.all_values(shown.values) {
-    for reader in 0..world.languages.size { written.add(shown.written(world, reader, values)) }
+    for reader in 0..world.languages.size { written.add(shown.written(reader, values)) }
   }
 
   texts = written.map(text => plain(text))

@@ -4,7 +4,10 @@ import random { Rng }
 import ./catalog { Catalog, Translation }
 import ./comparison { Audience }
 
-pub type Node = words(Text) | value(Text) | include(Int) | choice(Choice)
+pub type Node = words(Text) | value(Placeholder) | include(Int) | choice(Choice)
+
+// The format is written as it is in a message. A plural's own count has the format "#".
+pub data Placeholder { name: Text, format: Text, offset: Int = 0 }
 pub data Choice { name: Text, kind: Text, offset: Int, branches: Map<Text, List<Node>> }
 pub type Message = nodes(List<Node>) | broken
 
@@ -51,6 +54,12 @@ pub fn random_include(edit rng: Rng, key: Int) -> Node {
   :include(key + 1 + rng.below(absent_key - key - 1))
 }
 
+pub fn random_value(edit rng: Rng, names: [Text]) -> Node {
+  formats = ["number", "number, percent", "number, currency", "date", "time"]
+  format = if rng.below(2) == 0 { "" } else { formats[rng.below(formats.size)] }
+  :value(Placeholder { name: names[rng.below(names.size)], format })
+}
+
 pub fn random_choice(edit rng: Rng, name: Str, random_branch: fn(edit Rng) -> List<Node>) -> Node {
   is_count = counts.has(name)
   var branches = Map<Text, List<Node>>()
@@ -65,14 +74,22 @@ pub fn random_choice(edit rng: Rng, name: Str, random_branch: fn(edit Rng) -> Li
   }
 
   kind = ["plural", "plural", "selectordinal"][rng.below(3)]
-  :choice(Choice { name, kind, offset: [0, 0, 1, 2][rng.below(4)], branches })
+  offset = [0, 0, 1, 2][rng.below(4)]
+  for _, edit branch in branches {
+    if rng.below(3) > 0 { continue }
+    branch.insert(rng.below(branch.size + 1), :value(Placeholder { name, format: "#", offset }))
+  }
+
+  :choice(Choice { name, kind, offset, branches })
 }
 
 fn source_of(nodes: [Node]) -> Text {
   nodes
     .map(node => match node {
       :words(words) => "{words}"
-      :value(name) => "\{{name}}"
+      :value(Placeholder { format: "#", .. }) => "#"
+      :value(Placeholder { name, format: "", .. }) => "\{{name}}"
+      :value(Placeholder { name, format, .. }) => "\{{name}, {format}}"
       :include(key) => "\{@{key}}"
       :choice(Choice { name, kind, offset, branches }) => {
         written = branches.map((label, branch) => "{label} \{{source_of(branch)}}").join(" ")
@@ -176,7 +193,7 @@ pub fn Choice.is_told_by(self, tag: Str, label: Str) -> Bool {
 // What a reader comes across, in order.
 pub type Sight =
   | words(language: Int, Text)
-  | value(language: Int, name: Text)
+  | value(language: Int, Placeholder)
   | choice(language: Int, Choice, label: Text)
   | gap(Gap)
 
@@ -228,7 +245,7 @@ fn Visit.message(self, key: Int) -> List<Sight> {
 fn Visit.nodes(self, nodes: [Node], key: Int, language: Int) -> List<Sight> {
   nodes.flat_map(node => match node {
     :words(words) => [Sight.words(language, words)]
-    :value(name) => [Sight.value(language, name)]
+    :value(placeholder) => [Sight.value(language, placeholder)]
     :include(next) if @world.distance(@reader, next, key) is none => @message(next)
     :include(next) => [Sight.gap(:circle(key, next))]
     :choice(choice) => @labels(choice, language).flat_map(label => {
