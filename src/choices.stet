@@ -65,10 +65,12 @@ fn Fork.probes(self) -> List<Value> {
   var values = @choice.labels.filter_map(named_value)
   if @choice.kind is :select { return values + [:unlisted] }
 
-  // The rules repeat every hundred, apart from a few that are about these larger numbers.
-  offset = Int(@choice.offset)
-  for number in 1..=200 + values.size { values.push(:number(offset + number)) }
-  for number in [0, 800, 1_000_000, 2_000_000] { values.push(:number(offset + number)) }
+  // The rules repeat every hundred, apart from a few that are about 0, 800 and the millions. Each
+  // form has to be picked twice if it can be, however many of its numbers have their own branch.
+  (offset, named) = (Int(@choice.offset), values.size)
+  for number in 1..=200 + named { values.push(:number(offset + number)) }
+  for number in [0, 800] { values.push(:number(offset + number)) }
+  for millions in 1..=2 + named { values.push(:number(offset + millions * 1_000_000)) }
   for number in [1, 2, 0] { values.push(:half_past(offset + number)) }
   Set.of(values).keys()
 }

@@ -37,6 +37,11 @@ test "a branch tells the value only if just one value picks it" {
   expect fork("nb", "select, mor other").telling_branches() == [true, false]
 }
 
+test "naming a million or two leaves the other millions to many" {
+  french = fork("fr", each("plural, many =1000000 other", "plural, many =1000000 =2000000 other"))
+  expect not french.telling_branches()[0] and french.unused_labels().is_empty()
+}
+
 test "a branch that can't be picked is found" {
   expect fork("nb", "plural, =1 one few other").unused_labels() == [:form(:one), :form(:few)]
   expect fork("uk", "plural, =1 one few many other").unused_labels().is_empty()
@@ -60,4 +65,24 @@ test "no number goes a way that the distinct values miss" (whole: u32, has_half:
 
   value: Value = if has_half { :half_past(whole) } else { :number(whole) }
   expect distinct_values(forks).any(tried => forks.all(it => it.pick(tried) == it.pick(value)))
+}
+
+type Tag = nb | da | fr | pl | uk | ro | ar | it | en | hi
+data Plural { tag: Tag, is_ordinal: Bool, offset: u8, named: [u8; 2] }
+
+fn Plural.fork(self) -> Fork {
+  kind = if @is_ordinal { "selectordinal" } else { "plural" }
+  named = Set.of(@named).map(number => "={number}").join(" ")
+  fork(@tag.name, "{kind}, offset:{@offset} {named} zero one two few many other")
+}
+
+test "nor does one when the offsets differ, and some numbers are named" (plurals: [Plural; 3]) {
+  set_time_limit(120s)
+  forks = plurals.map(plural => plural.fork())
+  ways = Set.of(distinct_values(forks).map(value => forks.map(it => it.pick(value))))
+  for whole in 0..600 {
+    for value in [Value.number(whole), :half_past(whole), :number(1_000_000 + whole)] {
+      expect ways.has(forks.map(it => it.pick(value)))
+    }
+  }
 }
