@@ -1,6 +1,6 @@
 // Every language's messages, and which of them a reader gets.
-import graph
 import ./choices { Fork }
+import ./fallbacks
 import ./plurals { Rules }
 import ./syntax { Choice, Message }
 
@@ -29,27 +29,36 @@ pub data Found { language: LanguageId, message: Message }
 pub fn Catalog.new(translations: [Translation]) -> Catalog {
   require translations.all(it => it.fallbacks.all(id => id < translations.size))
 
+  // Each language has just the messages that it was given, whatever is in them.
+  claim result.languages.size == translations.size
+  claim every id, language in result.languages, key: Text {
+    language.messages.has(key) == translations[id].texts.has(key)
+  }
+
+  claim every id, language in result.languages, key, message in language.messages {
+    translations[id].texts.get(key) is some(text) and message == syntax.parse(text)
+  }
+
+  // Its fallbacks are all that it and the source lead to, with the nearest first.
+  claim every id, language in result.languages {
+    named = translations.map(translation => copy translation.fallbacks)
+    fallbacks.is_complete(named, id, language.fallbacks)
+      and fallbacks.is_nearest_first(named, id, language.fallbacks)
+      and fallbacks.is_as_named(named, id, language.fallbacks)
+  }
+
+  named = translations.map(translation => copy translation.fallbacks)
   var languages = List<Language>()
   for id, translation in translations {
     languages.push(Language {
       tag: translation.tag,
       rules: Rules(translation.tag),
       messages: Map.of_pairs(translation.texts.map((key, text) => (copy key, syntax.parse(text)))),
-      fallbacks: all_fallbacks(translations, id),
+      fallbacks: fallbacks.in_order(named, id),
     })
   }
 
   Catalog { languages }
-}
-
-// Follows fallbacks of fallbacks, and then the source's. Two languages may name each other.
-fn all_fallbacks(translations: [Translation], reader: LanguageId) -> List<LanguageId> {
-  var tried = Set<LanguageId>()
-  for start in [reader, source] {
-    tried.add_all(graph.reachable<LanguageId>([start], id => translations[id].fallbacks))
-  }
-
-  tried.keys().filter(id => id != reader)
 }
 
 pub fn Catalog.tag(self, id: LanguageId) -> Str { @languages[id].tag }
