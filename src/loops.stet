@@ -33,6 +33,8 @@ pub fn loop_through(includes: Includes, key: Str, next: Str) -> List<Text>? {
     every keys: List<Text> { not is_loop(includes, keys, key, next) }
   }
 
+  claim terminates
+
   included_by = search(includes, key, next)
   if not included_by.has(key) {
     prove every keys: List<Text> { not is_loop(includes, keys, key, next) } by {
@@ -46,6 +48,7 @@ pub fn loop_through(includes: Includes, key: Str, next: Str) -> List<Text>? {
 
   var backward: List<Text> = [key], current = copy key
   while current != next {
+    decreases included_by.position(current) else 0
     invariant backward.size > 0 and backward[0] == key and backward[backward.size - 1] == current
     invariant every i in 1..backward.size { leads(includes, backward[i], backward[i - 1]) }
 
@@ -64,30 +67,39 @@ spec fn is_closed(includes: Includes, reached: Map<Text, Text>) -> Bool {
   }
 }
 
-// Whether each reached message, apart from the first, is included by another that was reached.
+// Whether each reached message, apart from the first, is included by one that was reached earlier.
 spec fn is_trail(includes: Includes, included_by: Map<Text, Text>, start: Str) -> Bool {
   every key, parent in included_by {
-    key == start or (included_by.has(parent) and leads(includes, parent, key))
+    key == start
+      or (leads(includes, parent, key)
+        and included_by.position(parent) is some(earlier)
+        and included_by.position(key) is some(later)
+        and earlier < later)
   }
 }
 
 // Returns each message that `start` leads to, with the one that it was first reached from.
 fn search(includes: Includes, parent: Str, start: Str) -> Map<Text, Text> {
   claim result.has(start) and is_closed(includes, result) and is_trail(includes, result, start)
+  claim terminates
 
+  spec all = includes.values().flat_map(included => included)
   var included_by = Map<Text, Text>(), queue: List<Text> = [start], done = 0
   included_by[start] = parent
   while done < queue.size {
+    decreases all.count(each => not included_by.has(each)) + queue.size - done
     invariant done <= queue.size and is_queued(included_by, queue)
     invariant every i in 0..done { is_followed(includes, included_by, queue[i]) }
 
     key = copy queue[done]
     included = includes.get(key) else []
+    spec left = all.count(each => not included_by.has(each)) + queue.size
     for at, next in included {
       invariant done < queue.size and queue[done] == key and is_queued(included_by, queue)
       invariant included_by.has(start) and is_trail(includes, included_by, start)
       invariant every i in 0..done { is_followed(includes, included_by, queue[i]) }
       invariant every i in 0..at { included_by.has(included[i]) }
+      invariant all.count(each => not included_by.has(each)) + queue.size <= left
 
       if included_by.has(next) { continue }
       included_by[next] = key
