@@ -70,11 +70,29 @@ pub fn Catalog.fork(self, written_in: LanguageId, choice: Choice) -> Fork {
 
 // Returns the keys that any language has, sorted.
 pub fn Catalog.keys(self) -> List<Text> {
+  claim every key: Text {
+    result.has(key) == @languages.any(language => language.messages.has(key))
+  }
+
   Set.of(@languages.flat_map(language => language.messages.keys())).keys().sorted()
 }
 
 spec fn Catalog.lacks(self, id: Int, key: Str) -> Bool {
   0 <= id < @languages.size and not @languages[id].messages.has(key)
+}
+
+// What `find` gives, for other claims to name.
+pub spec fn Catalog.origin(self, reader: Int, key: Str) -> Int? {
+  own = try @languages.get(reader)
+  if own.messages.has(key) { return reader }
+  at = try own.fallbacks.find_where(
+    id => @languages.get(id) is some(other) and other.messages.has(key)
+  )
+  Int(own.fallbacks[at])
+}
+
+pub spec fn Catalog.message(self, reader: Int, key: Str) -> Message? {
+  (try @languages.get(try @origin(reader, key))).messages.get(key)
 }
 
 // Returns the message that a reader gets. Every fallback is decided here.
@@ -103,6 +121,8 @@ pub fn Catalog.find(self, reader: LanguageId, key: Str) -> Found? {
   claim if result is none {
     every id in @languages[reader].fallbacks { @lacks(id, key) }
   }
+
+  claim result?.language == @origin(reader, key) and result?.message == @message(reader, key)
 
   own = @languages[reader]
   if own.messages.get(key) is some(message) { return Found { language: reader, message } }

@@ -3,7 +3,10 @@
 // The keys that each message includes directly.
 pub type Includes = Map<Text, List<Text>>
 
-spec fn leads(includes: Includes, key: Str, next: Str) -> Bool {
+// A loop for each include that's part of one, by the two keys that it begins with.
+pub type Loops = Map<(Text, Text), List<Text>>
+
+pub spec fn leads(includes: Includes, key: Str, next: Str) -> Bool {
   includes.get(key) is some(included) and included.has(next)
 }
 
@@ -13,12 +16,46 @@ spec fn is_chain(includes: Includes, keys: [Text]) -> Bool {
 }
 
 // Whether `keys` goes from `key` to `next`, and then all the way back to `key`.
-spec fn is_loop(includes: Includes, keys: [Text], key: Str, next: Str) -> Bool {
+pub spec fn is_loop(includes: Includes, keys: [Text], key: Str, next: Str) -> Bool {
   keys.size >= 2
     and keys[0] == key
     and keys[1] == next
     and keys[keys.size - 1] == key
     and is_chain(includes, keys)
+}
+
+pub fn all_loops(includes: Includes) -> Loops {
+  claim every key: Text, next: Text { is_settled(includes, result, key, next) }
+
+  var loops = Loops()
+  for key, included in includes {
+    invariant are_real(includes, loops)
+    invariant every done: Text, next: Text {
+      _rest.has(done) or is_settled(includes, loops, done, next)
+    }
+
+    spec before = loops
+    for at, next in included {
+      invariant are_real(includes, loops) and every pair, _ in before { loops.has(pair) }
+      invariant every i in 0..at { is_settled(includes, loops, key, included[i]) }
+
+      if loop_through(includes, key, next) is some(keys) { loops[(key, next)] = keys }
+    }
+  }
+
+  loops
+}
+
+spec fn are_real(includes: Includes, loops: Loops) -> Bool {
+  every pair, keys in loops { is_loop(includes, keys, pair.0, pair.1) }
+}
+
+// Whether `loops` has a real loop through this include, or else there is none.
+spec fn is_settled(includes: Includes, loops: Loops, key: Text, next: Text) -> Bool {
+  match loops.get((key, next)) {
+    some(keys) => is_loop(includes, keys, key, next)
+    none => every keys: List<Text> { not is_loop(includes, keys, key, next) }
+  }
 }
 
 // Returns a shortest loop that begins with `key` including `next`, as in [key, next, …, key].

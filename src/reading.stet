@@ -1,6 +1,6 @@
 // Puts a message together as one reader gets it, with its fallbacks and includes followed.
 import ./catalog { Catalog, Found, LanguageId }
-import ./loops
+import ./loops { Loops }
 import ./syntax { Choice, Part, Placeholder }
 
 // A few dozen messages that each include the next twice would otherwise fill any memory.
@@ -32,24 +32,58 @@ pub type Gap =
   | too_large
 
 // Loops belong to a reader, since a fallback can close one that no single file has.
-pub type Reader { id: LanguageId, loops: Map<(Text, Text), List<Text>> }
+pub type Reader { id: LanguageId, loops: Loops }
+
+spec fn leads(catalog: Catalog, reader: Int, key: Str, next: Str) -> Bool {
+  catalog.message(reader, key) is some(:parsed(parts)) and syntax.has_include(parts, next)
+}
+
+// Whether `keys` goes from `key` to `next` and all the way back, in the messages that a reader
+// gets.
+pub spec fn is_loop(catalog: Catalog, reader: Int, keys: [Text], key: Str, next: Str) -> Bool {
+  keys.size >= 2
+    and keys[0] == key
+    and keys[1] == next
+    and keys[keys.size - 1] == key
+    and every i in 1..keys.size { leads(catalog, reader, keys[i - 1], keys[i]) }
+}
+
+// Whether this has a full loop for each include that's part of one, and for no other.
+pub spec fn Reader.is_for(self, catalog: Catalog, id: Int) -> Bool {
+  @id == id and every key: Text, next: Text {
+    match @loops.get((key, next)) {
+      some(keys) => is_loop(catalog, id, keys, key, next)
+      none => every keys: List<Text> { not is_loop(catalog, id, keys, key, next) }
+    }
+  }
+}
 
 pub fn Reader.new(catalog: Catalog, id: LanguageId) -> Reader {
+  claim result.is_for(catalog, id)
+  claim terminates
+
+  includes = includes_for(catalog, id)
+  Reader { id, loops: loops.all_loops(includes) }
+}
+
+fn includes_for(catalog: Catalog, id: LanguageId) -> loops.Includes {
+  claim every key: Text, next: Text {
+    loops.leads(result, key, next) == leads(catalog, id, key, next)
+  }
+
   var includes = loops.Includes()
-  for key in catalog.keys() {
+  keys = catalog.keys()
+  for at, key in keys {
+    invariant every each: Text, next: Text {
+      loops.leads(includes, each, next) == (keys[..at].has(each) and leads(catalog, id, each, next))
+    }
+
     if catalog.find(id, key)?.message is some(:parsed(parts)) {
       includes[key] = syntax.includes(parts)
     }
   }
 
-  var reader = Reader { id, loops: Map() }
-  for key, included in includes {
-    for next in included {
-      if loops.loop_through(includes, key, next) is some(keys) { reader.loops[(key, next)] = keys }
-    }
-  }
-
-  reader
+  includes
 }
 
 pub fn Reader.read(self, catalog: Catalog, key: Str) -> Reading {

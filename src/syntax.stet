@@ -175,8 +175,21 @@ fn parse_word(edit input: Scanner, expected: Str) -> Text {
   word
 }
 
+pub spec fn has_include(parts: [Part], key: Str) -> Bool {
+  any part in parts {
+    match part {
+      :include(included) => included == key
+      :choice(_, branches) => any branch in branches { has_include(branch, key) }
+      :text(_) | :placeholder(_) => false
+    }
+  }
+}
+
 // Returns the keys that these parts include directly, in any branch.
 pub fn includes(parts: [Part]) -> List<Text> {
+  claim every key: Text { result.has(key) == has_include(parts, key) }
+  claim terminates
+
   parts.flat_map(part => match part {
     :include(key) => [key]
     :choice(_, branches) => branches.flat_map(branch => includes(branch))
