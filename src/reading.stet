@@ -87,9 +87,21 @@ fn includes_for(catalog: Catalog, id: LanguageId) -> loops.Includes {
 }
 
 pub fn Reader.read(self, catalog: Catalog, key: Str) -> Reading {
+  claim terminates
+
+  // Each include of the message's that's part of a loop is reported, and only those loops that the
+  // reader has.
+  claim every next: Text {
+    if leads(catalog, @id, key, next) and @loops.get((key, next)) is some(keys) {
+      result.gaps.has(:circular(keys))
+    }
+  }
+
+  claim are_loops_of(self, result.gaps)
+
   reading = Reading { reader: @id, origin: catalog.find(@id, key)?.language }
   var builder = Builder { catalog, reader: self, root: key, reading }
-  pieces = builder.message(key)
+  pieces = builder.message(key, max_included_depth)
   Reading { ..builder.reading, pieces }
 }
 
@@ -99,22 +111,62 @@ type Builder {
   root: Str,
   reading: Reading,
   included_size: Int = 0,
-  depth: Int = 0,
 }
 
-fn Builder.message(edit self, key: Str) -> List<Piece> {
+spec fn are_loops_of(reader: Reader, gaps: [Gap]) -> Bool {
+  every gap in gaps {
+    if gap is :circular(keys) {
+      any _, known in reader.loops { known == keys }
+    }
+  }
+}
+
+// Whether a step left the gaps that were there, and added no loop that the reader lacks.
+spec fn Builder.follows(self, before: Builder) -> Bool {
+  identical(@catalog, before.catalog)
+    and identical(@reader, before.reader)
+    and @reading.reader == before.reading.reader
+    and @reading.origin == before.reading.origin
+    and (every gap in before.reading.gaps { @reading.gaps.has(gap) })
+    and if are_loops_of(@reader, before.reading.gaps) { are_loops_of(@reader, @reading.gaps) }
+}
+
+spec fn Builder.has_loops_in(self, parts: [Part], key: Str) -> Bool {
+  every next: Text {
+    if syntax.has_include(parts, next) and @reader.loops.get((key, next)) is some(keys) {
+      @reading.gaps.has(:circular(keys))
+    }
+  }
+}
+
+// `levels` is how many more includes and choices may be entered, one inside another.
+fn Builder.message(edit self, key: Str, levels: Int) -> List<Piece> {
+  decreases (max(levels, 0), 1, 0)
+  claim @follows(old self)
+  claim if @catalog.message(@reader.id, key) is some(:parsed(parts)) { @has_loops_in(parts, key) }
+
   Found { language, message } = @catalog.find(@reader.id, key) else return @gap(:missing(key))
   if language != @reader.id and key != @root { @reading.borrowed[key] = language }
   match message {
-    :parsed(parts) => @parts(parts, key, language)
+    :parsed(parts) => @parts(parts, key, language, levels)
     :broken(reason) => @gap(:broken(key, language, reason))
   }
 }
 
-fn Builder.parts(edit self, parts: [Part], key: Str, language: LanguageId) -> List<Piece> {
-  @depth += 1
+fn Builder.parts(
+  edit self,
+  parts: [Part],
+  key: Str,
+  language: LanguageId,
+  levels: Int,
+) -> List<Piece> {
+  decreases (max(levels, 0), 0, syntax.part_count(parts) + 1)
+  claim @follows(old self) and @has_loops_in(parts, key)
+
   var pieces = List<Piece>()
-  for part in parts {
+  for at, part in parts {
+    invariant @follows(old self) and @has_loops_in(parts[..at], key)
+
     if key != @root {
       @included_size += if part is :text(text) { text.size } else { 1 }
     }
@@ -124,22 +176,32 @@ fn Builder.parts(edit self, parts: [Part], key: Str, language: LanguageId) -> Li
       :placeholder(placeholder) =>
         pieces.push(Piece { language, content: :placeholder(placeholder) })
       :choice(choice, branches) => {
-        filled = branches.map(branch => @parts(branch, key, language))
+        var filled = List<List<Piece>>()
+        for done, branch in branches {
+          invariant @follows(old self) and @has_loops_in(parts[..at], key)
+          invariant every i in 0..done { @has_loops_in(branches[i], key) }
+
+          filled.push(@parts(branch, key, language, levels - 1))
+        }
+
         pieces.push(Piece { language, content: :choice(choice, filled) })
       }
-      :include(next) => pieces.append(@include(key, next))
+      :include(next) => pieces.append(@include(key, next, levels))
     }
   }
 
-  @depth -= 1
   pieces
 }
 
 // An include that's part of a loop isn't followed at all.
-fn Builder.include(edit self, key: Str, next: Str) -> List<Piece> {
+fn Builder.include(edit self, key: Str, next: Str, levels: Int) -> List<Piece> {
+  decreases (max(levels, 0), 0, 0)
+  claim @follows(old self)
+  claim if @reader.loops.get((key, next)) is some(keys) { @reading.gaps.has(:circular(keys)) }
+
   if @reader.loops.get((copy key, copy next)) is some(keys) { return @gap(:circular(keys)) }
-  if @included_size > max_included_size or @depth > max_included_depth { return @gap(:too_large) }
-  @message(next)
+  if @included_size > max_included_size or levels <= 0 { return @gap(:too_large) }
+  @message(next, levels - 1)
 }
 
 fn Builder.gap(edit self, gap: Gap) -> List<Piece> {

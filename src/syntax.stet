@@ -175,6 +175,16 @@ fn parse_word(edit input: Scanner, expected: Str) -> Text {
   word
 }
 
+// The number of parts, in every branch. A walk through them ends because this gets smaller.
+pub spec fn part_count(parts: [Part]) -> Int {
+  claim result >= 0
+
+  parts.sum(part => match part {
+    :choice(_, branches) => 1 + branches.sum(branch => part_count(branch))
+    :text(_) | :placeholder(_) | :include(_) => 1
+  })
+}
+
 pub spec fn has_include(parts: [Part], key: Str) -> Bool {
   any part in parts {
     match part {
