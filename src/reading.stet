@@ -1,4 +1,6 @@
 // Puts a message together as one reader gets it, with its fallbacks and includes followed.
+part recipes
+
 import ./catalog { Catalog, Found, LanguageId }
 import ./loops { Loops }
 import ./syntax { Choice, Part, Placeholder }
@@ -89,6 +91,10 @@ fn includes_for(catalog: Catalog, id: LanguageId) -> loops.Includes {
 pub fn Reader.read(self, catalog: Catalog, key: Str) -> Reading {
   claim terminates
 
+  // The pieces are the message's own parts and those of its includes, each with its language.
+  claim result.reader == @id and result.origin == catalog.origin(@id, key)
+  claim Recipe { catalog, reader: self }.makes_message(key, max_included_depth, result.pieces)
+
   // Each include of the message's that's part of a loop is reported, and only those loops that the
   // reader has.
   claim every next: Text {
@@ -131,6 +137,8 @@ spec fn Builder.follows(self, before: Builder) -> Bool {
     and if are_loops_of(@reader, before.reading.gaps) { are_loops_of(@reader, @reading.gaps) }
 }
 
+spec fn Builder.recipe(self) -> Recipe { Recipe { catalog: @catalog, reader: @reader } }
+
 spec fn Builder.has_loops_in(self, parts: [Part], key: Str) -> Bool {
   every next: Text {
     if syntax.has_include(parts, next) and @reader.loops.get((key, next)) is some(keys) {
@@ -142,7 +150,9 @@ spec fn Builder.has_loops_in(self, parts: [Part], key: Str) -> Bool {
 // `levels` is how many more includes and choices may be entered, one inside another.
 fn Builder.message(edit self, key: Str, levels: Int) -> List<Piece> {
   decreases (max(levels, 0), 1, 0)
+  claim terminates
   claim @follows(old self)
+  claim @recipe().makes_message(key, levels, result)
   claim if @catalog.message(@reader.id, key) is some(:parsed(parts)) { @has_loops_in(parts, key) }
 
   Found { language, message } = @catalog.find(@reader.id, key) else return @gap(:missing(key))
@@ -162,11 +172,14 @@ fn Builder.parts(
 ) -> List<Piece> {
   decreases (max(levels, 0), 0, syntax.part_count(parts) + 1)
   claim @follows(old self) and @has_loops_in(parts, key)
+  claim @recipe().makes_parts(parts, key, language, levels, result)
 
   var pieces = List<Piece>()
   for at, part in parts {
     invariant @follows(old self) and @has_loops_in(parts[..at], key)
+    invariant @recipe().makes_parts(parts[..at], key, language, levels, pieces)
 
+    spec before = pieces
     if key != @root {
       @included_size += if part is :text(text) { text.size } else { 1 }
     }
@@ -180,6 +193,9 @@ fn Builder.parts(
         for done, branch in branches {
           invariant @follows(old self) and @has_loops_in(parts[..at], key)
           invariant every i in 0..done { @has_loops_in(branches[i], key) }
+          invariant filled.size == done and every i in 0..done {
+            @recipe().makes_parts(branches[i], key, language, levels - 1, filled[i])
+          }
 
           filled.push(@parts(branch, key, language, levels - 1))
         }
@@ -188,6 +204,9 @@ fn Builder.parts(
       }
       :include(next) => pieces.append(@include(key, next, levels))
     }
+
+    prove pieces[..before.size] == before
+    prove @recipe().makes_part(part, key, language, levels, pieces[before.size..])
   }
 
   pieces
@@ -197,6 +216,10 @@ fn Builder.parts(
 fn Builder.include(edit self, key: Str, next: Str, levels: Int) -> List<Piece> {
   decreases (max(levels, 0), 0, 0)
   claim @follows(old self)
+  claim every language: Int {
+    @recipe().makes_part(:include(next), key, language, levels, result)
+  }
+
   claim if @reader.loops.get((key, next)) is some(keys) { @reading.gaps.has(:circular(keys)) }
 
   if @reader.loops.get((copy key, copy next)) is some(keys) { return @gap(:circular(keys)) }
