@@ -242,13 +242,52 @@ pub fn each_piece(pieces: [Piece], visit: fn(Piece)) {
   }
 }
 
+// Whether some branch prints the value of `name`, or chooses by it.
+pub spec fn has_name(pieces: [Piece], name: Str) -> Bool {
+  any piece in pieces {
+    match piece.content {
+      :placeholder(placeholder) => placeholder.name == name
+      :choice(choice, branches) => choice.name == name
+        or any branch in branches { has_name(branch, name) }
+      :text(_) | :gap(_) => false
+    }
+  }
+}
+
 // Returns the name of each value that the reading prints or chooses by, in order of first use.
 pub fn Reading.names(self) -> List<Text> {
-  var names = Set<Text>()
-  each_piece(@pieces, piece => match piece.content {
-    :placeholder(Placeholder { name, .. }) | :choice(Choice { name, .. }, _) => { names.add(name) }
-    :text(_) | :gap(_) => {}
-  })
+  claim every name: Text { result.has(name) == has_name(@pieces, name) }
 
+  var names = Set<Text>()
+  add_names(@pieces, edit names)
   names.keys()
+}
+
+fn add_names(pieces: [Piece], edit names: Set<Text>) {
+  claim every name: Text {
+    names.has(name) == ((old names).has(name) or has_name(pieces, name))
+  }
+
+  for at, piece in pieces {
+    invariant every name: Text {
+      names.has(name) == ((old names).has(name) or has_name(pieces[..at], name))
+    }
+
+    match piece.content {
+      :placeholder(placeholder) => { names.add(placeholder.name) }
+      :choice(choice, branches) => {
+        names.add(choice.name)
+        spec before = names
+        for done, branch in branches {
+          invariant every name: Text {
+            names.has(name)
+              == (before.has(name) or any i in 0..done { has_name(branches[i], name) })
+          }
+
+          add_names(branch, edit names)
+        }
+      }
+      :text(_) | :gap(_) => {}
+    }
+  }
 }

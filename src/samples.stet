@@ -10,6 +10,15 @@ pub type Sample = Map<Text, Value>
 // The values that each name may have. A name that isn't listed may have any.
 pub type Condition { allowed: Map<Text, List<Value>> = Map() }
 
+pub spec fn Condition.admits(self, sample: Sample) -> Bool {
+  every name, values in @allowed { sample.get(name) is some(value) and values.has(value) }
+}
+
+// Whether `sample` has all of `part`'s values.
+pub spec fn extends(sample: Sample, part: Sample) -> Bool {
+  every name, value in part { sample.get(name) == value }
+}
+
 pub fn Condition.only(sample: Sample) -> Condition {
   var condition = Condition {}
   for name, value in sample { condition.allowed[name] = [value] }
@@ -21,10 +30,15 @@ pub fn Condition.holds_for(self, sample: Sample) -> Bool {
 }
 
 fn Condition.example(self) -> Sample {
+  claim every name: Text { result.get(name) == @allowed.get(name)?.first() }
+  claim every _, values in @allowed { values.size > 0 }
+
   Map.of_pairs(@allowed.map((name, values) => (copy name, copy values[0])))
 }
 
 fn Condition.overlaps(self, other: Condition) -> Bool {
+  claim result or every sample: Sample { not (@admits(sample) and other.admits(sample)) }
+
   other.allowed.all((name, values) => {
     own = @allowed.get(name) else return true
     own.any(value => values.has(value))
@@ -40,6 +54,11 @@ fn Condition.narrow(edit self, other: Condition) {
 
 // Returns this condition with `name` limited to `values`, or none if it could never hold then.
 fn Condition.limited(self, name: Str, values: [Value]) -> Condition? {
+  claim every sample: Sample {
+    (result is some(left) and left.admits(sample))
+      == (@admits(sample) and sample.get(name) is some(value) and values.has(value))
+  }
+
   var limited = copy self
   edit left = limited.allowed.get_or_insert(name, values)
   left.retain(value => values.has(value))
@@ -60,6 +79,11 @@ pub fn Route.conveys(self, name: Str) -> Bool { @printed.has(name) or @implied =
 pub type Space {
   pub readonly values: Map<Text, List<Value>>,  // Enough to reach every combination of branches.
   telling_branches: Map<Fork, List<Bool>>,      // Slow to work out, and includes may repeat a fork.
+}
+
+// Whether a sample gives each name one of the values that are worth trying.
+pub spec fn Space.has(self, sample: Sample) -> Bool {
+  every name, values in @values { sample.get(name) is some(value) and values.has(value) }
 }
 
 pub fn Space.new(catalog: Catalog, readings: [Reading]) -> Space {
@@ -154,6 +178,22 @@ fn Space.rank(self, name: Str, value: Value) -> Size {
 
 // Returns values for which `wanted` holds and none of `avoided` does, if there are any.
 pub fn Space.find_outside(self, wanted: Condition, avoided: [Condition]) -> Sample? {
+  claim if result is some(found) {
+    every sample: Sample {
+      if extends(sample, found) {
+        wanted.admits(sample) and every other in avoided { not other.admits(sample) }
+      }
+    }
+  }
+
+  claim if result is none {
+    every sample: Sample {
+      if @has(sample) and wanted.admits(sample) {
+        any other in avoided { other.admits(sample) }
+      }
+    }
+  }
+
   in_the_way = avoided.filter(other => wanted.overlaps(other))
   first = in_the_way.first() else return wanted.example()
   if in_the_way.any(other => @escape(wanted, other) is none) { return none }
@@ -171,6 +211,13 @@ pub fn Space.find_outside(self, wanted: Condition, avoided: [Condition]) -> Samp
 
 // Returns a name for which `wanted` allows a value that `other` doesn't.
 fn Space.escape(self, wanted: Condition, other: Condition) -> Text? {
+  claim if result is some(name) { other.allowed.has(name) }
+  claim if result is none {
+    every sample: Sample {
+      if @has(sample) and wanted.admits(sample) { other.admits(sample) }
+    }
+  }
+
   for name, taken in other.allowed {
     values = wanted.allowed.get(name) else @values_of(name)
     if values.any(value => not taken.has(value)) { return name }
