@@ -60,6 +60,32 @@ pub fn Fork.pick(self, value: Value) -> Size {
     else panic("every choice has a branch called other")
 }
 
+// Returns the values that pick each branch.
+pub fn Fork.grouped(self, values: [Value]) -> Map<Size, List<Value>> {
+  claim every value in values {
+    any _, group in result { group.has(value) }
+  }
+
+  claim every at, group in result, value in group { @pick(value) returns _ and @pick(value) == at }
+
+  var groups = Map<Size, List<Value>>()
+  for done, value in values {
+    invariant every i in 0..done {
+      @pick(values[i]) returns _
+        and groups.get(@pick(values[i])) is some(group)
+        and group.has(values[i])
+    }
+
+    invariant every at, group in groups, each in group {
+      @pick(each) returns _ and @pick(each) == at
+    }
+
+    groups.get_or_insert(@pick(value), []).push(value)
+  }
+
+  groups
+}
+
 // Returns the values that a choice is written for, with the most natural first.
 fn Fork.probes(self) -> List<Value> {
   var values = @choice.labels.filter_map(named_value)

@@ -1,8 +1,10 @@
 // Chooses a few samples that between them reach every branch of a message, in every language.
 // Trying every combination of values would bury the designer in rows, so this works on conditions.
-import ./catalog { Catalog }
+import ./catalog { Catalog, LanguageId }
 import ./choices { Fork, Value }
+import ./clues { Clue, picks }
 import ./reading { Piece, Reading, each_piece }
+import ./syntax { Choice }
 
 // The values that a message's choices look at, by name.
 pub type Sample = Map<Text, Value>
@@ -80,10 +82,13 @@ pub type Space {
   pub readonly values: Map<Text, List<Value>>,  // Enough to reach every combination of branches.
   telling_branches: Map<Fork, List<Bool>>,      // Slow to work out, and includes may repeat a fork.
 }
+  claim every fork, kept in @telling_branches {
+    fork.telling_branches() returns _ and fork.telling_branches() == kept
+  }
 
-// Whether a sample gives each name one of the values that are worth trying.
-pub spec fn Space.has(self, sample: Sample) -> Bool {
-  every name, values in @values { sample.get(name) is some(value) and values.has(value) }
+// Whether a sample gives each name one of these values.
+pub spec fn is_among(sample: Sample, values: Map<Text, List<Value>>) -> Bool {
+  every name, own in values { sample.get(name) is some(value) and own.has(value) }
 }
 
 pub fn Space.new(catalog: Catalog, readings: [Reading]) -> Space {
@@ -114,8 +119,33 @@ pub fn forks_of(catalog: Catalog, reading: Reading) -> List<Fork> {
   forks.keys()
 }
 
+pub spec fn have_clue(routes: [Route], clue: Clue) -> Bool {
+  any route in routes {
+    route.condition.admits(clue.sample) and match clue.way {
+      :printed => route.printed.has(clue.name)
+      :told => route.implied == clue.name
+    }
+  }
+}
+
+// Whether these routes have just the clues that the reading has, for every sample of these values.
+pub spec fn are_routes_of(
+  routes: [Route],
+  catalog: Catalog,
+  reading: Reading,
+  values: Map<Text, List<Value>>,
+) -> Bool {
+  every clue: Clue {
+    if is_among(clue.sample, values) {
+      have_clue(routes, clue) == clue.is_in(catalog, reading.pieces)
+    }
+  }
+}
+
 // Returns a route for the top level, and one for each branch that can be reached, without repeats.
 pub fn Space.routes(self, catalog: Catalog, reading: Reading) -> List<Route> {
+  claim are_routes_of(result, catalog, reading, @values)
+
   @routes_under(catalog, reading.pieces, Condition {}, none)
 }
 
@@ -126,25 +156,107 @@ fn Space.routes_under(
   condition: Condition,
   implied: Str?,
 ) -> List<Route> {
+  claim every clue: Clue {
+    if is_among(clue.sample, @values) {
+      have_clue(result, clue)
+        == (condition.admits(clue.sample)
+          and (is_implied(clue, implied) or clue.is_in(catalog, pieces)))
+    }
+  }
+
   var routes: List<Route> = [Route { condition, printed: [], implied }]
-  for piece in pieces {
+  for done, piece in pieces {
+    invariant routes.size > 0 and identical(routes[0].condition, condition)
+    invariant every clue: Clue {
+      if is_among(clue.sample, @values) {
+        have_clue(routes, clue)
+          == (condition.admits(clue.sample)
+            and (is_implied(clue, implied) or clue.is_in(catalog, pieces[..done])))
+      }
+    }
+
     if piece.content is :placeholder(placeholder) {
       _ = routes[0].printed.push_unique(placeholder.name)
     }
 
-    :choice(choice, branches) = piece.content else continue
-    fork = catalog.fork(piece.language, choice)
-    is_telling = @telling_branches.get(fork) else panic("the space was made from this reading")
-    for at, values in @values_of(choice.name).group_by(value => fork.pick(value)) {
-      inner = condition.limited(choice.name, values) else continue
-      told: Str? = if is_telling[at] { choice.name[..] } else { none }
-      for route in @routes_under(catalog, branches[at], inner, told) {
-        _ = routes.push_unique(route)
-      }
+    if piece.content is :choice(choice, branches) {
+      add_routes(edit routes, @routes_into(catalog, piece.language, choice, branches, condition))
     }
   }
 
   routes
+}
+
+spec fn is_implied(clue: Clue, implied: Str?) -> Bool {
+  clue.way is :told and implied is some(name) and name == clue.name
+}
+
+fn Space.routes_into(
+  self,
+  catalog: Catalog,
+  language: LanguageId,
+  choice: Choice,
+  branches: [List<Piece>],
+  condition: Condition,
+) -> List<Route> {
+  claim every clue: Clue {
+    if is_among(clue.sample, @values) {
+      have_clue(result, clue)
+        == (condition.admits(clue.sample) and any at, branch in branches {
+          picks(catalog, language, choice, clue.sample, at)
+            and (clue.is_told(catalog, language, choice, at) or clue.is_in(catalog, branch))
+        })
+    }
+  }
+
+  fork = catalog.fork(language, choice)
+  is_telling = @telling_branches.get(fork) else panic("the space was made from this reading")
+  groups = fork.grouped(@values_of(choice.name))
+  prove every sample: Sample, at: Size {
+    if is_among(sample, @values) {
+      picks(catalog, language, choice, sample, at)
+        == (groups.get(at) is some(values)
+          and sample.get(choice.name) is some(value)
+          and values.has(value))
+    }
+  }
+
+  var routes = List<Route>()
+  for at, values in groups {
+    invariant every clue: Clue {
+      if is_among(clue.sample, @values) {
+        have_clue(routes, clue)
+          == (condition.admits(clue.sample) and any i, branch in branches {
+            not _rest.has(i)
+              and picks(catalog, language, choice, clue.sample, i)
+              and (clue.is_told(catalog, language, choice, i) or clue.is_in(catalog, branch))
+          })
+      }
+    }
+
+    inner = condition.limited(choice.name, values) else continue
+    told: Str? = if is_telling[at] { choice.name[..] } else { none }
+    routes.append(@routes_under(catalog, branches[at], inner, told))
+  }
+
+  routes
+}
+
+fn add_routes(edit routes: List<Route>, more: [Route]) {
+  claim routes.size >= (old routes).size and identical(routes[..(old routes).size], old routes)
+  claim every clue: Clue {
+    have_clue(routes, clue) == (have_clue(old routes, clue) or have_clue(more, clue))
+  }
+
+  for done, route in more {
+    invariant routes.size >= (old routes).size
+      and identical(routes[..(old routes).size], old routes)
+    invariant every clue: Clue {
+      have_clue(routes, clue) == (have_clue(old routes, clue) or have_clue(more[..done], clue))
+    }
+
+    _ = routes.push_unique(route)
+  }
 }
 
 fn Space.values_of(self, name: Str) -> [Value] {
@@ -188,7 +300,7 @@ pub fn Space.find_outside(self, wanted: Condition, avoided: [Condition]) -> Samp
 
   claim if result is none {
     every sample: Sample {
-      if @has(sample) and wanted.admits(sample) {
+      if is_among(sample, @values) and wanted.admits(sample) {
         any other in avoided { other.admits(sample) }
       }
     }
@@ -214,7 +326,7 @@ fn Space.escape(self, wanted: Condition, other: Condition) -> Text? {
   claim if result is some(name) { other.allowed.has(name) }
   claim if result is none {
     every sample: Sample {
-      if @has(sample) and wanted.admits(sample) { other.admits(sample) }
+      if is_among(sample, @values) and wanted.admits(sample) { other.admits(sample) }
     }
   }
 
