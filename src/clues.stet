@@ -1,6 +1,6 @@
 // Says what a reader can learn from a message, for the claims on routes and dropped placeholders.
 import ./catalog { Catalog, LanguageId }
-import ./reading { Piece }
+import ./reading { Piece, Reading }
 import ./samples { Sample }
 import ./syntax { Choice }
 
@@ -51,4 +51,17 @@ pub spec fn Clue.is_told(
     and catalog.fork(language, choice) returns _
     and catalog.fork(language, choice).telling_branches() returns _
     and catalog.fork(language, choice).telling_branches().get(at) == true
+}
+
+// Whether the original prints `name` for this sample, and the translation doesn't get it across.
+pub spec fn is_lost(
+  catalog: Catalog,
+  original: Reading,
+  translation: Reading,
+  sample: Sample,
+  name: Text,
+) -> Bool {
+  Clue { sample, name, way: :printed }.is_in(catalog, original.pieces)
+    and not Clue { sample, name, way: :printed }.is_in(catalog, translation.pieces)
+    and not Clue { sample, name, way: :told }.is_in(catalog, translation.pieces)
 }

@@ -1,11 +1,14 @@
 // One message in every language: what each reader gets, what's wrong with it, and samples to show.
+part proofs/comparison
+
 import unicode
 import ./catalog { Catalog, LanguageId }
 import ./choices { Fork, Value }
+import ./clues { Clue, is_lost }
 import ./filling { Span }
 import ./problems { Kind, Problem }
-import ./reading { Reader, Reading, each_piece }
-import ./samples { Condition, Route, Sample, Space }
+import ./reading { Gap, Reader, Reading, each_piece, has_name, is_loop }
+import ./samples { Condition, Route, Sample, Space, extends, have_clue, is_among, are_routes_of }
 
 pub data Comparison {
   key: Text,
@@ -37,6 +40,8 @@ fn Version.prints(self, name: Str, sample: Sample) -> Bool {
 
 // A catalog that's ready to be read in each of its languages.
 pub type Audience { pub readonly catalog: Catalog, readers: List<Reader> }
+  claim @readers.size == @catalog.languages.size
+  claim every id, reader in @readers { reader.is_for(@catalog, id) }
 
 pub fn Audience.new(take catalog: Catalog) -> Audience {
   readers = List.filled_by(catalog.languages.size, id => Reader(catalog, id))
@@ -44,7 +49,46 @@ pub fn Audience.new(take catalog: Catalog) -> Audience {
 }
 
 pub fn Audience.compare(self, key: Str) -> Comparison {
+  claim result.key == key and result.versions.size == @catalog.languages.size
+  claim every id, version in result.versions {
+    identical(version.reading, @readers[id].read(@catalog, key))
+  }
+
+  // Each loop that a reader has through this message is flagged in full, and no loop is made up.
+  claim every id, version in result.versions, next: Text, keys: List<Text> {
+    if is_loop(@catalog, id, keys, key, next) {
+      any problem in version.problems {
+        problem is :gap(:circular(shown)) and is_loop(@catalog, id, shown, key, next)
+      }
+    }
+  }
+
+  claim every id, version in result.versions, problem in version.problems {
+    if problem is :gap(:circular(keys)) {
+      keys.size >= 2 and is_loop(@catalog, id, keys, keys[0], keys[1])
+    }
+  }
+
+  claim every version in result.versions, gap in version.reading.gaps {
+    version.problems.has(:gap(gap))
+  }
+
+  // Each version that can be read is checked against the first that can.
+  claim result.original
+    == result.versions.find_where(version => not is_unreadable(version.reading, key))
+  claim every version in result.versions {
+    is_unreadable(version.reading, key)
+      or (result.original is some(at)
+        and result.flags_placeholders(@catalog, result.versions[at].reading, version))
+  }
+
   readings = @readers.map(reader => reader.read(@catalog, key))
+  prove every id, reading in readings, gap in reading.gaps {
+    if gap is :circular(keys) {
+      keys.size >= 2 and is_loop(@catalog, id, keys, keys[0], keys[1])
+    }
+  }
+
   space = Space(@catalog, readings)
   var versions = readings.map(reading => Version {
     reading,
@@ -54,21 +98,84 @@ pub fn Audience.compare(self, key: Str) -> Comparison {
 
   // The original is the source's version, unless that's missing or broken.
   original = versions.find_where(version => is_readable(version.reading, key))
+  spec unchecked = versions
   for id in 0..versions.size {
-    if original is some(at) and is_readable(versions[id].reading, key) {
-      versions[id].problems = placeholder_problems(space, versions[at], versions[id])
+    invariant versions.size == unchecked.size
+    invariant every i, version in versions {
+      identical(version, Version { ..unchecked[i], problems: version.problems })
     }
 
-    versions[id].problems.append(own_problems(@catalog, space, versions[id].reading))
+    invariant every i in 0..id { are_gaps_of(versions[i].problems, versions[i].reading) }
+    invariant every i in 0..id {
+      is_unreadable(unchecked[i].reading, key)
+        or (original is some(at)
+          and are_placeholder_flags(versions[i].problems, space, unchecked[at], unchecked[i]))
+    }
+
+    var found = List<Problem>()
+    if original is some(at) and is_readable(versions[id].reading, key) {
+      found = placeholder_problems(space, versions[at], versions[id])
+    }
+
+    versions[id].problems = found + own_problems(@catalog, space, versions[id].reading)
   }
 
-  Comparison {
+  spec used = space
+  compared = Comparison {
     key,
     original,
     samples: space.cover(worth_showing(versions)),
     values: space.values,
     names: Set.of(versions.flat_map(version => version.names)).keys(),
     versions,
+  }
+
+  prove every version in compared.versions {
+    version.is_made_for(@catalog, used) and compared.has_rows_for(version.problems)
+  }
+
+  prove every version in compared.versions {
+    if not is_unreadable(version.reading, key) and original is some(at) {
+      compared.flags_placeholders(@catalog, compared.versions[at].reading, version)
+    }
+  } by {
+    if original is some(first) {
+      flags_are_right(compared, @catalog, used, compared.versions[first], version)
+    }
+  }
+
+  compared
+}
+
+// A name is flagged as invented exactly when just the translation has it. It's flagged as dropped
+// when just the original has it or any sample loses it, and in that case a row shows the loss.
+spec fn Comparison.flags_placeholders(
+  self,
+  catalog: Catalog,
+  original: Reading,
+  version: Version,
+) -> Bool {
+  every name: Text {
+    (is_wanted, is_given) =
+      (has_name(original.pieces, name), has_name(version.reading.pieces, name))
+    is_shown = any row in @samples { is_lost(catalog, original, version.reading, row, name) }
+    version.problems.has(:invented(name)) == (is_given and not is_wanted)
+      and flags_drop(version.problems, name) == ((is_wanted and not is_given) or is_shown)
+      and every sample: Sample {
+        if is_among(sample, @values) and is_lost(catalog, original, version.reading, sample, name) {
+          flags_drop(version.problems, name)
+        }
+      }
+  }
+}
+
+spec fn flags_drop(problems: [Problem], name: Str) -> Bool {
+  any problem in problems { problem is :dropped(lost, _) and lost == name }
+}
+
+spec fn is_unreadable(reading: Reading, key: Str) -> Bool {
+  any gap in reading.gaps {
+    gap is :too_large or (gap is :missing(other) | :broken(other, _, _) and other == key)
   }
 }
 
@@ -95,6 +202,16 @@ pub fn Comparison.dropped_in(self, reader: LanguageId, sample: Sample) -> List<T
 
 // Every problem's example, and every branch.
 fn worth_showing(versions: [Version]) -> List<Condition> {
+  claim every version in versions, problem in version.problems {
+    if problem is :dropped(_, when) {
+      any condition in result {
+        every sample: Sample {
+          if condition.admits(sample) { extends(sample, when) }
+        }
+      }
+    }
+  }
+
   examples = versions.flat_map(version => version.problems.filter_map(problem => problem.example()))
   examples.map(example => Condition.only(example))
     + versions.flat_map(version => version.routes.map(route => route.condition))
@@ -110,16 +227,8 @@ fn is_readable(reading: Reading, key: Str) -> Bool {
 }
 
 fn placeholder_problems(space: Space, original: Version, translation: Version) -> List<Problem> {
-  // A name is called invented exactly when the translation has it and the original doesn't.
-  claim every name: Text {
-    result.has(:invented(name)) == (translation.names.has(name) and not original.names.has(name))
-  }
-
-  // No name of the original's vanishes without a flag.
-  claim every name in original.names {
-    translation.names.has(name)
-      or any problem in result { problem is :dropped(lost, _) and lost == name }
-  }
+  claim are_placeholder_flags(result, space, original, translation)
+  claim every problem in result { problem is :dropped(_, _) | :invented(_) }
 
   dropped = original.names.filter_map(name => {
     Problem.dropped(name, try when_dropped(space, original, translation, name))
@@ -130,7 +239,12 @@ fn placeholder_problems(space: Space, original: Version, translation: Version) -
 }
 
 // Returns values for which the original prints `name`, and the translation doesn't get it across.
-fn when_dropped(space: Space, original: Version, translation: Version, name: Str) -> Sample? {
+fn when_dropped(space: Space, original: Version, translation: Version, name: Text) -> Sample? {
+  claim match result {
+    some(when) => drops_when(original, translation, name, when)
+    none => keeps(space, original, translation, name)
+  }
+
   if not translation.names.has(name) { return Sample() }
 
   conveying = translation.routes.filter(route => route.conveys(name)).map(route => route.condition)
@@ -144,6 +258,9 @@ fn when_dropped(space: Space, original: Version, translation: Version, name: Str
 
 // The problems that a reading has whatever the original says.
 fn own_problems(catalog: Catalog, space: Space, reading: Reading) -> List<Problem> {
+  claim are_gaps_of(result, reading)
+  claim every problem in result { problem is not :dropped(_, _) | :invented(_) }
+
   var found = reading.gaps.map(gap => Problem.gap(gap))
   languages = languages_of(reading)
   if languages.size > 1 { found.push(:mixed(languages, reading.borrowed)) }
@@ -171,6 +288,10 @@ fn languages_of(reading: Reading) -> List<LanguageId> {
 }
 
 fn plural_problems(space: Space, fork: Fork) -> List<Problem> {
+  claim every problem in result {
+    problem is :lacking_form(_, _) | :unused_branch(_, _) | :unknown_rules
+  }
+
   if fork.choice.kind is :select { return [] }
   if not fork.rules.is_known() { return [:unknown_rules] }
 

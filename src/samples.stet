@@ -16,12 +16,20 @@ pub spec fn Condition.admits(self, sample: Sample) -> Bool {
   every name, values in @allowed { sample.get(name) is some(value) and values.has(value) }
 }
 
+spec fn Condition.implies(self, other: Condition) -> Bool {
+  every sample: Sample {
+    if @admits(sample) { other.admits(sample) }
+  }
+}
+
 // Whether `sample` has all of `part`'s values.
 pub spec fn extends(sample: Sample, part: Sample) -> Bool {
   every name, value in part { sample.get(name) == value }
 }
 
 pub fn Condition.only(sample: Sample) -> Condition {
+  claim every other: Sample { result.admits(other) == extends(other, sample) }
+
   var condition = Condition {}
   for name, value in sample { condition.allowed[name] = [value] }
   condition
@@ -32,6 +40,7 @@ pub fn Condition.holds_for(self, sample: Sample) -> Bool {
 }
 
 fn Condition.example(self) -> Sample {
+  claim @admits(result)
   claim every name: Text { result.get(name) == @allowed.get(name)?.first() }
   claim every _, values in @allowed { values.size > 0 }
 
@@ -49,7 +58,15 @@ fn Condition.overlaps(self, other: Condition) -> Bool {
 
 // Narrows this to where `other` holds too. The two have to overlap.
 fn Condition.narrow(edit self, other: Condition) {
+  claim @implies(old self) and @implies(other)
+
   for name, values in other.allowed {
+    invariant @implies(old self)
+    invariant every done, theirs in other.allowed {
+      _rest.has(done)
+        or (@allowed.get(done) is some(own) and every value in own { theirs.has(value) })
+    }
+
     @allowed.get_or_insert(name, values).retain(value => values.has(value))
   }
 }
@@ -267,21 +284,33 @@ fn Space.values_of(self, name: Str) -> [Value] {
 
 // Returns samples such that each condition holds for at least one of them.
 pub fn Space.cover(self, conditions: [Condition]) -> List<Sample> {
+  claim every sample in result { is_among(sample, @values) }
+  claim every condition in conditions {
+    any sample in result { condition.admits(sample) }
+  }
+
   var merged = List<Condition>()
-  for condition in conditions {
+  for done, condition in conditions {
+    invariant every i in 0..done {
+      any narrower in merged { narrower.implies(conditions[i]) }
+    }
+
     match merged.find_where(earlier => earlier.overlaps(condition)) {
       some(at) => merged[at].narrow(condition)
       none => merged.push(condition)
     }
   }
 
-  samples = merged.map(condition => {
-    var complete = Condition { allowed: @values }
-    complete.narrow(condition)
-    complete.example()
-  })
-
+  samples = merged.map(condition => @sample_for(condition))
   samples.sorted_by(sample => sample.map((name, value) => @rank(name, value)))
+}
+
+fn Space.sample_for(self, condition: Condition) -> Sample {
+  claim is_among(result, @values) and condition.admits(result)
+
+  var complete = Condition { allowed: @values }
+  complete.narrow(condition)
+  complete.example()
 }
 
 fn Space.rank(self, name: Str, value: Value) -> Size {
