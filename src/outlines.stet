@@ -1,7 +1,9 @@
 // Searches all the texts that one reader can get from a message, without writing them out. Sixty
 // optional paragraphs make far too many for that.
+part proofs/outlines
+
 import ./fingerprints { Fingerprint }
-import ./queries { Progress, Query, Section }
+import ./queries { Progress, Query, has_bit, section_size }
 
 // The words of every branch, with marks around and between the branches. It's flat, and not a tree,
 // because each key that's typed has to read all of them.
@@ -59,18 +61,54 @@ pub fn Outline.add_choice(
 
 pub fn Outline.varies(self) -> Bool { not @choices.is_empty() }
 
+// Whether a fingerprint lets through every query that `has` could accept.
+pub spec fn Outline.is_covered_by(self, fingerprint: Fingerprint) -> Bool {
+  every query: Query {
+    if @has_pairs(query.text.bytes, query.text.size) { fingerprint.has_all(query.fingerprint) }
+  }
+}
+
 // Covers every text that the outline has, since it lets whatever comes before any mark meet
 // whatever comes after any mark.
 pub fn Outline.fingerprint(self) -> Fingerprint {
+  claim @is_covered_by(result)
+
   var before = Set<u8>(), after = Set<u8>()
   for at in 1..@bytes.size {
+    invariant every i in 1..at {
+      if is_mark(@bytes[i]) { before.has(@bytes[i - 1]) }
+    }
+
+    invariant every i in 1..at {
+      if is_mark(@bytes[i - 1]) { after.has(@bytes[i]) }
+    }
+
     if is_mark(@bytes[at]) { before.add(@bytes[at - 1]) }
     if is_mark(@bytes[at - 1]) { after.add(@bytes[at]) }
   }
 
   var fingerprint = Fingerprint.of(@bytes)
   for first in before {
-    for second in after { fingerprint.add_pair(first, second) }
+    invariant every at in 0..@bytes.size { fingerprint.has_byte_at(@bytes, at) }
+    invariant every a in before, b in after { _rest.has(a) or fingerprint.has_pair(a, b) }
+
+    spec earlier = fingerprint
+    for second in after {
+      invariant every a: u8, b: u8 {
+        if earlier.has_pair(a, b) { fingerprint.has_pair(a, b) }
+      }
+
+      invariant every b in after { _rest.has(b) or fingerprint.has_pair(first, b) }
+
+      fingerprint.add_pair(first, second)
+    }
+  }
+
+  prove every query: Query {
+    text = query.text.bytes
+    if @has_pairs(text, text.size) {
+      every at in 0..text.size { fingerprint.has_byte_at(text, at) }
+    }
   }
 
   fingerprint
@@ -84,6 +122,8 @@ data Name { id: Size, value_count: Size }
 
 // Whether some values give a text that has the query in it.
 pub fn Outline.has(self, query: Query) -> Bool {
+  claim if result { @has_pairs(query.text.bytes, query.text.size) }
+
   var gates = List.filled(query.sections.size * @branch_count, Progress.max_value())
   @may_have(query, edit gates) and @can_agree(query, gates, @repeated_names())
 }
@@ -173,10 +213,15 @@ fn Outline.given(self, gates: Gates, name: Name, value: Size) -> Gates {
 // exact once the repeated names all have values. It narrows each gate that it gets to, so that only
 // the matches that came there are left.
 fn Outline.may_have(self, query: Query, edit gates: Gates, reads_all: Bool = false) -> Bool {
+  claim if result { @has_pairs(query.text.bytes, query.text.size) }
+
   var ends = List<Size>()
-  for at, section in query.sections {
+  for at in 0..query.sections.size {
+    invariant @are_ends(query.text.bytes, min(at * section_size, query.text.size), ends)
+
     ends = @ends_of(
-      section,
+      query,
+      at,
       ends,
       edit gates[at * @branch_count..(at + 1) * @branch_count],
       stops_at_first: at == query.sections.size - 1 and not reads_all,
@@ -189,19 +234,36 @@ fn Outline.may_have(self, query: Query, edit gates: Gates, reads_all: Bool = fal
 // A choice that's being read, with the progress before it and after its branches so far.
 data OpenChoice { before: Progress, after: Progress }
 
-// Returns where a section can end, if the one before it can end at `earlier_ends`.
+// Returns where one of the query's sections can end, if the one before it can end at
+// `earlier_ends`.
 fn Outline.ends_of(
   self,
-  section: Section,
+  query: Query,
+  index: Size,
   earlier_ends: [Size],
   edit gates: [Progress],
   stops_at_first: Bool,
 ) -> List<Size> {
+  spec text = query.text.bytes
+  spec offset = index * section_size
+  spec count = min(offset + section_size, text.size)
+  proved require @are_ends(text, offset, earlier_ends)
+  claim @are_ends(text, count, result)
+
+  section = query.sections[index]
   var ends = List<Size>(), open = List<OpenChoice>(), progress = section.start
   var branch = 0, next_earlier = 0
   for at, byte in @bytes {
+    invariant @are_under_way(text, offset, progress, at) and @are_ends(text, count, ends)
+    invariant every choice in open {
+      @are_waiting(text, offset, choice.before) and @are_waiting(text, offset, choice.after)
+    }
+
+    prove if is_mark(byte) { @are_waiting(text, offset, progress) }
     if not is_mark(byte) {
+      proof section.moves_on(text, offset, progress, byte)
       progress = section.after(progress, byte)
+      prove @are_under_way(text, offset, progress, at + 1)
       if section.is_complete(progress) {
         ends.push(at)
         if stops_at_first { break }

@@ -12,6 +12,7 @@ pub type Wording {
   fixed: List<u8>,  // A line for the key, each placeholder, and each text that never varies.
   varying: List<(Fingerprint, Outline)>,
 }
+  claim every each in @varying { each.1.is_covered_by(each.0) }
 
 pub fn Wording.new(catalog: Catalog, compared: Comparison) -> Wording {
   labels = [compared.key] + compared.names.map(name => "\{{name}}")
@@ -29,8 +30,17 @@ pub fn Wording.new(catalog: Catalog, compared: Comparison) -> Wording {
   }
 }
 
+// Whether reading every text, with no fingerprints, would find the query.
+pub spec fn Wording.matches(self, query: Query) -> Bool {
+  @fixed.contains(query.text)
+    or any each in @varying { each.1.has(query) returns _ and each.1.has(query) }
+}
+
 // A query has no line breaks, so it can't run from one text into the next.
 pub fn Wording.has(self, query: Query) -> Bool {
+  // The fingerprints only save time, and never change the answer.
+  claim result == @matches(query)
+
   @fixed.contains(query.text)
     or @varying.any(
       ((fingerprint, outline)) => fingerprint.covers(query.fingerprint) and outline.has(query)
