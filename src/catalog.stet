@@ -74,6 +74,8 @@ pub fn Catalog.keys(self) -> List<Text> {
     result.has(key) == @languages.any(language => language.messages.has(key))
   }
 
+  claim result.all_distinct(key => key)
+
   Set.of(@languages.flat_map(language => language.messages.keys())).keys().sorted()
 }
 

@@ -27,6 +27,10 @@ pub data Version {
 }
 
 pub fn Version.kinds(self) -> List<Kind> {
+  claim every kind: Kind {
+    result.has(kind) == @problems.any(problem => problem.kind() == kind)
+  }
+
   Kind.all.filter(kind => @problems.any(problem => problem.kind() == kind))
 }
 

@@ -13,20 +13,29 @@ pub data Filter {
   language: LanguageId? = none,  // Whose problems count. With none, everyone's do.
 }
 
+// Says which entries are listed. It shares no test with `apply`, so that a slip can't change both.
+spec fn Filter.wants(self, entry: Entry, query: Query) -> Bool {
+  is_flagged = any id, kinds in entry.kinds, kind in kinds {
+    (@language is none or @language == id) and (@problem is :any_problem or @problem == :only(kind))
+  }
+
+  (if @screen is some(screen) { entry.screen == screen })
+    and entry.wording.matches(query)
+    and (@problem is :everything or is_flagged)
+}
+
 // Returns the positions of the entries that pass every part of the filter.
 pub fn Filter.apply(self, entries: [Entry]) -> List<Size> {
   claim every at in result { at < entries.size }
   claim every i in 1..result.size { result[i - 1] < result[i] }
-  claim every at, entry in entries {
-    result.has(at)
-      == (is_on_screen(entry, @screen)
-        and has_wording(entry, Query(@wording))
-        and has_problem(entry, @problem, @language))
-  }
+  claim every at, entry in entries { result.has(at) == @wants(entry, Query(@wording)) }
 
   query = Query(@wording)
   var passed = List<Size>()
   for at, entry in entries {
+    invariant every each in passed { each < at }
+    invariant every i in 0..at { passed.has(i) == @wants(entries[i], query) }
+
     if is_on_screen(entry, @screen)
         and has_problem(entry, @problem, @language)
         and has_wording(entry, query) {

@@ -15,15 +15,42 @@ pub data Entry {
 
 // Returns the kinds of problem in one language, or with none, in any.
 pub fn Entry.kinds_in(self, language: LanguageId?) -> List<Kind> {
+  claim every kind: Kind {
+    result.has(kind)
+      == any id, own in @kinds { own.has(kind) and (language is none or language == id) }
+  }
+
   if language is some(id) { return @kinds[id] }
   Kind.all.filter(kind => @kinds.any(own => own.has(kind)))
 }
 
+// Whether this has the message's screen, and just the kinds of problem that each reader has.
+spec fn Entry.sums_up(self, compared: Comparison) -> Bool {
+  is_screen = if @key.has('.') {
+    @key.starts_with(@screen + ".") and not @screen.has('.')
+  } else {
+    @screen.is_empty()
+  }
+
+  is_screen
+    and @key == compared.key
+    and @kinds.size == compared.versions.size
+    and every id, version in compared.versions, kind: Kind {
+      @kinds[id].has(kind) == version.problems.any(problem => problem.kind() == kind)
+    }
+}
+
 pub fn entries(audience: Audience) -> List<Entry> {
+  // Each message that any language has gets one entry, which is made from its own comparison.
+  claim result.map(entry => copy entry.key) == audience.catalog.keys()
+  claim every entry in result { entry.sums_up(audience.compare(entry.key)) }
+
   audience.catalog.keys().map(key => entry_of(audience.catalog, audience.compare(key)))
 }
 
 fn entry_of(catalog: Catalog, compared: Comparison) -> Entry {
+  claim result.sums_up(compared)
+
   // The first samples tend to be special cases, such as none or one.
   typical = compared.samples[compared.samples.size / 2]
   Entry {
