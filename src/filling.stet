@@ -2,6 +2,7 @@
 import unicode
 import ./catalog { Catalog, LanguageId }
 import ./choices { Value }
+import ./clues { picks }
 import ./plurals
 import ./reading { Gap, Piece, Reading }
 import ./samples { Sample }
@@ -13,25 +14,64 @@ pub type SpanKind = words | value | gap
 // `names` are the message's placeholders in all languages. A stand-in depends on a placeholder's
 // position there, so that two that were swapped look different.
 pub fn fill(catalog: Catalog, reading: Reading, sample: Sample, names: [Text]) -> List<Span> {
+  // The words are just those of the branches that the sample picks, each with its language.
+  claim every language: LanguageId, text: Text {
+    result.has(Span { text, language, kind: :words })
+      == has_words(catalog, reading.pieces, sample, language, text)
+  }
+
   fill_pieces(catalog, reading.pieces, sample, names)
 }
 
+spec fn has_words(
+  catalog: Catalog,
+  pieces: [Piece],
+  sample: Sample,
+  language: LanguageId,
+  text: Str,
+) -> Bool {
+  any piece in pieces {
+    match piece.content {
+      :text(words) => words == text and piece.language == language
+      :choice(choice, branches) => any at, branch in branches {
+        picks(catalog, piece.language, choice, sample, at)
+          and has_words(catalog, branch, sample, language, text)
+      }
+      :placeholder(_) | :gap(_) => false
+    }
+  }
+}
+
 fn fill_pieces(catalog: Catalog, pieces: [Piece], sample: Sample, names: [Text]) -> List<Span> {
-  pieces.flat_map(piece => {
+  claim every language: LanguageId, text: Text {
+    result.has(Span { text, language, kind: :words })
+      == has_words(catalog, pieces, sample, language, text)
+  }
+
+  var spans = List<Span>()
+  for done, piece in pieces {
+    invariant every id: LanguageId, text: Text {
+      spans.has(Span { text, language: id, kind: :words })
+        == has_words(catalog, pieces[..done], sample, id, text)
+    }
+
     language = piece.language
     match piece.content {
-      :text(text) => [Span { text, language, kind: :words }]
-      :gap(gap) => [Span { text: gap_text(gap), language, kind: :gap }]
+      :text(text) => spans.push(Span { text, language, kind: :words })
+      :gap(gap) => spans.push(Span { text: gap_text(gap), language, kind: :gap })
       :placeholder(placeholder) => {
         text = printed(placeholder, sample.get(placeholder.name), names, catalog.tag(language))
-        [Span { text, language, kind: :value }]
+        spans.push(Span { text, language, kind: :value })
       }
       :choice(choice, branches) => {
         value = sample.get(choice.name) else panic("a sample has a value for every choice")
-        fill_pieces(catalog, branches[catalog.fork(language, choice).pick(value)], sample, names)
+        branch = branches[catalog.fork(language, choice).pick(value)]
+        spans.append(fill_pieces(catalog, branch, sample, names))
       }
     }
-  })
+  }
+
+  spans
 }
 
 // `sampled` is the sample's value for the placeholder, if a choice looks at it.

@@ -12,11 +12,16 @@ pub const alarm = Style { color: :red, bold: true }
 const palette: List<u8> = [33, 35, 172, 170, 37, 99, 142, 131, 67, 70, 211, 94]
 
 fn language_color(language: LanguageId) -> Color {
+  // A borrowed phrase can't be taken for the reader's own words, or for a problem.
+  claim result is :numbered(_) | :rgb(_, _, _)
+
   if palette.get(language) is some(number) { return :numbered(number) }
   :rgb(u8(60 + language * 47 % 131), u8(70 + language * 89 % 137), u8(70 + language * 61 % 149))
 }
 
 pub fn tag(catalog: Catalog, language: LanguageId) -> Run {
+  claim result.style.color == language_color(language)
+
   Run { text: catalog.tag(language), style: Style { color: language_color(language), bold: true } }
 }
 
@@ -28,20 +33,41 @@ pub fn marks(kinds: [Kind]) -> List<Run> {
   kinds.map(kind => Run { text: kind.mark, style: kind_style(kind) })
 }
 
+// Whether a run is this span in the color of its language's tag, or in none if it's the reader's.
+spec fn is_painted(span: Span, reader: LanguageId, run: Run) -> Bool {
+  run.text == span.text
+    and (span.kind is :gap
+      or run.style.color
+        == if span.language == reader { :usual } else { language_color(span.language) })
+}
+
 // A reader's own words are plain, so that any color means that a phrase is borrowed. Tags say the
 // same without color, as in "Call [nb: oss]".
 pub fn painted(catalog: Catalog, spans: [Span], reader: LanguageId, has_tags: Bool) -> List<Run> {
+  claim has_tags
+    or (result.size == spans.size
+      and every at, span in spans { is_painted(span, reader, result[at]) })
+  claim every span in spans {
+    any run in result { is_painted(span, reader, run) }
+  }
+
   var runs = List<Run>()
-  for phrase in spans.chunks_by(span => span.language) {
-    language = phrase[0].language
-    style = Style { color: if language == reader { :usual } else { language_color(language) } }
-    is_tagged = has_tags and language != reader
-    if is_tagged { runs.push(Run { text: "[{catalog.tag(language)}: ", style }) }
-    for span in phrase {
-      runs.push(Run { text: span.text, style: span_style(span, style) })
+  for at, span in spans {
+    invariant has_tags
+      or (runs.size == at and every i in 0..at { is_painted(spans[i], reader, runs[i]) })
+    invariant every i in 0..at {
+      any run in runs { is_painted(spans[i], reader, run) }
     }
 
-    if is_tagged { runs.push(Run { text: "]", style }) }
+    language = span.language
+    style = Style { color: if language == reader { :usual } else { language_color(language) } }
+    is_tagged = has_tags and language != reader
+    if is_tagged and spans.get(at - 1)?.language != language {
+      runs.push(Run { text: "[{catalog.tag(language)}: ", style })
+    }
+
+    runs.push(Run { text: span.text, style: span_style(span, style) })
+    if is_tagged and spans.get(at + 1)?.language != language { runs.push(Run { text: "]", style }) }
   }
 
   runs

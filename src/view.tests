@@ -1,6 +1,7 @@
 // A Session runs the view with no terminal.
 import system { FakeDisk }
 import extra/tui { Frame }
+import ./catalog { Catalog, Translation }
 import ./fixtures { catalog_of }
 import ./loading
 
@@ -82,6 +83,26 @@ test "a borrowed phrase has the color of its language's heading, and the reader'
   expect color_of(frame, "lånt") == color_of(frame, "nb")
     and color_of(frame, "nb") != color_of(frame, "en")
   expect color_of(frame, "lånt") != :usual and color_of(frame, "again") == :usual
+}
+
+test "each borrowed language has its own color, and so do its values, in the list too" {
+  app = App(Catalog([
+    Translation { tag: "nb", texts: Map.of_pairs([("c", "lånt")]) },
+    Translation { tag: "en", texts: Map.of_pairs([("b", `loan{navn}{@c}`)]) },
+    Translation { tag: "pl", texts: Map.of_pairs([("a", `swoje{@b}`)]), fallbacks: [1] },
+  ]))
+
+  (opened, listed) = (frame_after(["\r"], app), frame_after(["l{end}\r", end], app))
+  (norwegian, english) = (color_of(opened, "nb"), color_of(opened, "en"))
+  frame = each(opened, listed)
+  expect color_of(frame, "loan") == english and color_of(frame, "Kari") == english
+  expect color_of(frame, "lånt") == norwegian and norwegian != english
+
+  // The reader's own words are plain, so in the list they share a run with the cells before them.
+  own = frame.runs().flat_map(row => row).filter(run => run.text.ends_with("swoje"))
+  expect own.map(run => run.style.color) == [:usual]
+  expect lines_of(frame_after(["\r", "t"], app, (160, 24)))
+    .any(line => line.ends_with("swoje[en: loanKari][nb: lånt]"))
 }
 
 test "t names the language of a borrowed phrase" {
