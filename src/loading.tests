@@ -39,6 +39,13 @@ test "languages.json sets the source and the fallbacks" {
   expect orders(catalog) == ["en", "nb en", "nn nb en"]
 }
 
+test "fallbacks keep the order that they're named in, and an empty list isn't filled in" {
+  setup = `{"fallbacks": {"uk": ["pl", "en"], "en-GB": []}}`
+  files = ["nb.json", "en.json", "en-GB.json", "pl.json", "uk.json"].map(name => (name, `{}`))
+  expect orders(loaded(files + [("languages.json", setup)]))
+    == ["nb", "en nb", "en-GB nb", "pl nb", "uk pl en nb"]
+}
+
 test "a mistake in a file is refused, with where it is" {
   (name, contents, message) = each(
     ("en.json", "\{\n\"a\": }", "en.json, line 2: "),

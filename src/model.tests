@@ -2,6 +2,7 @@
 // combination of values.
 import random { Rng }
 import ./comparison { Version }
+import ./samples { Sample }
 import ./worlds { Gap, Node, Sight, Values, World, random_choice, random_include, random_value }
 
 const names: List<Text> = ["n", "m", "s", "sum", "navn"]
@@ -51,6 +52,14 @@ fn tells(world: World, sights: [Sight], name: Str) -> Bool {
   })
 }
 
+fn loses(world: World, original: [Sight], translation: [Sight], name: Str) -> Bool {
+  prints(original, name) and not prints(translation, name) and not tells(world, translation, name)
+}
+
+fn values_of(sample: Sample) -> Values {
+  Values.of_pairs(sample.map((name, value) => (copy name, value.text())))
+}
+
 fn is_readable(world: World, reader: Int) -> Bool {
   world.look_up(reader, 0) is some((_, :nodes(_)))
 }
@@ -74,8 +83,7 @@ test "samples show what the model does, and reach every phrase that any values r
         :value => []
       })
 
-      values = Values.of_pairs(sample.map((name, value) => (copy name, value.text())))
-      expect phrases == phrases_in(world.see(reader, values))
+      expect phrases == phrases_in(world.see(reader, values_of(sample)))
       reached.extend(phrases)
     }
 
@@ -96,12 +104,24 @@ test "a placeholder is flagged exactly when it's invented, or some values lose i
     (wanted, given) = (names_in(world.see(base, none)), names_in(world.see(reader, none)))
     pairs = all_values.map(values => (world.see(base, values), world.see(reader, values)))
     for name in names {
-      is_lost = pairs.any(((theirs, own)) => {
-        prints(theirs, name) and not prints(own, name) and not tells(world, own, name)
-      })
-
+      is_lost = pairs.any(((theirs, own)) => loses(world, theirs, own, name))
       expect is_dropped(version, name) == (is_lost or (wanted.has(name) and not given.has(name)))
       expect version.problems.has(:invented(name)) == (given.has(name) and not wanted.has(name))
+    }
+  }
+}
+
+test "a row marks just the placeholders that its values lose" (seed: u32) {
+  set_time_limit(120s)
+  world = random_world(seed)
+  compared = world.audience().compare("0")
+  original = compared.original else return
+  for sample in compared.samples {
+    theirs = world.see(original, values_of(sample))
+    for reader in 0..world.languages.size {
+      own = world.see(reader, values_of(sample))
+      lost = names.filter(name => loses(world, theirs, own, name))
+      expect Set.of(compared.dropped_in(reader, sample)) == Set.of(lost)
     }
   }
 }

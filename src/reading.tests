@@ -45,3 +45,11 @@ test "includes that multiply or never seem to end are cut off, and hide no loop"
   for level in 0..levels { lines.push("nb {level}=" + "\{@{level + 1}}".repeat(copies)) }
   expect read_a(0, lines.map(line => line[..])).gaps == [:too_large, :circular(["a", "a"])]
 }
+
+test "includes are followed all the way, up to near the limits on depth and size" {
+  (levels, words) = each((990, "x"), (99, "x".repeat(1000)))
+  var lines: List<Text> = [`nb a={@0}`, "nb {levels}=slutt"]
+  for level in 0..levels { lines.push("nb {level}={words}\{@{level + 1}}") }
+  reading = read_a(0, lines.map(line => line[..]))
+  expect reading.gaps.is_empty() and reading.pieces.last() == text_in(0, "slutt")
+}
