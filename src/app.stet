@@ -21,6 +21,7 @@ pub type App {
 }
   // The list is never left over from an earlier filter.
   claim @rows == @filter.apply(@entries.value)
+  claim identical(@entries.value, overview.entries(@audience.value))
 
 pub fn App.new(take catalog: Catalog) -> App {
   audience = Frozen.of(Audience(catalog))

@@ -39,6 +39,25 @@ test "problems may be of any kind or of one, in any language or in one" {
   expect keys_for(Filter { problem: :any_problem, language: 0 }) == ""
 }
 
+test "each kind of problem lists the messages that have it, and no others" {
+  entries = overview.entries(Audience(catalog_of([
+    `nb dropped={navn}`,
+    "nb invented=Hei",
+    "nb fallback=Hei",
+    "en dropped=Hi",
+    `en invented={navn}`,
+    `en circular={@circular}`,
+    `en missing={@nothing}`,
+    `en broken={`,
+    `en mixed=Say {@fallback}`,
+    `en plural={n, plural, other {#}}`,
+  ])))
+
+  kind = each(Kind.all)
+  listed = Filter { problem: :only(kind), language: 1 }.apply(entries)
+  expect listed.map(at => entries[at].key[..]) == [kind.name]
+}
+
 test "every part has to match" {
   expect keys_for(Filter { screen: "hjem", wording: "søknaden", problem: :any_problem })
     == "hjem.send"
