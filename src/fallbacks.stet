@@ -88,11 +88,9 @@ fn reached_from(named: Named, start: LanguageId) -> List<LanguageId> {
   var found: List<LanguageId> = [start], done = 0
   while done < found.size {
     invariant done <= found.size and is_search(named, start, found, done, done)
-    invariant is_as_named(named, start, found[1..]) and (done > 0 or found.size == 1)
 
     fallbacks = named[found[done]]
     for at, id in fallbacks {
-      invariant done < found.size and fallbacks == named[found[done]]
       invariant is_search(named, start, found, done, done + 1)
       invariant every i in 0..at { found.has(fallbacks[i]) }
       invariant is_as_named(named, start, found[1..])

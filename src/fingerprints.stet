@@ -30,9 +30,6 @@ pub fn Fingerprint.of(bytes: [u8]) -> Fingerprint {
   var fingerprint = Fingerprint { bits: [0; 8] }
   for at, byte in bytes {
     invariant every i in 0..at { fingerprint.has_byte_at(bytes, i) }
-    invariant every other: Fingerprint {
-      if every i in 0..at { other.has_byte_at(bytes, i) } { other.has_all(fingerprint) }
-    }
 
     fingerprint.add_pair(0, byte)
     if at > 0 { fingerprint.add_pair(bytes[at - 1], byte) }
@@ -58,14 +55,7 @@ pub fn Fingerprint.add_pair(edit self, first: u8, second: u8) {
   @bits[hash / 64] |= u64(1) << (hash % 64)
   prove every word: u64 {
     if before & ~word == 0 and word & (u64(1) << (hash % 64)) != 0 { @bits[hash / 64] & ~word == 0 }
-  } by {
-    adding_a_bit(before, hash % 64, word)
   }
-}
-
-proof fn adding_a_bit(bits: u64, n: u32, word: u64) {
-  require n < 64, bits & ~word == 0, word & (u64(1) << n) != 0
-  claim (bits | (u64(1) << n)) & ~word == 0 by bits
 }
 
 pub fn Fingerprint.covers(self, other: Fingerprint) -> Bool {

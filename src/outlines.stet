@@ -92,12 +92,7 @@ pub fn Outline.fingerprint(self) -> Fingerprint {
     invariant every at in 0..@bytes.size { fingerprint.has_byte_at(@bytes, at) }
     invariant every a in before, b in after { _rest.has(a) or fingerprint.has_pair(a, b) }
 
-    spec earlier = fingerprint
     for second in after {
-      invariant every a: u8, b: u8 {
-        if earlier.has_pair(a, b) { fingerprint.has_pair(a, b) }
-      }
-
       invariant every b in after { _rest.has(b) or fingerprint.has_pair(first, b) }
 
       fingerprint.add_pair(first, second)
@@ -259,7 +254,6 @@ fn Outline.ends_of(
       @are_waiting(text, offset, choice.before) and @are_waiting(text, offset, choice.after)
     }
 
-    prove if is_mark(byte) { @are_waiting(text, offset, progress) }
     if not is_mark(byte) {
       proof section.moves_on(text, offset, progress, byte)
       progress = section.after(progress, byte)

@@ -182,16 +182,7 @@ fn Space.routes_under(
   }
 
   var routes: List<Route> = [Route { condition, printed: [], implied }]
-  for done, piece in pieces {
-    invariant routes.size > 0 and identical(routes[0].condition, condition)
-    invariant every clue: Clue {
-      if is_among(clue.sample, @values) {
-        have_clue(routes, clue)
-          == (condition.admits(clue.sample)
-            and (is_implied(clue, implied) or clue.is_in(catalog, pieces[..done])))
-      }
-    }
-
+  for piece in pieces {
     if piece.content is :placeholder(placeholder) {
       _ = routes[0].printed.push_unique(placeholder.name)
     }
@@ -265,15 +256,7 @@ fn add_routes(edit routes: List<Route>, more: [Route]) {
     have_clue(routes, clue) == (have_clue(old routes, clue) or have_clue(more, clue))
   }
 
-  for done, route in more {
-    invariant routes.size >= (old routes).size
-      and identical(routes[..(old routes).size], old routes)
-    invariant every clue: Clue {
-      have_clue(routes, clue) == (have_clue(old routes, clue) or have_clue(more[..done], clue))
-    }
-
-    _ = routes.push_unique(route)
-  }
+  for route in more { _ = routes.push_unique(route) }
 }
 
 fn Space.values_of(self, name: Str) -> [Value] {

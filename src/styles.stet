@@ -53,12 +53,6 @@ pub fn painted(catalog: Catalog, spans: [Span], reader: LanguageId, has_tags: Bo
 
   var runs = List<Run>()
   for at, span in spans {
-    invariant has_tags
-      or (runs.size == at and every i in 0..at { is_painted(spans[i], reader, runs[i]) })
-    invariant every i in 0..at {
-      any run in runs { is_painted(spans[i], reader, run) }
-    }
-
     language = span.language
     style = Style { color: if language == reader { :usual } else { language_color(language) } }
     is_tagged = has_tags and language != reader

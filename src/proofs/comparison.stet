@@ -71,11 +71,4 @@ proof fn flags_are_right(
   require identical(compared.values, space.values), compared.has_rows_for(version.problems)
   require every row in compared.samples { is_among(row, space.values) }
   claim compared.flags_placeholders(catalog, original.reading, version)
-
-  prove every sample: Sample, name: Text {
-    if is_among(sample, space.values) {
-      loses(original, version, sample, name)
-        == is_lost(catalog, original.reading, version.reading, sample, name)
-    }
-  }
 }
