@@ -96,3 +96,12 @@ test "a letter with many optional paragraphs needs few samples" {
   comparison = Audience(catalog_of(["nb a={letter}", "en a={letter}"])).compare("a")
   expect comparison.samples.size == 3 and comparison.versions[1].problems.is_empty()
 }
+
+test "a letter's optional paragraphs don't slow down finding that its ending keeps the name" {
+  paragraph = `, plural, one {Ett barn. } other {{navn} har # barn. }}} other {}}`
+  body = List.filled_by(40, i => "\{p{i}, select, ja \{\{n{i}{paragraph}").join("")
+  expect problems_of([
+    "nb a={body}" + `{kjønn, select, other {Til}} {navn}`,
+    "nn a={body}" + `Til {kjønn, select, k {fru {navn}} other {herr {navn}}}`,
+  ]).is_empty()
+}
