@@ -1,3 +1,4 @@
+import random { Rng }
 import ./fixtures { catalog_of }
 
 // Returns what's wrong with message "a" in the last language.
@@ -104,4 +105,37 @@ test "a letter's optional paragraphs don't slow down finding that its ending kee
     "nb a={body}" + `{kjønn, select, other {Til}} {navn}`,
     "nn a={body}" + `Til {kjønn, select, k {fru {navn}} other {herr {navn}}}`,
   ]).is_empty()
+}
+
+// Returns a choice on each name, one inside another, whose innermost branches print {navn}. One of
+// those doesn't if `is_lacking`, and nor do some others if `is_patchy`.
+fn random_paragraph(edit rng: Rng, names: [Text], is_lacking: Bool, is_patchy: Bool) -> Text {
+  name = names.first() else {
+    return if is_lacking or (is_patchy and rng.below(2) == 0) { "-" } else { `{navn}` }
+  }
+
+  labels = ["x", "y", "other"][rng.below(2)..]
+  way = rng.below(labels.size)
+  branches = List.filled_by(labels.size, at => {
+    "{labels[at]} \{{random_paragraph(edit rng, names[1..], is_lacking and at == way, is_patchy)}}"
+  })
+
+  "\{{name}, select, {branches.join(" ")}}"
+}
+
+test "a long letter is checked in good time, whatever shape its paragraphs have" (seed: u32) {
+  var rng = random.new(seed)
+  drops = rng.below(2) == 0
+
+  // Any paragraph may go without the name, so just one, which is anywhere, decides the answer.
+  deciding = rng.below(50)
+  paragraphs = List.filled_by(50, at => {
+    names = List.filled_by(1 + rng.below(3), depth => "p{at}-{depth}")
+    is_other = at != deciding
+    text = random_paragraph(edit rng, names, is_other or drops, is_other)
+    if rng.below(4) > 0 { text } else { "\{kjønn, select, k \{{text}} other \{{text}}}" }
+  })
+
+  found = problems_of([`nb a={navn}`, "nn a={paragraphs.join("")}"])
+  expect found.any(problem => problem.starts_with(`Drops {navn}`)) == drops
 }
