@@ -139,3 +139,14 @@ test "a long letter is checked in good time, whatever shape its paragraphs have"
   found = problems_of([`nb a={navn}`, "nn a={paragraphs.join("")}"])
   expect found.any(problem => problem.starts_with(`Drops {navn}`)) == drops
 }
+
+test "and so is one that comes back to its paragraphs in the opposite order" {
+  there = `{p#, select, x {{q#, select, x {{navn}} other {}}} other {}}`
+  back = `{p#, select, x {} other {{r#, select, x {{navn}} other {{navn}}}}}`
+  either = `{t, select, x {{navn}} other {{navn}}}`
+  paragraphs = List.filled_by(40, i => there.replace("#", "{i}"))
+    + List.filled_by(40, i => back.replace("#", "{39 - i}"))
+  ending = "\{s, select, x \{{either}} other \{{either}}}"
+  found = problems_of([`nb a={navn}`, "nn a={paragraphs.join("")}{ending}"])
+  expect found.all(problem => problem.starts_with("Invents"))
+}
