@@ -46,6 +46,12 @@ test "fallbacks keep the order that they're named in, and an empty list isn't fi
     == ["nb", "en nb", "en-GB nb", "pl nb", "uk pl en nb"]
 }
 
+test "a region falls back to its own script first, and case makes no difference" {
+  files = ["nb.json", "sr.json", "sr-Latn.json", "sr-Latn-RS.json", "EN.json", "EN-GB.json"]
+  found = orders(loaded(files.map(name => (name, `{}`))))
+  expect found.has("sr-Latn-RS sr-Latn sr nb") and found.has("EN-GB EN nb")
+}
+
 test "a mistake in a file is refused, with where it is" {
   (name, contents, message) = each(
     ("en.json", "\{\n\"a\": }", "en.json, line 2: "),
