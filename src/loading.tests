@@ -52,6 +52,28 @@ test "a region falls back to its own script first, and case makes no difference"
   expect found.has("sr-Latn-RS sr-Latn sr nb") and found.has("EN-GB EN nb")
 }
 
+// How one of a family's files is named, if it has one.
+type Spelling = absent | usual | lower | upper | underscored
+
+test "a language tries each more general one, from the nearest, and no other" (
+  spellings: [Spelling; 4],
+) {
+  var family = List<Text>()
+  for at, tag in ["zh-Hant-HK-x1", "zh-Hant-HK", "zh-Hant", "zh"] {
+    match spellings[at] {
+      :absent => {}
+      :usual => family.push(tag)
+      :lower => family.push(tag.lower_ascii())
+      :upper => family.push(tag.upper_ascii())
+      :underscored => family.push(tag.replace("-", "_"))
+    }
+  }
+
+  names = (family + ["nb", "zh-Han", "zh-Hans", "zh-Hant-TW"]).map(tag => "{tag}.json")
+  found = orders(loaded(names.map(name => (name[..], `{}`))))
+  for at in 0..family.size { expect found.has("{family[at..].join(" ")} nb") }
+}
+
 test "a mistake in a file is refused, with where it is" {
   (name, contents, message) = each(
     ("en.json", "\{\n\"a\": }", "en.json, line 2: "),
