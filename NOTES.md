@@ -22,7 +22,7 @@ SPEC.md is a short brief, so these were decided without the owner.
 
 ## Other rules
 - Unless languages.json names the source, it's nb, no or en, in that order, or else the first file.
-- A reader tries the fallbacks that their language names, then the ones that those name, and last the source and its fallbacks. A regional language that names none tries its general one first, as en-GB does en.
+- A reader tries the fallbacks that their language names, then the ones that those name, and last the source and its fallbacks. A regional language that names none tries its nearest general one first, as en-GB does en and sr-Latn-RS does sr-Latn.
 - A null is absent. Blank or broken text isn't, so it doesn't fall back.
 - A file with bad JSON, a repeated key or a value that isn't text stops the program with exit code 1. A mistake inside one message only marks that message as broken.
 - Placeholders are compared with the original's after includes are followed, so writing an included phrase out isn't a problem. The original is the source's version, or if that's missing or broken, the next language's.

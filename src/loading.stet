@@ -104,7 +104,11 @@ fn source_first(tags: [Text], setup: Setup) -> List<Text> {
 // A regional language such as en-GB falls back to en, unless it names its own fallbacks.
 fn fallbacks_of(tags: [Text], tag: Str, setup: Setup) -> List<LanguageId> {
   if setup.fallbacks.get(tag) is some(named) { return named.map(other => id_of(tags, other)) }
-  if tags.find(plurals.language_code(tag)) is some(general) { [general] } else { [] }
+  for general in plurals.lineage(tag)[1..] {
+    if tags.find_where(other => plurals.lineage(other)[0] == general) is some(id) { return [id] }
+  }
+
+  []
 }
 
 fn id_of(tags: [Text], tag: Str) -> LanguageId {

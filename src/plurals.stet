@@ -51,8 +51,18 @@ pub type Rules { code: Text, counting: Counting? }
 
 // Returns the rules for a tag such as "nb" or "en-GB". An unknown language only has `other`.
 pub fn Rules.new(tag: Str) -> Rules {
-  code = language_code(tag)
-  Rules { code, counting: counting(tag.lower_ascii().replace("_", "-")) else counting(code) }
+  Rules {
+    code: language_code(tag),
+    counting: lineage(tag).filter_map(name => counting(name)).first(),
+  }
+}
+
+// Returns a tag in its plainest spelling, and then each more general one. For "sr_Latn_RS", those
+// are "sr-latn-rs", "sr-latn" and "sr".
+pub fn lineage(tag: Str) -> List<Text> {
+  plain = tag.lower_ascii().replace("_", "-")
+  parts = plain.split('-').list()
+  List.filled_by(parts.size, dropped => parts[..parts.size - dropped].join("-"))
 }
 
 // Returns a tag without its region or script, such as "en" for "en-GB".

@@ -52,6 +52,7 @@ test "positions have rules of their own" {
 test "a region matters only where it has its own rule" {
   expect cardinals(each("pl-PL", "pl_PL", "PL"), [2]) == "few"
   expect cardinals("pt-BR", [0]) == "one" and cardinals("pt_PT", [0]) == "other"
+  expect cardinals("pt-PT-ao1990", [0]) == "other"
 }
 
 test "an unknown language isn't guessed at" {
