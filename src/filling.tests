@@ -28,6 +28,11 @@ test "a count is written as its language writes it, less any offset" {
   expect shown([`en a={n, plural, offset:1 other {#}}`], :number(0)) == "-1"
 }
 
+test "Amharic has a decimal point, and Croatian has a point between thousands" {
+  expect shown([`am a={n, plural, other {#}}`], :half_past(1)) == "1.5"
+  expect shown([`hr a={sum}`]) == "12.450"
+}
+
 test "a fallback follows its own plural rules, and not the reader's" {
   expect shown([`nb a={n, plural, one {# dag} other {# dager}}`, "uk"], :number(21)) == "21 dager"
 }
