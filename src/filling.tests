@@ -33,6 +33,29 @@ test "Amharic has a decimal point, and Croatian has a point between thousands" {
   expect shown([`hr a={sum}`]) == "12.450"
 }
 
+// What ICU 72 writes, with Western digits and _ for a space. It has no numbers for sma, smj or sms,
+// which are given those of se.
+const written_by_icu: List<(Text, Text)> = [
+  ("12_345,5", "nb nn no sv fi et bg hu sq pt-PT pl uk ru cs sk lt fr se sma smj smn sms"),
+  ("12,345.5", "en ckb ur so sw fa am ti ar th zh ja ko ta hi pa"),
+  ("12.345,5", "de nl el tr ku ps da is pt pt-BR es it hr bs sr ro vi id"),
+]
+
+test "every language whose plurals are known has the separators that ICU gives it" {
+  var checked = Set<Text>()
+  for (expected, tags) in written_by_icu {
+    for tag in tags.words() {
+      expect shown(["{tag} a=" + `{n, plural, other {#}}`], :half_past(12_345)) == expected
+      checked.add(tag)
+    }
+  }
+
+  letters = "abcdefghijklmnopqrstuvwxyz".char_list().map(char => "{char}")
+  pairs = letters.flat_map(first => letters.map(second => first + second))
+  codes = pairs + pairs.flat_map(pair => letters.map(third => pair + third))
+  expect codes.filter(code => plurals.Rules(code).is_known() and not checked.has(code)).is_empty()
+}
+
 test "a fallback follows its own plural rules, and not the reader's" {
   expect shown([`nb a={n, plural, one {# dag} other {# dager}}`, "uk"], :number(21)) == "21 dager"
 }
