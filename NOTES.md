@@ -32,6 +32,7 @@ SPEC.md is a short brief, so these were decided without the owner.
 - A plural is flagged if it leaves to `other` a form that its language needs for a whole number below a million, if no number picks one of its branches, or if its language's rules aren't in src/plurals.stet.
 - Each include that's part of a circle is reported with the shortest full loop through it, and isn't followed.
 - Includes stop being followed after about 100,000 bytes or 1,000 levels, and choices nest at most 100 deep. Past those, the message is marked as broken.
-- A sample value is guessed from a placeholder's format or name, and is otherwise a first name. Dates, times, currencies and percentages are laid out the same way in every language, apart from the separators in numbers. Tags such as `<b>` are shown as they're written.
+- A sample value is guessed from a placeholder's format or name, and is otherwise a first name. Tags such as `<b>` are shown as they're written.
+- Dates, times, currencies and percentages are laid out the same way in every language, and a style such as `integer` or `long` is ignored. Numbers have Western digits in groups of three, with their language's separators, or Norwegian's if it isn't known. Only pt-PT has its own region's.
 - A search also finds keys and `{placeholder}` names, and ignores case, accents and the kind and number of spaces.
 - For a search, a placeholder's sample values are those above the open message's rows, and the stand-ins that are printed in them. Any other value can still pick branches, but a match can't touch the place where it's printed.

@@ -133,16 +133,21 @@ fn suggests(name: Str, words: [Text]) -> Bool {
 }
 
 // The marks that go between thousands, and before a fraction.
-table separators(code: Str) -> (Str, Str) {
-  "en" or "so" or "ti" or "ar" or "ur" or "th" or "zh" or "ja" or "ko" => (",", ".")
-  "da" or "de" or "nl" or "is" or "es" or "it" or "ro" or "tr" or "vi" => (".", ",")
-  else => ("\u{a0}", ",")
+table separators(name: Str) -> (Str, Str)? {
+  "en" or "so" or "sw" or "am" or "ti" or "ar" or "fa" or "ckb" => (",", ".")
+  "ur" or "hi" or "pa" or "ta" or "th" or "zh" or "ja" or "ko" => (",", ".")
+  "da" or "de" or "nl" or "is" or "es" or "it" or "pt" or "ro" or "el" => (".", ",")
+  "hr" or "bs" or "sr" or "tr" or "ku" or "ps" or "vi" or "id" => (".", ",")
+  "pt-pt" => norwegian_separators
+  else    => none
 }
+
+const norwegian_separators: (Str, Str) = ("\u{a0}", ",")
 
 fn written(value: Value, placeholder: Placeholder, tag: Str) -> Text {
   (is_negative, number) = value.less(placeholder.offset) else return value.text()
-  code = plurals.language_code(tag)
-  (thousands, decimal) = separators(code)
+  (thousands, decimal) =
+    plurals.lineage(tag).filter_map(name => separators(name)).first() else norwegian_separators
   sign = if is_negative { "-" } else { "" }
   fraction = if number.has_half { "{decimal}5" } else { "" }
   digits = "{sign}{number.whole.with_commas().replace(",", thousands)}{fraction}"
