@@ -121,6 +121,11 @@ test "a number that no row shows can pick branches, but can't be typed" {
   expect search(lines, each("21 день", "1 день потім", "за день")) == ""
 }
 
+test "a year that a select names is found as it's written" {
+  lines = [`nb a={år, select, 2027 {Satser for {år}} other {Gamle satser}}`]
+  expect search(lines, "satser for 2027") == "a"
+}
+
 test "a stand-in for any other word is found only if a row prints it" {
   expect search([`nb a={s, select, mor {} other {}}{t, select, x {} other {Hei {s}}}`], "kari")
     == "a"
