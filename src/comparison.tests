@@ -92,6 +92,17 @@ test "a count below the offset has no row if it only goes where others do" {
   expect compared.samples.map(problems.describe_sample) == ["n = 2", "n = 3"]
 }
 
+test "a select's value is printed as it's written, whatever it looks like" (
+  number: u32,
+  ending: u8,
+) {
+  label = "{number}{["", "", ".5", "-1", "a"][ending % 5]}"
+  tag = each("nb", "en", "de")
+  audience = Audience(catalog_of(["{tag} a=\{s, select, {label} \{\{s}} other \{}}"]))
+  compared = audience.compare("a")
+  expect filling.plain_text(compared.fill(audience.catalog, 0, compared.samples[0])) == label
+}
+
 test "a letter with many optional paragraphs needs few samples" {
   letter = List.filled_by(60, i => "\{s{i}" + `, select, x {{navn}} y {} other {}}`).join(" ")
   comparison = Audience(catalog_of(["nb a={letter}", "en a={letter}"])).compare("a")
