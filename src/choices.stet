@@ -19,6 +19,16 @@ pub Value is Shown {
   }
 }
 
+// Returns the number that a word's digits spell, and any other value as it is.
+pub fn Value.as_number(self) -> Value {
+  :word(word) = self else return self
+  if word.to_int() is some(n) and Size.of(n) is not none and "{n}" == word {
+    :number(n)
+  } else {
+    self
+  }
+}
+
 // Returns whether a number is negative once `offset` is taken off it, and its size then.
 pub fn Value.less(self, offset: u32) -> (Bool, Number)? {
   halves = match self {
@@ -118,9 +128,7 @@ fn named_value(label: Label) -> Value? {
     :exact(number) => :number(number)
 
     // A plural may look at the same value as a select, so digits have to count as a number.
-    :word(word) if word.to_int() is some(n) and Size.of(n) is not none and "{n}" == word =>
-      :number(n)
-    :word(word) => :word(word)
+    :word(word) => Value.word(word).as_number()
     :form(_) | :other => none
   }
 }
@@ -141,7 +149,9 @@ pub fn distinct_values(forks: [Fork]) -> List<Value> {
     if not by_outcome.has(outcome) { by_outcome[outcome] = value }
   }
 
+  // Digits that only selects look at are a word, such as a year, and aren't printed as an amount.
   by_outcome.values()
+    .map(value => if value is :number(n) and not is_count { Value.word("{n}") } else { copy value })
 }
 
 // Says of each branch whether it tells the reader the value without printing it. "One day" does in

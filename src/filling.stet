@@ -106,7 +106,13 @@ const count_words: List<Text> = [
 
 // Returns the sample's value if it has one that can be printed, and otherwise a stand-in.
 fn value_of(placeholder: Placeholder, sampled: Value?, names: [Text]) -> Value {
-  if sampled is some(value) and value is not :unlisted { return value }
+  if sampled is some(value) and value is not :unlisted {
+    return if placeholder.format is :number | :percent | :money(_) {
+      value.as_number()
+    } else {
+      value
+    }
+  }
 
   position = names.find(placeholder.name) else panic("every placeholder is among the names")
   person = Value.word(people[position % people.size])

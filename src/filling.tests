@@ -28,6 +28,11 @@ test "a count is written as its language writes it, less any offset" {
   expect shown([`en a={n, plural, offset:1 other {#}}`], :number(0)) == "-1"
 }
 
+test "a select's digits are an amount where they're formatted as one" {
+  expect shown([`nb a={n} {n, number} {n, number, currency}`], :word("2500"))
+    == "2500 2_500 2_500_kr"
+}
+
 test "Amharic has a decimal point, and Croatian has a point between thousands" {
   expect shown([`am a={n, plural, other {#}}`], :half_past(1)) == "1.5"
   expect shown([`hr a={sum}`]) == "12.450"
