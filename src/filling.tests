@@ -33,6 +33,12 @@ test "a select's digits are an amount where they're formatted as one" {
     == "2500 2_500 2_500_kr"
 }
 
+test "a value that picks a branch is a share of one when it's printed as a percentage" {
+  lines = [`nb a={n, plural, =1 {Full sats} other {Sats}}: {n, number, percent}`]
+  expect shown(lines, :number(1)) == "Full sats: 100_%"
+  expect shown(lines, :half_past(0)) == "Sats: 50_%"
+}
+
 test "Amharic has a decimal point, and Croatian has a point between thousands" {
   expect shown([`am a={n, plural, other {#}}`], :half_past(1)) == "1.5"
   expect shown([`hr a={sum}`]) == "12.450"
