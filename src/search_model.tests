@@ -39,12 +39,13 @@ fn stand_in(placeholder: Placeholder, position: Int, tag: Str) -> Text {
 
 fn formatted(placeholder: Placeholder, value: Str, tag: Str) -> Text {
   number = value.to_float() else return value
-  digits = "{number - F64(placeholder.offset)}".replace(".", if tag == "en" { "." } else { "," })
-  match placeholder.format {
-    "number, percent" => "{digits}\u{a0}%"
-    "number, currency" => "{digits}\u{a0}kr"
-    else => digits
+  if placeholder.format == "number, percent" {
+    percent = (number * 100).to_int() else panic("the values are small")
+    return "{percent.with_commas().replace(",", if tag == "en" { "," } else { "\u{a0}" })}\u{a0}%"
   }
+
+  digits = "{number - F64(placeholder.offset)}".replace(".", if tag == "en" { "." } else { "," })
+  if placeholder.format == "number, currency" { "{digits}\u{a0}kr" } else { digits }
 }
 
 // An open message: its placeholders, the values above its rows, and the stand-ins that are in them.
