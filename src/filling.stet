@@ -122,7 +122,7 @@ fn value_of(placeholder: Placeholder, sampled: Value?, names: [Text]) -> Value {
   match placeholder.format {
     :date => date
     :time => :word("{((9 + position) % 24).zero_pad(2)}:30")
-    :percent => :number(60 + position)
+    :percent => :word("{60 + position}\u{a0}%")
     :number if suggests(placeholder.name, count_words) => count
     :number | :money(_) => amount
     :plain if suggests(placeholder.name, person_words) => person
@@ -155,8 +155,14 @@ fn written(value: Value, placeholder: Placeholder, tag: Str) -> Text {
   (thousands, decimal) =
     plurals.lineage(tag).filter_map(name => separators(name)).first() else norwegian_separators
   sign = if is_negative { "-" } else { "" }
-  fraction = if number.has_half { "{decimal}5" } else { "" }
-  digits = "{sign}{number.whole.with_commas().replace(",", thousands)}{fraction}"
+  (whole, has_half) = if placeholder.format is :percent {
+    (100 * number.whole + (if number.has_half { 50 } else { 0 }), false)
+  } else {
+    (Int(number.whole), number.has_half)
+  }
+
+  fraction = if has_half { "{decimal}5" } else { "" }
+  digits = "{sign}{whole.with_commas().replace(",", thousands)}{fraction}"
   match placeholder.format {
     :percent => "{digits}\u{a0}%"
     :money(unit) => "{digits}\u{a0}{unit}"
