@@ -13,6 +13,10 @@ test "a renamed placeholder is both dropped and invented" {
     == [`Drops {navn}`, `Invents {name}`]
 }
 
+test "so is one that's renamed in an alphabet whose vowels are marks" {
+  expect problems_of([`nb a={navn}`, `hi a={नाम}`]) == [`Drops {navn}`, `Invents {नाम}`]
+}
+
 test "order, repeats and formats aren't problems" {
   expect problems_of([`nb a={x} {y}`, `en a={y, number} {x} {x}`]).is_empty()
 }
