@@ -11,6 +11,16 @@ test "text, placeholders and includes" {
     == [:text("Hei, "), :placeholder(Placeholder { name: "beløp" }), :include("felles.nav")]
 }
 
+// It tries the first and last of each run of them in Unicode.
+test "a name or a branch may have any letter, mark or digit of any alphabet" {
+  codes = unicode.category_ranges(each("L", "M", "Nd")) else panic("it's a category")
+  for code in codes {
+    word = "a{Char.of(u32(code)) else panic("it's a character")}"
+    expect parts_of("\{{word}, select, {word} \{} other \{}}")
+      == [:choice(Choice { name: word, kind: :select, labels: [:word(word), :other] }, [[], []])]
+  }
+}
+
 test "a placeholder may have a format" {
   (source, format) = each(
     (`{x, number}`, Format.number),
