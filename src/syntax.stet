@@ -167,10 +167,17 @@ fn parse_number(edit input: Scanner) -> Size {
   fail input.error_at(start, "expected a whole number")
 }
 
-// Names may have letters of any alphabet, as "beløp" does.
+// Names may be written in any alphabet, as "beløp" and "नाम" are.
+fn is_in_word(char: Char) -> Bool {
+  unicode.is_letter(char)
+    or unicode.category(char) is :nonspacing_mark | :spacing_mark | :enclosing_mark
+      | :decimal_number
+    or char is '_' | '-' | '.'
+}
+
 fn parse_word(edit input: Scanner, expected: Str) -> Text {
   _ = input.skip_to_token()
-  word = input.eat_chars_while(c => unicode.is_letter(c) or c is '0'..='9' | '_' | '-' | '.')
+  word = input.eat_chars_while(is_in_word)
   if word.is_empty() { fail input.error("expected {expected}") }
   word
 }
