@@ -239,3 +239,13 @@ test "a search combines with the screen, and the menu counts what it finds on th
   menu = lines_of(frame_after([choose_klage, search, "s"], demo_app()))
   expect menu.any(line => line.contains("soknad 1")) and menu.any(line => line.contains("klage 0"))
 }
+
+test "the demo's English and Ukrainian differ on a terminal with sixteen colors" {
+  frame = frame_after(["\r"], demo_app())
+  drawn = ["en", "uk"].map(tag => {
+    color = color_of(frame, tag) else panic("it has a heading")
+    tui.format_runs([tui.Run { text: "x", style: tui.Style { color } }], :ansi16)
+  })
+
+  expect drawn[0] != drawn[1]
+}
