@@ -1,4 +1,5 @@
 // The colors of languages and problems.
+import colors { ColorSupport }
 import extra/tui { Color, Run, Style }
 import ./catalog { Catalog, LanguageId }
 import ./filling { Span }
@@ -77,4 +78,12 @@ fn span_style(span: Span, words: Style) -> Style {
 
 test "no two of a thousand languages share a color" {
   expect Set.of(List.filled_by(1000, language => language_color(language))).size == 1000
+}
+
+// Sixteen colors leave ten, without the reds and the grays.
+test "languages differ from each other and from red in what a terminal is sent" {
+  (support, count) = each((ColorSupport.ansi16, 10), (ColorSupport.ansi256, 20))
+  all = List.filled_by(count, language => language_color(language)) + [Color.red, :numbered(9)]
+  sent = all.map(color => tui.format_runs([Run { text: "x", style: Style { color } }], support))
+  expect Set.of(sent).size == all.size
 }
