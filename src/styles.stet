@@ -9,8 +9,9 @@ pub const muted = Style { dim: true }
 pub const strong = Style { bold: true }
 pub const alarm = Style { color: :red, bold: true }
 
-// Middle tones, which show on dark and light backgrounds. Red is kept for problems.
-const palette: List<u8> = [33, 35, 172, 170, 37, 99, 142, 131, 67, 70, 211, 94]
+// Middle tones, which show on dark and light backgrounds. Red is kept for problems. The first ten
+// still differ once they're reduced to sixteen colors.
+const palette: List<u8> = [33, 34, 172, 170, 37, 99, 142, 126, 67, 78, 211, 94]
 
 fn language_color(language: LanguageId) -> Color {
   // A borrowed phrase can't be taken for the reader's own words, or for a problem.
