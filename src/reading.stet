@@ -176,8 +176,10 @@ fn Builder.parts(
 
   var pieces = List<Piece>()
   for at, part in parts {
-    // The pieces so far are those of the parts so far, whose loops have all been reported.
+    // The loops of the parts so far have all been reported.
     invariant @follows(old self) and @has_loops_in(parts[..at], key)
+
+    // The pieces so far are those of the parts so far.
     invariant @recipe().makes_parts(parts[..at], key, language, levels, pieces)
 
     spec before = pieces
