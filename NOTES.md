@@ -7,7 +7,13 @@ SPEC.md is a short brief, so these were decided without the owner.
 - **Whose plural rules does a fallback follow?** Those of the language that it's written in, and not the reader's.
 - **Does empty text drop the original's placeholders?** Yes. It stays empty, and is flagged too, since the brief says "any translation".
 - **Can a search find the words that mark a gap?** Yes. No real reader sees `‹missing klage.rett›`, but an open message shows it as what they get, and it's how to find what includes a missing key.
-- **Can a count be below a plural's offset?** Yes, down to 0, so a branch that only such a count picks has a row and is checked for drops. But a message is rarely written for one, so it doesn't stop "you and one other" from telling the count, or make a plural lack a form. Counts are never negative.
+- **Can a count be below a plural's offset?** Yes, down to 0, so a branch that only such a count picks has a row and is checked for drops. But a message is rarely written for one, so it doesn't stop "you and one other" from telling the count, or make a plural lack a form. Counts are never negative, so a branch such as `=-1` marks its message as broken.
+- **Should a select have the original's branches?** They aren't compared. If a translator renames `innvilget` to `granted`, an approved applicant gets the text for `other`. A row shows that, but nothing is flagged. Flagging it would also flag a language that rightly needs fewer or more branches.
+- **Is it inventing to print a placeholder in more branches than the original does?** No, only a name that the original lacks altogether is. So a refusal that prints the approval's `{sum}` isn't flagged.
+- **What if the original includes a message that's broken, missing or a loop?** It's still the original, without that message's placeholders. Until it's mended, a translation that has them is flagged for inventing them, and one that drops them isn't flagged.
+- **Which languages' plural rules are needed?** src/plurals.stet has about fifty, but not Latvian, Tagalog or Hebrew, for example. Any other language always gets `other`, unless a branch names the number. Each of its plurals is flagged for that, but its remaining branches have no rows, and aren't searched or checked for drops. This is an exception to rules 3, 5 and 8.
+- **Can a count of one and a half be called "one day"?** Yes. Danish uses `one` for it, and that branch isn't flagged for leaving out the count.
+- **Should tags be understood, as react-intl does?** They're plain text, as in ICU. So `får penger` isn't found in `får <b>penger</b>`, and an apostrophe before `<` doesn't begin a quotation.
 
 ## Rules that must always hold
 1. A reader gets a fallback only when their language lacks the message, and then from the nearest language that has it.
@@ -34,5 +40,6 @@ SPEC.md is a short brief, so these were decided without the owner.
 - Includes stop being followed after about 100,000 bytes or 1,000 levels, and choices nest at most 100 deep. Past those, the message is marked as broken.
 - A sample value is guessed from a placeholder's format or name, and is otherwise a first name. Tags such as `<b>` are shown as they're written.
 - Dates, times, currencies and percentages are laid out the same way in every language, and a style such as `integer` or `long` is ignored. Numbers have Western digits in groups of three, with their language's separators, or Norwegian's if it isn't known. Only pt-PT has its own region's.
+- A value that only selects look at is printed as it's written, even if it's all digits, unless it's given a number's format.
 - A search also finds keys and `{placeholder}` names, and ignores case, accents and the kind and number of spaces.
 - For a search, a placeholder's sample values are those above the open message's rows, and the stand-ins that are printed in them. Any other value can still pick branches, but a match can't touch the place where it's printed.

@@ -18,7 +18,7 @@ A search lists a message if the words that you type appear, in a row, in a text 
 
 The files can't say which names and numbers real readers have. So **a filled-in name, number or date matches only the sample values that the open message shows for that placeholder.** In the demo, `mor til 2 barn` is found and `mor til 7 barn` isn't. If a screenshot has other values, type the words before or after them.
 
-A search never gives up or guesses, so a contrived message can make it slow. That takes dozens of optional paragraphs that all have the typed words and all occur twice, and a search that spans both copies. It also can't join a й that's written as и and a combining breve, if the breve begins another branch or include.
+A search never gives up or guesses, so a contrived message can make it hang, and even Ctrl-C has to wait for it. That takes about twenty optional paragraphs that all have the typed words and all occur twice, and a search that spans both copies. It also can't join a й that's written as и and a combining breve, if the breve begins another branch or include.
 
 ## Your files
 Give it a folder with a JSON file for each language, such as nb.json and en-GB.json. Keys may be flat or nested, and a key's first part is its screen. Texts are in ICU MessageFormat, and `{@key}` includes another message.
@@ -32,18 +32,20 @@ An optional languages.json names the source language, and the fallbacks to try b
 
     { "source": "nb", "fallbacks": { "pl": ["en"] } }
 
+Contrived files can be slow to load too. A loop of 5,000 messages takes about 20 seconds and 2 GB. Choices nested 200 deep through includes take more than 40 seconds, as does a select that prints its value in each of 1,000 branches.
+
 ## What's proved
 The proofs start once the files are read and their texts parsed, and stop before anything is drawn. They're about calls that return, so they don't rule out a crash.
 
-- **Fallbacks.** A reader gets their own text whenever there is one, even if it's empty, and otherwise that of the first fallback that has it. Their fallbacks are just the languages that theirs and the source lead to. Their own come before the source's, the nearest first, and those that they name themselves are in the order named. The order of two further ones that are equally near is only tested, and so is reading languages.json.
+- **Fallbacks.** A reader gets their own text whenever there is one, even if it's empty, and otherwise that of the first fallback that has it. Their fallbacks are just the languages that theirs and the source lead to. Their own come before the source's, the nearest first, and those that they name themselves are in the order named. The order of two further ones that are equally near is only tested, and so is working out which ones a language names, from languages.json or from its own tag.
 - **Putting a message together** always ends. It gives the message's own parts in order, with each include replaced by what that reader gets for it, or by a mark for what's missing, broken, a loop or too large. That an include is only called too large past the limits is only tested.
 - **Loops.** If one of a message's includes is part of a loop for some reader, the message is flagged for them with a real loop that has every step. No other loop is made up. It's only tested that the loop is a shortest one, and that a message which merely leads into a loop is flagged too.
-- **Placeholders.** A name is flagged as invented exactly when the translation has it and the original doesn't. It's flagged as dropped exactly when the translation lacks it, or loses it for some combination of sample values, and a row then shows that loss. A version that's missing, broken or too large is flagged as that instead. Three things that this rests on are only tested: which branch a value picks, which branches tell the count without printing it, and that the sample values go every way that real ones can.
-- **Colors.** Each phrase in a row is credited to the language that wrote it, and is given that language's color unless it's the reader's own. The colors of filled-in values, and that no two languages share a color, are only tested.
+- **Placeholders.** A name is flagged as invented exactly when the translation has it and the original doesn't. It's flagged as dropped exactly when the translation lacks it, or loses it for some combination of sample values, and a row then shows that loss. A version that's missing, broken or too large is flagged as that instead. Three things that this rests on are only tested: which branch a value picks, which branches tell the count without printing it, and that the sample values go every way that real ones can. They don't in a language whose plural rules aren't known, and its plurals are flagged for that.
+- **Colors.** Each phrase in a row is credited to the language that wrote it, and is given that language's color unless it's the reader's own. The colors of filled-in values are only tested, and so is that languages differ in color: the first 10 on a terminal with 16 colors, 20 with 256, and 1,000 with full color.
 - **The list** holds, in order, exactly the messages that are on the chosen screen, have the chosen problem in the chosen language, and are found by the search. Which kind each problem counts as is only tested, and so are the menus.
 - **The search's fingerprints,** which let it skip most texts, never change its answer. The rest of the search is only tested: that it finds what readers can get, that it finds nothing else, and that it ends.
 
 ## What's only tested
 Everything else, including that every branch has a row. Rows, flags and searches are compared with a slow model on random catalogs in Bokmål, English, Polish and Ukrainian. Those have branching fallbacks, loops, missing and broken messages, two counts, offsets, ordinals, and formatted numbers and dates. The search is also compared with every text of messages whose choices depend heavily on each other.
 
-The model never has a select and a plural on the same name, which just has example tests. So do the other languages' plural rules. They were written by hand after CLDR, and haven't been compared with CLDR's own data.
+The model never has a select and a plural on the same name, which just has example tests. So do the other languages' plural rules. They were written by hand after CLDR, and agreed with ICU 72 on every whole and half number below 2,500, in a comparison that the tests don't repeat. The separators in numbers are tested against a table of ICU's.
