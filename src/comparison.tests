@@ -8,6 +8,22 @@ fn problems_of(lines: [Str]) -> List<Text> {
   audience.compare("a").versions[last].problems.map(problem => problem.describe(audience.catalog))
 }
 
+// Returns each language's marks for message "a".
+fn marks_of(lines: [Str]) -> List<Text> {
+  versions = Audience(catalog_of(lines)).compare("a").versions
+  versions.map(version => version.kinds().map(kind => kind.mark).join(""))
+}
+
+// Returns the rows of message "a" in the last language, each after its values.
+fn rows_of(lines: [Str]) -> List<Text> {
+  audience = Audience(catalog_of(lines))
+  (compared, last) = (audience.compare("a"), audience.catalog.languages.size - 1)
+  compared.samples.map(sample => {
+    text = filling.plain_text(compared.fill(audience.catalog, last, sample))
+    "{problems.describe_sample(sample)}: {text}"
+  })
+}
+
 test "a renamed placeholder is both dropped and invented" {
   expect problems_of([`nb a={navn} får {beløp}`, `en a={beløp} for {name}`])
     == [`Drops {navn}`, `Invents {name}`]
@@ -55,6 +71,48 @@ test "a broken message is reported once, and isn't used as the original" {
   expect problems_of([`nb a={navn}`, `en a={navn`])
     == ["Broken: a in en: expected `}` at character 6"]
   expect problems_of([each(`nb a={navn`, "nb"), `nn a={navn}`, "en a=Hi"]) == [`Drops {navn}`]
+}
+
+test "a renamed branch is flagged with both of its labels, for whoever gets it" {
+  nb = `nb a={svar, select, innvilget {Søknaden er innvilget.} other {Søknaden er avslått.}}`
+  en = `en a={svar, select, granted {Approved.} other {Refused.}}`
+  expect marks_of([nb, en]) == ["", "S"]
+  expect problems_of([nb, en]) == [`Lacks the branch innvilget of {svar}, but has granted`]
+
+  audience = Audience(catalog.Catalog([
+    catalog.Translation { tag: "nb", texts: Map.of_pairs([("a", nb[5..])]) },
+    catalog.Translation { tag: "en", texts: Map.of_pairs([("a", en[5..])]) },
+    catalog.Translation { tag: "pl", texts: Map(), fallbacks: [1] },
+  ]))
+  expect audience.compare("a").versions[2].kinds().map(kind => kind.mark) == ["S", "F"]
+}
+
+test "a branch that's left out is flagged, unless the whole select is" {
+  nb = `nb a={svar, select, innvilget {Innvilget.} delvis {Delvis innvilget.} other {Avslått.}}`
+  en = `en a={svar, select, innvilget {Approved.} other {Refused.}}`
+  expect marks_of([nb, en, "de a=Bescheid."]) == ["", "S", "D"]
+  expect problems_of([nb, en]) == [`Lacks the branch delvis of {svar}`]
+  expect rows_of([nb, en]).has("svar = delvis: Refused.")
+}
+
+test "an extra branch is no problem" {
+  expect marks_of([
+    `nb a={kjønn, select, kvinne {Hun søkte.} other {Hen søkte.}}`,
+    `pl a={kjønn, select, kvinne {Złożyła wniosek.} mann {Złożył wniosek.} `
+      + `other {Złożono wniosek.}}`,
+  ]) == ["", ""]
+}
+
+test "each placeholder has its own labels, from all the selects on it" {
+  nb = `nb a={s, select, x {} y {} z {} other {}}{t, select, v {} other {}}`
+  en = `en a={s, select, y {} other {{s, select, v {} w {} other {}}}}{t, select, x {} other {}}`
+  expect problems_of([nb, en])
+    == [`Lacks the branches x, z of {s}, but has v, w`, `Lacks the branch v of {t}, but has x`]
+}
+
+test "a plural's branches aren't a select's" {
+  (plural, select) = (`{n, plural, =0 {} one {} other {}}`, `{n, select, 7 {} other {}}`)
+  expect marks_of(["nb a={plural}{select}", "en a={plural}", "nn a={select}"]) == ["", "", ""]
 }
 
 test "fallbacks and mixed languages" {

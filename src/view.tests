@@ -169,6 +169,23 @@ test "a menu says how many messages each choice leaves" {
   expect lines_of(frame_after(["p"])).any(line => line.contains("Dropped placeholder (D) 2"))
 }
 
+test "a missing branch is in the list, the problem menu and the help" {
+  app = App(catalog_of([
+    `nb a={svar, select, innvilget {Søknaden er innvilget.} other {Søknaden er avslått.}}`,
+    `en a={svar, select, granted {Approved.} other {Refused.}}`,
+  ]))
+
+  expect lines_of(frame_after([], app)).has("S Missing branch: en")
+  expect lines_of(frame_after(["\r"], app))
+    .has(`S en Lacks the branch innvilget of {svar}, but has granted`)
+  expect lines_of(frame_after(["?"], app)).any(line => line.contains("S Missing branch"))
+
+  narrow = "p{down.repeat(4)}\r"
+  english = lines_of(frame_after([narrow, "l{end}\r"], app))
+  expect english[1].contains("Missing branch (S)") and english.has("a · S Refused.")
+  expect lines_of(frame_after([narrow, "l{down}\r"], app)).has("No messages match.")
+}
+
 test "choosing a language lists what its readers get" {
   expect lines_of(frame_after(["l{end}\r"])).has("hjem.ring · M Call oss")
 }
