@@ -126,6 +126,38 @@ test "a row marks just the placeholders that its values lose" (seed: u32) {
   }
 }
 
+// Returns the name and the label of each branch of a select.
+fn labels_in(sights: [Sight]) -> Set<(Text, Text)> {
+  Set.of(sights.filter_map(sight => {
+    :choice(_, choice, label) = sight else return none
+    if choice.kind == "select" { (copy choice.name, copy label) } else { none }
+  }))
+}
+
+test "a select is flagged exactly when it lacks one of the original's labels" (seed: u32) {
+  set_time_limit(120s)
+  world = random_world(seed)
+  audience = world.audience()
+  compared = audience.compare("0")
+  original = compared.original else return
+  wanted = labels_in(world.see(original, none))
+  for reader, version in compared.versions {
+    given = labels_in(world.see(reader, none))
+    lacked = wanted.difference(given).filter(it => given.any(own => own.0 == it.0))
+    extra = given.difference(wanted).filter(it => lacked.any(other => other.0 == it.0))
+    flagged = version.problems.filter(problem => problem.kind().mark == "S")
+    expect flagged.size == Set.of(lacked.map(it => copy it.0)).size
+
+    // The lines name just the labels that differ.
+    lines = flagged.map(problem => problem.describe(audience.catalog).replace(",", ""))
+    named = wanted.union(given).filter(((name, label)) => {
+      lines.any(line => line.contains("\{{name}}") and line.words().has(label))
+    })
+
+    expect named == lacked.union(extra)
+  }
+}
+
 fn number_of(key: Str) -> Int { key.to_int() else panic("the keys are numbers") }
 
 test "every gap that a reader has is flagged, and a loop is a shortest full one" (seed: u32) {
