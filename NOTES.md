@@ -8,7 +8,6 @@ SPEC.md is a short brief, so these were decided without the owner.
 - **Does empty text drop the original's placeholders?** Yes. It stays empty, and is flagged too, since the brief says "any translation".
 - **Can a search find the words that mark a gap?** Yes. No real reader sees `‹missing klage.rett›`, but an open message shows it as what they get, and it's how to find what includes a missing key.
 - **Can a count be below a plural's offset?** Yes, down to 0, so a branch that only such a count picks has a row and is checked for drops. But a message is rarely written for one, so it doesn't stop "you and one other" from telling the count, or make a plural lack a form. Counts are never negative, so a branch such as `=-1` marks its message as broken.
-- **Should a select have the original's branches?** They aren't compared. If a translator renames `innvilget` to `granted`, an approved applicant gets the text for `other`. A row shows that, but nothing is flagged. Flagging it would also flag a language that rightly needs fewer or more branches.
 - **Is it inventing to print a placeholder in more branches than the original does?** No, only a name that the original lacks altogether is. So a refusal that prints the approval's `{sum}` isn't flagged.
 - **What if the original includes a message that's broken, missing or a loop?** It's still the original, without that message's placeholders. Until it's mended, a translation that has them is flagged for inventing them, and one that drops them isn't flagged.
 - **Which languages' plural rules are needed?** src/plurals.stet has about fifty, but not Latvian, Tagalog or Hebrew, for example. Any other language always gets `other`, unless a branch names the number. Each of its plurals is flagged for that, but its remaining branches have no rows, and aren't searched or checked for drops. This is an exception to rules 3, 5 and 8.
@@ -25,6 +24,7 @@ SPEC.md is a short brief, so these were decided without the owner.
 7. Narrowing the list never hides a message that matches, and never shows one that doesn't.
 8. If a reader can get the words that are typed, with the sample values, the search lists that message.
 9. A search never lists a message for a sentence that no reader can get from it.
+10. A version that selects on a placeholder, and lacks one of the original's labels for it, is always flagged.
 
 ## Other rules
 - Unless languages.json names the source, it's nb, no or en, in that order, or else the first file.
@@ -32,6 +32,7 @@ SPEC.md is a short brief, so these were decided without the owner.
 - A null is absent. Blank or broken text isn't, so it doesn't fall back.
 - A file with bad JSON, a repeated key or a value that isn't text stops the program with exit code 1. A mistake inside one message only marks that message as broken.
 - Placeholders are compared with the original's after includes are followed, so writing an included phrase out isn't a problem. The original is the source's version, or if that's missing or broken, the next language's.
+- A missing branch's line names the placeholder, the labels that are lacking, and any that only this version has. Labels are gathered from all the selects on that placeholder, after includes are followed. A version with no select on it is only checked for dropping it.
 - A reader is flagged for the problems of whatever they get, including a fallback's and an included message's.
 - A branch needn't print its count if just one whole number picks it, as with "one day" in English but not in Ukrainian.
 - A message is mixed only if a borrowed phrase has letters, so a borrowed telephone number is colored but not flagged.

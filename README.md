@@ -13,6 +13,9 @@ The demo has mistakes on purpose. Press End, ↑ and Enter to open `utbetaling.n
 | An open message | ↑ ↓ scroll to more samples and the list of problems. ← → show languages that don't fit. `n` and `p` go to the next and previous message, and Esc goes back. |
 | Both | `t` names the language of each borrowed phrase, for when color won't do. `?` explains the marks, and `q` quits. |
 
+## Missing branches
+If a translator renames a select's branch or leaves one out, those readers get the text for `other`, which may say the opposite. So a version is marked S if it selects on a placeholder without one of the original's labels for it. Extra labels alone are fine. **A language that rightly needs fewer branches is flagged too.** To clear the mark, repeat the text under each of the original's labels.
+
 ## Searching
 A search lists a message if the words that you type appear, in a row, in a text that some reader can get from it. That covers every combination of branches that can occur together, even if the open message has no row for it, and text that comes through includes and fallbacks.
 
@@ -41,6 +44,7 @@ The proofs start once the files are read and their texts parsed, and stop before
 - **Putting a message together** always ends. It gives the message's own parts in order, with each include replaced by what that reader gets for it, or by a mark for what's missing, broken, a loop or too large. That an include is only called too large past the limits is only tested.
 - **Loops.** If one of a message's includes is part of a loop for some reader, the message is flagged for them with a real loop that has every step. No other loop is made up. It's only tested that the loop is a shortest one, and that a message which merely leads into a loop is flagged too.
 - **Placeholders.** A name is flagged as invented exactly when the translation has it and the original doesn't. It's flagged as dropped exactly when the translation lacks it, or loses it for some combination of sample values, and a row then shows that loss. A version that's missing, broken or too large is flagged as that instead. Three things that this rests on are only tested: which branch a value picks, which branches tell the count without printing it, and that the sample values go every way that real ones can. They don't in a language whose plural rules aren't known, and its plurals are flagged for that.
+- **Missing branches.** A label is flagged exactly when one of the original's selects has it, and the translation selects on that name but never with that label. That's for versions that aren't missing, broken or too large. The extra labels that its line names are only tested.
 - **Colors.** Each phrase in a row is credited to the language that wrote it, and is given that language's color unless it's the reader's own. The colors of filled-in values are only tested, and so is that languages differ in color: the first 10 on a terminal with 16 colors, 20 with 256, and 1,000 with full color.
 - **The list** holds, in order, exactly the messages that are on the chosen screen, have the chosen problem in the chosen language, and are found by the search. Which kind each problem counts as is only tested, and so are the menus.
 - **The search's fingerprints,** which let it skip most texts, never change its answer. The rest of the search is only tested: that it finds what readers can get, that it finds nothing else, and that it ends.

@@ -7,8 +7,9 @@ import ./choices { Fork, Value }
 import ./clues { Clue, is_lost }
 import ./filling { Span }
 import ./problems { Kind, Problem }
-import ./reading { Gap, Reader, Reading, each_piece, has_name, is_loop }
+import ./reading { Gap, Reader, Reading, each_piece, has_label, has_name, is_listed, is_loop }
 import ./samples { Condition, Route, Sample, Space, extends, have_clue, is_among, are_routes_of }
+import ./syntax { Label }
 
 pub data Comparison {
   key: Text,
@@ -83,7 +84,8 @@ pub fn Audience.compare(self, key: Str) -> Comparison {
   claim every version in result.versions {
     is_unreadable(version.reading, key)
       or (result.original is some(at)
-        and result.flags_placeholders(@catalog, result.versions[at].reading, version))
+        and result.flags_placeholders(@catalog, result.versions[at].reading, version)
+        and flags_branches(version.problems, result.versions[at].reading, version.reading))
   }
 
   readings = @readers.map(reader => reader.read(@catalog, key))
@@ -113,12 +115,14 @@ pub fn Audience.compare(self, key: Str) -> Comparison {
     invariant every i in 0..id {
       is_unreadable(unchecked[i].reading, key)
         or (original is some(at)
-          and are_placeholder_flags(versions[i].problems, space, unchecked[at], unchecked[i]))
+          and are_placeholder_flags(versions[i].problems, space, unchecked[at], unchecked[i])
+          and flags_branches(versions[i].problems, unchecked[at].reading, unchecked[i].reading))
     }
 
     var found = List<Problem>()
     if original is some(at) and is_readable(versions[id].reading, key) {
       found = placeholder_problems(space, versions[at], versions[id])
+        + branch_problems(versions[at].reading, versions[id].reading)
     }
 
     versions[id].problems = found + own_problems(@catalog, space, versions[id].reading)
@@ -175,6 +179,23 @@ spec fn Comparison.flags_placeholders(
 
 spec fn flags_drop(problems: [Problem], name: Str) -> Bool {
   any problem in problems { problem is :dropped(lost, _) and lost == name }
+}
+
+// A label is flagged exactly when the original has it, and the translation selects on that name
+// without it. Every select has the label `other`.
+spec fn flags_branches(problems: [Problem], original: Reading, translation: Reading) -> Bool {
+  every name: Text, label: Label {
+    flags_label(problems, name, label)
+      == (has_label(original.pieces, name, label)
+        and has_label(translation.pieces, name, :other)
+        and not has_label(translation.pieces, name, label))
+  }
+}
+
+spec fn flags_label(problems: [Problem], name: Str, label: Label) -> Bool {
+  any problem in problems {
+    problem is :lacking_branches(selected, lacked, _) and selected == name and lacked.has(label)
+  }
 }
 
 spec fn is_unreadable(reading: Reading, key: Str) -> Bool {
@@ -260,10 +281,38 @@ fn when_dropped(space: Space, original: Version, translation: Version, name: Tex
   none
 }
 
+// A reader whose value has lost its branch gets `other`, which may say the opposite.
+fn branch_problems(original: Reading, translation: Reading) -> List<Problem> {
+  claim flags_branches(result, original, translation)
+  claim every problem in result { problem is :lacking_branches(_, _, _) }
+
+  (theirs, own) = (original.labels(), translation.labels())
+  var found = List<Problem>()
+  for name, given in own {
+    invariant every problem in found { problem is :lacking_branches(_, _, _) }
+    invariant every each: Text, label: Label {
+      flags_label(found, each, label)
+        == (own.has(each)
+          and not _rest.has(each)
+          and is_listed(theirs, each, label)
+          and not is_listed(own, each, label))
+    }
+
+    wanted = theirs.get(name) else continue
+    lacked = wanted.difference(given).keys()
+    if lacked.is_empty() { continue }
+    found.push(:lacking_branches(name, lacked, given.difference(wanted).keys()))
+  }
+
+  found
+}
+
 // The problems that a reading has whatever the original says.
 fn own_problems(catalog: Catalog, space: Space, reading: Reading) -> List<Problem> {
   claim are_gaps_of(result, reading)
-  claim every problem in result { problem is not :dropped(_, _) | :invented(_) }
+  claim every problem in result {
+    problem is not :dropped(_, _) | :invented(_) | :lacking_branches(_, _, _)
+  }
 
   var found = reading.gaps.map(gap => Problem.gap(gap))
   languages = languages_of(reading)

@@ -43,9 +43,11 @@ test "each kind of problem lists the messages that have it, and no others" {
   entries = overview.entries(Audience(catalog_of([
     `nb dropped={navn}`,
     "nb invented=Hei",
+    `nb branch={s, select, x {} other {}}`,
     "nb fallback=Hei",
     "en dropped=Hi",
     `en invented={navn}`,
+    `en branch={s, select, other {}}`,
     `en circular={@circular}`,
     `en missing={@nothing}`,
     `en broken={`,

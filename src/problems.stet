@@ -8,6 +8,7 @@ import ./syntax { Label }
 pub table Kind | mark: Str | is_serious: Bool | title: Str {
   dropped      | "D"       | true             | "Dropped placeholder"
   invented     | "I"       | true             | "Invented placeholder"
+  branch       | "S"       | true             | "Missing branch"
   circular     | "L"       | true             | "Loop of includes"
   missing      | "X"       | true             | "Missing, with no fallback"
   broken       | "B"       | true             | "Broken message"
@@ -19,6 +20,7 @@ pub table Kind | mark: Str | is_serious: Bool | title: Str {
 pub type Problem =
   | dropped(name: Text, when: Sample)  // The sample is empty if no choice has a part in it.
   | invented(name: Text)
+  | lacking_branches(name: Text, lacked: List<Label>, extra: List<Label>)
   | gap(Gap)
   | mixed(languages: List<LanguageId>, borrowed: Map<Text, LanguageId>)
   | lacking_form(Form, when: Sample)
@@ -30,6 +32,7 @@ pub fn Problem.kind(self) -> Kind {
   match self {
     :dropped(_, _) => :dropped
     :invented(_) => :invented
+    :lacking_branches(_, _, _) => :branch
     :gap(:circular(_)) => :circular
     :gap(:missing(_)) => :missing
     :gap(:broken(_, _, _) | :too_large) => :broken
@@ -49,6 +52,11 @@ pub fn Problem.describe(self, catalog: Catalog) -> Text {
     :dropped(name, when) if when.is_empty() => "Drops \{{name}}"
     :dropped(name, when) => "Drops \{{name}} when {describe_sample(when)}"
     :invented(name) => "Invents \{{name}}"
+    :lacking_branches(name, lacked, extra) => {
+      noun = if lacked.size == 1 { "branch" } else { "branches" }
+      instead = if extra.is_empty() { "" } else { ", but has {describe_labels(extra)}" }
+      "Lacks the {noun} {describe_labels(lacked)} of \{{name}}{instead}"
+    }
     :gap(:circular(keys)) => "Loop: {keys.join(" → ")}"
     :gap(:missing(key)) => "Missing: {key}, and no fallback has it"
     :gap(:broken(key, language, reason)) => "Broken: {key} in {catalog.tag(language)}: {reason}"
@@ -64,6 +72,8 @@ pub fn Problem.describe(self, catalog: Catalog) -> Text {
     :fallback(language) => "Untranslated: falls back to {catalog.tag(language)}"
   }
 }
+
+fn describe_labels(labels: [Label]) -> Text { labels.map(label => label.text()).join(", ") }
 
 pub fn describe_sample(sample: Sample) -> Text {
   sample.map((name, value) => "{name} = {value}").join(", ")

@@ -3,7 +3,7 @@ part recipes
 
 import ./catalog { Catalog, Found, LanguageId }
 import ./loops { Loops }
-import ./syntax { Choice, Part, Placeholder }
+import ./syntax { Choice, Label, Part, Placeholder }
 
 // A few dozen messages that each include the next twice would otherwise fill any memory.
 const max_included_size = 100_000
@@ -291,6 +291,66 @@ fn add_names(pieces: [Piece], edit names: Set<Text>) {
         }
       }
       :text(_) | :gap(_) => {}
+    }
+  }
+}
+
+// Whether a select on `name`, in any branch, has this label.
+pub spec fn has_label(pieces: [Piece], name: Str, label: Label) -> Bool {
+  any piece in pieces {
+    piece.content is :choice(choice, branches)
+      and ((choice.kind is :select and choice.name == name and choice.labels.has(label))
+        or any branch in branches { has_label(branch, name, label) })
+  }
+}
+
+// Returns the labels of all the selects on each name.
+pub fn Reading.labels(self) -> Map<Text, Set<Label>> {
+  claim every name: Text, label: Label {
+    is_listed(result, name, label) == has_label(@pieces, name, label)
+  }
+
+  claim every _, own in result { own.has(:other) }
+
+  var labels = Map<Text, Set<Label>>()
+  add_labels(@pieces, edit labels)
+  labels
+}
+
+pub spec fn is_listed(labels: Map<Text, Set<Label>>, name: Str, label: Label) -> Bool {
+  labels.get(name) is some(own) and own.has(label)
+}
+
+fn add_labels(pieces: [Piece], edit labels: Map<Text, Set<Label>>) {
+  proved require every _, own in labels { own.has(:other) }
+  claim every _, own in labels { own.has(:other) }
+  claim every name: Text, label: Label {
+    is_listed(labels, name, label)
+      == (is_listed(old labels, name, label) or has_label(pieces, name, label))
+  }
+
+  for at, piece in pieces {
+    invariant every _, own in labels { own.has(:other) }
+    invariant every name: Text, label: Label {
+      is_listed(labels, name, label)
+        == (is_listed(old labels, name, label) or has_label(pieces[..at], name, label))
+    }
+
+    :choice(choice, branches) = piece.content else continue
+    if choice.kind is :select {
+      labels.get_or_insert(choice.name, Set()).extend(choice.labels)
+    }
+
+    spec before = labels
+    for done, branch in branches {
+      invariant every _, own in labels { own.has(:other) }
+      invariant every name: Text, label: Label {
+        is_listed(labels, name, label)
+          == (is_listed(before, name, label)
+            or any i in 0..done { has_label(branches[i], name, label) })
+      }
+
+      add_labels(branch, edit labels)
     }
   }
 }

@@ -182,7 +182,7 @@ test "a missing branch is in the list, the problem menu and the help" {
 
   narrow = "p{down.repeat(4)}\r"
   english = lines_of(frame_after([narrow, "l{end}\r"], app))
-  expect english[1].contains("Missing branch (S)") and english.has("a · S Refused.")
+  expect english[1].contains("Missing branch (S)") and english.has("a · S Approved.")
   expect lines_of(frame_after([narrow, "l{down}\r"], app)).has("No messages match.")
 }
 
