@@ -52,6 +52,44 @@ test "an amount that's dropped in one branch is flagged, and has a sample" {
     == ["n = 1", "n = 2", "n = 5", "n = 21", "n = 1.5"]
 }
 
+test "an amount that's printed in a branch where the original has none is flagged, and has a row" {
+  lines = [
+    `nb a={svar, select, innvilget {Du får {sum}.} other {Du får avslag.}}`,
+    `en a={svar, select, innvilget {You get {sum}.} other {You are refused {sum}.}}`,
+  ]
+  expect marks_of(lines) == ["", "I"]
+  expect problems_of(lines) == [`Invents {sum} when svar = other`]
+  expect rows_of(lines).has("svar = other: You are refused 13,450.")
+}
+
+test "a stray amount has a row even if it takes two choices to bring it out" {
+  lines = [
+    `nb a={s, select, x {} other {{sum}}}{t, select, x {{sum}} other {}}`,
+    `en a={s, select, x {} other {}}{t, select, x {} other {}}{sum}`,
+  ]
+  expect problems_of(lines) == [`Invents {sum} when s = x, t = other`]
+  expect rows_of(lines).has("s = x, t = other: 13,450")
+}
+
+test "a count may be printed wherever the original picks a branch by it, and nowhere else" {
+  expect marks_of([
+    `nb a={n, plural, =0 {Ingen dager} one {Én dag} other {# dager}}`,
+    `en a={n, plural, one {# day} other {# days}}`,
+    `vi a={n} ngày`,
+  ]) == ["", "", ""]
+  expect problems_of([
+    `nb a={s, select, x {{n, plural, one {Én dag} other {Flere dager}}} other {Avslag}}`,
+    `en a={s, select, x {Days:} other {Refused:}} {n}`,
+  ]) == [`Invents {n} when s = other`]
+}
+
+test "picking a branch by a value where the original doesn't isn't inventing it" {
+  expect problems_of([
+    `nb a={s, select, x {{n} dager} other {Avslag}}`,
+    `en a={s, select, x {{n} days} other {{n, plural, one {Refused} other {All refused}}}}`,
+  ]).is_empty()
+}
+
 test "a count may be spelled out where its branch has just one number" {
   expect problems_of([`nb a={n} dager`, `en a={n, plural, =0 {None} one {A day} other {# days}}`])
     .is_empty()
