@@ -249,6 +249,9 @@ test "a long letter is checked in good time, whatever shape its paragraphs have"
 
   found = problems_of([`nb a={navn}`, "nn a={paragraphs.join("")}"])
   expect found.any(problem => problem.starts_with(`Drops {navn}`)) == drops
+
+  reversed = problems_of(["nb a={paragraphs.join("")}", `nn a={navn}`])
+  expect reversed.any(problem => problem.starts_with(`Invents {navn}`)) == drops
 }
 
 test "and so is one that comes back to its paragraphs in the opposite order" {

@@ -1,7 +1,7 @@
 // Checks comparisons of random catalogs against the slow model in worlds.tests, by trying every
 // combination of values.
 import random { Rng }
-import ./comparison { Version }
+import ./comparison { Audience, Version }
 import ./samples { Sample }
 import ./worlds { Gap, Node, Sight, Values, World, random_choice, random_include, random_value }
 
@@ -56,6 +56,10 @@ fn loses(world: World, original: [Sight], translation: [Sight], name: Str) -> Bo
   prints(original, name) and not prints(translation, name) and not tells(world, translation, name)
 }
 
+fn adds(original: [Sight], translation: [Sight], name: Str) -> Bool {
+  prints(translation, name) and not names_in(original).has(name)
+}
+
 fn values_of(sample: Sample) -> Values {
   Values.of_pairs(sample.map((name, value) => (copy name, value.text())))
 }
@@ -66,6 +70,10 @@ fn is_readable(world: World, reader: Int) -> Bool {
 
 fn is_dropped(version: Version, name: Str) -> Bool {
   version.problems.any(problem => problem is :dropped(lost, _) and lost == name)
+}
+
+fn is_invented(audience: Audience, version: Version, name: Str) -> Bool {
+  version.problems.any(it => it.describe(audience.catalog).starts_with("Invents \{{name}}"))
 }
 
 test "samples show what the model does, and reach every phrase that any values reach" (seed: u32) {
@@ -91,10 +99,11 @@ test "samples show what the model does, and reach every phrase that any values r
   }
 }
 
-test "a placeholder is flagged exactly when it's invented, or some values lose it" (seed: u32) {
+test "a placeholder is flagged exactly when one side lacks it, for all values or some" (seed: u32) {
   set_time_limit(120s)
   world = random_world(seed)
-  compared = world.audience().compare("0")
+  audience = world.audience()
+  compared = audience.compare("0")
   original = List.filled_by(world.languages.size, id => is_readable(world, id)).find(true)
   expect compared.original == original
 
@@ -106,7 +115,32 @@ test "a placeholder is flagged exactly when it's invented, or some values lose i
     for name in names {
       is_lost = pairs.any(((theirs, own)) => loses(world, theirs, own, name))
       expect is_dropped(version, name) == (is_lost or (wanted.has(name) and not given.has(name)))
-      expect version.problems.has(:invented(name)) == (given.has(name) and not wanted.has(name))
+
+      is_added = pairs.any(((theirs, own)) => adds(theirs, own, name))
+      expect is_invented(audience, version, name)
+        == (is_added or (given.has(name) and not wanted.has(name)))
+    }
+  }
+}
+
+test "the values on an invention's line have a row, and every such row shows it" (seed: u32) {
+  set_time_limit(120s)
+  world = random_world(seed)
+  compared = world.audience().compare("0")
+  original = compared.original else return
+  for reader, version in compared.versions {
+    for problem in version.problems.filter(problem => problem.kind() is :invented) {
+      (start, when) = problem.describe(world.audience().catalog).cut('}')
+      name = start.trim_prefix(`Invents {`)
+      if not names_in(world.see(original, none)).has(name) { continue }
+
+      stated = (when else "").trim_prefix(" when ").split_text(", ").filter(it => it != "")
+      rows = compared.samples.map(values_of).filter(row => {
+        stated.all(it => row.any((each, value) => it == "{each} = {value}"))
+      })
+
+      expect not rows.is_empty()
+      expect rows.all(row => adds(world.see(original, row), world.see(reader, row), name))
     }
   }
 }
