@@ -8,7 +8,6 @@ SPEC.md is a short brief, so these were decided without the owner.
 - **Does empty text drop the original's placeholders?** Yes. It stays empty, and is flagged too, since the brief says "any translation".
 - **Can a search find the words that mark a gap?** Yes. No real reader sees `‹missing klage.rett›`, but an open message shows it as what they get, and it's how to find what includes a missing key.
 - **Can a count be below a plural's offset?** Yes, down to 0, so a branch that only such a count picks has a row and is checked for drops. But a message is rarely written for one, so it doesn't stop "you and one other" from telling the count, or make a plural lack a form. Counts are never negative, so a branch such as `=-1` marks its message as broken.
-- **Is it inventing to print a placeholder in more branches than the original does?** No, only a name that the original lacks altogether is. So a refusal that prints the approval's `{sum}` isn't flagged.
 - **What if the original includes a message that's broken, missing or a loop?** It's still the original, without that message's placeholders. Until it's mended, a translation that has them is flagged for inventing them, and one that drops them isn't flagged.
 - **Which languages' plural rules are needed?** src/plurals.stet has about fifty, but not Latvian, Tagalog or Hebrew, for example. Any other language always gets `other`, unless a branch names the number. Each of its plurals is flagged for that, but its remaining branches have no rows, and aren't searched or checked for drops. This is an exception to rules 3, 5 and 8.
 - **Can a count of one and a half be called "one day"?** Yes. Danish uses `one` for it, and that branch isn't flagged for leaving out the count.
@@ -17,7 +16,7 @@ SPEC.md is a short brief, so these were decided without the owner.
 ## Rules that must always hold
 1. A reader gets a fallback only when their language lacks the message, and then from the nearest language that has it.
 2. Text that was left empty on purpose stays empty.
-3. A translation that drops or invents a placeholder is always flagged, even if it drops it in just one branch.
+3. A translation that drops or invents a placeholder is always flagged, even in just one branch.
 4. Messages that include each other in a circle are reported with the full loop, and never hang the program.
 5. Every branch that a reader could get is shown by some sample.
 6. A borrowed phrase has the color of the language that it came from.
@@ -35,6 +34,7 @@ SPEC.md is a short brief, so these were decided without the owner.
 - A missing branch's line names the placeholder, the labels that are lacking, and any that only this version has. Labels are gathered from all the selects on that placeholder, after includes are followed. A version with no select on it is only checked for dropping it.
 - A reader is flagged for the problems of whatever they get, including a fallback's and an included message's.
 - A branch needn't print its count if just one whole number picks it, as with "one day" in English but not in Ukrainian.
+- A version invents a placeholder if the original lacks it altogether, or if for some values it prints one that the original then neither prints nor picks a branch by. The line then gives such values, and a row has them.
 - A message is mixed only if a borrowed phrase has letters, so a borrowed telephone number is colored but not flagged.
 - A plural is flagged if it leaves to `other` a form that its language needs for a whole number below a million, if no number picks one of its branches, or if its language's rules aren't in src/plurals.stet.
 - Each include that's part of a circle is reported with the shortest full loop through it, and isn't followed.

@@ -1,13 +1,13 @@
-// Says what a reader can learn from a message, for the claims on routes and dropped placeholders.
+// Says what a reader can learn from a message, for the claims on routes and placeholders.
 import ./catalog { Catalog, LanguageId }
 import ./reading { Piece, Reading }
 import ./samples { Sample }
 import ./syntax { Choice }
 
-// A value is either printed, or told by a branch that no other value picks.
-pub spec type Way = printed | told
+// A value is printed, or picks a branch. It's told by a branch that no other value picks.
+pub spec type Way = printed | deciding | told
 
-// That a reader who has this sample learns the value of `name` in this way.
+// That the text for this sample uses the value of `name` in this way.
 pub spec data Clue { sample: Sample, name: Text, way: Way }
 
 pub spec fn Clue.is_in(self, catalog: Catalog, pieces: [Piece]) -> Bool {
@@ -16,10 +16,11 @@ pub spec fn Clue.is_in(self, catalog: Catalog, pieces: [Piece]) -> Bool {
   any piece in pieces {
     match piece.content {
       :placeholder(placeholder) => @way is :printed and placeholder.name == @name
-      :choice(choice, branches) => any at, branch in branches {
-        picks(catalog, piece.language, choice, @sample, at)
-          and (@is_told(catalog, piece.language, choice, at) or @is_in(catalog, branch))
-      }
+      :choice(choice, branches) => (@way is :deciding and choice.name == @name)
+        or any at, branch in branches {
+          picks(catalog, piece.language, choice, @sample, at)
+            and (@is_told(catalog, piece.language, choice, at) or @is_in(catalog, branch))
+        }
       :text(_) | :gap(_) => false
     }
   }
@@ -64,4 +65,17 @@ pub spec fn is_lost(
   Clue { sample, name, way: :printed }.is_in(catalog, original.pieces)
     and not Clue { sample, name, way: :printed }.is_in(catalog, translation.pieces)
     and not Clue { sample, name, way: :told }.is_in(catalog, translation.pieces)
+}
+
+// Whether the translation prints `name` for this sample, and the original has no use for it.
+pub spec fn is_added(
+  catalog: Catalog,
+  original: Reading,
+  translation: Reading,
+  sample: Sample,
+  name: Text,
+) -> Bool {
+  Clue { sample, name, way: :printed }.is_in(catalog, translation.pieces)
+    and not Clue { sample, name, way: :printed }.is_in(catalog, original.pieces)
+    and not Clue { sample, name, way: :deciding }.is_in(catalog, original.pieces)
 }

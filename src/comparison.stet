@@ -4,7 +4,7 @@ part proofs/comparison
 import unicode
 import ./catalog { Catalog, LanguageId }
 import ./choices { Fork, Value }
-import ./clues { Clue, is_lost }
+import ./clues { Clue, is_added, is_lost }
 import ./filling { Span }
 import ./problems { Kind, Problem }
 import ./reading { Gap, Reader, Reading, each_piece, has_label, has_name, is_listed, is_loop }
@@ -155,8 +155,8 @@ pub fn Audience.compare(self, key: Str) -> Comparison {
   compared
 }
 
-// A name is flagged as invented exactly when just the translation has it. It's flagged as dropped
-// when just the original has it or any sample loses it, and in that case a row shows the loss.
+// A name is flagged as dropped when just the original has it or any sample loses it, and in that
+// case a row shows the loss. The same goes for a name that's invented, the other way around.
 spec fn Comparison.flags_placeholders(
   self,
   catalog: Catalog,
@@ -166,9 +166,16 @@ spec fn Comparison.flags_placeholders(
   every name: Text {
     (is_wanted, is_given) =
       (has_name(original.pieces, name), has_name(version.reading.pieces, name))
-    is_shown = any row in @samples { is_lost(catalog, original, version.reading, row, name) }
-    version.problems.has(:invented(name)) == (is_given and not is_wanted)
-      and flags_drop(version.problems, name) == ((is_wanted and not is_given) or is_shown)
+    shows_loss = any row in @samples { is_lost(catalog, original, version.reading, row, name) }
+    shows_extra = any row in @samples { is_added(catalog, original, version.reading, row, name) }
+    flags_invention(version.problems, name) == ((is_given and not is_wanted) or shows_extra)
+      and flags_drop(version.problems, name) == ((is_wanted and not is_given) or shows_loss)
+      and (every sample: Sample {
+        if is_among(sample, @values)
+            and is_added(catalog, original, version.reading, sample, name) {
+          flags_invention(version.problems, name)
+        }
+      })
       and every sample: Sample {
         if is_among(sample, @values) and is_lost(catalog, original, version.reading, sample, name) {
           flags_drop(version.problems, name)
@@ -179,6 +186,10 @@ spec fn Comparison.flags_placeholders(
 
 spec fn flags_drop(problems: [Problem], name: Str) -> Bool {
   any problem in problems { problem is :dropped(lost, _) and lost == name }
+}
+
+spec fn flags_invention(problems: [Problem], name: Str) -> Bool {
+  any problem in problems { problem is :invented(added, _) and added == name }
 }
 
 // A label is flagged exactly when the original has it, and the translation selects on that name
@@ -228,7 +239,7 @@ pub fn Comparison.dropped_in(self, reader: LanguageId, sample: Sample) -> List<T
 // Every problem's example, and every branch.
 fn worth_showing(versions: [Version]) -> List<Condition> {
   claim every version in versions, problem in version.problems {
-    if problem is :dropped(_, when) {
+    if problem is :dropped(_, when) | :invented(_, when) {
       any condition in result {
         every sample: Sample {
           if condition.admits(sample) { extends(sample, when) }
@@ -253,14 +264,17 @@ fn is_readable(reading: Reading, key: Str) -> Bool {
 
 fn placeholder_problems(space: Space, original: Version, translation: Version) -> List<Problem> {
   claim are_placeholder_flags(result, space, original, translation)
-  claim every problem in result { problem is :dropped(_, _) | :invented(_) }
+  claim every problem in result { problem is :dropped(_, _) | :invented(_, _) }
 
   dropped = original.names.filter_map(name => {
     Problem.dropped(name, try when_dropped(space, original, translation, name))
   })
 
-  invented = translation.names.filter(name => not original.names.has(name))
-  dropped + invented.map(name => Problem.invented(name))
+  invented = translation.names.filter_map(name => {
+    Problem.invented(name, try when_invented(space, original, translation, name))
+  })
+
+  dropped + invented
 }
 
 // Returns values for which the original prints `name`, and the translation doesn't get it across.
@@ -273,9 +287,36 @@ fn when_dropped(space: Space, original: Version, translation: Version, name: Tex
   if not translation.names.has(name) { return Sample() }
 
   conveying = translation.routes.filter(route => route.conveys(name)).map(route => route.condition)
-  for route in original.routes {
+  original.when_printed(space, name, conveying)
+}
+
+// Returns values for which the translation prints `name`, and the original has no use for it.
+fn when_invented(space: Space, original: Version, translation: Version, name: Text) -> Sample? {
+  claim match result {
+    some(when) => invents_when(original, translation, name, when)
+    none => never_adds(space, original, translation, name)
+  }
+
+  if not original.names.has(name) { return Sample() }
+
+  using = original.routes.filter(route => route.uses(name)).map(route => route.condition)
+  translation.when_printed(space, name, using)
+}
+
+// Returns values for which this version prints `name`, and none of `avoided` holds.
+fn Version.when_printed(self, space: Space, name: Text, avoided: [Condition]) -> Sample? {
+  claim every sample: Sample {
+    is_example = have_clue(@routes, Clue { sample, name, way: :printed })
+      and every other in avoided { not other.admits(sample) }
+    match result {
+      some(when) => if extends(sample, when) { is_example }
+      none => if is_among(sample, space.values) { not is_example }
+    }
+  }
+
+  for route in @routes {
     if not route.printed.has(name) { continue }
-    if space.find_outside(route.condition, conveying) is some(sample) { return sample }
+    if space.find_outside(route.condition, avoided) is some(sample) { return sample }
   }
 
   none
@@ -311,7 +352,7 @@ fn branch_problems(original: Reading, translation: Reading) -> List<Problem> {
 fn own_problems(catalog: Catalog, space: Space, reading: Reading) -> List<Problem> {
   claim are_gaps_of(result, reading)
   claim every problem in result {
-    problem is not :dropped(_, _) | :invented(_) | :lacking_branches(_, _, _)
+    problem is not :dropped(_, _) | :invented(_, _) | :lacking_branches(_, _, _)
   }
 
   var found = reading.gaps.map(gap => Problem.gap(gap))

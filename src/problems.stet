@@ -19,7 +19,7 @@ pub table Kind | mark: Str | is_serious: Bool | title: Str {
 
 pub type Problem =
   | dropped(name: Text, when: Sample)  // The sample is empty if no choice has a part in it.
-  | invented(name: Text)
+  | invented(name: Text, when: Sample)
   | lacking_branches(name: Text, lacked: List<Label>, extra: List<Label>)
   | gap(Gap)
   | mixed(languages: List<LanguageId>, borrowed: Map<Text, LanguageId>)
@@ -31,7 +31,7 @@ pub type Problem =
 pub fn Problem.kind(self) -> Kind {
   match self {
     :dropped(_, _) => :dropped
-    :invented(_) => :invented
+    :invented(_, _) => :invented
     :lacking_branches(_, _, _) => :branch
     :gap(:circular(_)) => :circular
     :gap(:missing(_)) => :missing
@@ -44,14 +44,15 @@ pub fn Problem.kind(self) -> Kind {
 
 // Returns values that bring the problem out, if it takes any.
 pub fn Problem.example(self) -> Sample? {
-  if self is :dropped(_, when) | :lacking_form(_, when) { when } else { none }
+  if self is :dropped(_, when) | :invented(_, when) | :lacking_form(_, when) { when } else { none }
 }
 
 pub fn Problem.describe(self, catalog: Catalog) -> Text {
   match self {
     :dropped(name, when) if when.is_empty() => "Drops \{{name}}"
     :dropped(name, when) => "Drops \{{name}} when {describe_sample(when)}"
-    :invented(name) => "Invents \{{name}}"
+    :invented(name, when) if when.is_empty() => "Invents \{{name}}"
+    :invented(name, when) => "Invents \{{name}} when {describe_sample(when)}"
     :lacking_branches(name, lacked, extra) => {
       noun = if lacked.size == 1 { "branch" } else { "branches" }
       instead = if extra.is_empty() { "" } else { ", but has {describe_labels(extra)}" }

@@ -107,12 +107,16 @@ fn Condition.limited(self, name: Str, values: [Value]) -> Condition? {
 // A branch, or the top level of a message, and when a reader gets it.
 pub data Route {
   condition: Condition,
-  printed: List<Text>,  // The placeholders that are directly in it.
-  implied: Text?,       // A name whose value the reader can tell from getting this branch.
+  printed: List<Text>,   // The placeholders that are directly in it.
+  deciding: List<Text>,  // The names that the choices directly in it look at.
+  implied: Text?,        // A name whose value the reader can tell from getting this branch.
 }
 
 // Whether a reader who gets this branch learns the value of `name`.
 pub fn Route.conveys(self, name: Str) -> Bool { @printed.has(name) or @implied == name }
+
+// Whether this branch prints `name`, or goes on to pick another by it.
+pub fn Route.uses(self, name: Str) -> Bool { @printed.has(name) or @deciding.has(name) }
 
 // The values that are worth trying for one message.
 pub type Space {
@@ -160,6 +164,7 @@ pub spec fn have_clue(routes: [Route], clue: Clue) -> Bool {
   any route in routes {
     route.condition.admits(clue.sample) and match clue.way {
       :printed => route.printed.has(clue.name)
+      :deciding => route.deciding.has(clue.name)
       :told => route.implied == clue.name
     }
   }
@@ -201,13 +206,14 @@ fn Space.routes_under(
     }
   }
 
-  var routes: List<Route> = [Route { condition, printed: [], implied }]
+  var routes: List<Route> = [Route { condition, printed: [], deciding: [], implied }]
   for piece in pieces {
     if piece.content is :placeholder(placeholder) {
       _ = routes[0].printed.push_unique(placeholder.name)
     }
 
     if piece.content is :choice(choice, branches) {
+      _ = routes[0].deciding.push_unique(choice.name)
       add_routes(edit routes, @routes_into(catalog, piece.language, choice, branches, condition))
     }
   }

@@ -22,15 +22,39 @@ spec fn keeps(space: Space, original: Version, translation: Version, name: Text)
   }
 }
 
+// Whether the translation's routes print `name` for this sample, and the original's don't use it.
+spec fn adds(original: Version, translation: Version, sample: Sample, name: Text) -> Bool {
+  have_clue(translation.routes, Clue { sample, name, way: :printed })
+    and not have_clue(original.routes, Clue { sample, name, way: :printed })
+    and not have_clue(original.routes, Clue { sample, name, way: :deciding })
+}
+
+spec fn invents_when(original: Version, translation: Version, name: Text, when: Sample) -> Bool {
+  not original.names.has(name) or every sample: Sample {
+    if extends(sample, when) { adds(original, translation, sample, name) }
+  }
+}
+
+spec fn never_adds(space: Space, original: Version, translation: Version, name: Text) -> Bool {
+  original.names.has(name) and every sample: Sample {
+    if is_among(sample, space.values) { not adds(original, translation, sample, name) }
+  }
+}
+
 spec fn are_placeholder_flags(
   problems: [Problem],
   space: Space,
   original: Version,
   translation: Version,
 ) -> Bool {
-  (every name: Text {
-    problems.has(:invented(name)) == (translation.names.has(name) and not original.names.has(name))
+  (every name in translation.names {
+    flags_invention(problems, name) or never_adds(space, original, translation, name)
   })
+    and (every problem in problems {
+      if problem is :invented(name, when) {
+        translation.names.has(name) and invents_when(original, translation, name, when)
+      }
+    })
     and (every name in original.names {
       flags_drop(problems, name) or keeps(space, original, translation, name)
     })
@@ -50,10 +74,10 @@ spec fn Version.is_made_for(self, catalog: Catalog, space: Space) -> Bool {
     and every name: Text { @names.has(name) == has_name(@reading.pieces, name) }
 }
 
-// Whether each dropped placeholder has a row with the values that it names.
+// Whether each dropped or invented placeholder has a row with the values that it names.
 spec fn Comparison.has_rows_for(self, problems: [Problem]) -> Bool {
   every problem in problems {
-    if problem is :dropped(_, when) {
+    if problem is :dropped(_, when) | :invented(_, when) {
       any row in @samples { extends(row, when) }
     }
   }
