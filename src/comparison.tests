@@ -90,6 +90,14 @@ test "picking a branch by a value where the original doesn't isn't inventing it"
   ]).is_empty()
 }
 
+test "Russian's one day is also said of 21 days" {
+  lines = [
+    `nb a={n, plural, one {én dag} other {# dager}}`,
+    `ru a={n, plural, one {один день} few {# дня} many {# дней} other {# дня}}`,
+  ]
+  expect problems_of(lines) == [`Drops {n} when n = 21`]
+}
+
 test "a count may be spelled out where its branch has just one number" {
   expect problems_of([`nb a={n} dager`, `en a={n, plural, =0 {None} one {A day} other {# days}}`])
     .is_empty()
