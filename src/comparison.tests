@@ -98,6 +98,17 @@ test "Russian's one day is also said of 21 days" {
   expect problems_of(lines) == [`Drops {n} when n = 21`]
 }
 
+test "Latvian's is too, and Filipino's is said of 2, and each of their branches has a row" {
+  nb = `nb a={n, plural, one {én dag} other {# dager}}`
+  lv = `lv a={n, plural, zero {# dienu} one {viena diena} other {# dienas}}`
+  fil = `fil a={n, plural, one {isang araw} other {# na araw}}`
+  expect problems_of([nb, fil, lv]) == [`Drops {n} when n = 21`]
+  expect problems_of([nb, lv, fil]) == [`Drops {n} when n = 2`]
+  expect rows_of([nb, lv])
+    == ["n = 1: viena diena", "n = 2: 2 dienas", "n = 10: 10 dienu", "n = 21: viena diena"]
+  expect rows_of([nb, fil]) == ["n = 1: isang araw", "n = 2: isang araw", "n = 4: 4 na araw"]
+}
+
 test "a count may be spelled out where its branch has just one number" {
   expect problems_of([`nb a={n} dager`, `en a={n, plural, =0 {None} one {A day} other {# days}}`])
     .is_empty()

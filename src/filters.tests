@@ -123,6 +123,15 @@ test "a number that no row shows can pick branches, but can't be typed" {
   expect search(lines, each("21 день", "1 день потім", "за день")) == ""
 }
 
+test "each of Latvian's branches is found" {
+  lines = [
+    `nb a={n, plural, one {én dag} other {# dager}}`,
+    `lv a={n, plural, zero {# dienu} one {viena diena} other {# dienas}}`,
+  ]
+  expect search(lines, each("viena diena", "10 dienu", "2 dienas")) == "a"
+  expect search(lines, "1 dienas") == ""
+}
+
 test "a year that a select names is found as it's written" {
   lines = [`nb a={år, select, 2027 {Satser for {år}} other {Gamle satser}}`]
   expect search(lines, "satser for 2027") == "a"
