@@ -56,7 +56,8 @@ test "a form that has no branch is found" {
 }
 
 test "no number goes a way that the distinct values miss" (whole: u32, has_half: Bool, offset: u8) {
-  tags = "nb da is fa ti fr es pl uk hr cs lt ro se ar vi it en sv sq hi hu"
+  tags =
+    "nb da is fa ti fr es pl uk hr cs lt ro se ar vi it en sv sq hi hu lv fil he sl mk be bn ne"
   var forks = List<Fork>()
   for tag in tags.words() {
     forks.push(fork(tag, "plural, offset:{offset} zero one two few many other"))
@@ -67,7 +68,7 @@ test "no number goes a way that the distinct values miss" (whole: u32, has_half:
   expect distinct_values(forks).any(tried => forks.all(it => it.pick(tried) == it.pick(value)))
 }
 
-type Tag = nb | da | fr | pl | uk | ro | ar | it | en | hi
+type Tag = nb | da | fr | pl | uk | ro | ar | it | en | hi | lv | fil | he | sl | mk | bn
 data Plural { tag: Tag, is_ordinal: Bool, offset: u8, named: [u8; 2] }
 
 fn Plural.fork(self) -> Fork {
@@ -84,5 +85,27 @@ test "nor does one when the offsets differ, and some numbers are named" (plurals
     for value in [Value.number(whole), :half_past(whole), :number(1_000_000 + whole)] {
       expect ways.has(forks.map(it => it.pick(value)))
     }
+  }
+}
+
+// The named numbers are one of 1 to 4, with any of the next few hundreds added.
+test "a branch tells the count, or is unused, as trying every number says" (
+  tag: Tag,
+  is_ordinal: Bool,
+  last_digit: u8,
+  hundreds: [Bool; 4],
+) {
+  set_time_limit(120s)
+  named = List.filled_by(4, at => 100 * at + 1 + last_digit % 4).filter(n => hundreds[n / 100])
+  kind = if is_ordinal { "selectordinal" } else { "plural" }
+  labels = "{named.map(n => "={n}").join(" ")} zero one two few many other"
+  plural = fork(tag.name, "{kind}, {labels}")
+  wholes =
+    (List.filled_by(1000, n => Int(n)) + [1_000_000, 2_000_000]).map(n => plural.pick(:number(n)))
+  halves = List.filled_by(10, n => plural.pick(:half_past(n)))
+  (telling, unused) = (plural.telling_branches(), plural.unused_labels())
+  for at, label in plural.choice.labels {
+    expect telling[at] == (wholes.count(picked => picked == at) == 1)
+    expect unused.has(label) == not (wholes.has(at) or halves.has(at))
   }
 }

@@ -45,11 +45,11 @@ test "Amharic has a decimal point, and Croatian has a point between thousands" {
 }
 
 // What ICU 72 writes, with Western digits and _ for a space. It has no numbers for sma, smj or sms,
-// which are given those of se.
+// which are given those of se, or for prs and kmr, which are given those of fa and ku.
 const written_by_icu: List<(Text, Text)> = [
-  ("12_345,5", "nb nn no sv fi et bg hu sq pt-PT pl uk ru cs sk lt fr se sma smj smn sms"),
-  ("12,345.5", "en ckb ur so sw fa am ti ar th zh ja ko ta hi pa"),
-  ("12.345,5", "de nl el tr ku ps da is pt pt-BR es it hr bs sr ro vi id"),
+  ("12_345,5", "nb nn no sv fi et bg hu sq pt-PT pl uk ru cs sk lt fr se sma smj smn sms lv be"),
+  ("12,345.5", "en ckb ur so sw fa am ti ar th zh ja ko ta hi pa fil tl he bn ne my om prs"),
+  ("12.345,5", "de nl el tr ku ps da is pt pt-BR es it hr bs sr ro vi id sl mk kmr"),
 ]
 
 test "every language whose plurals are known has the separators that ICU gives it" {

@@ -60,15 +60,16 @@ test "an unknown language isn't guessed at" {
 }
 
 // CLDR's conditions for each form, as ICU 72 has them, with the languages that share them. Any
-// other number is `other`. Clauses that only a compact number or two decimals can meet are left
-// out.
+// other number is `other`. They're cut down to plain numbers with at most one decimal. ICU has none
+// for prs or kmr, which follow fa and ku.
 const cldr_amounts: List<(Text, Text)> = [
-  ("vi th zh ja ko id", ""),
-  ("nb nn no el bg hu sq tr ku ckb ps so ta", "one: n = 1"),
+  ("vi th zh ja ko id my", ""),
+  ("nb nn no el bg hu sq tr ku kmr ckb ps so ta ne om", "one: n = 1"),
   ("sv fi et en de nl ur sw", "one: i = 1 and v = 0"),
   ("da", "one: n = 1 or f != 0 and i = 0,1"),
   ("is", "one: f = 0 and i % 10 = 1 and i % 100 != 11 or f % 10 = 1 and f % 100 != 11"),
-  ("fa am hi", "one: i = 0 or n = 1"),
+  ("fa prs am hi bn", "one: i = 0 or n = 1"),
+  ("mk", "one: v = 0 and i % 10 = 1 and i % 100 != 11 or f % 10 = 1 and f % 100 != 11"),
   ("ti pa", "one: n = 0..1"),
   ("fr pt pt-BR", "one: i = 0,1; many: i != 0 and i % 1000000 = 0 and v = 0"),
   ("es it pt-PT", "one: n = 1; many: i != 0 and i % 1000000 = 0 and v = 0"),
@@ -96,6 +97,22 @@ const cldr_amounts: List<(Text, Text)> = [
       few: v = 0 and i % 10 = 2..4 and i % 100 != 12..14 or f % 10 = 2..4 and f % 100 != 12..14
       """,
   ),
+  (
+    "be",
+    """
+      one: n % 10 = 1 and n % 100 != 11;
+      few: n % 10 = 2..4 and n % 100 != 12..14;
+      many: n % 10 = 0 or n % 10 = 5..9 or n % 100 = 11..14
+      """,
+  ),
+  (
+    "sl",
+    """
+      one: v = 0 and i % 100 = 1;
+      two: v = 0 and i % 100 = 2;
+      few: v = 0 and i % 100 = 3..4 or v != 0
+      """,
+  ),
   ("cs sk", "one: i = 1 and v = 0; few: i = 2..4 and v = 0; many: v != 0"),
   (
     "lt",
@@ -105,6 +122,9 @@ const cldr_amounts: List<(Text, Text)> = [
       many: f != 0
       """,
   ),
+  ("lv", "zero: n % 10 = 0 or n % 100 = 11..19; one: n % 10 = 1 and n % 100 != 11 or f % 10 = 1"),
+  ("fil tl", "one: v = 0 and i = 1,2,3 or v = 0 and i % 10 != 4,6,9 or v != 0 and f % 10 != 4,6,9"),
+  ("he", "one: i = 1 and v = 0 or i = 0 and v != 0; two: i = 2 and v = 0"),
   ("ro", "one: i = 1 and v = 0; few: v != 0 or n = 0 or n != 1 and n % 100 = 1..19"),
   ("se sma smj smn sms", "one: n = 1; two: n = 2"),
   ("ar", "zero: n = 0; one: n = 1; two: n = 2; few: n % 100 = 3..10; many: n % 100 = 11..99"),
@@ -112,13 +132,24 @@ const cldr_amounts: List<(Text, Text)> = [
 
 // The languages that aren't here only have `other` for positions.
 const cldr_positions: List<(Text, Text)> = [
-  ("fr ro vi", "one: n = 1"),
+  ("fr ro vi fil tl", "one: n = 1"),
+  ("ne", "one: n = 1..4"),
   ("hu", "one: n = 1,5"),
   ("sv", "one: n % 10 = 1,2 and n % 100 != 11,12"),
   ("uk", "few: n % 10 = 3 and n % 100 != 13"),
+  ("be", "few: n % 10 = 2,3 and n % 100 != 12,13"),
   ("it", "many: n = 11,8,80,800"),
   ("sq", "one: n = 1; many: n % 10 = 4 and n % 100 != 14"),
   ("hi", "one: n = 1; two: n = 2,3; few: n = 4; many: n = 6"),
+  ("bn", "one: n = 1,5,7,8,9,10; two: n = 2,3; few: n = 4; many: n = 6"),
+  (
+    "mk",
+    """
+      one: i % 10 = 1 and i % 100 != 11;
+      two: i % 10 = 2 and i % 100 != 12;
+      many: i % 10 = 7,8 and i % 100 != 17,18
+      """,
+  ),
   (
     "en",
     """
