@@ -9,7 +9,6 @@ SPEC.md is a short brief, so these were decided without the owner.
 - **Can a search find the words that mark a gap?** Yes. No real reader sees `‹missing klage.rett›`, but an open message shows it as what they get, and it's how to find what includes a missing key.
 - **Can a count be below a plural's offset?** Yes, down to 0, so a branch that only such a count picks has a row and is checked for drops. But a message is rarely written for one, so it doesn't stop "you and one other" from telling the count, or make a plural lack a form. Counts are never negative, so a branch such as `=-1` marks its message as broken.
 - **What if the original includes a message that's broken, missing or a loop?** It's still the original, without that message's placeholders. Until it's mended, a translation that has them is flagged for inventing them, and one that drops them isn't flagged.
-- **Which languages' plural rules are needed?** src/plurals.stet has about fifty, but not Latvian, Tagalog or Hebrew, for example. Any other language always gets `other`, unless a branch names the number. Each of its plurals is flagged for that, but its remaining branches have no rows, and aren't searched or checked for drops. This is an exception to rules 3, 5 and 8.
 - **Can a count of one and a half be called "one day"?** Yes. Danish uses `one` for it, and that branch isn't flagged for leaving out the count.
 - **Should tags be understood, as react-intl does?** They're plain text, as in ICU. So `får penger` isn't found in `får <b>penger</b>`, and an apostrophe before `<` doesn't begin a quotation.
 
@@ -36,7 +35,8 @@ SPEC.md is a short brief, so these were decided without the owner.
 - A branch needn't print its count if just one whole number picks it, as with "one day" in English but not in Ukrainian.
 - A version invents a placeholder if the original lacks it altogether, or if for some values it prints one that the original then neither prints nor picks a branch by. The line then gives such values, and a row has them.
 - A message is mixed only if a borrowed phrase has letters, so a borrowed telephone number is colored but not flagged.
-- A plural is flagged if it leaves to `other` a form that its language needs for a whole number below a million, if no number picks one of its branches, or if its language's rules aren't in src/plurals.stet.
+- A plural is flagged if it leaves to `other` a form that its language needs for a whole number below a million, if no number picks one of its branches, or if its language's rules aren't known.
+- A language whose plural rules aren't known always gets `other`, unless a branch names the number. Its remaining branches have no rows, and aren't searched or checked for placeholders. This is an exception to rules 3, 5 and 8.
 - Each include that's part of a circle is reported with the shortest full loop through it, and isn't followed.
 - Includes stop being followed after about 100,000 bytes or 1,000 levels, and choices nest at most 100 deep. Past those, the message is marked as broken.
 - A sample value is guessed from a placeholder's format or name, and is otherwise a first name. Tags such as `<b>` are shown as they're written.

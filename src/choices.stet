@@ -104,10 +104,20 @@ fn Fork.probes(self) -> List<Value> {
   // The rules repeat every hundred, apart from a few that are about 0, 800 and the millions. Each
   // form has to be picked twice if it can be, however many of its numbers have their own branch.
   (offset, named) = (Int(@choice.offset), values.size)
-  for number in 1..=200 + named { values.push(:number(offset + number)) }
+  for number in 1..=200 { values.push(:number(offset + number)) }
+  for label in @choice.labels {
+    :exact(number) = label else continue
+    if number < offset or Size.of(number + 200) is none { continue }
+    values.extend([:number(number + 100), :number(number + 200)])
+  }
+
   for number in [0, 800] { values.push(:number(offset + number)) }
   for millions in 1..=2 + named { values.push(:number(offset + millions * 1_000_000)) }
   for number in [1, 2, 0] { values.push(:half_past(offset + number)) }
+  if @choice.kind is :selectordinal and @rules.ranks_fractions() {
+    for number in 3..=200 { values.push(:half_past(offset + number)) }
+  }
+
   Set.of(values).keys()
 }
 

@@ -42,6 +42,11 @@ test "naming a million or two leaves the other millions to many" {
   expect not french.telling_branches()[0] and french.unused_labels().is_empty()
 }
 
+test "naming a number or two leaves the other hundreds to Slovenian's forms" {
+  slovenian = fork("sl", "plural, two {each("=2", "=2 =102 =202", "=72057594037927935")} other")
+  expect not slovenian.telling_branches()[0] and slovenian.unused_labels().is_empty()
+}
+
 test "a branch that can't be picked is found" {
   expect fork("nb", "plural, =1 one few other").unused_labels() == [:form(:one), :form(:few)]
   expect fork("uk", "plural, =1 one few many other").unused_labels().is_empty()

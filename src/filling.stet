@@ -142,10 +142,12 @@ fn suggests(name: Str, words: [Text]) -> Bool {
 table separators(name: Str) -> (Str, Str)? {
   "en" or "so" or "sw" or "am" or "ti" or "ar" or "fa" or "ckb" => (",", ".")
   "ur" or "hi" or "pa" or "ta" or "th" or "zh" or "ja" or "ko" => (",", ".")
+  "prs" or "he" or "om" or "bn" or "ne" or "my" or "fil" or "tl" => (",", ".")
   "da" or "de" or "nl" or "is" or "es" or "it" or "pt" or "ro" or "el" => (".", ",")
   "hr" or "bs" or "sr" or "tr" or "ku" or "ps" or "vi" or "id" => (".", ",")
-  "pt-pt" => norwegian_separators
-  else    => none
+  "sl" or "mk" or "kmr" => (".", ",")
+  "pt-pt"               => norwegian_separators
+  else                  => none
 }
 
 const norwegian_separators: (Str, Str) = ("\u{a0}", ",")

@@ -17,33 +17,43 @@ type Counting =
   | polish
   | ukrainian
   | croatian
+  | slovenian
   | czech
   | lithuanian
+  | latvian
   | romanian
   | sami
   | arabic
+  | hebrew
+  | filipino
   | vietnamese
 
 table counting(code: Str) -> Counting? {
   "nb" or "nn" or "no" or "sv" or "fi" or "et" => :english
   "en" or "de" or "nl" or "el" or "bg" or "hu" => :english
   "sq" or "tr" or "ku" or "ckb" or "ps" or "ur" => :english
-  "so" or "sw" or "ta"                         => :english
+  "so" or "sw" or "ta" or "om"                 => :english
+  "ne" or "kmr"                                => :english
   "da"                                         => :danish
-  "is"                                         => :icelandic
-  "fa" or "am" or "hi"                         => :persian
+  "is" or "mk"                                 => :icelandic
+  "fa" or "prs" or "am" or "hi" or "bn"        => :persian
   "ti" or "pa"                                 => :tigrinya
   "fr" or "pt"                                 => :french
   "es" or "it" or "pt-pt"                      => :spanish
   "pl"                                         => :polish
-  "uk" or "ru"                                 => :ukrainian
+  "uk" or "ru" or "be"                         => :ukrainian
   "hr" or "bs" or "sr"                         => :croatian
+  "sl"                                         => :slovenian
   "cs" or "sk"                                 => :czech
   "lt"                                         => :lithuanian
+  "lv"                                         => :latvian
   "ro"                                         => :romanian
   "se" or "sma" or "smj" or "smn" or "sms"     => :sami
   "ar"                                         => :arabic
-  "vi" or "th" or "zh" or "ja" or "ko" or "id" => :vietnamese
+  "he"                                         => :hebrew
+  "fil" or "tl"                                => :filipino
+  "vi" or "th" or "my" or "id"                 => :vietnamese
+  "zh" or "ja" or "ko"                         => :vietnamese
   else                                         => none
 }
 
@@ -78,16 +88,22 @@ pub fn Rules.cardinal(self, number: Number) -> Form {
 
 fn whole_form(rule: Counting, n: Size) -> Form {
   match rule {
-    :english | :danish | :spanish | :polish | :czech | :romanian | :sami | :arabic if n == 1 => :one
+    :english | :danish | :spanish | :polish | :czech | :romanian if n == 1 => :one
+    :sami | :arabic | :hebrew if n == 1 => :one
     :persian | :tigrinya | :french if n <= 1 => :one
-    :icelandic | :ukrainian | :croatian | :lithuanian if ending(n) == 1 => :one
-    :sami | :arabic if n == 2 => :two
+    :icelandic | :ukrainian | :croatian | :lithuanian | :latvian if ending(n) == 1 => :one
+    :slovenian if n % 100 == 1 => :one
+    :filipino if n % 10 is not 4 | 6 | 9 => :one
+    :sami | :arabic | :hebrew if n == 2 => :two
+    :slovenian if n % 100 == 2 => :two
+    :slovenian if n % 100 is 3 | 4 => :few
     :polish | :ukrainian | :croatian if 2 <= ending(n) <= 4 => :few
     :czech if 2 <= n <= 4 => :few
     :lithuanian if 2 <= ending(n) <= 9 => :few
     :romanian if n == 0 or 1 <= n % 100 <= 19 => :few
     :polish | :ukrainian => :many
     :french | :spanish if n > 0 and n % 1_000_000 == 0 => :many
+    :latvian if ending(n) is 0 | 11..=19 => :zero
     :arabic if n == 0 => :zero
     :arabic if 3 <= n % 100 <= 10 => :few
     :arabic if n % 100 >= 11 => :many
@@ -97,29 +113,37 @@ fn whole_form(rule: Counting, n: Size) -> Form {
 
 // The form for `whole` and a half.
 table fraction_form(rule: Counting, whole: Size) -> Form {
-  :danish or :french    | 0..=1 => :one
-  :persian              | 0     => :one
-  :romanian             | _     => :few
-  :czech or :lithuanian | _     => :many
-  _                     | _     => :other
+  :danish or :french      | 0..=1 => :one
+  :persian or :hebrew     | 0     => :one
+  :filipino               | _     => :one
+  :romanian or :slovenian | _     => :few
+  :czech or :lithuanian   | _     => :many
+  _                       | _     => :other
 }
+
+// Whether a fraction has the form of its whole part when it's a position. Elsewhere it has `other`.
+pub fn Rules.ranks_fractions(self) -> Bool { @code == "mk" }
 
 // The form for a position, as in "2nd day".
 pub fn Rules.ordinal(self, number: Number) -> Form {
-  if number.has_half { return :other }
+  if number.has_half and not @ranks_fractions() { return :other }
   n = number.whole
   match @code {
-    "en" if ending(n) == 1 => :one
-    "en" if ending(n) == 2 => :two
+    "en" | "mk" if ending(n) == 1 => :one
+    "en" | "mk" if ending(n) == 2 => :two
     "en" | "uk" if ending(n) == 3 => :few
+    "be" if ending(n) is 2 | 3 => :few
+    "mk" if ending(n) is 7 | 8 => :many
     "sv" if 1 <= ending(n) <= 2 => :one
-    "fr" | "ro" | "vi" | "sq" | "hi" if n == 1 => :one
+    "fr" | "ro" | "vi" | "sq" | "hi" | "fil" | "tl" if n == 1 => :one
+    "ne" if 1 <= n <= 4 => :one
+    "bn" if n is 1 | 5 | 7..=10 => :one
     "hu" if n is 1 | 5 => :one
     "it" if n is 8 | 11 | 80 | 800 => :many
     "sq" if ending(n) == 4 => :many
-    "hi" if n is 2 | 3 => :two
-    "hi" if n == 4 => :few
-    "hi" if n == 6 => :many
+    "hi" | "bn" if n is 2 | 3 => :two
+    "hi" | "bn" if n == 4 => :few
+    "hi" | "bn" if n == 6 => :many
     else => :other
   }
 }

@@ -49,6 +49,11 @@ test "positions have rules of their own" {
   expect ordinals("nb", [1, 2]) == "other other"
 }
 
+test "a Macedonian position goes by its whole part" {
+  number = Number { whole: 1, has_half: true }
+  expect Rules("mk").ordinal(number) is :one and Rules("en").ordinal(number) is :other
+}
+
 test "a region matters only where it has its own rule" {
   expect cardinals(each("pl-PL", "pl_PL", "PL"), [2]) == "few"
   expect cardinals("pt-BR", [0]) == "one" and cardinals("pt_PT", [0]) == "other"
