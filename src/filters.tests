@@ -145,6 +145,36 @@ test "a stand-in for any other word is found only if a row prints it" {
   expect search(lines, "hei mor") == "a" and search(lines, "kari") == ""
 }
 
+test "words are found with the tags among them left out, and as they're written" {
+  lines = [
+    `nb a=Du får <b>{n, plural, one {én dag} other {# dager}}</b> til. `
+      + "<lenke>Klag her</lenke> hvis sum < 5 og alder > 60.",
+  ]
+  expect search(
+    lines,
+    each("får én dag til. klag her hvis", "<lenke>klag", "sum < 5 og alder > 60"),
+  ) == "a"
+  expect search(lines, each("får til", "sum 60", "får én dager")) == ""
+}
+
+test "a tag needs no partner, and leaves no space" {
+  tag = each("<b>", "</b>", "<H1>", "<a2b>")
+  expect search(["nb a=en{tag}to {tag} tre"], each("ento tre", "en{tag}to", tag[1..])) == "a"
+  expect search(["nb a=en{tag}to {tag} tre"], each("en to", "ento {tag}")) == ""
+}
+
+test "anything else in angle brackets is plain text" {
+  text = each("<>", "</>", "<1>", "<b/>", "<//b>", "<b >", "< b>", "<a-b>", "<é>", "<bå>", "<b")
+  expect search(["nb a=<i>en</i>{text} to"], "en{text} to") == "a"
+  expect search(["nb a=<i>en</i>{text} to"], "en to") == ""
+}
+
+test "a tag has to be written whole" {
+  text = each(`<{navn}>`, `<b{s, select, other {>}}`, `<{@b}>`, `<b{@c}>`, "<<i>b>")
+  lines = ["nb a=en {text} to", "nb b=b", "nb c="]
+  expect search(lines, "> to") == "a" and search(lines, "en to") == ""
+}
+
 test "a gap is found by the words that mark it" {
   expect search([`nb a=Se {@klage.rett}`], each("klage.rett", "missing")) == "a"
 }

@@ -228,6 +228,12 @@ test "a line break is marked in the list, and kept in an open message" {
   expect lines_of(frame_after(["\r"], app)).has("oss")
 }
 
+test "a message that's found without its tags is still shown with them" {
+  app = App(catalog_of(["nb a=Du <b>får</b> svar"]))
+  expect lines_of(frame_after(["/du får svar\r"], app)).has("a · Du <b>får</b> svar")
+  expect lines_of(frame_after(["/du får svar\r", "\r"], app)).has("Du <b>får</b> svar")
+}
+
 const demo_files = embed "../demo/"
 
 fn demo_app() -> App {
