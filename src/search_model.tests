@@ -10,16 +10,48 @@ import ./worlds { Node, Placeholder, Values, World, random_choice, random_includ
 
 const phrases: List<Text> = ["a", "b ", " É", " ", "A  b", "\ne\u{a0}", "ab", "1", "a b ".repeat(9)]
 
+// Some of these make a tag together, or would if nothing came between them.
+const markup: List<Text> = ["<b>", "</b>", "<A1>", "<", "</", ">", "b>", "<É>", "<1>"]
+
 fn random_nodes(edit rng: Rng, key: Int, depth: Int) -> List<Node> {
   count = rng.below(if depth == 0 { 7 } else { 3 })
-  List.filled_by(count, _ => match rng.below(if depth < 2 { 10 } else { 6 }) {
+  nodes = List.filled_by(count, _ => match rng.below(if depth < 2 { 13 } else { 8 }) {
     0 => random_value(edit rng, ["n", "n", "m", "s", "navn", "sum", "dato"])
     1 => random_include(edit rng, key)
-    6..=9 => random_choice(edit rng, ["n", "m", "s", "t", "u"][rng.below(5)], (edit inner) => {
+    2 | 3 => :words(markup[rng.below(markup.size)])
+    8..=12 => random_choice(edit rng, ["n", "m", "s", "t", "u"][rng.below(5)], (edit inner) => {
       random_nodes(edit inner, key, depth + 1)
     })
     else => :words(phrases[rng.below(phrases.size)])
   })
+
+  // Words that follow each other are one stretch of the message's text.
+  var joined = List<Node>()
+  for node in nodes {
+    if node is :words(words) and joined.last() is some(:words(earlier)) {
+      joined[joined.size - 1] = :words(earlier + words)
+    } else {
+      joined.push(node)
+    }
+  }
+
+  joined
+}
+
+fn is_tag(text: Str) -> Bool {
+  inside = text.strip_prefix("<")?.strip_suffix(">") else return false
+  name = inside.trim_prefix("/").lower_ascii()
+  name.get(0) is some('a'..='z') and name.bytes.all(byte => byte is 'a'..='z' | '0'..='9')
+}
+
+fn untagged(text: Str) -> Text {
+  if text.is_empty() { return "" }
+  for end in 1..=text.size {
+    if text.slice(0, end) is some(start) and is_tag(start) { return untagged(text[end..]) }
+  }
+
+  first = text.first_chars(1)
+  first + untagged(text[first.size..])
 }
 
 const people: List<Text> = ["Kari", "Ola", "Amina", "Piotr", "Máret", "Yusuf", "Olena", "Linh"]
@@ -82,9 +114,9 @@ fn Shown.printed(self, placeholder: Placeholder, value: Str, tag: Str) -> Text {
   stand_in(placeholder, @names.find(placeholder.name) else panic("it's among them"), tag)
 }
 
-fn Shown.written(self, reader: Int, values: Values) -> Text {
+fn Shown.written(self, reader: Int, values: Values, has_tags: Bool = true) -> Text {
   parts = @world.see(reader, values).map(sight => match sight {
-    :words(_, words) => "{words}"
+    :words(_, words) => if has_tags { "{words}" } else { untagged(words) }
     :value(id, placeholder) =>
       @printed(placeholder, values.get(placeholder.name) else "other", @world.languages[id].tag)
     :gap(gap) => gap.marking()
@@ -149,7 +181,9 @@ test "a search lists a message exactly when some reader can get the words" (seed
 
   var written = Set<Text>()
   for values in world.all_values(shown.values) {
-    for reader in 0..world.languages.size { written.add(shown.written(reader, values)) }
+    for reader in 0..world.languages.size {
+      for has_tags in [true, false] { written.add(shown.written(reader, values, has_tags)) }
+    }
   }
 
   texts = written.map(text => plain(text))
