@@ -10,7 +10,6 @@ SPEC.md is a short brief, so these were decided without the owner.
 - **Can a count be below a plural's offset?** Yes, down to 0, so a branch that only such a count picks has a row and is checked for drops. But a message is rarely written for one, so it doesn't stop "you and one other" from telling the count, or make a plural lack a form. Counts are never negative, so a branch such as `=-1` marks its message as broken.
 - **What if the original includes a message that's broken, missing or a loop?** It's still the original, without that message's placeholders. Until it's mended, a translation that has them is flagged for inventing them, and one that drops them isn't flagged.
 - **Can a count of one and a half be called "one day"?** Yes. Danish uses `one` for it, and that branch isn't flagged for leaving out the count.
-- **Should tags be understood, as react-intl does?** They're plain text, as in ICU. So `får penger` isn't found in `får <b>penger</b>`, and an apostrophe before `<` doesn't begin a quotation.
 
 ## Rules that must always hold
 1. A reader gets a fallback only when their language lacks the message, and then from the nearest language that has it.
@@ -20,7 +19,7 @@ SPEC.md is a short brief, so these were decided without the owner.
 5. Every branch that a reader could get is shown by some sample.
 6. A borrowed phrase has the color of the language that it came from.
 7. Narrowing the list never hides a message that matches, and never shows one that doesn't.
-8. If a reader can get the words that are typed, with the sample values, the search lists that message.
+8. If a reader can get the words that are typed, with the sample values, the search lists that message, whatever tags are among them.
 9. A search never lists a message for a sentence that no reader can get from it.
 10. A version that selects on a placeholder, and lacks one of the original's labels for it, is always flagged.
 
@@ -39,8 +38,9 @@ SPEC.md is a short brief, so these were decided without the owner.
 - A language whose plural rules aren't known always gets `other`, unless a branch names the number. Its remaining branches have no rows, and aren't searched or checked for placeholders. This is an exception to rules 3, 5 and 8.
 - Each include that's part of a circle is reported with the shortest full loop through it, and isn't followed.
 - Includes stop being followed after about 100,000 bytes or 1,000 levels, and choices nest at most 100 deep. Past those, the message is marked as broken.
-- A sample value is guessed from a placeholder's format or name, and is otherwise a first name. Tags such as `<b>` are shown as they're written.
+- A sample value is guessed from a placeholder's format or name, and is otherwise a first name.
 - Dates, times, currencies and percentages are laid out the same way in every language, and a style such as `integer` or `long` is ignored. Numbers have Western digits in groups of three, with their language's separators, or Norwegian's if it isn't known. Only pt-PT has its own region's.
 - A value that only selects look at is printed as it's written, even if it's all digits, unless it's given a number's format.
 - A search also finds keys and `{placeholder}` names, and ignores case, accents and the kind and number of spaces.
+- A tag is `<name>` or `</name>`, where the name is an ASCII letter and then any ASCII letters or digits. It's written whole, with no placeholder, include or branch's edge inside it, and needs no partner. Any other `<` is plain text. Tags are shown as they're written, and an apostrophe before `<` doesn't begin a quotation.
 - For a search, a placeholder's sample values are those above the open message's rows, and the stand-ins that are printed in them. Any other value can still pick branches, but a match can't touch the place where it's printed.

@@ -19,6 +19,8 @@ If a translator renames a select's branch or leaves one out, those readers get t
 ## Searching
 A search lists a message if the words that you type appear, in a row, in a text that some reader can get from it. That covers every combination of branches that can occur together, even if the open message has no row for it, and text that comes through includes and fallbacks.
 
+Readers don't see tags such as `<b>` and `</lenke>`, so a text is searched both as it's written and with all its tags left out. `Du <b>får</b> svar` is found by `du får svar` and by `<b>får`.
+
 The files can't say which names and numbers real readers have. So **a filled-in name, number or date matches only the sample values that the open message shows for that placeholder.** In the demo, `mor til 2 barn` is found and `mor til 7 barn` isn't. If a screenshot has other values, type the words before or after them.
 
 A search never gives up or guesses, so a contrived message can make it hang, and even Ctrl-C has to wait for it. That takes about twenty optional paragraphs that all have the typed words and all occur twice, and a search that spans both copies. It also can't join a й that's written as и and a combining breve, if the breve begins another branch or include.
@@ -52,6 +54,6 @@ The proofs start once the files are read and their texts parsed, and stop before
 - **The search's fingerprints,** which let it skip most texts, never change its answer. The rest of the search is only tested: that it finds what readers can get, that it finds nothing else, and that it ends.
 
 ## What's only tested
-Everything else, including that every branch has a row. Rows, flags and searches are compared with a slow model on random catalogs in Bokmål, English, Polish and Ukrainian. Those have branching fallbacks, loops, missing and broken messages, two counts, offsets, ordinals, and formatted numbers and dates. The search is also compared with every text of messages whose choices depend heavily on each other.
+Everything else, including that every branch has a row. Rows, flags and searches are compared with a slow model on random catalogs in Bokmål, English, Polish and Ukrainian. Those have branching fallbacks, loops, missing and broken messages, two counts, offsets, ordinals, formatted numbers and dates, and tags. The search is also compared with every text of messages whose choices depend heavily on each other.
 
 The model never has a select and a plural on the same name, which just has example tests. Every known language's plural rules, for amounts and positions, are tested against CLDR's conditions as ICU 72 has them, on the whole and half numbers up to 1,124 and some in the millions. The separators in numbers are tested against a table of ICU's.

@@ -5,8 +5,9 @@ import ./filling
 import ./fingerprints { Fingerprint }
 import ./outlines { Outline }
 import ./queries { Query }
-import ./reading { Piece }
+import ./reading { Piece, each_piece }
 import ./syntax { Placeholder }
+import ./tags
 
 pub type Wording {
   fixed: List<u8>,  // A line for the key, each placeholder, and each text that never varies.
@@ -19,9 +20,14 @@ pub fn Wording.new(catalog: Catalog, compared: Comparison) -> Wording {
   var lines = Set.of(labels.map(label => queries.simplified(label).into_bytes()))
   var varying = Set<Outline>()
   for version in compared.versions {
-    var outline = Outline()
-    Outliner { catalog, compared }.add_pieces(edit outline, version.reading.pieces)
-    if outline.varies() { varying.add(outline) } else { lines.add(outline.bytes) }
+    // Readers don't see tags, but the designer does, and may type them.
+    pieces = version.reading.pieces
+    for keeps_tags in [false, true] {
+      if keeps_tags and not has_tags(pieces) { continue }
+      var outline = Outline()
+      Outliner { catalog, compared, keeps_tags }.add_pieces(edit outline, pieces)
+      if outline.varies() { varying.add(outline) } else { lines.add(outline.bytes) }
+    }
   }
 
   Wording {
@@ -47,12 +53,21 @@ pub fn Wording.has(self, query: Query) -> Bool {
     )
 }
 
-data Outliner { catalog: read Catalog, compared: read Comparison }
+fn has_tags(pieces: [Piece]) -> Bool {
+  var found = false
+  each_piece(pieces, piece => {
+    if piece.content is :text(text) and tags.left_out(text) != text { found = true }
+  })
+
+  found
+}
+
+data Outliner { catalog: read Catalog, compared: read Comparison, keeps_tags: Bool }
 
 fn Outliner.add_pieces(self, edit outline: Outline, pieces: [Piece]) {
   for piece in pieces {
     match piece.content {
-      :text(text) => outline.add_words(text)
+      :text(text) => outline.add_words(if @keeps_tags { text } else { tags.left_out(text) })
       :gap(gap) => outline.add_words(filling.gap_text(gap))
       :placeholder(placeholder) => @add_placeholder(edit outline, placeholder, piece.language)
       :choice(choice, branches) => {

@@ -1,0 +1,17 @@
+// Tags such as <b> and </lenke>, which style a text, and which its readers don't see.
+
+const name_bytes = ascii_set_where(byte => byte.is_letter() or byte.is_digit())
+
+// Returns what follows a tag, given what follows a "<". That's none if the "<" doesn't begin one.
+fn after_tag(rest: Str) -> Str? {
+  named = rest.trim_prefix("/")
+  if not (try named.get(0)).is_letter() { return none }
+  named.trim_start_chars(name_bytes).strip_prefix(">")
+}
+
+pub fn left_out(text: Str) -> Text {
+  stretches = text.split('<').list()
+  var seen = copy stretches[0]
+  for rest in stretches[1..] { seen.add(after_tag(rest) else "<{rest}") }
+  seen
+}
