@@ -1,15 +1,9 @@
 # Notes
 
 ## Open questions
-SPEC.md is a short brief, so these were decided without the owner.
-- **What do the message files look like?** One JSON file for each language, with ICU MessageFormat texts, as react-intl has them. ICU can't include a message, so that's written `{@key}`.
-- **Whose language is an included message looked up in?** The reader's, even if the text around it is a fallback. That's how a Polish phrase ends up inside an English sentence.
-- **Whose plural rules does a fallback follow?** Those of the language that it's written in, and not the reader's.
-- **Does empty text drop the original's placeholders?** Yes. It stays empty, and is flagged too, since the brief says "any translation".
-- **Can a search find the words that mark a gap?** Yes. No real reader sees `‹missing klage.rett›`, but an open message shows it as what they get, and it's how to find what includes a missing key.
-- **Can a count be below a plural's offset?** Yes, down to 0, so a branch that only such a count picks has a row and is checked for drops. But a message is rarely written for one, so it doesn't stop "you and one other" from telling the count, or make a plural lack a form. Counts are never negative, so a branch such as `=-1` marks its message as broken.
-- **What if the original includes a message that's broken, missing or a loop?** It's still the original, without that message's placeholders. Until it's mended, a translation that has them is flagged for inventing them, and one that drops them isn't flagged.
-- **Can a count of one and a half be called "one day"?** Yes. Danish uses `one` for it, and that branch isn't flagged for leaving out the count.
+These were decided without the owner.
+- **Are a plural's branches among "the original's labels"?** No, only a select's are, since each language has its own plural forms. So a translation that has a select where the original has a plural isn't marked S.
+- **Should `<br>` count as a space?** It's left out like any other tag, so `en<br>to` is found by `ento` and not by `en to`. `<br/>` isn't a tag at all.
 
 ## Rules that must always hold
 1. A reader gets a fallback only when their language lacks the message, and then from the nearest language that has it.
@@ -26,12 +20,17 @@ SPEC.md is a short brief, so these were decided without the owner.
 ## Other rules
 - Unless languages.json names the source, it's nb, no or en, in that order, or else the first file.
 - A reader tries the fallbacks that their language names, then the ones that those name, and last the source and its fallbacks. A regional language that names none tries its nearest general one first, as en-GB does en and sr-Latn-RS does sr-Latn.
+- An included message is looked up in the reader's language, even if the text around it is a fallback. That's how a Polish phrase ends up inside an English sentence.
+- A fallback follows the plural rules of the language that it's written in, and not the reader's.
 - A null is absent. Blank or broken text isn't, so it doesn't fall back.
 - A file with bad JSON, a repeated key or a value that isn't text stops the program with exit code 1. A mistake inside one message only marks that message as broken.
 - Placeholders are compared with the original's after includes are followed, so writing an included phrase out isn't a problem. The original is the source's version, or if that's missing or broken, the next language's.
+- An original that includes a message that's broken, missing or a loop is still the original, without that message's placeholders or labels. Until it's mended, a translation that has those placeholders is flagged for inventing them, and one that drops them isn't flagged.
+- Empty text drops the original's placeholders. It stays empty, and is flagged too.
 - A missing branch's line names the placeholder, the labels that are lacking, and any that only this version has. Labels are gathered from all the selects on that placeholder, after includes are followed. A version with no select on it is only checked for dropping it.
 - A reader is flagged for the problems of whatever they get, including a fallback's and an included message's.
-- A branch needn't print its count if just one whole number picks it, as with "one day" in English but not in Ukrainian.
+- A branch needn't print its count if just one whole number picks it, as with "one day" in English but not in Ukrainian. That holds even if a fraction picks it too, as 1.5 does in Danish.
+- A count can be below a plural's offset, down to 0, so a branch that only such a count picks has a row and is checked for placeholders. But such a count doesn't stop "you and one other" from telling the count, or make a plural lack a form. Counts are never negative, so a branch such as `=-1` marks its message as broken.
 - A version invents a placeholder if the original lacks it altogether, or if for some values it prints one that the original then neither prints nor picks a branch by. The line then gives such values, and a row has them.
 - A message is mixed only if a borrowed phrase has letters, so a borrowed telephone number is colored but not flagged.
 - A plural is flagged if it leaves to `other` a form that its language needs for a whole number below a million, if no number picks one of its branches, or if its language's rules aren't known.
@@ -42,5 +41,6 @@ SPEC.md is a short brief, so these were decided without the owner.
 - Dates, times, currencies and percentages are laid out the same way in every language, and a style such as `integer` or `long` is ignored. Numbers have Western digits in groups of three, with their language's separators, or Norwegian's if it isn't known. Only pt-PT has its own region's.
 - A value that only selects look at is printed as it's written, even if it's all digits, unless it's given a number's format.
 - A search also finds keys and `{placeholder}` names, and ignores case, accents and the kind and number of spaces.
+- A search finds the words that mark a gap, such as `‹missing klage.rett›`, which is how to find what includes a missing key.
 - A tag is `<name>` or `</name>`, where the name is an ASCII letter and then any ASCII letters or digits. It's written whole, with no placeholder, include or branch's edge inside it, and needs no partner. Any other `<` is plain text. Tags are shown as they're written, and an apostrophe before `<` doesn't begin a quotation.
 - For a search, a placeholder's sample values are those above the open message's rows, and the stand-ins that are printed in them. Any other value can still pick branches, but a match can't touch the place where it's printed.
