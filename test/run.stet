@@ -33,7 +33,8 @@ fn write_messages() {
   }
 }
 
-// Every fourth message has two choices, and one more is a letter with sixty optional paragraphs.
+// Each message has tags, and every fourth has two choices. One more is a letter with sixty optional
+// paragraphs.
 fn write_messages_to_search() {
   io.remove_tree("texts")
   io.make_folders("texts")
@@ -42,11 +43,11 @@ fn write_messages_to_search() {
     for number in 1..20_000 {
       choices = `{rolle, select, mor {mor} other {far}} til {n, plural, one {ett} other {#}} barn`
       texts["screen{number % 50}.text{number}"] =
-        "Sak {number} ({tag}): {if number % 4 == 0 { choices } else { "mottatt" }}"
+        "Sak <b>{number}</b> ({tag}): {if number % 4 == 0 { choices } else { "mottatt" }}"
     }
 
     paragraphs =
-      List.filled_by(60, i => "\{p{i}, select, x \{Del {i} ({tag}). } other \{}}").join("")
+      List.filled_by(60, i => "\{p{i}, select, x \{<p>Del {i} ({tag}). } other \{}}").join("")
     texts["brev"] = "{paragraphs}Detaljer: {paragraphs}Hilsen oss"
     io.save("texts/{tag}.json", json.encode(texts))
   }
@@ -89,6 +90,7 @@ fn main() {
     for (typed, count) in [
       ("far til ett barn", "4,999"),
       ("sak 19996 (sv): mor til 2 barn", "1"),
+      ("<b>19996</b> (sv): mor", "1"),
       ("mor til 7 barn", "0"),
       ("del 41 (uk). detaljer: del 41 (uk). hilsen", "1"),
       ("del 41 (uk). detaljer: hilsen", "0"),
