@@ -47,7 +47,7 @@ The proofs start once the files are read and their texts parsed, and stop before
 - **Fallbacks.** A reader gets their own text whenever there is one, even if it's empty, and otherwise that of the first fallback that has it. Their fallbacks are just the languages that theirs and the source lead to. Their own come before the source's, the nearest first, and those that they name themselves are in the order named. The order of two further ones that are equally near is only tested, and so is working out which ones a language names, from languages.json or from its own tag.
 - **Putting a message together** always ends. It gives the message's own parts in order, with each include replaced by what that reader gets for it, or by a mark for what's missing, broken, a loop or too large. That an include is only called too large past the limits is only tested.
 - **Loops.** If one of a message's includes is part of a loop for some reader, the message is flagged for them with a real loop that has every step. No other loop is made up. It's only tested that the loop is a shortest one, and that a message which merely leads into a loop is flagged too.
-- **Placeholders.** A name is flagged as dropped exactly when the translation lacks it, or loses it for some combination of sample values, and a row then shows that loss. It's flagged as invented exactly when the original lacks it, or the translation prints it for sample values where the original neither prints it nor picks a branch by it, and a row then shows that. A version that's missing, broken or too large is flagged as that instead. Three things that this rests on are only tested: which branch a value picks, which branches tell the count without printing it, and that the sample values go every way that real ones can. They don't in a language whose plural rules aren't known, and its plurals are flagged for that. The only fractions among them are halves, which reach every branch but not every combination of two languages' branches.
+- **Placeholders.** A name is flagged as dropped exactly when just the original has it, or the translation loses it for some combination of sample values, and a row then shows that loss. It's flagged as invented exactly when just the translation has it, or prints it for sample values where the original neither prints it nor picks a branch by it, and a row then shows that. A version that's missing, broken or too large is flagged as that instead. Three things that this rests on are only tested: which branch a value picks, which branches tell the count without printing it, and that the sample values go every way that real ones can. They don't in a language whose plural rules aren't known, and its plurals are flagged for that. The only fractions among them are halves, which reach every branch but not every combination of two languages' branches.
 - **Missing branches.** A label is flagged exactly when one of the original's selects has it, and the translation selects on that name but never with that label. That's for versions that aren't missing, broken or too large. The extra labels that its line names are only tested.
 - **Colors.** Each phrase in a row is credited to the language that wrote it, and is given that language's color unless it's the reader's own. The colors of filled-in values are only tested, and so is that languages differ in color: the first 10 on a terminal with 16 colors, 20 with 256, and 1,000 with full color.
 - **The list** holds, in order, exactly the messages that are on the chosen screen, have the chosen problem in the chosen language, and are found by the search. Which kind each problem counts as is only tested, and so are the menus.

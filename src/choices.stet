@@ -107,6 +107,8 @@ fn Fork.probes(self) -> List<Value> {
   for number in 1..=200 { values.push(:number(offset + number)) }
   for label in @choice.labels {
     :exact(number) = label else continue
+
+    // A probe is never below the offset, or too large for a count.
     if number < offset or Size.of(number + 200) is none { continue }
     values.extend([:number(number + 100), :number(number + 200)])
   }
