@@ -2,20 +2,24 @@
 
 ## Open questions
 These were decided without the owner.
-- **Are a plural's branches among "the original's labels"?** No, only a select's are, since each language has its own plural forms. So a translation that has a select where the original has a plural isn't marked S.
-- **Should `<br>` count as a space?** It's left out like any other tag, so `en<br>to` is found by `ento` and not by `en to`. `<br/>` isn't a tag at all.
+- **Should the menu of problems stay open after Enter?** It closes, as the other menus do, unless it has to say why nothing changed.
+- **Does accepting anew keep the old acceptance?** No, it replaces it, so changing the texts back opens the problem again.
+- **Are `<BR>` and `</br>` spaces too?** No, only the three spellings that the owner named are. Those two are left out like any other tag.
 
 ## Rules that must always hold
 1. A reader gets a fallback only when their language lacks the message, and then from the nearest language that has it.
 2. Text that was left empty on purpose stays empty.
-3. A translation that drops or invents a placeholder is always flagged, even in just one branch.
+3. A translation that drops or invents a placeholder is always flagged, even in just one branch. Accepting that takes away its mark, but never its line.
 4. Messages that include each other in a circle are reported with the full loop, and never hang the program.
 5. Every branch that a reader could get is shown by some sample.
 6. A borrowed phrase has the color of the language that it came from.
 7. Narrowing the list never hides a message that matches, and never shows one that doesn't.
 8. If a reader can get the words that are typed, with the sample values, the search lists that message, whatever tags are among them.
 9. A search never lists a message for a sentence that no reader can get from it.
-10. A version that selects on a placeholder, and lacks one of the original's labels for it, is always flagged.
+10. A version that selects on a placeholder, and lacks one of the original's labels for it, is always flagged. Accepting that takes away its mark, but never its line.
+11. An acceptance hides only the very problem that was accepted, and only while the texts that it was judged on are unchanged.
+12. The marks, the narrowing and the report always agree on which problems are open.
+13. Saving never loses another acceptance, and never changes a message file.
 
 ## Other rules
 - Unless languages.json names the source, it's nb, no or en, in that order, or else the first file.
@@ -27,6 +31,7 @@ These were decided without the owner.
 - Placeholders are compared with the original's after includes are followed, so writing an included phrase out isn't a problem. The original is the source's version, or if that's missing or broken, the next language's.
 - An original that includes a message that's broken, missing or a loop is still the original, without that message's placeholders or labels. Until it's mended, a translation that has those placeholders is flagged for inventing them, and one that drops them isn't flagged.
 - Empty text drops the original's placeholders. It stays empty, and is flagged too.
+- Only a select's labels count as missing branches, since each language has its own plural forms. So a select in place of the original's plural isn't marked S.
 - A missing branch's line names the placeholder, the labels that are lacking, and any that only this version has. Labels are gathered from all the selects on that placeholder, after includes are followed. A version with no select on it is only checked for dropping it.
 - A reader is flagged for the problems of whatever they get, including a fallback's and an included message's.
 - A branch needn't print its count if just one whole number picks it, as with "one day" in English but not in Ukrainian. That holds even if a fraction picks it too, as 1.5 does in Danish.
@@ -42,5 +47,12 @@ These were decided without the owner.
 - A value that only selects look at is printed as it's written, even if it's all digits, unless it's given a number's format.
 - A search also finds keys and `{placeholder}` names, and ignores case, accents and the kind and number of spaces.
 - A search finds the words that mark a gap, such as `‹missing klage.rett›`, which is how to find what includes a missing key.
-- A tag is `<name>` or `</name>`, where the name is an ASCII letter and then any ASCII letters or digits. It's written whole, with no placeholder, include or branch's edge inside it, and needs no partner. Any other `<` is plain text. Tags are shown as they're written, and an apostrophe before `<` doesn't begin a quotation.
+- A tag is `<name>` or `</name>`, where the name is an ASCII letter and then any ASCII letters or digits. It's written whole, with no placeholder, include or branch's edge inside it, and needs no partner. `<br/>` and `<br />` are tags too, and any other `<` is plain text. Tags are shown as they're written, and an apostrophe before `<` doesn't begin a quotation.
 - For a search, a placeholder's sample values are those above the open message's rows, and the stand-ins that are printed in them. Any other value can still pick branches, but a match can't touch the place where it's printed.
+- The menu of problems lists them in the report's order, including those that can't be accepted. An accepted line has no mark before it, there or in the open message.
+- What a version includes is all that its includes lead to for that reader, in any branch, even around a loop. Adding a message that was missing there is a change.
+- An acceptance whose problem is gone stays in accepted.txt, and isn't shown or counted.
+- Saving also brings in what others have accepted or taken back since the program started. It only replaces an outdated acceptance that the program had already read, and taking one back leaves any for other texts.
+- Saving fails if accepted.txt is a link, or by then has a line that can't be understood. Blank lines, repeated lines, CR LF and a byte-order mark are understood, and aren't written back.
+- In the report, a problem's line has its "(changed since accepted)". CR LF is one line break, and Unicode's other line breaks count too. The original's field is empty if no language's version can be read.
+- `--language` takes a tag just as its file's name spells it. Without `--report`, it's refused with exit code 2.
