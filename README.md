@@ -19,7 +19,7 @@ If a translator renames a select's branch or leaves one out, those readers get t
 ## Searching
 A search lists a message if the words that you type appear, in a row, in a text that some reader can get from it. That covers every combination of branches that can occur together, even if the open message has no row for it, and text that comes through includes and fallbacks.
 
-Readers don't see tags such as `<b>` and `</lenke>`, so a text is searched both as it's written and with all its tags left out. `Du <b>får</b> svar` is found by `du får svar` and by `<b>får`.
+Readers don't see tags such as `<b>` and `</lenke>`, so a text is searched both as it's written and with all its tags left out. `Du <b>får</b> svar` is found by `du får svar` and by `<b>får`. `<br>`, `<br/>` and `<br />` each leave a space.
 
 The files can't say which names and numbers real readers have. So **a filled-in name, number or date matches only the sample values that the open message shows for that placeholder.** In the demo, `mor til 2 barn` is found and `mor til 7 barn` isn't. If a screenshot has other values, type the words before or after them.
 

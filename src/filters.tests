@@ -163,6 +163,12 @@ test "a tag needs no partner, and leaves no space" {
   expect search(["nb a=en{tag}to {tag} tre"], each("en to", "ento {tag}")) == ""
 }
 
+test "a tag that breaks the line counts as a space" {
+  lines = ["nb a=Hilsen<br>Nav<br/>Oslo<br />Norge"]
+  expect search(lines, each("hilsen nav oslo norge", "nav<br/>oslo")) == "a"
+  expect search(lines, each("hilsennav", "navoslo", "oslonorge")) == ""
+}
+
 test "anything else in angle brackets is plain text" {
   text = each("<>", "</>", "<1>", "<b/>", "<//b>", "<b >", "< b>", "<a-b>", "<é>", "<bå>", "<b")
   expect search(["nb a=<i>en</i>{text} to"], "en{text} to") == "a"

@@ -12,6 +12,7 @@ const phrases: List<Text> = ["a", "b ", " É", " ", "A  b", "\ne\u{a0}", "ab", "
 
 // Some of these make a tag together, or would if nothing came between them.
 const markup: List<Text> = ["<b>", "</b>", "<A1>", "<", "</", ">", "b>", "<É>", "<1>"]
+  + ["<br>", "<br/>", "<br />", "</br>", "<br", "/>"]
 
 fn random_nodes(edit rng: Rng, key: Int, depth: Int) -> List<Node> {
   count = rng.below(if depth == 0 { 7 } else { 3 })
@@ -47,7 +48,9 @@ fn is_tag(text: Str) -> Bool {
 fn untagged(text: Str) -> Text {
   if text.is_empty() { return "" }
   for end in 1..=text.size {
-    if text.slice(0, end) is some(start) and is_tag(start) { return untagged(text[end..]) }
+    start = text.slice(0, end) else continue
+    if start is "<br>" | "<br/>" | "<br />" { return " " + untagged(text[end..]) }
+    if is_tag(start) { return untagged(text[end..]) }
   }
 
   first = text.first_chars(1)

@@ -9,9 +9,20 @@ fn after_tag(rest: Str) -> Str? {
   named.trim_start_chars(name_bytes).strip_prefix(">")
 }
 
+// The same, for a tag that breaks the line.
+fn after_break(rest: Str) -> Str? {
+  rest.strip_prefix("br>") else rest.strip_prefix("br/>") else rest.strip_prefix("br />")
+}
+
+// A line break parts the words around it, so it leaves a space.
 pub fn left_out(text: Str) -> Text {
   stretches = text.split('<').list()
   var seen = copy stretches[0]
-  for rest in stretches[1..] { seen.add(after_tag(rest) else "<{rest}") }
+  for rest in stretches[1..] {
+    seen.add(
+      if after_break(rest) is some(next) { " {next}" } else { after_tag(rest) else "<{rest}" }
+    )
+  }
+
   seen
 }
