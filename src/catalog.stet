@@ -16,6 +16,7 @@ pub data Translation { tag: Text, texts: Map<Text, Text>, fallbacks: List<Langua
 pub data Language {
   tag: Text,
   rules: Rules,
+  texts: Map<Text, Text>,  // Each message as it's written.
   messages: Map<Text, Message>,
   fallbacks: List<LanguageId>,  // All that are tried after this one, nearest first.
 }
@@ -53,6 +54,7 @@ pub fn Catalog.new(translations: [Translation]) -> Catalog {
     languages.push(Language {
       tag: translation.tag,
       rules: Rules(translation.tag),
+      texts: translation.texts,
       messages: Map.of_pairs(translation.texts.map((key, text) => (copy key, syntax.parse(text)))),
       fallbacks: fallbacks.in_order(named, id),
     })
@@ -62,6 +64,10 @@ pub fn Catalog.new(translations: [Translation]) -> Catalog {
 }
 
 pub fn Catalog.tag(self, id: LanguageId) -> Str { @languages[id].tag }
+
+pub fn Catalog.id_of(self, tag: Str) -> LanguageId? {
+  @languages.find_where(language => language.tag == tag)
+}
 
 // A choice follows the rules of the language that it's written in, whoever is reading.
 pub fn Catalog.fork(self, written_in: LanguageId, choice: Choice) -> Fork {
@@ -135,4 +141,11 @@ pub fn Catalog.find(self, reader: LanguageId, key: Str) -> Found? {
   }
 
   none
+}
+
+// Returns the text that a reader gets, as it's written.
+pub fn Catalog.written(self, reader: LanguageId, key: Str) -> Str? {
+  from self
+
+  @languages[(try @find(reader, key)).language].texts.get(key)
 }

@@ -1,4 +1,4 @@
-// Loads the message files, and shows them on the terminal until the user quits.
+// Loads the message files, and shows them on the terminal until the user quits, or reports on them.
 import cli
 import io
 import screen_io { ScreenIo }
@@ -6,15 +6,20 @@ import system
 import terminal
 import extra/term_ui as ui
 import ./app { App }
+import ./catalog { Catalog }
+import ./comparison { Audience }
 import ./loading
+import ./report
 import ./view
 
 // Browses translated messages as their readers get them.
 data Options {
   folder: cli.File,  // has a file for each language, such as nb.json
-}
+  report: Bool,      // print the open problems, and exit with 3 if one is serious
+  language: Text?,   // keep the report to this language
+} where report or language is none, "--language needs --report"
 
-Options is cli.Cli { folder as "FOLDER" }
+Options is cli.Cli { folder as "FOLDER", language as "--language TAG" }
 
 // How long the program has to finish after a signal such as SIGTERM.
 const time_to_stop = 5s
@@ -32,15 +37,7 @@ fn run_on_screen(edit app: App) -> ui.Ending {
   ending
 }
 
-fn main() -> u8 {
-  options = cli.read<Options>("shows") catch e { return cli.report(e) }
-  catalog = loading.load(options.folder.path()) catch e {
-    return match e {
-      loading.LoadError(error) => io.report(1, "shows: {system.unquoted_line(error.message)}")
-      io.Error(error) => io.report(1, "shows: {error}")
-    }
-  }
-
+fn browse(take catalog: Catalog) -> u8 {
   var app = App.new(catalog)
   ending = run_on_screen(edit app) catch e {
     return io.report(1, "shows: can't use the terminal: {e}")
@@ -50,4 +47,32 @@ fn main() -> u8 {
     :quit => 0
     :interrupted => 130  // as a shell reports Ctrl-C
   }
+}
+
+fn print_report(take catalog: Catalog, tag: Text?) -> u8 {
+  language = if tag is some(wanted) {
+    some(catalog.id_of(wanted) else return io.report(2, "shows: the language {wanted} has no file"))
+  } else {
+    none
+  }
+
+  audience = Audience(catalog)
+  var is_serious = false
+  io.with_stdout(add => { is_serious = report.write(audience, language, add) }) catch e {
+    return io.report(1, "shows: can't print the report: {e}")
+  }
+
+  if is_serious { 3 } else { 0 }
+}
+
+fn main() -> u8 {
+  options = cli.read<Options>("shows") catch e { return cli.report(e) }
+  catalog = loading.load(options.folder.path()) catch e {
+    return match e {
+      loading.LoadError(error) => io.report(1, "shows: {system.unquoted_line(error.message)}")
+      io.Error(error) => io.report(1, "shows: {error}")
+    }
+  }
+
+  if options.report { print_report(catalog, options.language) } else { browse(catalog) }
 }

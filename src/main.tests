@@ -52,3 +52,38 @@ test "a file that can't be loaded is reported before the screen is taken" {
 test "a folder that isn't there is reported" with Env = FakeEnv { arguments: ["nowhere"] } {
   expect main() == 1 and Log.lines.any(line => line.contains("no such file or folder"))
 }
+
+fn write_files(files: [(Str, Str)]) {
+  for (name, contents) in files { Fs.files["texts/{name}"] = copy contents.bytes }
+}
+
+// Returns the exit code of a run with these options and no terminal, and what it printed.
+fn run_with(options: Str) -> (u8, Text) {
+  Terminal.attached = false
+  Env.arguments = "texts {options}".words().map(word => copy word)
+  start = Stdout.out.size
+  code = main()
+  (code, Stdout.out[start..].utf8_lossy())
+}
+
+test "a report needs no terminal, can keep to one language, and writes no file" {
+  write_files([
+    ("nb.json", `{"a": "Hei,\n{navn}!", "b": "Takk"}`),
+    ("en.json", `{"a": "Hello!"}`),
+    ("pl.json", `{"a": "Cześć, {navn}!"}`),
+  ])
+
+  files = copy Fs.files
+  lines = [
+    "a\ten\tD\tDrops \{navn}\tHei, \{navn}!\tHello!\n",
+    "b\ten\tF\tUntranslated: falls back to nb\tTakk\tTakk\n",
+    "b\tpl\tF\tUntranslated: falls back to nb\tTakk\tTakk\n",
+  ]
+  expect run_with("--report") == (3, lines.join(""))
+  expect run_with("--report --language pl") == (0, lines[2])
+  expect run_with("--report --language nb") == (0, "")
+  expect run_with("--report --language de") == (2, "")
+  expect Log.lines == ["shows: the language de has no file"] and Fs.files == files
+}
+
+test "a language can only be chosen for a report" { expect run_with("--language nb") == (2, "") }

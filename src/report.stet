@@ -1,0 +1,43 @@
+// The problems as lines of text, for translators and builds.
+import ./catalog { Catalog, LanguageId }
+import ./comparison { Audience, Comparison }
+import ./findings { Finding }
+
+// Adds a line for each problem in one language, or with none, in any. Returns whether one of them
+// was serious.
+pub fn write<E>(audience: Audience, language: LanguageId?, add: fn([u8]) fails E) -> Bool {
+  var is_serious = false
+  for key in audience.catalog.keys() {
+    compared = audience.compare(key)
+    for finding in findings.all_in(compared) {
+      if language is some(id) and id != finding.language { continue }
+      add(line_for(audience.catalog, compared, finding))
+      if finding.problem.kind().is_serious { is_serious = true }
+    }
+  }
+
+  is_serious
+}
+
+fn line_for(catalog: Catalog, compared: Comparison, finding: Finding) -> Text {
+  original = if compared.original is some(id) { catalog.written(id, compared.key) } else { none }
+  fields = [
+    on_one_line(compared.key),
+    catalog.tag(finding.language),
+    finding.problem.kind().mark,
+    on_one_line(finding.problem.describe(catalog)),
+    on_one_line(original else ""),
+    on_one_line(catalog.written(finding.language, compared.key) else ""),
+  ]
+  fields.join("\t") + "\n"
+}
+
+fn on_one_line(text: Str) -> Text {
+  var line = ""
+  for char in text.replace("\r\n", "\n").chars {
+    is_break = char is '\t'..='\r' | '\u{85}' | '\u{2028}' | '\u{2029}'
+    line.push_char(if is_break { ' ' } else { char })
+  }
+
+  line
+}
