@@ -6,6 +6,7 @@ import ./catalog { Catalog, LanguageId }
 import ./choices { Fork, Value }
 import ./clues { Clue, is_added, is_lost }
 import ./filling { Span }
+import ./plurals { Form }
 import ./problems { Kind, Problem }
 import ./reading { Gap, Reader, Reading, each_piece, has_label, has_name, is_listed, is_loop }
 import ./samples { Condition, Route, Sample, Space, extends, have_clue, is_among, are_routes_of }
@@ -359,10 +360,7 @@ fn own_problems(catalog: Catalog, space: Space, reading: Reading) -> List<Proble
   languages = languages_of(reading)
   if languages.size > 1 { found.push(:mixed(languages, reading.borrowed)) }
 
-  for problem in samples.forks_of(catalog, reading).flat_map(fork => plural_problems(space, fork)) {
-    _ = found.push_unique(problem)
-  }
-
+  found.append(plural_problems(space, samples.forks_of(catalog, reading)))
   if reading.origin is some(origin) and origin != reading.reader { found.push(:fallback(origin)) }
   found
 }
@@ -381,18 +379,35 @@ fn languages_of(reading: Reading) -> List<LanguageId> {
   languages.keys()
 }
 
-fn plural_problems(space: Space, fork: Fork) -> List<Problem> {
+// Plurals that would have the same line share one problem.
+fn plural_problems(space: Space, forks: [Fork]) -> List<Problem> {
   claim every problem in result {
-    problem is :lacking_form(_, _) | :unused_branch(_, _) | :unknown_rules
+    problem is :lacking_form(_, _, _) | :unused_branch(_, _) | :unknown_rules
   }
 
-  if fork.choice.kind is :select { return [] }
-  if not fork.rules.is_known() { return [:unknown_rules] }
+  var found = List<Problem>(), lacks = Map<(Text, Form), Int>()
+  for fork in forks {
+    if fork.choice.kind is :select { continue }
+    if not fork.rules.is_known() {
+      _ = found.push_unique(:unknown_rules)
+      continue
+    }
 
-  name = fork.choice.name
-  lacking = fork.lacking_forms().map((form, value) => {
-    Problem.lacking_form(form, Map.of_pairs([(name, space.equivalent(name, value))]))
-  })
+    name = fork.choice.name
+    for form, value in fork.lacking_forms() {
+      // Each is counted even if it shares a line, since other languages have a say in that.
+      edit nth = lacks.get_or_insert((name, form), 0)
+      nth += 1
+      when = Map.of_pairs([(name, space.equivalent(name, value))])
+      if not found.any(
+        it => it is :lacking_form(lacked, shown, _) and lacked == form and shown == when
+      ) {
+        found.push(:lacking_form(form, when, nth))
+      }
+    }
 
-  lacking + fork.unused_labels().map(label => Problem.unused_branch(name, label))
+    for label in fork.unused_labels() { _ = found.push_unique(:unused_branch(name, label)) }
+  }
+
+  found
 }

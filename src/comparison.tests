@@ -195,7 +195,8 @@ test "plural forms" {
 test "a lacking form has a row, even if another language's offset reorders the samples" {
   lines = [`nb a={n, plural, offset:2 other {#}}`, `pl a={n, plural, one {#} many {#} other {#}}`]
   compared = Audience(catalog_of(lines)).compare("a")
-  [:lacking_form(:few, when)] = compared.versions[1].problems else panic("it has that one problem")
+  [:lacking_form(:few, when, _)] =
+    compared.versions[1].problems else panic("it has that one problem")
   expect compared.samples.has(when) and problems.describe_sample(when) == "n = 4"
 }
 

@@ -23,7 +23,7 @@ pub type Problem =
   | lacking_branches(name: Text, lacked: List<Label>, extra: List<Label>)
   | gap(Gap)
   | mixed(languages: List<LanguageId>, borrowed: Map<Text, LanguageId>)
-  | lacking_form(Form, when: Sample)
+  | lacking_form(Form, when: Sample, nth: Int)  // Several plurals on a name may lack the form.
   | unused_branch(name: Text, label: Label)
   | unknown_rules
   | fallback(LanguageId)
@@ -37,14 +37,35 @@ pub fn Problem.kind(self) -> Kind {
     :gap(:missing(_)) => :missing
     :gap(:broken(_, _, _) | :too_large) => :broken
     :mixed(_, _) => :mixed
-    :lacking_form(_, _) | :unused_branch(_, _) | :unknown_rules => :plural
+    :lacking_form(_, _, _) | :unused_branch(_, _) | :unknown_rules => :plural
     :fallback(_) => :fallback
+  }
+}
+
+// Tells a problem from the reader's others in the same message, or is none if it can't be accepted.
+// It leaves out the example values, which depend on other languages. Teams have these saved, so
+// rewording one would undo their acceptances.
+pub fn Problem.subject(self) -> Text? {
+  claim (result is none) == (@kind() is :circular | :missing | :broken)
+
+  mark = @kind().mark
+  match self {
+    :gap(_) => none
+    :dropped(name, _) | :invented(name, _) | :lacking_branches(name, _, _) => "{mark} \{{name}}"
+    :lacking_form(form, when, nth) => "{mark} \{{when.keys().join("")}} lacks {form.name} #{nth}"
+    :unused_branch(name, label) => "{mark} \{{name}} never picks {label}"
+    :unknown_rules => "{mark} unknown rules"
+    :mixed(_, _) | :fallback(_) => "{mark}"
   }
 }
 
 // Returns values that bring the problem out, if it takes any.
 pub fn Problem.example(self) -> Sample? {
-  if self is :dropped(_, when) | :invented(_, when) | :lacking_form(_, when) { when } else { none }
+  if self is :dropped(_, when) | :invented(_, when) | :lacking_form(_, when, _) {
+    when
+  } else {
+    none
+  }
 }
 
 pub fn Problem.describe(self, catalog: Catalog) -> Text {
@@ -66,7 +87,7 @@ pub fn Problem.describe(self, catalog: Catalog) -> Text {
       sources = borrowed.map((key, language) => "; {key} is from {catalog.tag(language)}")
       "Mixes {languages.map(language => catalog.tag(language)).join(" and ")}{sources.join("")}"
     }
-    :lacking_form(form, when) =>
+    :lacking_form(form, when, _) =>
       "Lacks the plural form {form.name}, as when {describe_sample(when)}"
     :unused_branch(name, label) => "No number picks the branch {label} of \{{name}}"
     :unknown_rules => "This program doesn't know the language's plural rules"
