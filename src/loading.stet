@@ -28,11 +28,14 @@ pub fn load(folder: Path) -> Catalog {
 // Returns the language of a file with a name such as nb.json or en-GB.json.
 fn tag_of(file: Str) -> Str? {
   tag = try file.strip_suffix(".json")
+  if is_tag(tag) { tag } else { none }
+}
+
+pub fn is_tag(tag: Str) -> Bool {
   code = plurals.language_code(tag)
-  is_tag = 2 <= code.size <= 3
+  2 <= code.size <= 3
     and code.bytes.all(byte => byte.is_letter())
     and tag.bytes.all(byte => byte.is_letter() or byte is '0'..='9' | '-' | '_')
-  if is_tag { tag } else { none }
 }
 
 fn catalog_from(files: Map<Text, Text>) -> Catalog {

@@ -17,6 +17,9 @@ pub table Kind | mark: Str | is_serious: Bool | title: Str {
   fallback     | "F"       | false            | "Fallback, untranslated"
 }
 
+// A gap in place of the words is never harmless.
+pub fn Kind.can_be_accepted(self) -> Bool { self is not :circular | :missing | :broken }
+
 pub type Problem =
   | dropped(name: Text, when: Sample)  // The sample is empty if no choice has a part in it.
   | invented(name: Text, when: Sample)
@@ -46,7 +49,7 @@ pub fn Problem.kind(self) -> Kind {
 // It leaves out the example values, which depend on other languages. Teams have these saved, so
 // rewording one would undo their acceptances.
 pub fn Problem.subject(self) -> Text? {
-  claim (result is none) == (@kind() is :circular | :missing | :broken)
+  claim (result is not none) == @kind().can_be_accepted()
 
   mark = @kind().mark
   match self {
