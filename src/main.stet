@@ -5,6 +5,8 @@ import screen_io { ScreenIo }
 import system
 import terminal
 import extra/term_ui as ui
+import ./acceptances { Acceptances }
+import ./accepted_file
 import ./app { App }
 import ./catalog { Catalog }
 import ./comparison { Audience }
@@ -49,7 +51,7 @@ fn browse(take catalog: Catalog) -> u8 {
   }
 }
 
-fn print_report(take catalog: Catalog, tag: Text?) -> u8 {
+fn print_report(take catalog: Catalog, accepted: Acceptances, tag: Text?) -> u8 {
   language = if tag is some(wanted) {
     some(catalog.id_of(wanted) else return io.report(2, "shows: the language {wanted} has no file"))
   } else {
@@ -58,7 +60,7 @@ fn print_report(take catalog: Catalog, tag: Text?) -> u8 {
 
   audience = Audience(catalog)
   var is_serious = false
-  io.with_stdout(add => { is_serious = report.write(audience, language, add) }) catch e {
+  io.with_stdout(add => { is_serious = report.write(audience, accepted, language, add) }) catch e {
     return io.report(1, "shows: can't print the report: {e}")
   }
 
@@ -67,12 +69,13 @@ fn print_report(take catalog: Catalog, tag: Text?) -> u8 {
 
 fn main() -> u8 {
   options = cli.read<Options>("shows") catch e { return cli.report(e) }
-  catalog = loading.load(options.folder.path()) catch e {
+  folder = options.folder.path()
+  (catalog, accepted) = (loading.load(folder), accepted_file.load(folder)) catch e {
     return match e {
       loading.LoadError(error) => io.report(1, "shows: {system.unquoted_line(error.message)}")
       io.Error(error) => io.report(1, "shows: {error}")
     }
   }
 
-  if options.report { print_report(catalog, options.language) } else { browse(catalog) }
+  if options.report { print_report(catalog, accepted, options.language) } else { browse(catalog) }
 }

@@ -87,3 +87,22 @@ test "a report needs no terminal, can keep to one language, and writes no file" 
 }
 
 test "a language can only be chosen for a report" { expect run_with("--language nb") == (2, "") }
+
+test "a line of accepted.txt that can't be understood stops the program" {
+  write_files([("accepted.txt", "\n\n\n\n<<<<<<< HEAD\n")])
+  expect run_with(each("", "--report")) == (1, "")
+  expect Log.lines == ["shows: accepted.txt, line 5: this isn't an acceptance"]
+}
+
+test "a report leaves out what's accepted, until its text changes but not its file's layout" {
+  write_files([
+    ("nb.json", `{"a": "Hei, {navn}!"}`),
+    ("en.json", "\{\n\t\"a\":   \"\\u0048ello!\"\n}"),
+    ("accepted.txt", "a\ten\tD \{navn}\t8b3c6e21585c5f2d154ca3f07e3d2431\n"),
+  ])
+  expect run_with("--report") == (0, "")
+
+  write_files([("en.json", `{"a": "Hi!"}`)])
+  expect run_with("--report")
+    == (3, "a\ten\tD\tDrops \{navn} (changed since accepted)\tHei, \{navn}!\tHi!\n")
+}

@@ -1,18 +1,27 @@
-// The problems as lines of text, for translators and builds.
+// The open problems as lines of text, for translators and builds.
+import ./acceptances { Acceptances }
 import ./catalog { Catalog, LanguageId }
 import ./comparison { Audience, Comparison }
-import ./findings { Finding }
+import ./findings { Finding, Judge }
 
-// Adds a line for each problem in one language, or with none, in any. Returns whether one of them
-// was serious.
-pub fn write<E>(audience: Audience, language: LanguageId?, add: fn([u8]) fails E) -> Bool {
+// Adds a line for each open problem in one language, or with none, in any. Returns whether one of
+// them was serious.
+pub fn write<E>(
+  audience: Audience,
+  acceptances: Acceptances,
+  language: LanguageId?,
+  add: fn([u8]) fails E,
+) -> Bool {
   var is_serious = false
   for key in audience.catalog.keys() {
-    compared = audience.compare(key)
-    for finding in findings.all_in(compared) {
-      if language is some(id) and id != finding.language { continue }
-      add(line_for(audience.catalog, compared, finding))
-      if finding.problem.kind().is_serious { is_serious = true }
+    (compared, accepted) = (audience.compare(key), acceptances.of(key))
+    for id, found in (Judge { catalog: audience.catalog, compared, accepted }).findings() {
+      if language is not none and language != id { continue }
+      for finding in found {
+        if not finding.standing.is_open { continue }
+        add(line_for(audience.catalog, compared, finding))
+        if finding.problem.kind().is_serious { is_serious = true }
+      }
     }
   }
 
@@ -25,7 +34,7 @@ fn line_for(catalog: Catalog, compared: Comparison, finding: Finding) -> Text {
     on_one_line(compared.key),
     catalog.tag(finding.language),
     finding.problem.kind().mark,
-    on_one_line(finding.problem.describe(catalog)),
+    on_one_line(finding.line(catalog)),
     on_one_line(original else ""),
     on_one_line(catalog.written(finding.language, compared.key) else ""),
   ]

@@ -3,7 +3,7 @@ import ./fixtures { catalog_of }
 // Returns the report's lines with a bar for each tab, and whether it's serious.
 fn report_on(lines: [Str]) -> (List<Text>, Bool) {
   var printed = List<u8>()
-  is_serious = write(Audience(catalog_of(lines)), none, line => printed.extend(line))
+  is_serious = write(Audience(catalog_of(lines)), Acceptances(), none, line => printed.extend(line))
   (printed.utf8_lossy().lines().map(line => line.replace("\t", "|")), is_serious)
 }
 
