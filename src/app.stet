@@ -1,33 +1,45 @@
 // The state of the interface. This module knows nothing about the screen.
+import ./acceptances { Acceptances }
 import ./catalog { Catalog, LanguageId }
 import ./comparison { Audience, Comparison }
 import ./filters { Filter }
+import ./findings { Finding, Judge }
 import ./menus { Menu, Topic }
 import ./overview { Entry }
+
+// The message that's open, and each language's problems in it.
+pub data Opened { compared: Comparison, findings: List<List<Finding>> }
 
 // The state is copied for every key, so whatever is large is Frozen.
 pub type App {
   audience: Frozen<Audience>,
+  acceptances: Frozen<Acceptances>,
   pub readonly entries: Frozen<List<Entry>>,
   pub readonly filter: Filter,
   pub readonly rows: List<Size>,  // The positions of the entries that are listed.
   pub selected: Size = 0,
   pub is_searching: Bool = false,
   pub menu: Menu? = none,
-  pub readonly opened: Frozen<Comparison>? = none,
+  pub readonly opened: Frozen<Opened>? = none,
   pub first_language: LanguageId = 0,  // The leftmost column, if the languages don't all fit.
   pub shows_tags: Bool = false,
   pub shows_help: Bool = false,
 }
   // The list is never left over from an earlier filter.
   claim @rows == @filter.apply(@entries.value)
-  claim identical(@entries.value, overview.entries(@audience.value))
+  claim identical(@entries.value, overview.entries(@audience.value, @acceptances.value))
 
-pub fn App.new(take catalog: Catalog) -> App {
+pub fn App.new(take catalog: Catalog, take acceptances: Acceptances = Acceptances()) -> App {
   audience = Frozen.of(Audience(catalog))
-  entries = Frozen.of(overview.entries(audience.value))
+  entries = Frozen.of(overview.entries(audience.value, acceptances))
   filter = Filter {}
-  App { audience, rows: filter.apply(entries.value), entries, filter }
+  App {
+    audience,
+    acceptances: Frozen.of(acceptances),
+    rows: filter.apply(entries.value),
+    entries,
+    filter,
+  }
 }
 
 pub fn App.catalog(self) -> read Catalog { @audience.catalog }
@@ -51,7 +63,9 @@ pub fn App.open_menu(edit self, topic: Topic) {
 // Selects and opens the message in this row of the list, if there is such a row.
 pub fn App.open(edit self, row: Int) {
   entry = @entry(row) else return
-  @opened = Frozen.of(@audience.compare(entry.key))
+  (compared, accepted) = (@audience.compare(entry.key), @acceptances.of(entry.key))
+  found = Judge { catalog: @catalog(), compared, accepted }.findings()
+  @opened = Frozen.of(Opened { compared, findings: found })
   @selected = row
 }
 

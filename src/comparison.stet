@@ -7,7 +7,7 @@ import ./choices { Fork, Value }
 import ./clues { Clue, is_added, is_lost }
 import ./filling { Span }
 import ./plurals { Form }
-import ./problems { Kind, Problem }
+import ./problems { Problem }
 import ./reading { Gap, Reader, Reading, each_piece, has_label, has_name, is_listed, is_loop }
 import ./samples { Condition, Route, Sample, Space, extends, have_clue, is_among, are_routes_of }
 import ./syntax { Label }
@@ -26,14 +26,6 @@ pub data Version {
   names: List<Text>,
   routes: List<Route>,
   problems: List<Problem> = [],
-}
-
-pub fn Version.kinds(self) -> List<Kind> {
-  claim every kind: Kind {
-    result.has(kind) == @problems.any(problem => problem.kind() == kind)
-  }
-
-  Kind.all.filter(kind => @problems.any(problem => problem.kind() == kind))
 }
 
 fn Version.routes_for(self, sample: Sample) -> List<Route> {

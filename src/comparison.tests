@@ -1,5 +1,5 @@
 import random { Rng }
-import ./fixtures { catalog_of }
+import ./fixtures { catalog_of, kinds_for }
 
 // Returns what's wrong with message "a" in the last language.
 fn problems_of(lines: [Str]) -> List<Text> {
@@ -10,8 +10,10 @@ fn problems_of(lines: [Str]) -> List<Text> {
 
 // Returns each language's marks for message "a".
 fn marks_of(lines: [Str]) -> List<Text> {
-  versions = Audience(catalog_of(lines)).compare("a").versions
-  versions.map(version => version.kinds().map(kind => kind.mark).join(""))
+  audience = Audience(catalog_of(lines))
+  List.filled_by(audience.catalog.languages.size, id => {
+    kinds_for(audience, "a", id).map(kind => kind.mark).join("")
+  })
 }
 
 // Returns the rows of message "a" in the last language, each after its values.
@@ -141,7 +143,7 @@ test "a renamed branch is flagged with both of its labels, for whoever gets it" 
     catalog.Translation { tag: "en", texts: Map.of_pairs([("a", en[5..])]) },
     catalog.Translation { tag: "pl", texts: Map(), fallbacks: [1] },
   ]))
-  expect audience.compare("a").versions[2].kinds().map(kind => kind.mark) == ["S", "F"]
+  expect kinds_for(audience, "a", 2).map(kind => kind.mark) == ["S", "F"]
 }
 
 test "a branch that's left out is flagged, unless the whole select is" {

@@ -4,7 +4,7 @@ import ./overview { Entry }
 import ./problems { Kind }
 import ./queries { Query }
 
-pub type Wanted = everything | any_problem | only(Kind)
+pub type Wanted = everything | any_problem | only(Kind) | accepted
 
 pub data Filter {
   screen: Text? = none,
@@ -19,9 +19,13 @@ spec fn Filter.wants(self, entry: Entry, query: Query) -> Bool {
     (@language is none or @language == id) and (@problem is :any_problem or @problem == :only(kind))
   }
 
+  is_accepted = any id, has_one in entry.has_accepted {
+    (@language is none or @language == id) and has_one
+  }
+
   (if @screen is some(screen) { entry.screen == screen })
     and entry.wording.matches(query)
-    and (@problem is :everything or is_flagged)
+    and (@problem is :everything or is_flagged or (@problem is :accepted and is_accepted))
 }
 
 // Returns the positions of the entries that pass every part of the filter.
@@ -55,5 +59,10 @@ fn has_problem(entry: Entry, wanted: Wanted, language: LanguageId?) -> Bool {
     :everything => true
     :any_problem => not entry.kinds_in(language).is_empty()
     :only(kind) => entry.kinds_in(language).has(kind)
+    :accepted => if language is some(id) {
+      entry.has_accepted[id]
+    } else {
+      entry.has_accepted.has(true)
+    }
   }
 }

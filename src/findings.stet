@@ -20,8 +20,18 @@ pub fn Finding.line(self, catalog: Catalog) -> Text {
 // A message, and the acceptances that are saved for it.
 pub data Judge { catalog: read Catalog, compared: read Comparison, accepted: [Acceptance] }
 
+// Whether an acceptance is for this very problem, message and language, and the texts as they are.
+pub spec fn Judge.accepts(self, language: Int, problem: Problem) -> Bool {
+  problem.kind() is not :circular | :missing | :broken and any each in @accepted {
+    each.key == @compared.key
+      and @catalog.languages.get(language)?.tag == each.tag
+      and problem.subject() == each.subject
+      and digests.of(@catalog, @compared, language) == each.digest
+  }
+}
+
 // Returns one reader's problems, in the order of their kinds.
-pub fn Judge.findings_for(self, language: LanguageId) -> List<Finding> {
+fn Judge.findings_for(self, language: LanguageId) -> List<Finding> {
   @compared.versions[language].problems
     .map(problem => Finding { language, problem, standing: @standing(language, problem) })
     .sorted_by(finding => Int(finding.problem.kind()))

@@ -1,4 +1,7 @@
 import ./catalog { Catalog, Translation }
+import ./comparison { Audience }
+import ./findings { Judge }
+import ./problems { Kind }
 
 // Builds a catalog from lines such as "nb greeting=Hei". The first line is in the source language,
 // and every other language falls back to that.
@@ -11,4 +14,10 @@ pub fn catalog_of(lines: [Str]) -> Catalog {
   }
 
   Catalog(translations.values())
+}
+
+// Returns the kinds that a reader is marked with, while nothing is accepted.
+pub fn kinds_for(audience: Audience, key: Str, reader: Int) -> List<Kind> {
+  judge = Judge { catalog: audience.catalog, compared: audience.compare(key), accepted: [] }
+  findings.open_kinds(judge.findings()[reader])
 }

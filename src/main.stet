@@ -39,8 +39,8 @@ fn run_on_screen(edit app: App) -> ui.Ending {
   ending
 }
 
-fn browse(take catalog: Catalog) -> u8 {
-  var app = App.new(catalog)
+fn browse(take catalog: Catalog, take accepted: Acceptances) -> u8 {
+  var app = App.new(catalog, accepted)
   ending = run_on_screen(edit app) catch e {
     return io.report(1, "shows: can't use the terminal: {e}")
   }
@@ -77,5 +77,9 @@ fn main() -> u8 {
     }
   }
 
-  if options.report { print_report(catalog, accepted, options.language) } else { browse(catalog) }
+  if options.report {
+    print_report(catalog, accepted, options.language)
+  } else {
+    browse(catalog, accepted)
+  }
 }

@@ -37,7 +37,9 @@ fn alternatives(topic: Topic, current: Filter, catalog: Catalog, entries: [Entry
       [Filter { ..current, screen: none }] + screens.map(screen => Filter { ..current, screen })
     }
     :problem => {
-      wanted = [Wanted.everything, Wanted.any_problem] + Kind.all.map(kind => Wanted.only(kind))
+      wanted = [Wanted.everything, Wanted.any_problem]
+        + Kind.all.map(kind => Wanted.only(kind))
+        + [Wanted.accepted]
       wanted.map(problem => Filter { ..current, problem })
     }
     :language => [Filter { ..current, language: none }]
@@ -54,6 +56,7 @@ pub fn Topic.setting(self, filter: Filter, catalog: Catalog) -> Text {
       :everything => "All messages"
       :any_problem => "Any problem"
       :only(kind) => "{kind.title} ({kind.mark})"
+      :accepted => "Accepted"
     }
     :language => if filter.language is some(id) { catalog.tag(id) } else { "All" }
   }

@@ -1,10 +1,11 @@
 // One message, with a column for each language and a row for each sample.
 import extra/term_ui as ui
 import extra/tui { Run }
-import ./app { App }
+import ./app { App, Opened }
 import ./catalog { LanguageId }
 import ./comparison { Comparison }
-import ./problems { Problem }
+import ./findings
+import ./problems
 import ./samples { Sample }
 import ./styles
 
@@ -28,18 +29,19 @@ fn Columns.row(self, cell: fn(LanguageId)) {
   })
 }
 
-pub fn show(edit app: App, message: Comparison) {
+pub fn show(edit app: App, opened: Opened) {
+  message = opened.compared
   ui.with_size((width, _) => {
     columns = Columns(message.versions.size, app.first_language, width)
     title(message, columns)
-    columns.row(language => heading(app, message, language))
+    columns.row(language => heading(app, opened, language))
     ui.separator()
 
     // The list is named after the message, so that another one starts at its top.
     ui.scroll_list("message {message.key}", message.samples.size + 1, at => {
       match message.samples.get(at) {
         some(sample) => sample_row(app, message, sample, columns)
-        none => problem_list(app, message)
+        none => problem_list(app, opened)
       }
     })
 
@@ -63,10 +65,11 @@ fn title(message: Comparison, columns: Columns) {
   })
 }
 
-fn heading(app: App, message: Comparison, language: LanguageId) {
-  version = message.versions[language]
+fn heading(app: App, opened: Opened, language: LanguageId) {
+  version = opened.compared.versions[language]
+  kinds = findings.open_kinds(opened.findings[language])
   ui.styled_text(
-    [styles.tag(app.catalog(), language), Run { text: " " }] + styles.marks(version.kinds()),
+    [styles.tag(app.catalog(), language), Run { text: " " }] + styles.marks(kinds),
     wraps: false,
   )
 
@@ -76,7 +79,7 @@ fn heading(app: App, message: Comparison, language: LanguageId) {
     notes.push("from {app.catalog().tag(origin)}")
   }
 
-  if message.original == language { notes.push("original") }
+  if opened.compared.original == language { notes.push("original") }
   if version.reading.pieces.is_empty() { notes.push("empty") }
   ui.label(notes.join(", "), style: styles.muted)
 }
@@ -103,21 +106,16 @@ fn sample_row(app: App, message: Comparison, sample: Sample, columns: Columns) {
   ui.separator()
 }
 
-// Languages that have the same problem share a line.
-fn problem_list(app: App, message: Comparison) {
-  var all = List<(Problem, LanguageId)>()
-  for language, version in message.versions {
-    for problem in version.problems { all.push((problem, language)) }
-  }
-
+// Languages that have the same line share it.
+fn problem_list(app: App, opened: Opened) {
+  all = opened.findings.flat_map(own => own).sorted_by(finding => Int(finding.problem.kind()))
   if all.is_empty() { ui.label("No problems", style: styles.muted) }
-  all.sort_by(((problem, _)) => Int(problem.kind()))
-  for description, group in all.group_by(((problem, _)) => problem.describe(app.catalog())) {
+  for line, group in all.group_by(finding => finding.line(app.catalog())) {
     tags =
-      group.flat_map(((_, language)) => [styles.tag(app.catalog(), language), Run { text: " " }])
+      group.flat_map(finding => [styles.tag(app.catalog(), finding.language), Run { text: " " }])
     ui.row(gap: 1, () => {
-      ui.styled_text(styles.marks([group[0].0.kind()]), width: :fixed(1))
-      ui.styled_text(tags + [Run { text: " {description}" }], width: :fill)
+      ui.styled_text(styles.marks(findings.open_kinds(group)), width: :fixed(1))
+      ui.styled_text(tags + [Run { text: " {line}" }], width: :fill)
     })
   }
 }

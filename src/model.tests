@@ -2,6 +2,7 @@
 // combination of values.
 import random { Rng }
 import ./comparison { Audience, Version }
+import ./fixtures { kinds_for }
 import ./samples { Sample }
 import ./worlds { Gap, Node, Sight, Values, World, random_choice, random_include, random_value }
 
@@ -223,9 +224,10 @@ test "every gap that a reader has is flagged, and a loop is a shortest full one"
 test "a message is flagged exactly when it falls back, or has words of two languages" (seed: u32) {
   set_time_limit(120s)
   world = random_world(seed)
-  for reader, version in world.audience().compare("0").versions {
-    origin = world.look_up(reader, 0)?.0
-    expect version.kinds().has(:fallback) == (origin is some(id) and id != reader)
+  audience = world.audience()
+  for reader in 0..world.languages.size {
+    (origin, kinds) = (world.look_up(reader, 0)?.0, kinds_for(audience, "0", reader))
+    expect kinds.has(:fallback) == (origin is some(id) and id != reader)
 
     var languages = Set<Int>()
     if origin == reader { languages.add(reader) }
@@ -233,7 +235,7 @@ test "a message is flagged exactly when it falls back, or has words of two langu
       if sight is :words(language, _) { languages.add(language) }
     }
 
-    expect version.kinds().has(:mixed) == (languages.size > 1)
+    expect kinds.has(:mixed) == (languages.size > 1)
   }
 }
 

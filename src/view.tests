@@ -1,7 +1,10 @@
 // A Session runs the view with no terminal.
 import system { FakeDisk }
 import extra/tui { Frame }
+import ./acceptances { Acceptance, Acceptances }
 import ./catalog { Catalog, Translation }
+import ./comparison { Audience }
+import ./digests
 import ./fixtures { catalog_of }
 import ./loading
 
@@ -186,6 +189,39 @@ test "a missing branch is in the list, the problem menu and the help" {
   expect lines_of(frame_after([narrow, "l{down}\r"], app)).has("No messages match.")
 }
 
+// English and Polish both drop two placeholders. These are accepted for English.
+fn app_accepting(subjects: [Str]) -> App {
+  catalog = catalog_of([`nb a={navn} får {sum}`, "en a=Money", "pl a=Pieniądze"])
+  digest = digests.of(catalog, Audience(catalog).compare("a"), 1)
+  App(catalog, Acceptances(subjects.map(subject => Acceptance {
+    key: "a",
+    tag: "en",
+    subject,
+    digest,
+  })))
+}
+
+test "an accepted problem has no mark, but keeps its line and its rows" {
+  expect lines_of(frame_after([], app_accepting([`D {sum}`])))
+    .any(line => line.starts_with("a · D D"))
+
+  app = app_accepting([`D {navn}`, `D {sum}`])
+  listed = lines_of(frame_after([], app))
+  expect listed.any(line => line.starts_with("a · · D")) and listed.has("D Dropped placeholder: pl")
+
+  opened = lines_of(frame_after(["\r"], app))
+  expect opened[1] == "nb en pl D" and opened.has(`! no {sum} ! no {sum}`)
+  expect opened.has(`en Drops {sum} (accepted)`) and opened.has(`D pl Drops {sum}`)
+}
+
+test "an accepted problem counts under Accepted alone, for its own language" {
+  (steps, open, accepted) = each((0, 1, 1), (1, 0, 0), (2, 0, 1), (3, 1, 0))
+  menu = frame_after(["l{down.repeat(steps)}\r", "p"], app_accepting([`D {navn}`, `D {sum}`]))
+  for item in ["Any problem {open}", "Dropped placeholder (D) {open}", "Accepted {accepted}"] {
+    expect lines_of(menu).any(line => line.contains(item))
+  }
+}
+
 test "choosing a language lists what its readers get" {
   expect lines_of(frame_after(["l{end}\r"])).has("hjem.ring · M Call oss")
 }
@@ -213,7 +249,7 @@ test "any keys at any size leave a listed message selected" (
     session.send_event(events[pick % events.size])
     _ = render(edit session, edit app)
     expect app.rows.is_empty() or app.selected < app.rows.size
-    if app.opened is some(message) { expect app.entry(app.selected)?.key == message.key }
+    if app.opened is some(message) { expect app.entry(app.selected)?.key == message.compared.key }
   }
 }
 
