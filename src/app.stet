@@ -1,5 +1,5 @@
 // The state of the interface. This module knows nothing about the screen.
-import ./acceptances { Acceptances }
+import ./acceptances { Acceptances, Change }
 import ./catalog { Catalog, LanguageId }
 import ./comparison { Audience, Comparison }
 import ./filters { Filter }
@@ -7,8 +7,8 @@ import ./findings { Finding, Judge }
 import ./menus { Menu, Topic }
 import ./overview { Entry }
 
-// The message that's open, and each language's problems in it.
-pub data Opened { compared: Comparison, findings: List<List<Finding>> }
+// The message that's open, with its position among the entries and each language's problems.
+pub data Opened { at: Size, compared: Comparison, findings: List<List<Finding>> }
 
 // The state is copied for every key, so whatever is large is Frozen.
 pub type App {
@@ -62,11 +62,48 @@ pub fn App.open_menu(edit self, topic: Topic) {
 
 // Selects and opens the message in this row of the list, if there is such a row.
 pub fn App.open(edit self, row: Int) {
-  entry = @entry(row) else return
-  (compared, accepted) = (@audience.compare(entry.key), @acceptances.of(entry.key))
-  found = Judge { catalog: @catalog(), compared, accepted }.findings()
-  @opened = Frozen.of(Opened { compared, findings: found })
+  at = @rows.get(row) else return
+  @opened = Frozen.of(@judged(at, @audience.compare(@entries.value[at].key)))
   @selected = row
 }
 
+fn App.judged(self, at: Size, take compared: Comparison) -> Opened {
+  accepted = @acceptances.of(compared.key)
+  found = Judge { catalog: @catalog(), compared, accepted }.findings()
+  Opened { at, compared, findings: found }
+}
+
+// These go by the open message's place, since it may have left the list.
+pub fn App.open_next(edit self) {
+  current = @opened?.at else return
+  if @rows.find_where(at => at > current) is some(row) { @open(row) }
+}
+
+pub fn App.open_previous(edit self) {
+  current = @opened?.at else return
+  if @rows.find_last_where(at => at < current) is some(row) { @open(row) }
+}
+
 pub fn App.close(edit self) { @opened = none }
+
+// Takes on the acceptances that are now saved. The open message stays open, and if it leaves the
+// list, the one after it is selected, or else the last.
+pub fn App.adopt(edit self, take saved: Acceptances) {
+  var entries = copy @entries.value
+  overview.update(edit entries, @audience.value, @acceptances.value, saved)
+  @rows = @filter.apply(entries)
+  @entries = Frozen.of(entries)
+  @acceptances = Frozen.of(saved)
+
+  Opened { at, compared, .. } = @opened?.value else return
+  @selected = @rows.find_where(listed => listed >= at) else max(@rows.size - 1, 0)
+  @opened = Frozen.of(@judged(at, compared))
+}
+
+// Returns what to save to accept one of the open message's problems or take that back, or none if
+// it can't be accepted.
+pub fn App.toggled(self, finding: Finding) -> Change? {
+  opened = try @opened
+  accepted = @acceptances.of(opened.compared.key)
+  Judge { catalog: @catalog(), compared: opened.compared, accepted }.toggled(finding)
+}

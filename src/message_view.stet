@@ -52,8 +52,8 @@ pub fn show(edit app: App, opened: Opened) {
   })
 
   if ui.is_pressed(:escape, help: "back") { app.close() }
-  if ui.is_pressed(:char('n'), help: "next") { app.open(app.selected + 1) }
-  if ui.is_pressed(:char('p'), help: "previous") { app.open(app.selected - 1) }
+  if ui.is_pressed(:char('n'), help: "next") { app.open_next() }
+  if ui.is_pressed(:char('p'), help: "previous") { app.open_previous() }
 }
 
 fn title(message: Comparison, columns: Columns) {

@@ -1,4 +1,5 @@
-// What the list keeps about each message. It's worked out when the files are loaded.
+// What the list keeps about each message. It's worked out when the files are loaded, and again
+// when the message's acceptances change.
 import ./acceptances { Acceptance, Acceptances }
 import ./catalog { Catalog, LanguageId }
 import ./comparison { Audience, Comparison }
@@ -64,6 +65,15 @@ pub fn entries(audience: Audience, acceptances: Acceptances = Acceptances()) -> 
 
   audience.catalog.keys()
     .map(key => entry_of(audience.catalog, audience.compare(key), acceptances.of(key)))
+}
+
+// Makes the entries again for just the messages whose acceptances differ.
+pub fn update(edit all: List<Entry>, audience: Audience, before: Acceptances, after: Acceptances) {
+  for edit entry in all {
+    accepted = after.of(entry.key)
+    if accepted == before.of(entry.key) { continue }
+    entry = entry_of(audience.catalog, audience.compare(entry.key), accepted)
+  }
 }
 
 fn entry_of(catalog: Catalog, compared: Comparison, accepted: [Acceptance]) -> Entry {
