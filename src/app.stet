@@ -10,6 +10,9 @@ import ./overview { Entry }
 // The message that's open, with its position among the entries and each language's problems.
 pub data Opened { at: Size, compared: Comparison, findings: List<List<Finding>> }
 
+// The selected problem, and why choosing it changed nothing, if it didn't.
+pub data AcceptMenu { selected: Size = 0, refusal: Text? = none }
+
 // The state is copied for every key, so whatever is large is Frozen.
 pub type App {
   audience: Frozen<Audience>,
@@ -21,6 +24,7 @@ pub type App {
   pub is_searching: Bool = false,
   pub menu: Menu? = none,
   pub readonly opened: Frozen<Opened>? = none,
+  pub accept_menu: AcceptMenu? = none,
   pub first_language: LanguageId = 0,  // The leftmost column, if the languages don't all fit.
   pub shows_tags: Bool = false,
   pub shows_help: Bool = false,

@@ -27,10 +27,10 @@ Options is cli.Cli { folder as "FOLDER", language as "--language TAG" }
 const time_to_stop = 5s
 
 // Takes over the terminal, runs the view until it ends, and then puts the terminal back.
-fn run_on_screen(edit app: App) -> ui.Ending {
+fn run_on_screen(edit app: App, folder: Path) -> ui.Ending {
   (ending, received) = terminal.full_screen(time_to_stop, screen => with ScreenIo = screen.io() {
     ui.run(edit app, (edit draft, edit provider) => with ui.View = edit provider {
-      view.show(edit draft)
+      view.show(edit draft, folder)
     })
   })
 
@@ -39,9 +39,9 @@ fn run_on_screen(edit app: App) -> ui.Ending {
   ending
 }
 
-fn browse(take catalog: Catalog, take accepted: Acceptances) -> u8 {
+fn browse(take catalog: Catalog, take accepted: Acceptances, folder: Path) -> u8 {
   var app = App.new(catalog, accepted)
-  ending = run_on_screen(edit app) catch e {
+  ending = run_on_screen(edit app, folder) catch e {
     return io.report(1, "shows: can't use the terminal: {e}")
   }
 
@@ -80,6 +80,6 @@ fn main() -> u8 {
   if options.report {
     print_report(catalog, accepted, options.language)
   } else {
-    browse(catalog, accepted)
+    browse(catalog, accepted, folder)
   }
 }

@@ -1,7 +1,8 @@
 // One message, with a column for each language and a row for each sample.
 import extra/term_ui as ui
 import extra/tui { Run }
-import ./app { App, Opened }
+import ./accept_view
+import ./app { AcceptMenu, App, Opened }
 import ./catalog { LanguageId }
 import ./comparison { Comparison }
 import ./findings
@@ -29,7 +30,7 @@ fn Columns.row(self, cell: fn(LanguageId)) {
   })
 }
 
-pub fn show(edit app: App, opened: Opened) {
+pub fn show(edit app: App, opened: Opened, folder: Path) {
   message = opened.compared
   ui.with_size((width, _) => {
     columns = Columns(message.versions.size, app.first_language, width)
@@ -54,6 +55,8 @@ pub fn show(edit app: App, opened: Opened) {
   if ui.is_pressed(:escape, help: "back") { app.close() }
   if ui.is_pressed(:char('n'), help: "next") { app.open_next() }
   if ui.is_pressed(:char('p'), help: "previous") { app.open_previous() }
+  if ui.is_pressed(:char('a'), help: "accept") { app.accept_menu = AcceptMenu {} }
+  accept_view.menu_dialog(edit app, opened, folder)
 }
 
 fn title(message: Comparison, columns: Columns) {

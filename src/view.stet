@@ -13,13 +13,15 @@ const help_text = """
 
   ↑ ↓  move or scroll, as do Page Up, Page Down, Home and End
   ← →  show more languages, in an open message
+  a    accept a problem or take that back, in an open message
   t    name the language of borrowed words, as in [nb: hei]
   """
 
-pub fn show(edit app: App) {
+// Acceptances are saved in `folder`.
+pub fn show(edit app: App, folder: Path) {
   opened = copy app.opened
   match opened {
-    some(message) => message_view.show(edit app, message.value)
+    some(message) => message_view.show(edit app, message.value, folder)
     none => list_view.show(edit app)
   }
 

@@ -1,7 +1,9 @@
 // A Session runs the view with no terminal.
+import io
 import system { FakeDisk }
 import extra/tui { Frame }
 import ./acceptances { Acceptance, Acceptances }
+import ./accepted_file
 import ./catalog { Catalog, Translation }
 import ./comparison { Audience }
 import ./digests
@@ -13,6 +15,19 @@ const right = "\x1b[C"
 const left = "\x1b[D"
 const end = "\x1b[F"
 const escape = "\x1b"
+
+const demo_files = embed "../demo/"
+
+fn disk_with_demo() -> FakeDisk {
+  var disk = FakeDisk.new()
+  for (name, bytes) in demo_files { disk.files["demo/{name}"] = copy bytes }
+  disk
+}
+
+// Every app here saves its acceptances beside the demo.
+with Fs, Disk, FileInfo, FileControl = disk_with_demo()
+
+fn demo_app() -> App { App(loading.load("demo"), accepted_file.load("demo")) }
 
 fn small_app() -> App {
   App(catalog_of([
@@ -27,7 +42,7 @@ fn small_app() -> App {
 }
 
 fn render(edit session: ui.Session, edit app: App) -> Frame {
-  session.render((edit provider) => with ui.View = edit provider { show(edit app) })
+  session.render((edit provider) => with ui.View = edit provider { show(edit app, "demo") })
 }
 
 // Returns the screen after each group of keys has been typed in turn.
@@ -249,7 +264,14 @@ test "any keys at any size leave a listed message selected" (
     session.send_event(events[pick % events.size])
     _ = render(edit session, edit app)
     expect app.rows.is_empty() or app.selected < app.rows.size
-    if app.opened is some(message) { expect app.entry(app.selected)?.key == message.compared.key }
+    if app.opened is some(message) {
+      expect app.entries.value[message.at].key == message.compared.key
+      if app.rows.has(message.at) {
+        expect app.entry(app.selected)?.key == message.compared.key
+      } else {
+        expect Fs.files.has("demo/accepted.txt")  // Nothing else takes it off the list.
+      }
+    }
   }
 }
 
@@ -268,14 +290,6 @@ test "a message that's found without its tags is still shown with them" {
   app = App(catalog_of(["nb a=Du <b>får</b> svar"]))
   expect lines_of(frame_after(["/du får svar\r"], app)).has("a · Du <b>får</b> svar")
   expect lines_of(frame_after(["/du får svar\r", "\r"], app)).has("Du <b>får</b> svar")
-}
-
-const demo_files = embed "../demo/"
-
-fn demo_app() -> App {
-  var disk = FakeDisk.new()
-  for (name, bytes) in demo_files { disk.files["demo/{name}"] = copy bytes }
-  with Fs, Disk, FileInfo, FileControl = take disk { App(loading.load("demo")) }
 }
 
 test "a search finds a sentence of the demo's, whether or not a row of samples has it" {
@@ -307,4 +321,80 @@ test "the demo's English and Ukrainian differ on a terminal with sixteen colors"
   })
 
   expect drawn[0] != drawn[1]
+}
+
+fn has_text(frame: Frame, text: Str) -> Bool { lines_of(frame).any(line => line.contains(text)) }
+
+fn saved_lines() -> Int { io.read_text("demo/accepted.txt").lines().size }
+
+fn money_app() -> App {
+  lines = [`nb a={g, select, kvinne {Hun} other {Hen}} får {sum}.`, "en a=They get money."]
+  App(catalog_of(lines), accepted_file.load("demo"))
+}
+
+test "a accepts one problem at a time, which lasts until it's taken back" {
+  menu = frame_after(["\r", "a"], money_app())
+  expect ui.highlighted_text(menu).contains(`Drops {g}`) and has_text(menu, `│ D en Drops {sum}`)
+  expect not io.exists("demo/accepted.txt")
+  expect lines_of(frame_after(["\r", "a\r"], money_app()))[1] == "nb en D"
+
+  for groups in [["\r", "a{down}\r"], ["\r", ""]] {
+    opened = lines_of(frame_after(groups.map(keys => keys[..]), money_app(), (80, 30)))
+    expect opened[1] == "nb en"
+      and opened.has(`! no {sum}`)
+      and opened.has(`en Drops {sum} (accepted)`)
+  }
+
+  counts = frame_after(["p"], money_app())
+  expect has_text(counts, "Any problem 0") and has_text(counts, "Accepted 1") and saved_lines() == 2
+  expect has_text(frame_after(["\r", "a{down}\r", escape], money_app()), "a · D")
+  expect saved_lines() == 1
+}
+
+test "n and p go on from a message that accepting took off the list" {
+  lines = ["a", "b", "c"].flat_map(key => ["nb {key}=Hei, \{navn}!", "en {key}=Hello!"])
+  app = App(catalog_of(lines.map(line => line[..])))
+  (keys, shown) = each(("", "b"), ("n", "c"), ("np", "a"), ("p", "a"))
+  expect lines_of(frame_after(["p{down}{down}\r", down, "\r", "a\r", keys], app))[0] == shown
+}
+
+test "two programs keep each other's acceptances" {
+  (first, second) = (demo_app(), demo_app())
+  open_number = "/felles.telefon\r\r"
+  _ = frame_after([open_number, "a\r", "a{down}\r"], first)
+  last = frame_after([open_number, "a{down}{down}\r", "a{end}\r"], second)
+  expect lines_of(last)[1] == "nb en nn pl uk" and saved_lines() == 4
+
+  counts = frame_after(["p"], demo_app())
+  for text in ["Any problem 14", "untranslated (F) 8", "Accepted 1"] {
+    expect has_text(counts, text)
+  }
+
+  expect has_text(frame_after([], demo_app()), "felles.telefon · · · · ·")
+  for (name, bytes) in demo_files { expect io.read("demo/{name}") == bytes }
+}
+
+test "the menu has a loop, but won't accept it" {
+  frame = frame_after(["/klage.frist\r\r", "a\r"], demo_app())
+  expect ui.highlighted_text(frame).contains("Loop: klage.frist")
+  expect has_text(frame, "A problem marked L can't be accepted.")
+    and not io.exists("demo/accepted.txt")
+}
+
+test "if saving fails, it says why, and nothing changes" {
+  app = money_app()
+  (is_full, reason) = each((true, "full"), (false, "line 1"))
+  if is_full { Fs.free_bytes = 0 } else { io.save("demo/accepted.txt", "=======") }
+  files = copy Fs.files
+  frame = frame_after(["\r", "a\r"], app, (120, 24))
+  expect has_text(frame, "Saving failed, so nothing changed") and has_text(frame, reason)
+  expect frame_after(["\r", "a\r", escape], app).text() == frame_after(["\r"], app).text()
+  expect Fs.files == files
+}
+
+test "a message with no problems has an empty menu, and the help has the key" {
+  app = App(catalog_of(["nb a=Hei"]))
+  expect has_text(frame_after(["\r", "a"], app), "│ No problems")
+  expect frame_after(["\r", "a\r"], app).text() == frame_after(["\r"], app).text()
+  expect has_text(frame_after(["?"], app), "a accept a problem")
 }
