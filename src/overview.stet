@@ -8,13 +8,14 @@ import ./findings { Judge }
 import ./problems { Kind }
 import ./wordings { Wording }
 
+// Every entry is copied when a problem is accepted, so the large parts are Frozen.
 pub data Entry {
   key: Text,
-  screen: Text,                // What's before the key's first dot, or empty if it has no dot.
-  wording: Wording,            // All that a search looks at.
-  kinds: List<List<Kind>>,     // Each language's kinds of open problem, the worst first.
-  has_accepted: List<Bool>,    // Whether each language has a problem that's accepted.
-  previews: List<List<Span>>,  // Each language's words for one sample.
+  screen: Text,  // What's before the key's first dot, or empty if it has no dot.
+  wording: Frozen<Wording>,  // All that a search looks at.
+  kinds: List<List<Kind>>,  // Each language's kinds of open problem, the worst first.
+  has_accepted: List<Bool>,  // Whether each language has a problem that's accepted.
+  previews: Frozen<List<List<Span>>>,  // Each language's words for one sample.
 }
 
 // Returns the kinds of problem in one language, or with none, in any.
@@ -86,9 +87,11 @@ fn entry_of(catalog: Catalog, compared: Comparison, accepted: [Acceptance]) -> E
   Entry {
     key: compared.key,
     screen: if compared.key.cut('.') is (screen, some(_)) { screen } else { "" },
-    wording: Wording(catalog, compared),
+    wording: Frozen.of(Wording(catalog, compared)),
     kinds: found.map(own => findings.open_kinds(own)),
     has_accepted: found.map(own => own.any(finding => finding.standing is :accepted)),
-    previews: List.filled_by(compared.versions.size, id => compared.fill(catalog, id, typical)),
+    previews: Frozen.of(
+      List.filled_by(compared.versions.size, id => compared.fill(catalog, id, typical))
+    ),
   }
 }

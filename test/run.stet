@@ -1,5 +1,6 @@
 // Types into the built program, PROGRAM, on a terminal of its own, and checks what it draws.
-// It finds the one mistake in a catalog as large as a big application's, and searches another.
+// It finds, reports and accepts the one mistake in a catalog as large as a big application's, and
+// searches another.
 import exec
 import io
 import json
@@ -75,15 +76,28 @@ fn with_program<E>(use: fn(net.Conn, edit tui.Pane) fails E) {
   if not exec.wait_for_end(child) is :exited(0) { panic("it didn't end cleanly") }
 }
 
+// Returns the report on texts/, which has to end with this exit code.
+fn report(code: Int) -> Text {
+  program = settings.text("PROGRAM") else panic("PROGRAM isn't set")
+  ran = exec.run("{program} texts --report", timeout: 120s)
+  if not (ran.status is :exited(actual) and actual == code) { panic("it didn't exit with {code}") }
+  ran.unchecked_output.utf8_lossy()
+}
+
 fn main() {
   write_messages()
+  if report(3).lines().size != 1 { panic("it didn't report just the one mistake") }
   with_program((terminal, edit screen) => {
     wait_for(terminal, edit screen, "10,000 of 10,000 messages")
     terminal.add("p\x1b[B\r".bytes)
     wait_for(terminal, edit screen, " 1 of 10,000 messages")
     terminal.add("\r".bytes)
     wait_for(terminal, edit screen, `Drops {sum} when n = 2`)
+    terminal.add("a\r".bytes)
+    wait_for(terminal, edit screen, `Drops {sum} when n = 2 (accepted)`)
   })
+
+  if not report(0).is_empty() { panic("it reported what was accepted") }
 
   write_messages_to_search()
   with_program((terminal, edit screen) => {
