@@ -31,7 +31,7 @@ pub type App {
 }
   // The list is never left over from an earlier filter.
   claim @rows == @filter.apply(@entries.value)
-  claim identical(@entries.value, overview.entries(@audience.value, @acceptances.value))
+  claim overview.are_entries(@entries.value, @audience.value, @acceptances.value)
 
 pub fn App.new(take catalog: Catalog, take acceptances: Acceptances = Acceptances()) -> App {
   audience = Frozen.of(Audience(catalog))
@@ -93,8 +93,7 @@ pub fn App.close(edit self) { @opened = none }
 // Takes on the acceptances that are now saved. The open message stays open, and if it leaves the
 // list, the one after it is selected, or else the last.
 pub fn App.adopt(edit self, take saved: Acceptances) {
-  var entries = copy @entries.value
-  overview.update(edit entries, @audience.value, @acceptances.value, saved)
+  entries = overview.updated(@entries.value, @audience.value, @acceptances.value, saved)
   @rows = @filter.apply(entries)
   @entries = Frozen.of(entries)
   @acceptances = Frozen.of(saved)

@@ -47,49 +47,84 @@ spec fn Entry.sums_up(
     and @key == compared.key
     and @kinds.size == compared.versions.size
     and @has_accepted.size == compared.versions.size
-    and every id, version in compared.versions {
-      @has_accepted[id] == (any problem in version.problems { judge.accepts(id, problem) })
-        and every kind: Kind {
-          @kinds[id].has(kind) == any problem in version.problems {
-            problem.kind() == kind and not judge.accepts(id, problem)
-          }
-        }
-    }
+    and every id in 0..compared.versions.size { judge.are_marks(id, @kinds[id], @has_accepted[id]) }
+}
+
+// Whether each message that any language has gets one entry, which is up to date.
+pub spec fn are_entries(all: [Entry], audience: Audience, acceptances: Acceptances) -> Bool {
+  keys = audience.catalog.keys()
+  all.size == keys.size and every at, key in keys {
+    all[at].key == key
+      and entry_for(audience, key, acceptances.of(key)) returns _
+      and identical(all[at], entry_for(audience, key, acceptances.of(key)))
+  }
 }
 
 pub fn entries(audience: Audience, acceptances: Acceptances = Acceptances()) -> List<Entry> {
+  claim are_entries(result, audience, acceptances)
+
   // Each message that any language has gets one entry, which is made from its own comparison.
   claim result.map(entry => copy entry.key) == audience.catalog.keys()
   claim every entry in result {
     entry.sums_up(audience.catalog, audience.compare(entry.key), acceptances.of(entry.key))
   }
 
-  audience.catalog.keys()
-    .map(key => entry_of(audience.catalog, audience.compare(key), acceptances.of(key)))
+  keys = audience.catalog.keys()
+  made = keys.map(key => entry_for(audience, key, acceptances.of(key)))
+  prove every at, key in keys {
+    made[at].key == key
+      and made[at].sums_up(audience.catalog, audience.compare(key), acceptances.of(key))
+  }
+
+  made
 }
 
 // Makes the entries again for just the messages whose acceptances differ.
-pub fn update(edit all: List<Entry>, audience: Audience, before: Acceptances, after: Acceptances) {
-  for edit entry in all {
+pub fn updated(
+  all: [Entry],
+  audience: Audience,
+  before: Acceptances,
+  after: Acceptances,
+) -> List<Entry> {
+  proved require are_entries(all, audience, before)
+  claim are_entries(result, audience, after)
+
+  all.map(entry => {
     accepted = after.of(entry.key)
-    if accepted == before.of(entry.key) { continue }
-    entry = entry_of(audience.catalog, audience.compare(entry.key), accepted)
-  }
+    if accepted == before.of(entry.key) {
+      copy entry
+    } else {
+      entry_for(audience, entry.key, accepted)
+    }
+  })
+}
+
+fn entry_for(audience: Audience, key: Str, accepted: [Acceptance]) -> Entry {
+  claim result.key == key and result.sums_up(audience.catalog, audience.compare(key), accepted)
+
+  entry_of(audience.catalog, audience.compare(key), accepted)
 }
 
 fn entry_of(catalog: Catalog, compared: Comparison, accepted: [Acceptance]) -> Entry {
   claim result.sums_up(catalog, compared, accepted)
 
-  found = Judge { catalog, compared, accepted }.findings()
+  judge = Judge { catalog, compared, accepted }
+  found = judge.findings()
 
   // The first samples tend to be special cases, such as none or one.
   typical = compared.samples[compared.samples.size / 2]
+  kinds = found.map(own => findings.open_kinds(own))
+  has_accepted = found.map(own => findings.has_accepted(own))
+  prove every id, own in found { judge.are_marks(id, kinds[id], has_accepted[id]) } by {
+    findings.marks_are_right(judge, id, own, kinds[id], has_accepted[id])
+  }
+
   Entry {
     key: compared.key,
     screen: if compared.key.cut('.') is (screen, some(_)) { screen } else { "" },
     wording: Frozen.of(Wording(catalog, compared)),
-    kinds: found.map(own => findings.open_kinds(own)),
-    has_accepted: found.map(own => own.any(finding => finding.standing is :accepted)),
+    kinds,
+    has_accepted,
     previews: Frozen.of(
       List.filled_by(compared.versions.size, id => compared.fill(catalog, id, typical))
     ),

@@ -15,17 +15,36 @@ pub fn write<E>(
   var is_serious = false
   for key in audience.catalog.keys() {
     (compared, accepted) = (audience.compare(key), acceptances.of(key))
-    for id, found in (Judge { catalog: audience.catalog, compared, accepted }).findings() {
-      if language is not none and language != id { continue }
-      for finding in found {
-        if not finding.standing.is_open { continue }
-        add(line_for(audience.catalog, compared, finding))
-        if finding.problem.kind().is_serious { is_serious = true }
-      }
+    for finding in reported(Judge { catalog: audience.catalog, compared, accepted }, language) {
+      add(line_for(audience.catalog, compared, finding))
+      if finding.problem.kind().is_serious { is_serious = true }
     }
   }
 
   is_serious
+}
+
+fn reported(judge: Judge, language: LanguageId?) -> List<Finding> {
+  claim every finding in result {
+    (language is none or language == finding.language)
+      and not judge.accepts(finding.language, finding.problem)
+      and judge.compared.versions.get(finding.language) is some(version)
+      and any problem in version.problems { identical(finding.problem, problem) }
+  }
+
+  claim every id, version in judge.compared.versions, problem in version.problems {
+    if (language is none or language == id) and not judge.accepts(id, problem) {
+      any finding in result {
+        finding.language == id and identical(finding.problem, problem)
+      }
+    }
+  }
+
+  judge.findings()
+    .flat_map(own => own)
+    .filter(
+      finding => finding.standing.is_open and (language is none or language == finding.language)
+    )
 }
 
 fn line_for(catalog: Catalog, compared: Comparison, finding: Finding) -> Text {
