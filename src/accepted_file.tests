@@ -72,7 +72,12 @@ test "a link isn't saved through, even to a message file that's yet to be made" 
   expect not io.exists("texts/en.json")
 }
 
-test "programs that save at the same time keep each other's acceptances" {
+test "programs that save at the same time all succeed" {
+  _ = tasks.map(["en", "pl", "uk"], tag => save("texts", Change { added: [fallback("a", tag)] }))
+  expect load("texts").of("a").map(each => copy each.tag) == ["en", "pl", "uk"]
+}
+
+test "programs that save at the same time keep each other's acceptances, whatever fails" {
   accept(fallback("a", "nn"))
   var kept: List<Text> = ["nn"]
   simulate(() => {

@@ -1,6 +1,8 @@
+import ./acceptances { Acceptances }
 import ./catalog { Translation }
 import ./comparison { Audience }
 import ./fixtures { catalog_of }
+import ./report
 
 // Returns the lines of a message's problems in every language, each after its tag.
 fn lines_in(catalog: Catalog, accepted: [Acceptance], key: Str = "a") -> List<Text> {
@@ -16,6 +18,25 @@ fn toggle(edit accepted: List<Acceptance>, catalog: Catalog, line: Str) {
   at = lines_in(catalog, accepted).find_where(it => it == line) else panic("no line is {line}")
   change = judge.toggled(judge.findings().flat_map(own => own)[at]) else return
   accepted = change.applied_to(accepted)
+}
+
+// Returns the report, and whether it's serious.
+fn report_on(catalog: Catalog, accepted: [Acceptance]) -> (Text, Bool) {
+  var printed = List<u8>()
+  is_serious =
+    report.write(Audience(catalog), Acceptances(accepted), none, line => printed.extend(line))
+  (printed.utf8_lossy(), is_serious)
+}
+
+test "the report is serious until each dropped placeholder is accepted" {
+  original = `{g, select, kvinne {Hun} other {Hen}} får {sum}.`
+  catalog = catalog_of(["nb a={original}", "en a=They get money."])
+  var accepted = List<Acceptance>()
+  toggle(edit accepted, catalog, `en Drops {g}`)
+  expect report_on(catalog, accepted)
+    == ("a\ten\tD\tDrops \{sum}\t{original}\tThey get money.\n", true)
+  toggle(edit accepted, catalog, `en Drops {sum}`)
+  expect report_on(catalog, accepted) == ("", false)
 }
 
 // The message b is included in a.
@@ -61,6 +82,8 @@ test "an acceptance doesn't spread through a fallback, and ends when the fallbac
   toggle(edit accepted, lacking, `pl Drops {navn}`)
   expect lines_in(lacking, accepted)[1..]
     == [`pl Drops {navn} (accepted)`, "pl Untranslated: falls back to en"]
+  expect report_on(lacking, accepted)
+    == ("a\tpl\tF\tUntranslated: falls back to en\tHei, \{navn}!\tHello!\n", false)
   expect lines_in(own, accepted)
     == [`en Drops {navn} (accepted)`, `pl Drops {navn} (changed since accepted)`]
 }
@@ -75,6 +98,18 @@ test "an acceptance outlasts other messages and languages, and the example value
   more = ["nb b=Ny", `en a={n, plural, =31 {a month} one {# day} other {# days}}`, "en b=New"]
   expect lines_in(catalog_of(more[..] + lines + ["uk b=Новий"]), accepted)
     == ["uk Drops \{n} when n = {after} (accepted)"]
+}
+
+test "a program with older texts leaves alone what another has accepted for newer ones" {
+  (older, newer) = (days("dager", "some days"), days("dager", "a few days"))
+  var theirs = List<Acceptance>()
+  toggle(edit theirs, newer, `en Drops {n}`)
+
+  judge = Judge { catalog: older, compared: Audience(older).compare("a"), accepted: [] }
+  var saved = (judge.toggled(judge.findings()[1][0]) else panic("it's a drop")).applied_to(theirs)
+  expect lines_in(each(older, newer), saved) == [`en Drops {n} (accepted)`]
+  toggle(edit saved, older, `en Drops {n} (accepted)`)
+  expect saved == theirs
 }
 
 test "a loop, a missing message and a broken one can't be accepted" {
