@@ -1,6 +1,6 @@
 # What Each Language Shows
 
-Browses an application's translated messages as readers would get them. It follows fallbacks, includes and plural forms, to expose mixed languages and missing amounts. It only reads your files.
+Browses an application's translated messages as readers would get them. It follows fallbacks, includes and plural forms, to expose mixed languages and missing amounts. It never changes your message files, and only writes accepted.txt beside them.
 
     stet build
     tmp/main demo
@@ -10,11 +10,37 @@ The demo has mistakes on purpose. Press End, ↑ and Enter to open `utbetaling.n
 | Where | Keys |
 |-|-|
 | The list | ↑ ↓ move, and Enter opens. `s`, `/` and `p` narrow by screen, wording and problem. `l` picks the language whose words are listed and whose problems count. `c` clears all four. |
-| An open message | ↑ ↓ scroll to more samples and the list of problems. ← → show languages that don't fit. `n` and `p` go to the next and previous message, and Esc goes back. |
+| An open message | ↑ ↓ scroll to more samples and the list of problems. ← → show languages that don't fit. `n` and `p` go to the next and previous message, `a` accepts a problem, and Esc goes back. |
 | Both | `t` names the language of each borrowed phrase, for when color won't do. `?` explains the marks, and `q` quits. |
 
+## Accepting problems
+Some problems are harmless, such as an untranslated telephone number. In an open message, `a` opens a menu of each language's problems. Enter accepts one, or takes its acceptance back. Those marked L, X or B can't be accepted. An acceptance covers one problem, in one message, for one language, and doesn't spread through includes or fallbacks.
+
+An accepted problem has no mark, and doesn't count under its kind or Any problem. Every other problem is *open*. The open message still shows its line, ending in "(accepted)", and Accepted in the problem menu lists the messages that have one. If accepting takes a message off the list, it stays open, and `n` and `p` go to its former neighbors.
+
+**An acceptance holds only while the reader's version and the original are as they were:** each one's text as written, all that it includes, and the language that each of those comes from. Otherwise the problem is open, its line ends in "(changed since accepted)", and you can accept it anew. Other messages and languages, a file's layout and the line's example values make no difference.
+
+Each change is saved at once, in accepted.txt in the folder, which is meant for version control. It has a sorted line for each acceptance, with tabs between the key, the language, the problem and a digest of the texts.
+
+    felles.telefon	en	F	c70b9e4138f571622564bc7419f51eea
+
+Saving keeps every other acceptance that's in the file by then, even for messages that are gone. If it fails, the menu says why, and nothing changes. Just looking writes nothing. A line that can't be understood, such as a merge's `<<<<<<< HEAD`, stops the program as it starts, with exit code 1 and the line's number.
+
+## Reporting
+    tmp/main demo --report
+    tmp/main demo --report --language pl
+
+This prints the open problems and exits, and needs no terminal. Each problem in each language is a line of six fields, with tabs between them: the key, the language, the mark, the problem's line, the original as written, and the text that the reader gets, as written. A missing text is an empty field, and a tab or line break in a field becomes a space. The lines are in the list's order of keys and then languages, and then in the help's order of marks.
+
+| Exit code | Meaning |
+|-|-|
+| 0 | Nothing worse than M, P or F was printed. |
+| 1 | A file can't be loaded, or the report can't be written. |
+| 2 | The language has no file, or the command line is wrong. |
+| 3 | A D, I, S, L, X or B was printed, so a build can stop on it. |
+
 ## Missing branches
-If a translator renames a select's branch or leaves one out, those readers get the text for `other`, which may say the opposite. So a version is marked S if it selects on a placeholder without one of the original's labels for it. Extra labels alone are fine. **A language that rightly needs fewer branches is flagged too.** To clear the mark, repeat the text under each of the original's labels.
+If a translator renames a select's branch or leaves one out, those readers get the text for `other`, which may say the opposite. So a version is marked S if it selects on a placeholder without one of the original's labels for it. Extra labels alone are fine. **A language that rightly needs fewer branches is flagged too.** To clear the mark, accept it, or repeat the text under each of the original's labels.
 
 ## Searching
 A search lists a message if the words that you type appear, in a row, in a text that some reader can get from it. That covers every combination of branches that can occur together, even if the open message has no row for it, and text that comes through includes and fallbacks.
@@ -50,10 +76,13 @@ The proofs start once the files are read and their texts parsed, and stop before
 - **Placeholders.** A name is flagged as dropped exactly when just the original has it, or the translation loses it for some combination of sample values, and a row then shows that loss. It's flagged as invented exactly when just the translation has it, or prints it for sample values where the original neither prints it nor picks a branch by it, and a row then shows that. A version that's missing, broken or too large is flagged as that instead. Three things that this rests on are only tested: which branch a value picks, which branches tell the count without printing it, and that the sample values go every way that real ones can. They don't in a language whose plural rules aren't known, and its plurals are flagged for that. The only fractions among them are halves, which reach every branch but not every combination of two languages' branches.
 - **Missing branches.** A label is flagged exactly when one of the original's selects has it, and the translation selects on that name but never with that label. That's for versions that aren't missing, broken or too large. The extra labels that its line names are only tested.
 - **Colors.** Each phrase in a row is credited to the language that wrote it, and is given that language's color unless it's the reader's own. The colors of filled-in values are only tested, and so is that languages differ in color: the first 10 on a terminal with 16 colors, 20 with 256, and 1,000 with full color.
-- **The list** holds, in order, exactly the messages that are on the chosen screen, have the chosen problem in the chosen language, and are found by the search. Which kind each problem counts as is only tested, and so are the menus.
+- **The list** holds, in order, exactly the messages that are on the chosen screen, have the chosen kind of open problem in the chosen language, or an accepted one if that's chosen, and are found by the search. That still holds after each acceptance. Which kind each problem counts as is only tested, and so are the menus.
+- **Acceptances.** A flagged problem is open unless an acceptance has its key, its language, its name in accepted.txt and the digest of its texts, and an L, X or B is always open. The list's marks have just the open problems, and so does the report's choice of what to print. Accepting or taking back only adds and removes that problem's acceptances, and keeps all others that were read from the file. These are only tested: that a reader's problems have different names, that the digest changes just when the texts do, reading and writing accepted.txt, and the report's fields, order and exit code.
 - **The search's fingerprints,** which let it skip most texts, never change its answer. The rest of the search is only tested: that it finds what readers can get, that it finds nothing else, and that it ends.
 
 ## What's only tested
 Everything else, including that every branch has a row. Rows, flags and searches are compared with a slow model on random catalogs in Bokmål, English, Polish and Ukrainian. Those have branching fallbacks, loops, missing and broken messages, two counts, offsets, ordinals, formatted numbers and dates, and tags. The search is also compared with every text of messages whose choices depend heavily on each other.
+
+Acceptances are compared with that model too, as texts and fallbacks change. Saving is tested with several programs at once, a failing disk and power cuts. Only this program's saves wait for each other, so an editor's or git's write in the instant before one can be lost. The limits in package.stet keep it from writing any other file.
 
 The model never has a select and a plural on the same name, which just has example tests. Every known language's plural rules, for amounts and positions, are tested against CLDR's conditions as ICU 72 has them, on the whole and half numbers up to 1,124 and some in the millions. The separators in numbers are tested against a table of ICU's.
