@@ -258,6 +258,9 @@ test "any keys at any size leave a listed message selected" (
 ) {
   set_time_limit(120s)
   var app = small_app(), session = ui.Session.new((1 + width % 100, 1 + height % 30))
+
+  // Random keys seldom get as far as accepting a problem that the list is narrowed by.
+  session.send_keys(each("", "p{down}\r\ra"))
   _ = render(edit session, edit app)
   for pick in picks.first_items(60) {
     events = session.active_events()
