@@ -2,9 +2,10 @@
 
 ## Open questions
 These were decided without the owner.
-- **Should the menu of problems stay open after Enter?** It closes, as the other menus do, unless it has to say why nothing changed.
-- **Does accepting anew keep the old acceptance?** No, it replaces it, so changing the texts back opens the problem again.
-- **Are `<BR>` and `</br>` spaces too?** No, only the three spellings that the owner named are. Those two are left out like any other tag.
+- **What if a plural or a select looks at a placeholder that the team gave a value?** The value picks its branch, in the list and in the open message's first rows. Rule 5 still needs rows for the other branches, so those keep the program's own values, and so does a row that a problem's line names.
+- **Which branch of a plural does a text pick?** Plain digits, such as `"21"`, pick that number's, and a `#` takes any offset off them, since rule 9 forbids a sentence that no reader gets. Any other text picks `other`. If no number takes two languages there together, as with a Polish original and Lithuanian, rule 3 can then add a mark.
+- **Is a team's number a share of one, where it's printed as a percentage?** Yes, as a count is, so 60 reads "6 000 %". The text `"60 %"` gives the other reading.
+- **Does a bad value stop the program even if no message uses its name?** Yes.
 
 ## Rules that must always hold
 1. A reader gets a fallback only when their language lacks the message, and then from the nearest language that has it.
@@ -20,6 +21,8 @@ These were decided without the owner.
 11. An acceptance hides only the very problem that was accepted, and only while the texts that it was judged on are unchanged.
 12. The marks, the narrowing and the report always agree on which problems are open.
 13. Saving never loses another acceptance, and never changes a message file.
+14. Opening a message shows what its readers get with the values that the team gave.
+15. The team's values make no difference to a message that has none of their placeholders, or to a folder that gives none.
 
 ## Other rules
 - Unless languages.json names the source, it's nb, no or en, in that order, or else the first file.
@@ -42,14 +45,16 @@ These were decided without the owner.
 - A language whose plural rules aren't known always gets `other`, unless a branch names the number. Its remaining branches have no rows, and aren't searched or checked for placeholders. This is an exception to rules 3, 5 and 8.
 - Each include that's part of a circle is reported with the shortest full loop through it, and isn't followed.
 - Includes stop being followed after about 100,000 bytes or 1,000 levels, and choices nest at most 100 deep. Past those, the message is marked as broken.
-- A sample value is guessed from a placeholder's format or name, and is otherwise a first name.
+- Unless the team gives it, a sample value is guessed from a placeholder's format or name, and is otherwise a first name. A select's `other` keeps its guess if the team's value is one of the message's labels.
+- A team's number may be written in any way that JSON has, such as `18200.0` or `1e3`. A tag in a team's text is plain text, which a search doesn't leave out.
 - Dates, times, currencies and percentages are laid out the same way in every language, and a style such as `integer` or `long` is ignored. Numbers have Western digits in groups of three, with their language's separators, or Norwegian's if it isn't known. Only pt-PT has its own region's.
 - A value that only selects look at is printed as it's written, even if it's all digits, unless it's given a number's format.
 - A search also finds keys and `{placeholder}` names, and ignores case, accents and the kind and number of spaces.
 - A search finds the words that mark a gap, such as `‹missing klage.rett›`, which is how to find what includes a missing key.
-- A tag is `<name>` or `</name>`, where the name is an ASCII letter and then any ASCII letters or digits. It's written whole, with no placeholder, include or branch's edge inside it, and needs no partner. `<br/>` and `<br />` are tags too, and any other `<` is plain text. Tags are shown as they're written, and an apostrophe before `<` doesn't begin a quotation.
+- A tag is `<name>` or `</name>`, where the name is an ASCII letter and then any ASCII letters or digits. It's written whole, with no placeholder, include or branch's edge inside it, and needs no partner. `<br/>` and `<br />` are tags too, and any other `<` is plain text. `<BR>` and `</br>` leave no space. Tags are shown as they're written, and an apostrophe before `<` doesn't begin a quotation.
 - For a search, a placeholder's sample values are those above the open message's rows, and the stand-ins that are printed in them. Any other value can still pick branches, but a match can't touch the place where it's printed.
-- The menu of problems lists them in the report's order, including those that can't be accepted. An accepted line has no mark before it, there or in the open message.
+- The menu of problems lists them in the report's order, including those that can't be accepted. An accepted line has no mark before it, there or in the open message. The menu closes after Enter, unless it has to say why nothing changed.
+- Accepting anew replaces the old acceptance, so changing the texts back opens the problem again.
 - What a version includes is all that its includes lead to for that reader, in any branch, even around a loop. Adding a message that was missing there is a change.
 - An acceptance whose problem is gone stays in accepted.txt, and isn't shown or counted.
 - Saving also brings in what others have accepted or taken back since the program started. It only replaces an outdated acceptance that the program had already read, and taking one back leaves any for other texts.
