@@ -1,5 +1,5 @@
 // Every language's messages, and which of them a reader gets.
-import ./choices { Fork }
+import ./choices { Fork, Value }
 import ./fallbacks
 import ./plurals { Rules }
 import ./syntax { Choice, Message }
@@ -21,13 +21,19 @@ pub data Language {
   fallbacks: List<LanguageId>,  // All that are tried after this one, nearest first.
 }
 
-pub type Catalog { pub readonly languages: List<Language> }
+pub type Catalog {
+  pub readonly languages: List<Language>,
+  pub readonly team_values: Map<Text, Value>,  // The team's own sample values, by placeholder.
+}
 
 // A message, and the language that it was found in.
 pub data Found { language: LanguageId, message: Message }
 
 // The first translation is the source language's.
-pub fn Catalog.new(translations: [Translation]) -> Catalog {
+pub fn Catalog.new(
+  translations: [Translation],
+  take team_values: Map<Text, Value> = Map(),
+) -> Catalog {
   require translations.all(it => it.fallbacks.all(id => id < translations.size))
 
   // Each language has just the messages that it was given, whatever is in them.
@@ -60,7 +66,7 @@ pub fn Catalog.new(translations: [Translation]) -> Catalog {
     })
   }
 
-  Catalog { languages }
+  Catalog { languages, team_values }
 }
 
 pub fn Catalog.tag(self, id: LanguageId) -> Str { @languages[id].tag }

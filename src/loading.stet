@@ -3,6 +3,7 @@ import io
 import json { Json }
 import scan
 import ./catalog { Catalog, LanguageId, Translation }
+import ./choices { Value }
 import ./plurals
 
 const setup_file = "languages.json"
@@ -10,7 +11,13 @@ const setup_file = "languages.json"
 // Unless languages.json names the source, it's the first of these that has a file.
 const usual_sources: List<Text> = ["nb", "no", "en"]
 
-data Setup is Json { source: Text? = none, fallbacks: Map<Text, List<Text>> = Map() }
+const max_team_number = 999_999_999
+
+data Setup is Json {
+  source: Text? = none,
+  fallbacks: Map<Text, List<Text>> = Map(),
+  samples: Map<Text, json.Tree> = Map(),
+}
 
 pub data LoadError { message: Text }
 
@@ -53,11 +60,25 @@ fn catalog_from(files: Map<Text, Text>) -> Catalog {
 
   tags = source_first(texts.keys(), setup)
   for tag, _ in setup.fallbacks { _ = id_of(tags, tag) }
-  Catalog(tags.map(tag => Translation {
+  translations = tags.map(tag => Translation {
     tag,
     texts: texts.get(tag) else panic("the tags are its keys"),
     fallbacks: fallbacks_of(tags, tag, setup),
-  }))
+  })
+
+  team_values = setup.samples.map((name, value) => (copy name, team_value(name, value.root())))
+  Catalog(translations, Map.of_pairs(team_values))
+}
+
+fn team_value(name: Str, value: json.Node) -> Value {
+  if value.as_text() is some(text) and not text.is_empty() { return :word(text) }
+
+  number = value.decimal(0, max_team_number, places: 0) catch _ {
+    wanted = "a text that isn't empty, or a whole number from 0 to {max_team_number.with_commas()}"
+    fail LoadError { message: "{setup_file}: the sample for {name} must be {wanted}" }
+  }
+
+  :number(number)
 }
 
 // The error's own text is meant for logs, and hides the key.

@@ -106,3 +106,22 @@ test "a report leaves out what's accepted, until its text changes but not its fi
   expect run_with("--report")
     == (3, "a\ten\tD\tDrops \{navn} (changed since accepted)\tHei, \{navn}!\tHi!\n")
 }
+
+test "any other sample value stops the program, with the placeholder's name" {
+  name = each("ytelse", "beløp")
+  value = each(`""`, "-1", "2.5", "1000000000", "true", "null", `["a"]`, `{}`, "1e999", "1e-999")
+  write_files([
+    ("nb.json", `{"a": "Du får {ytelse}."}`),
+    ("languages.json", "\{\"samples\": \{\"{name}\": {value}}}"),
+  ])
+  expect run_with(each("", "--report")) == (1, "")
+  expect Log.lines == [
+    "shows: languages.json: the sample for {name} must be a text that isn't empty, "
+      + "or a whole number from 0 to 999,999,999",
+  ]
+}
+
+test "the smallest and the largest sample numbers are fine" {
+  write_files([("languages.json", `{"samples": {"navn": ` + each("0", "999999999") + "}}")])
+  expect run_with("--report") == (0, "")
+}
