@@ -60,7 +60,7 @@ fn fill_pieces(catalog: Catalog, pieces: [Piece], sample: Sample, names: [Text])
       :text(text) => spans.push(Span { text, language, kind: :words })
       :gap(gap) => spans.push(Span { text: gap_text(gap), language, kind: :gap })
       :placeholder(placeholder) => {
-        text = printed(placeholder, sample.get(placeholder.name), names, catalog.tag(language))
+        text = printed(catalog, language, placeholder, sample.get(placeholder.name), names)
         spans.push(Span { text, language, kind: :value })
       }
       :choice(choice, branches) => {
@@ -75,7 +75,18 @@ fn fill_pieces(catalog: Catalog, pieces: [Piece], sample: Sample, names: [Text])
 }
 
 // `sampled` is the sample's value for the placeholder, if a choice looks at it.
-pub fn printed(placeholder: Placeholder, sampled: Value?, names: [Text], tag: Str) -> Text {
+pub fn printed(
+  catalog: Catalog,
+  language: LanguageId,
+  placeholder: Placeholder,
+  sampled: Value?,
+  names: [Text],
+) -> Text {
+  tag = catalog.tag(language)
+  if catalog.team_values.get(placeholder.name) is some(given) and sampled is none {
+    return written(given, placeholder, tag)
+  }
+
   written(value_of(placeholder, sampled, names), placeholder, tag)
 }
 

@@ -102,6 +102,9 @@ test "a report leaves out what's accepted, until its text changes but not its fi
   ])
   expect run_with("--report") == (0, "")
 
+  write_files([("languages.json", `{"samples": {"navn": "Åse"}}`)])
+  expect run_with("--report") == (0, "")
+
   write_files([("en.json", `{"a": "Hi!"}`)])
   expect run_with("--report")
     == (3, "a\ten\tD\tDrops \{navn} (changed since accepted)\tHei, \{navn}!\tHi!\n")

@@ -401,3 +401,78 @@ test "a message with no problems has an empty menu, and the help has the key" {
   expect frame_after(["\r", "a\r"], app).text() == frame_after(["\r"], app).text()
   expect has_text(frame_after(["?"], app), "a accept a problem")
 }
+
+// Starts on a folder with these two files' contents, and these samples in its languages.json.
+fn team_app(nb: Str, en: Str, samples: Str) -> App {
+  Fs.files.retain((path, _) => not path.ends_with(".json"))
+  io.make_folders("demo")
+  io.save("demo/nb.json", nb)
+  io.save("demo/en.json", en)
+  io.save("demo/languages.json", `{"samples": ` + samples + "}")
+  demo_app()
+}
+
+fn benefit_app(samples: Str) -> App {
+  (nb, en) = (`{"a": "Du får {ytelse} fra {kontor}."}`, `{"a": "You get {ytelse} from {kontor}."}`)
+  team_app(nb, en, samples)
+}
+
+// The lines of a screen that's too large to wrap or scroll, with _ for a no-break space.
+fn wide_lines(groups: [Str], app: App) -> List<Text> {
+  lines_of(frame_after(groups, app, (140, 50))).map(line => line.replace("\u{a0}", "_"))
+}
+
+fn finds(app: App, typed: Str) -> Bool {
+  not wide_lines(["/{typed}\r"], app).has("No messages match.")
+}
+
+test "the team's values replace the guesses in the list, the open message and the search" {
+  app = benefit_app(`{"ytelse": "dagpenger", "kontor": "Nav Grünerløkka", "beløp": 18200}`)
+  expect wide_lines([], app).has("a · · Du får dagpenger fra Nav Grünerløkka.")
+  expect wide_lines(["\r"], app)
+    .has("Du får dagpenger fra Nav Grünerløkka. You get dagpenger from Nav Grünerløkka.")
+  expect finds(app, "får dagpenger fra nav") and finds(app, `{ytelse}`)
+  expect not finds(app, "får kari")
+}
+
+test "a placeholder keeps its guess unless the team gives its exact name" {
+  (samples, wording) = each(
+    (`{"ytelse": "dagpenger"}`, "Du får dagpenger fra Ola."),
+    (`{"Ytelse": "dagpenger"}`, "Du får Kari fra Ola."),
+    (`{}`, "Du får Kari fra Ola."),
+  )
+  expect wide_lines([], benefit_app(samples)).has("a · · {wording}")
+}
+
+test "a team's number has separators and a currency, and its text has neither" {
+  nb = `{"a": "Du får {beløp, number, currency}."}`
+  en = `{"a": "You get {beløp, number, currency}."}`
+  app = team_app(nb, en, `{"beløp": 1234567}`)
+  expect wide_lines(["\r"], app).has("Du får 1_234_567_kr. You get 1,234,567_kr.")
+  expect finds(app, "get 1,234,567 kr")
+  expect wide_lines(["\r"], team_app(nb, en, `{"beløp": "1234567"}`))
+    .has("Du får 1234567. You get 1234567.")
+}
+
+test "the team's values come through includes and fallbacks, and their braces mean nothing" {
+  benefit = each("dagpenger", `{@a} #`)
+  app = team_app(
+    `{"a": "Om {@b}", "b": "{ytelse} fra {dato, date}"}`,
+    `{"a": "About {@b}"}`,
+    `{"dato": "1. mai", "ytelse": "` + benefit + `"}`,
+  )
+  expect wide_lines([], app).has("a · M Om {benefit} fra 1. mai")
+  expect wide_lines(["\r"], app).has("Om {benefit} fra 1. mai About {benefit} fra 1. mai")
+}
+
+test "a tag in a team's text is plain text" {
+  app = benefit_app(`{"ytelse": "<b>AAP</b>"}`)
+  expect finds(app, "får <b>aap</b> fra") and not finds(app, "får aap fra")
+}
+
+test "an acceptance still holds once the team gives a value" {
+  (nb, en) = (`{"a": "Hei, {navn}!"}`, `{"a": "Hello!"}`)
+  _ = frame_after(["\r", "a\r"], team_app(nb, en, `{}`))
+  opened = wide_lines(["\r"], team_app(nb, en, `{"navn": "Åse"}`))
+  expect opened.has("Hei, Åse! Hello!") and opened.has(`en Drops {navn} (accepted)`)
+}

@@ -1,5 +1,6 @@
 // All that a search can find a message by: its key, its placeholders, and what its readers can get.
 import ./catalog { Catalog, LanguageId }
+import ./choices { Value }
 import ./comparison { Comparison }
 import ./filling
 import ./fingerprints { Fingerprint }
@@ -91,18 +92,22 @@ fn Outliner.add_placeholder(
   placeholder: Placeholder,
   language: LanguageId,
 ) {
-  (name, tag) = (placeholder.name[..], @catalog.tag(language))
-  values = @compared.values.get(name)
-    else return outline.add_words(filling.printed(placeholder, none, @compared.names, tag))
+  name = placeholder.name
+  values =
+    @compared.values.get(name) else return outline.add_words(@printed(placeholder, language, none))
 
   outline.add_choice(
     @id_of(name),
     List.filled_by(values.size, at => Size(at)),
     (edit inner, at) => {
       if not @compared.shows(name, values[at]) { return inner.add_unknown() }
-      inner.add_words(filling.printed(placeholder, values[at], @compared.names, tag))
+      inner.add_words(@printed(placeholder, language, values[at]))
     },
   )
+}
+
+fn Outliner.printed(self, placeholder: Placeholder, language: LanguageId, sampled: Value?) -> Text {
+  filling.printed(@catalog, language, placeholder, sampled, @compared.names)
 }
 
 fn Outliner.id_of(self, name: Str) -> Size {
