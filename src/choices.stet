@@ -166,6 +166,13 @@ pub fn distinct_values(forks: [Fork]) -> List<Value> {
     .map(value => if value is :number(n) and not is_count { Value.word("{n}") } else { copy value })
 }
 
+// Returns what stands for this beside a name's distinct values: the one that's spelled the same,
+// or the one for any word that no select names, or else a new count.
+pub fn Value.beside(self, distinct: [Value]) -> Value {
+  if distinct.first_where(value => value.text() == @text()) is some(same) { return same }
+  if distinct.has(:unlisted) { :unlisted } else { @as_number() }
+}
+
 // Says of each branch whether it tells the reader the value without printing it. "One day" does in
 // English, but not in Ukrainian, where the same branch is used for 21.
 pub fn Fork.telling_branches(self) -> List<Bool> {

@@ -5,7 +5,7 @@ import unicode
 import ./catalog { Catalog, LanguageId }
 import ./choices { Fork, Value }
 import ./clues { Clue, is_added, is_lost }
-import ./filling { Span }
+import ./filling { Span, StandIns }
 import ./plurals { Form }
 import ./problems { Problem }
 import ./reading { Gap, Reader, Reading, each_piece, has_label, has_name, is_listed, is_loop }
@@ -17,7 +17,9 @@ pub data Comparison {
   versions: List<Version>,  // One for each language.
   original: LanguageId?,    // The version whose placeholders the others should have.
   samples: List<Sample>,
+  typical: Sample,                 // The one for the list's wording.
   values: Map<Text, List<Value>>,  // Enough to reach every combination of branches.
+  team_sample: Sample,             // Those that stand for the team's own values.
   names: List<Text>,               // The placeholders of all the versions.
 }
 
@@ -121,12 +123,19 @@ pub fn Audience.compare(self, key: Str) -> Comparison {
     versions[id].problems = found + own_problems(@catalog, space, versions[id].reading)
   }
 
+  conditions = worth_showing(versions)
+  covering = space.cover(conditions)
+
+  // The first samples tend to be special cases, such as none or one.
+  typical = space.with_team_values(covering[covering.size / 2])
   spec used = space
   compared = Comparison {
     key,
     original,
-    samples: space.cover(worth_showing(versions)),
+    samples: space.rows_from(covering, conditions),
+    typical,
     values: space.values,
+    team_sample: space.team_sample,
     names: Set.of(versions.flat_map(version => version.names)).keys(),
     versions,
   }
@@ -209,12 +218,17 @@ spec fn is_unreadable(reading: Reading, key: Str) -> Bool {
 }
 
 pub fn Comparison.fill(self, catalog: Catalog, reader: LanguageId, sample: Sample) -> List<Span> {
-  filling.fill(catalog, @versions[reader].reading, sample, @names)
+  filling.fill(catalog, @versions[reader].reading, sample, @stand_ins())
+}
+
+pub fn Comparison.stand_ins(self) -> StandIns {
+  StandIns { names: @names, team_sample: @team_sample }
 }
 
 // Whether some row shows this value for a name. A word that no select names has a stand-in, which
-// is only shown where it's printed.
+// is only shown where it's printed, unless it's the team's.
 pub fn Comparison.shows(self, name: Str, value: Value) -> Bool {
+  if @team_sample.get(name) == value { return true }
   @samples.any(sample => {
     sample.get(name) == value
       and (value is not :unlisted or @versions.any(version => version.prints(name, sample)))

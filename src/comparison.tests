@@ -2,8 +2,8 @@ import random { Rng }
 import ./fixtures { catalog_of, kinds_for }
 
 // Returns what's wrong with message "a" in the last language.
-fn problems_of(lines: [Str]) -> List<Text> {
-  audience = Audience(catalog_of(lines))
+fn problems_of(lines: [Str], team_values: [(Str, Value)] = []) -> List<Text> {
+  audience = Audience(catalog_of(lines, team_values))
   last = audience.catalog.languages.size - 1
   audience.compare("a").versions[last].problems.map(problem => problem.describe(audience.catalog))
 }
@@ -17,8 +17,8 @@ fn marks_of(lines: [Str]) -> List<Text> {
 }
 
 // Returns the rows of message "a" in the last language, each after its values.
-fn rows_of(lines: [Str]) -> List<Text> {
-  audience = Audience(catalog_of(lines))
+fn rows_of(lines: [Str], team_values: [(Str, Value)] = []) -> List<Text> {
+  audience = Audience(catalog_of(lines, team_values))
   (compared, last) = (audience.compare("a"), audience.catalog.languages.size - 1)
   compared.samples.map(sample => {
     text = filling.plain_text(compared.fill(audience.catalog, last, sample))
@@ -285,4 +285,55 @@ test "and so is one that comes back to its paragraphs in the opposite order" {
   ending = "\{s, select, x \{{either}} other \{{either}}}"
   found = problems_of([`nb a={navn}`, "nn a={paragraphs.join("")}{ending}"])
   expect found.all(problem => problem.starts_with("Invents"))
+}
+
+test "the team's count comes first, and the other branches keep their rows" {
+  lines = [`nb a={n, plural, one {én dag} other {# dager}}`]
+  expect rows_of(lines, [("n", :number(14))]) == ["n = 14: 14 dager", "n = 1: én dag"]
+  expect rows_of(lines, [("n", :number(1))]) == ["n = 1: én dag", "n = 2: 2 dager"]
+  expect rows_of(lines, [("n", :word("1"))]) == ["n = 1: én dag", "n = 2: 2 dager"]
+  expect rows_of(lines, [("n", :word("1400"))]) == ["n = 1400: 1400 dager", "n = 1: én dag"]
+  expect rows_of(lines, [("n", :word("noen"))]) == ["n = noen: noen dager", "n = 1: én dag"]
+}
+
+test "an offset is taken off the team's count, even if that's given as a text" {
+  lines = [`nb a={n, plural, offset:1 one {du og # annen av {n}} other {du og # andre}}`]
+  given = each(Value.number(2), Value.word("2"))
+  expect rows_of(lines, [("n", given)]) == ["n = 2: du og 1 annen av 2", "n = 3: du og 2 andre"]
+}
+
+test "a select's other prints the team's value, unless that has its own branch" {
+  lines = [`nb a={s, select, aap {AAP} 2027 {år {s}} other {{s}}}`]
+  expect rows_of(lines, [("s", :word("dagpenger"))])
+    == ["s = other: dagpenger", "s = aap: AAP", "s = 2027: år 2027"]
+  expect rows_of(lines, [("s", :word("aap"))]) == rows_of(lines)
+  expect rows_of(lines, [("s", :number(2027))])
+    == ["s = 2027: år 2\u{a0}027", "s = aap: AAP", "s = other: Kari"]
+}
+
+test "the team's values are shown together, and in each branch that their readers can get" {
+  lines = [
+    `nb a={s, select, mor {{n, plural, one {ett} other {#}} {t, select, x {X} other {Y}}} other {-}}`,
+  ]
+  expect rows_of(lines, [("s", :word("mor")), ("n", :number(4))])[..2]
+    == ["s = mor, n = 4, t = x: 4 X", "s = mor, n = 4, t = other: 4 Y"]
+  expect rows_of(lines, [("s", :word("far")), ("n", :number(4))])
+    .has("s = mor, n = 4, t = other: 4 Y")
+}
+
+test "a problem keeps its example, and that keeps its row, beside the team's" {
+  lines = [`nb a={sum} {n, plural, one {} other {}}`, `en a={n, plural, one {{sum}} other {#}}`]
+  team_values = [("n", Value.number(14)), ("sum", Value.number(5))]
+  expect problems_of(lines, team_values) == [`Drops {sum} when n = 2`]
+  expect rows_of(lines, team_values) == ["n = 14: 14", "n = 1: 5", "n = 2: 2"]
+}
+
+// Only fractions get `other` in Polish, and only whole numbers do in Lithuanian.
+test "a placeholder is flagged if the team's text loses it, though no number does" {
+  lines = [
+    `pl a={n, plural, one {} few {} many {} other {{sum}}}`,
+    `lt a={n, plural, one {} few {} many {{sum}} other {}}`,
+  ]
+  expect problems_of(lines, [("n", :number(10))]).is_empty()
+  expect problems_of(lines, [("n", :word("kilka"))]) == [`Drops {sum} when n = kilka`]
 }

@@ -11,16 +11,24 @@ import ./syntax { Placeholder }
 pub data Span { text: Text, language: LanguageId, kind: SpanKind }
 pub type SpanKind = words | value | gap
 
-// `names` are the message's placeholders in all languages. A stand-in depends on a placeholder's
-// position there, so that two that were swapped look different.
-pub fn fill(catalog: Catalog, reading: Reading, sample: Sample, names: [Text]) -> List<Span> {
+// What decides the values that a message prints, besides the sample.
+pub data StandIns {
+  // The placeholders in all languages. A guess depends on a placeholder's position here, so that
+  // two that were swapped look different.
+  names: [Text],
+
+  // A name that choices look at prints the team's value only when it has its value here.
+  team_sample: read Sample,
+}
+
+pub fn fill(catalog: Catalog, reading: Reading, sample: Sample, stand_ins: StandIns) -> List<Span> {
   // The words are just those of the branches that the sample picks, each with its language.
   claim every language: LanguageId, text: Text {
     result.has(Span { text, language, kind: :words })
       == has_words(catalog, reading.pieces, sample, language, text)
   }
 
-  fill_pieces(catalog, reading.pieces, sample, names)
+  fill_pieces(catalog, reading.pieces, sample, stand_ins)
 }
 
 spec fn has_words(
@@ -42,7 +50,12 @@ spec fn has_words(
   }
 }
 
-fn fill_pieces(catalog: Catalog, pieces: [Piece], sample: Sample, names: [Text]) -> List<Span> {
+fn fill_pieces(
+  catalog: Catalog,
+  pieces: [Piece],
+  sample: Sample,
+  stand_ins: StandIns,
+) -> List<Span> {
   claim every language: LanguageId, text: Text {
     result.has(Span { text, language, kind: :words })
       == has_words(catalog, pieces, sample, language, text)
@@ -60,13 +73,13 @@ fn fill_pieces(catalog: Catalog, pieces: [Piece], sample: Sample, names: [Text])
       :text(text) => spans.push(Span { text, language, kind: :words })
       :gap(gap) => spans.push(Span { text: gap_text(gap), language, kind: :gap })
       :placeholder(placeholder) => {
-        text = printed(catalog, language, placeholder, sample.get(placeholder.name), names)
+        text = printed(catalog, language, placeholder, sample.get(placeholder.name), stand_ins)
         spans.push(Span { text, language, kind: :value })
       }
       :choice(choice, branches) => {
         value = sample.get(choice.name) else panic("a sample has a value for every choice")
         branch = branches[catalog.fork(language, choice).pick(value)]
-        spans.append(fill_pieces(catalog, branch, sample, names))
+        spans.append(fill_pieces(catalog, branch, sample, stand_ins))
       }
     }
   }
@@ -80,14 +93,15 @@ pub fn printed(
   language: LanguageId,
   placeholder: Placeholder,
   sampled: Value?,
-  names: [Text],
+  stand_ins: StandIns,
 ) -> Text {
-  tag = catalog.tag(language)
-  if catalog.team_values.get(placeholder.name) is some(given) and sampled is none {
-    return written(given, placeholder, tag)
+  (name, tag) = (placeholder.name[..], catalog.tag(language))
+  if catalog.team_values.get(name) is some(given) and sampled == stand_ins.team_sample.get(name) {
+    // Digits in a text have picked a plural's branch as a count, and its # has to agree.
+    return written(if placeholder.offset > 0 { given.as_number() } else { given }, placeholder, tag)
   }
 
-  written(value_of(placeholder, sampled, names), placeholder, tag)
+  written(value_of(placeholder, sampled, stand_ins.names), placeholder, tag)
 }
 
 pub fn plain_text(spans: [Span]) -> Text { spans.map(span => span.text[..]).join("") }

@@ -5,7 +5,8 @@ import ./reading { Reader }
 fn spans_of(lines: [Str], n: Value = :unlisted) -> List<Span> {
   catalog = catalog_of(lines)
   reading = Reader(catalog, catalog.languages.size - 1).read(catalog, "a")
-  fill(catalog, reading, Map.of_pairs([("n", n)]), reading.names())
+  (names, team_sample) = (reading.names(), Sample())
+  fill(catalog, reading, Map.of_pairs([("n", n)]), StandIns { names, team_sample })
 }
 
 fn shown(lines: [Str], n: Value = :unlisted) -> Text {

@@ -1,11 +1,12 @@
 import ./catalog { Catalog, Translation }
+import ./choices { Value }
 import ./comparison { Audience }
 import ./findings { Judge }
 import ./problems { Kind }
 
 // Builds a catalog from lines such as "nb greeting=Hei". The first line is in the source language,
 // and every other language falls back to that.
-pub fn catalog_of(lines: [Str]) -> Catalog {
+pub fn catalog_of(lines: [Str], team_values: [(Str, Value)] = []) -> Catalog {
   var translations = Map<Text, Translation>()
   for line in lines {
     (tag, entry) = line.cut(' ')
@@ -13,7 +14,7 @@ pub fn catalog_of(lines: [Str]) -> Catalog {
     if entry?.cut('=') is some((key, some(text))) { translation.texts[key] = text }
   }
 
-  Catalog(translations.values())
+  Catalog(translations.values(), Map.of(team_values, ((name, value)) => (copy name, copy value)))
 }
 
 // Returns the kinds that a reader is marked with, while nothing is accepted.

@@ -3,10 +3,9 @@ import extra/term_ui as ui
 import extra/tui { Run }
 import ./accept_view
 import ./app { AcceptMenu, App, Opened }
-import ./catalog { LanguageId }
+import ./catalog { Catalog, LanguageId }
 import ./comparison { Comparison }
 import ./findings
-import ./problems
 import ./samples { Sample }
 import ./styles
 
@@ -87,9 +86,21 @@ fn heading(app: App, opened: Opened, language: LanguageId) {
   ui.label(notes.join(", "), style: styles.muted)
 }
 
+fn row_title(catalog: Catalog, message: Comparison, sample: Sample) -> Text {
+  parts = sample.map((name, value) => {
+    hides_team_value = value is :unlisted and message.team_sample.get(name) == value
+    match catalog.team_values.get(name) {
+      some(given) if hides_team_value => "{name} = {given} ({value})"
+      else => "{name} = {value}"
+    }
+  })
+
+  parts.join(", ")
+}
+
 fn sample_row(app: App, message: Comparison, sample: Sample, columns: Columns) {
   if not sample.is_empty() {
-    ui.text(problems.describe_sample(sample), style: styles.strong)
+    ui.text(row_title(app.catalog(), message, sample), style: styles.strong)
   }
 
   columns.row(language => {

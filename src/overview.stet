@@ -110,9 +110,6 @@ fn entry_of(catalog: Catalog, compared: Comparison, accepted: [Acceptance]) -> E
 
   judge = Judge { catalog, compared, accepted }
   found = judge.findings()
-
-  // The first samples tend to be special cases, such as none or one.
-  typical = compared.samples[compared.samples.size / 2]
   kinds = found.map(own => findings.open_kinds(own))
   has_accepted = found.map(own => findings.has_accepted(own))
   prove every id, own in found { judge.are_marks(id, kinds[id], has_accepted[id]) } by {
@@ -126,7 +123,7 @@ fn entry_of(catalog: Catalog, compared: Comparison, accepted: [Acceptance]) -> E
     kinds,
     has_accepted,
     previews: Frozen.of(
-      List.filled_by(compared.versions.size, id => compared.fill(catalog, id, typical))
+      List.filled_by(compared.versions.size, id => compared.fill(catalog, id, compared.typical))
     ),
   }
 }

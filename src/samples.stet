@@ -46,6 +46,11 @@ pub fn Condition.holds_for(self, sample: Sample) -> Bool {
   @allowed.all((name, values) => sample.get(name) is some(value) and values.has(value))
 }
 
+fn Condition.allows(self, name: Str, value: Value) -> Bool {
+  values = @allowed.get(name) else return true
+  values.has(value)
+}
+
 fn Condition.example(self) -> Sample {
   claim @admits(result)
   claim every name: Text { result.get(name) == @allowed.get(name)?.first() }
@@ -121,6 +126,7 @@ pub fn Route.uses(self, name: Str) -> Bool { @printed.has(name) or @deciding.has
 // The values that are worth trying for one message.
 pub type Space {
   pub readonly values: Map<Text, List<Value>>,  // Enough to reach every combination of branches.
+  pub readonly team_sample: Sample,             // Those that stand for the team's own values.
   telling_branches: Map<Fork, List<Bool>>,      // Slow to work out, and includes may repeat a fork.
 }
   claim every fork, kept in @telling_branches {
@@ -134,12 +140,20 @@ pub spec fn is_among(sample: Sample, values: Map<Text, List<Value>>) -> Bool {
 
 pub fn Space.new(catalog: Catalog, readings: [Reading]) -> Space {
   forks = Set.of(readings.flat_map(reading => forks_of(catalog, reading))).keys()
-  var values = Map<Text, List<Value>>()
+  var values = Map<Text, List<Value>>(), team_sample = Sample()
   for name, group in forks.group_by(fork => copy fork.choice.name) {
-    values[name] = choices.distinct_values(group)
+    var own = choices.distinct_values(group)
+    if catalog.team_values.get(name) is some(given) {
+      value = given.beside(own)
+      _ = own.push_unique(value)  // It goes last, so that problems keep their example values.
+      team_sample[name] = value
+    }
+
+    values[name] = own
   }
 
-  Space { values, telling_branches: Map.of(forks, fork => (fork, fork.telling_branches())) }
+  telling_branches = Map.of(forks, fork => (fork, fork.telling_branches()))
+  Space { values, team_sample, telling_branches }
 }
 
 // Returns the sample value that goes the same way as one of a fork's own probes, at every choice.
@@ -324,6 +338,31 @@ fn Space.sample_for(self, condition: Condition) -> Sample {
 
 fn Space.rank(self, name: Str, value: Value) -> Size {
   @values_of(name).find(value) else panic("samples only have the space's values")
+}
+
+// Returns each sample with all of the team's values, and then each with as many of them as its
+// conditions allow, without repeats.
+pub fn Space.rows_from(self, samples: [Sample], conditions: [Condition]) -> List<Sample> {
+  if @team_sample.is_empty() { return samples }
+
+  var rows = List<Sample>()
+  for sample in samples { _ = rows.push_unique(@with_team_values(sample)) }
+  for sample in samples {
+    met = conditions.filter(condition => condition.holds_for(sample))
+    _ = rows.push_unique(@with_team_values(sample, keeping: met))
+  }
+
+  rows
+}
+
+// Puts in each of the team's values that none of these conditions rules out.
+pub fn Space.with_team_values(self, sample: Sample, keeping: [Condition] = []) -> Sample {
+  var changed = copy sample
+  for name, value in @team_sample {
+    if keeping.all(condition => condition.allows(name, value)) { changed[name] = value }
+  }
+
+  changed
 }
 
 // Returns values for which `wanted` holds and none of `avoided` does, if there are any.

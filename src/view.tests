@@ -476,3 +476,23 @@ test "an acceptance still holds once the team gives a value" {
   opened = wide_lines(["\r"], team_app(nb, en, `{"navn": "Åse"}`))
   expect opened.has("Hei, Åse! Hello!") and opened.has(`en Drops {navn} (accepted)`)
 }
+
+test "the team's count picks its branch in the list, and a search finds just the counts shown" {
+  app = team_app(
+    `{"a": "{rolle, select, mor {Mor} other {Far}} til {n, plural, =0 {ingen} one {ett} other {#}} barn"}`,
+    `{}`,
+    `{"rolle": "mor", "n": 7}`,
+  )
+  expect wide_lines([], app).has("a · F Mor til 7 barn")
+  expect wide_lines(["\r"], app)[4..6] == ["rolle = mor, n = 7", "Mor til 7 barn Mor til 7 barn"]
+  expect finds(app, "mor til 7 barn") and finds(app, "far til 7") and finds(app, "mor til ett barn")
+  expect not finds(app, "til 2 barn")
+}
+
+test "a team's value that no select names is above its row, and its guess is no longer found" {
+  nb = `{"a": "Om {ytelse, select, aap {AAP} other {{ytelse}}}"}`
+  app = team_app(nb, `{}`, `{"ytelse": "dagpenger"}`)
+  expect wide_lines(["\r"], app)[4..6]
+    == ["ytelse = dagpenger (other)", "Om dagpenger Om dagpenger"]
+  expect finds(app, "om dagpenger") and finds(app, "om aap") and not finds(app, "om kari")
+}

@@ -107,7 +107,7 @@ fn Outliner.add_placeholder(
 }
 
 fn Outliner.printed(self, placeholder: Placeholder, language: LanguageId, sampled: Value?) -> Text {
-  filling.printed(@catalog, language, placeholder, sampled, @compared.names)
+  filling.printed(@catalog, language, placeholder, sampled, @compared.stand_ins())
 }
 
 fn Outliner.id_of(self, name: Str) -> Size {
