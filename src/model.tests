@@ -1,10 +1,9 @@
 // Checks comparisons of random catalogs against the slow model in worlds.tests, by trying every
 // combination of values.
 import random { Rng }
-import ./comparison { Audience, Version }
+import ./comparison { Audience, Comparison, Version }
 import ./fixtures { kinds_for }
-import ./samples { Sample }
-import ./worlds { Gap, Node, Sight, Values, World, random_choice, random_include, random_value }
+import ./worlds { Gap, Node, Sight, World, random_choice, random_include, random_value }
 
 const names: List<Text> = ["n", "m", "s", "sum", "navn"]
 
@@ -22,7 +21,9 @@ fn random_nodes(edit rng: Rng, key: Int, depth: Int) -> List<Node> {
 
 fn random_world(seed: u32) -> World {
   var rng = random.new(seed)
-  worlds.random_world(edit rng, (edit inner, key) => random_nodes(edit inner, key, 0))
+  var world = worlds.random_world(edit rng, (edit inner, key) => random_nodes(edit inner, key, 0))
+  if each(false, true) { world.add_team_values(edit rng) }
+  world
 }
 
 fn phrases_in(sights: [Sight]) -> List<Text> {
@@ -61,10 +62,6 @@ fn adds(original: [Sight], translation: [Sight], name: Str) -> Bool {
   prints(translation, name) and not names_in(original).has(name)
 }
 
-fn values_of(sample: Sample) -> Values {
-  Values.of_pairs(sample.map((name, value) => (copy name, value.text())))
-}
-
 fn is_readable(world: World, reader: Int) -> Bool {
   world.look_up(reader, 0) is some((_, :nodes(_)))
 }
@@ -92,7 +89,7 @@ test "samples show what the model does, and reach every phrase that any values r
         :value => []
       })
 
-      expect phrases == phrases_in(world.see(reader, values_of(sample)))
+      expect phrases == phrases_in(world.see(reader, world.values_of(sample)))
       reached.extend(phrases)
     }
 
@@ -136,12 +133,14 @@ test "the values on an invention's line have a row, and every such row shows it"
       if not names_in(world.see(original, none)).has(name) { continue }
 
       stated = (when else "").trim_prefix(" when ").split_text(", ").filter(it => it != "")
-      rows = compared.samples.map(values_of).filter(row => {
+      rows = compared.samples.filter(row => {
         stated.all(it => row.any((each, value) => it == "{each} = {value}"))
       })
 
       expect not rows.is_empty()
-      expect rows.all(row => adds(world.see(original, row), world.see(reader, row), name))
+      for row in rows.map(sample => world.values_of(sample)) {
+        expect adds(world.see(original, row), world.see(reader, row), name)
+      }
     }
   }
 }
@@ -152,9 +151,9 @@ test "a row marks just the placeholders that its values lose" (seed: u32) {
   compared = world.audience().compare("0")
   original = compared.original else return
   for sample in compared.samples {
-    theirs = world.see(original, values_of(sample))
+    theirs = world.see(original, world.values_of(sample))
     for reader in 0..world.languages.size {
-      own = world.see(reader, values_of(sample))
+      own = world.see(reader, world.values_of(sample))
       lost = names.filter(name => loses(world, theirs, own, name))
       expect Set.of(compared.dropped_in(reader, sample)) == Set.of(lost)
     }
@@ -256,4 +255,33 @@ test "a plural's branch is called unused exactly when no number picks it" (seed:
 
     expect Set.of(flagged) == Set.of(unused)
   }
+}
+
+test "each phrase that the team's values can reach is in a row that has them all" (seed: u32) {
+  set_time_limit(120s)
+  world = random_world(seed)
+  rows = world.audience().compare("0").samples.map(sample => world.values_of(sample))
+  shown = rows.filter(values => world.are_teams(values))
+  possible = world.all_values().filter(values => world.are_teams(values))
+  expect not shown.is_empty() and rows[..shown.size] == shown
+  for reader in 0..world.languages.size {
+    expect Set.of(shown.flat_map(values => phrases_in(world.see(reader, values))))
+      == Set.of(possible.flat_map(values => phrases_in(world.see(reader, values))))
+  }
+}
+
+// Returns the values that the rows have for the names that the team didn't give.
+fn other_values(world: World, compared: Comparison) -> Set<Text> {
+  Set.of(compared.samples.flat_map(sample => sample.filter_map((name, value) => {
+    if world.team_values.has(name) { none } else { "{name} = {value}" }
+  })))
+}
+
+test "the team's values change no problem, and no other name's values" (seed: u32) {
+  set_time_limit(120s)
+  world = random_world(seed)
+  before = World { languages: world.languages }.audience().compare("0")
+  after = world.audience().compare("0")
+  expect after.versions.map(it => copy it.problems) == before.versions.map(it => copy it.problems)
+  expect other_values(world, after) == other_values(world, before)
 }

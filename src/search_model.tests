@@ -5,7 +5,6 @@ import ./comparison { Comparison }
 import ./filling
 import ./filters { Filter }
 import ./overview
-import ./samples { Sample }
 import ./worlds { Node, Placeholder, Values, World, random_choice, random_include, random_value }
 
 const phrases: List<Text> = ["a", "b ", " É", " ", "A  b", "\ne\u{a0}", "ab", "1", "a b ".repeat(9)]
@@ -72,29 +71,33 @@ fn stand_in(placeholder: Placeholder, position: Int, tag: Str) -> Text {
   }
 }
 
+fn grouped(number: Int, tag: Str) -> Text {
+  number.with_commas().replace(",", if tag == "en" { "," } else { "\u{a0}" })
+}
+
 fn formatted(placeholder: Placeholder, value: Str, tag: Str) -> Text {
   number = value.to_float() else return value
   if placeholder.format == "number, percent" {
     percent = (number * 100).to_int() else panic("the values are small")
-    return "{percent.with_commas().replace(",", if tag == "en" { "," } else { "\u{a0}" })}\u{a0}%"
+    return "{grouped(percent, tag)}\u{a0}%"
   }
 
-  digits = "{number - F64(placeholder.offset)}".replace(".", if tag == "en" { "." } else { "," })
+  digits = match value.to_int() {
+    some(whole) => grouped(whole - placeholder.offset, tag)
+    none => "{number - F64(placeholder.offset)}".replace(".", if tag == "en" { "." } else { "," })
+  }
+
   if placeholder.format == "number, currency" { "{digits}\u{a0}kr" } else { digits }
 }
 
 // An open message: its placeholders, the values above its rows, and the stand-ins that are in them.
 data Shown { world: read World, names: List<Text>, values: Set<(Text, Text)> = Set() }
 
-fn values_of(sample: Sample) -> Values {
-  Values.of_pairs(sample.map((name, value) => (copy name, value.text())))
-}
-
 fn Shown.new(world: World, compared: Comparison) -> Shown {
   from world
 
   var shown = Shown { world, names: compared.names }
-  for values in compared.samples.map(values_of) {
+  for values in compared.samples.map(sample => world.values_of(sample)) {
     for name, value in values {
       if value != "other" { shown.values.add((name, value)) }
     }
@@ -112,6 +115,11 @@ fn Shown.new(world: World, compared: Comparison) -> Shown {
 
 // A value that the open message doesn't show is printed as "?", which is never typed.
 fn Shown.printed(self, placeholder: Placeholder, value: Str, tag: Str) -> Text {
+  if @world.team_values.get(placeholder.name) is some(given) and given.spelling == value {
+    if given.is_text and placeholder.offset == 0 { return value }
+    return formatted(placeholder, value, tag)
+  }
+
   if not @values.has((copy placeholder.name, copy value)) { return "?" }
   if value != "other" { return formatted(placeholder, value, tag) }
   stand_in(placeholder, @names.find(placeholder.name) else panic("it's among them"), tag)
@@ -120,8 +128,11 @@ fn Shown.printed(self, placeholder: Placeholder, value: Str, tag: Str) -> Text {
 fn Shown.written(self, reader: Int, values: Values, has_tags: Bool = true) -> Text {
   parts = @world.see(reader, values).map(sight => match sight {
     :words(_, words) => if has_tags { "{words}" } else { untagged(words) }
-    :value(id, placeholder) =>
-      @printed(placeholder, values.get(placeholder.name) else "other", @world.languages[id].tag)
+    :value(id, placeholder) => {
+      given = @world.team_values.get(placeholder.name)?.spelling
+      value = values.get(placeholder.name) else given else "other"
+      @printed(placeholder, value, @world.languages[id].tag)
+    }
     :gap(gap) => gap.marking()
     :choice(_, _, _) => ""
   })
@@ -156,7 +167,9 @@ fn random_search(edit rng: Rng, texts: [Text]) -> Text {
 }
 
 fn random_world(edit rng: Rng) -> World {
-  worlds.random_world(edit rng, (edit inner, key) => random_nodes(edit inner, key, 0))
+  var world = worlds.random_world(edit rng, (edit inner, key) => random_nodes(edit inner, key, 0))
+  if each(false, true) { world.add_team_values(edit rng) }
+  world
 }
 
 test "a row has the text that the model writes, with its numbers and dates" (seed: u32) {
@@ -169,8 +182,23 @@ test "a row has the text that the model writes, with its numbers and dates" (see
   for sample in compared.samples {
     for reader in 0..world.languages.size {
       row = filling.plain_text(compared.fill(audience.catalog, reader, sample))
-      expect row == shown.written(reader, values_of(sample))
+      expect row == shown.written(reader, world.values_of(sample))
     }
+  }
+}
+
+test "the list's wording has the team's values, and its old ones for other names" (seed: u32) {
+  set_time_limit(120s)
+  var rng = random.new(seed)
+  world = random_world(edit rng)
+  audience = world.audience()
+  before = World { languages: world.languages }
+  var values = before.values_of(before.audience().compare("0").typical)
+  for name, given in world.team_values { values[name] = given.spelling }
+
+  shown = Shown(world, audience.compare("0"))
+  for reader, preview in overview.entries(audience)[0].previews.value {
+    expect filling.plain_text(preview) == shown.written(reader, values)
   }
 }
 

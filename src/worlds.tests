@@ -2,6 +2,7 @@
 // loops and plural rules, and must stay independent of the code.
 import random { Rng }
 import ./catalog { Catalog, Translation }
+import ./choices { Value }
 import ./comparison { Audience }
 
 pub type Node = words(Text) | value(Placeholder) | include(Int) | choice(Choice)
@@ -12,7 +13,8 @@ pub data Choice { name: Text, kind: Text, offset: Int, branches: Map<Text, List<
 pub type Message = nodes(List<Node>) | broken
 
 pub data Language { tag: Text, fallbacks: List<Int>, messages: Map<Int, Message> }
-pub data World { languages: List<Language> }
+pub data World { languages: List<Language>, team_values: Map<Text, TeamValue> = Map() }
+pub data TeamValue { spelling: Text, is_text: Bool }
 
 // The value of each name that a choice may look at. No select has a branch for "other".
 pub type Values = Map<Text, Text>
@@ -46,6 +48,18 @@ pub fn random_world(edit rng: Rng, random_nodes: fn(edit Rng, Int) -> List<Node>
   }
 
   World { languages }
+}
+
+// Gives about half of the names a value. A text may be a label, or all digits, or neither.
+pub fn World.add_team_values(edit self, edit rng: Rng) {
+  texts = ["x", "y", "other", "1", "21", "4000", `Two {@0} #`, "<b>a"]
+  for name in "n m s t u navn sum dato".words() {
+    if rng.below(2) == 0 { continue }
+    number = [rng.below(4), rng.below(40), 1_234_567, 999_999_999][rng.below(4)]
+    is_text = rng.below(2) == 0
+    spelling = if is_text { "{texts[rng.below(texts.size)]}" } else { "{number}" }
+    @team_values[name] = TeamValue { spelling, is_text }
+  }
 }
 
 // Most includes go to a later key, since one that's part of a loop isn't followed.
@@ -100,13 +114,38 @@ fn source_of(nodes: [Node]) -> Text {
 }
 
 pub fn World.audience(self) -> Audience {
-  Audience(Catalog(@languages.map(language => Translation {
+  translations = @languages.map(language => Translation {
     tag: language.tag,
     texts: Map.of_pairs(language.messages.map((key, message) => {
       ("{key}", if message is :nodes(nodes) { source_of(nodes) } else { "\{" })
     })),
     fallbacks: language.fallbacks.map(id => Size(id)),
-  })))
+  })
+
+  team_values = @team_values.map((name, given) => match given.spelling.to_int() {
+    some(number) if not given.is_text => (copy name, Value.number(number))
+    else => (copy name, Value.word(given.spelling))
+  })
+
+  Audience(Catalog(translations, Map.of_pairs(team_values)))
+}
+
+// Returns the values above a row. "other" means the team's value, unless a select names that.
+pub fn World.values_of(self, row: Map<Text, Value>) -> Values {
+  Values.of_pairs(row.map((name, value) => match @team_values.get(name)?.spelling {
+    some(given) if value is :unlisted and not @has_label(name, given) => (copy name, copy given)
+    else => (copy name, value.text())
+  }))
+}
+
+fn World.has_label(self, name: Str, label: Str) -> Bool {
+  sights = List.filled_by(@languages.size, reader => @see(reader, none)).flat_map(own => own)
+  sights.any(it => it is :choice(_, choice, own) and choice.name == name and own == label)
+}
+
+// Whether each of these values is the team's, if it gave one.
+pub fn World.are_teams(self, values: Values) -> Bool {
+  @team_values.all((name, given) => not values.has(name) or values.get(name) == given.spelling)
 }
 
 // Returns the message that a reader gets, and its language.
@@ -205,7 +244,7 @@ pub fn World.see(self, reader: Int, values: Values?) -> List<Sight> {
 }
 
 // Returns every combination of values. Of those that pick the same branches everywhere, it only
-// takes the first, and any that are `kept`.
+// takes the first, the team's, and any that are `kept`.
 pub fn World.all_values(self, kept: Set<(Text, Text)> = Set()) -> List<Values> {
   var choices = List<(Text, Choice)>()
   for reader in 0..@languages.size {
@@ -217,11 +256,12 @@ pub fn World.all_values(self, kept: Set<(Text, Text)> = Set()) -> List<Values> {
   var all: List<Values> = [Values()]
   for name, own in choices.group_by(((_, choice)) => copy choice.name) {
     var ways = Set<List<Text>>()
-    tried = values_for(name).filter(value => {
+    var tried = values_for(name).filter(value => {
       is_new = ways.add(own.map(((tag, choice)) => choice.label_for(tag, value)))
       is_new or kept.has((copy name, copy value))
     })
 
+    if @team_values.get(name) is some(given) { _ = tried.push_unique(given.spelling) }
     all = all.flat_map(values => tried.map(value => {
       var more = copy values
       more[name] = value
