@@ -36,6 +36,8 @@ pub fn Catalog.new(
 ) -> Catalog {
   require translations.all(it => it.fallbacks.all(id => id < translations.size))
 
+  claim result.team_values == old team_values
+
   // Each language has just the messages that it was given, whatever is in them.
   claim result.languages.size == translations.size
   claim every id, language in result.languages, key: Text {

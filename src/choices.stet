@@ -166,9 +166,18 @@ pub fn distinct_values(forks: [Fork]) -> List<Value> {
     .map(value => if value is :number(n) and not is_count { Value.word("{n}") } else { copy value })
 }
 
+// Whether this is spelled as `given` is, or is the word that no select names while none of these
+// values is spelled so.
+pub spec fn Value.stands_for(self, given: Value, values: [Value]) -> Bool {
+  @text() == given.text()
+    or (self is :unlisted and every value in values { value.text() != given.text() })
+}
+
 // Returns what stands for this beside a name's distinct values: the one that's spelled the same,
 // or the one for any word that no select names, or else a new count.
 pub fn Value.beside(self, distinct: [Value]) -> Value {
+  claim result.stands_for(self, distinct)
+
   if distinct.first_where(value => value.text() == @text()) is some(same) { return same }
   if distinct.has(:unlisted) { :unlisted } else { @as_number() }
 }

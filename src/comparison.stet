@@ -83,6 +83,11 @@ pub fn Audience.compare(self, key: Str) -> Comparison {
         and flags_branches(version.problems, result.versions[at].reading, version.reading))
   }
 
+  // The list's sample and some row have all of the team's values that pick branches.
+  claim samples.is_teams(result.team_sample, @catalog, result.values)
+  claim extends(result.typical, result.team_sample)
+  claim any row in result.samples { extends(row, result.team_sample) }
+
   readings = @readers.map(reader => reader.read(@catalog, key))
   prove every id, reading in readings, gap in reading.gaps {
     if gap is :circular(keys) {

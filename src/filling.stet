@@ -95,6 +95,13 @@ pub fn printed(
   sampled: Value?,
   stand_ins: StandIns,
 ) -> Text {
+  // The team's text is printed just as it's written, whatever the format or the language.
+  claim if catalog.team_values.get(placeholder.name) is some(:word(text))
+      and sampled == stand_ins.team_sample.get(placeholder.name)
+      and placeholder.offset == 0 {
+    result == text
+  }
+
   (name, tag) = (placeholder.name[..], catalog.tag(language))
   if catalog.team_values.get(name) is some(given) and sampled == stand_ins.team_sample.get(name) {
     // Digits in a text have picked a plural's branch as a count, and its # has to agree.

@@ -43,6 +43,8 @@ pub fn Condition.only(sample: Sample) -> Condition {
 }
 
 pub fn Condition.holds_for(self, sample: Sample) -> Bool {
+  claim result == @admits(sample)
+
   @allowed.all((name, values) => sample.get(name) is some(value) and values.has(value))
 }
 
@@ -129,6 +131,7 @@ pub type Space {
   pub readonly team_sample: Sample,             // Those that stand for the team's own values.
   telling_branches: Map<Fork, List<Bool>>,      // Slow to work out, and includes may repeat a fork.
 }
+  claim every name, value in @team_sample { @values.get(name) is some(own) and own.has(value) }
   claim every fork, kept in @telling_branches {
     fork.telling_branches() returns _ and fork.telling_branches() == kept
   }
@@ -138,22 +141,62 @@ pub spec fn is_among(sample: Sample, values: Map<Text, List<Value>>) -> Bool {
   every name, own in values { sample.get(name) is some(value) and own.has(value) }
 }
 
-pub fn Space.new(catalog: Catalog, readings: [Reading]) -> Space {
-  forks = Set.of(readings.flat_map(reading => forks_of(catalog, reading))).keys()
-  var values = Map<Text, List<Value>>(), team_sample = Sample()
-  for name, group in forks.group_by(fork => copy fork.choice.name) {
-    var own = choices.distinct_values(group)
-    if catalog.team_values.get(name) is some(given) {
-      value = given.beside(own)
-      _ = own.push_unique(value)  // It goes last, so that problems keep their example values.
-      team_sample[name] = value
+// Whether a sample has the team's values for these names, and nothing else.
+pub spec fn is_teams(sample: Sample, catalog: Catalog, values: Map<Text, List<Value>>) -> Bool {
+  every name: Text {
+    if values.get(name) is some(own) and catalog.team_values.get(name) is some(given) {
+      sample.get(name) is some(value) and value.stands_for(given, own)
+    } else {
+      not sample.has(name)
     }
+  }
+}
 
-    values[name] = own
+pub fn Space.new(catalog: Catalog, readings: [Reading]) -> Space {
+  claim is_teams(result.team_sample, catalog, result.values)
+
+  forks = Set.of(readings.flat_map(reading => forks_of(catalog, reading))).keys()
+  var values = Map<Text, List<Value>>()
+  for name, group in forks.group_by(fork => copy fork.choice.name) {
+    values[name] = choices.distinct_values(group)
   }
 
+  team_sample = add_team_values(edit values, catalog)
   telling_branches = Map.of(forks, fork => (fork, fork.telling_branches()))
   Space { values, team_sample, telling_branches }
+}
+
+// Returns what stands for each. They go last, so that problems keep their example values.
+fn add_team_values(edit values: Map<Text, List<Value>>, catalog: Catalog) -> Sample {
+  claim is_teams(result, catalog, values)
+  claim every name, value in result { values.get(name) is some(own) and own.has(value) }
+
+  var team_sample = Sample()
+  for name, own in values {
+    invariant every each: Text {
+      if not _rest.has(each)
+          and values.get(each) is some(theirs)
+          and catalog.team_values.get(each) is some(given) {
+        team_sample.get(each) is some(value) and value.stands_for(given, theirs)
+      } else {
+        not team_sample.has(each)
+      }
+    }
+
+    if catalog.team_values.get(name) is some(given) { team_sample[name] = given.beside(own) }
+  }
+
+  for name, value in team_sample {
+    invariant is_teams(team_sample, catalog, values)
+    invariant every done, added in team_sample {
+      _rest.has(done) or (values.get(done) is some(own) and own.has(added))
+    }
+
+    edit own = values.get(name) else panic("the sample only has its names")
+    _ = own.push_unique(value)
+  }
+
+  team_sample
 }
 
 // Returns the sample value that goes the same way as one of a fork's own probes, at every choice.
@@ -343,11 +386,26 @@ fn Space.rank(self, name: Str, value: Value) -> Size {
 // Returns each sample with all of the team's values, and then each with as many of them as its
 // conditions allow, without repeats.
 pub fn Space.rows_from(self, samples: [Sample], conditions: [Condition]) -> List<Sample> {
+  proved require every sample in samples { is_among(sample, @values) }
+  claim every row in result { is_among(row, @values) }
+  claim samples.is_empty() or any row in result { extends(row, @team_sample) }
+  claim every sample in samples, condition in conditions {
+    if condition.admits(sample) {
+      any row in result { condition.admits(row) }
+    }
+  }
+
   if @team_sample.is_empty() { return samples }
 
   var rows = List<Sample>()
   for sample in samples { _ = rows.push_unique(@with_team_values(sample)) }
-  for sample in samples {
+  for done, sample in samples {
+    invariant every i in 0..done, condition in conditions {
+      if condition.admits(samples[i]) {
+        any row in rows { condition.admits(row) }
+      }
+    }
+
     met = conditions.filter(condition => condition.holds_for(sample))
     _ = rows.push_unique(@with_team_values(sample, keeping: met))
   }
@@ -357,6 +415,17 @@ pub fn Space.rows_from(self, samples: [Sample], conditions: [Condition]) -> List
 
 // Puts in each of the team's values that none of these conditions rules out.
 pub fn Space.with_team_values(self, sample: Sample, keeping: [Condition] = []) -> Sample {
+  claim if keeping.is_empty() { extends(result, @team_sample) }
+  claim every name: Text {
+    result.get(name) == sample.get(name)
+      or (@team_sample.has(name) and result.get(name) == @team_sample.get(name))
+  }
+
+  claim if is_among(sample, @values) { is_among(result, @values) }
+  claim every condition in keeping {
+    if condition.admits(sample) { condition.admits(result) }
+  }
+
   var changed = copy sample
   for name, value in @team_sample {
     if keeping.all(condition => condition.allows(name, value)) { changed[name] = value }
