@@ -34,17 +34,19 @@ fn write_messages() {
   }
 }
 
-// Each message has tags, and every fourth has two choices. One more is a letter with sixty optional
-// paragraphs.
+// Each message has tags and one of the team's values, and every fourth has two choices. One more is
+// a letter with sixty optional paragraphs.
 fn write_messages_to_search() {
   io.remove_tree("texts")
   io.make_folders("texts")
+  io.save("texts/languages.json", `{"samples": {"kontor": "Nav Tøyen", "n": 14, "p3": "x"}}`)
   for tag in "nb nn en so pl uk de fr es sv".words() {
     var texts = Map<Text, Text>()
     for number in 1..20_000 {
+      received = `mottatt av {kontor}`
       choices = `{rolle, select, mor {mor} other {far}} til {n, plural, one {ett} other {#}} barn`
       texts["screen{number % 50}.text{number}"] =
-        "Sak <b>{number}</b> ({tag}): {if number % 4 == 0 { choices } else { "mottatt" }}"
+        "Sak <b>{number}</b> ({tag}): {if number % 4 == 0 { choices } else { received }}"
     }
 
     paragraphs =
@@ -106,6 +108,9 @@ fn main() {
       ("sak 19996 (sv): mor til 2 barn", "1"),
       ("<b>19996</b> (sv): mor", "1"),
       ("mor til 7 barn", "0"),
+      ("mor til 14 barn", "4,999"),
+      ("mottatt av nav tøyen", "15,000"),
+      ("mottatt av kari", "0"),
       ("del 41 (uk). detaljer: del 41 (uk). hilsen", "1"),
       ("del 41 (uk). detaljer: hilsen", "0"),
     ] {
