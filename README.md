@@ -13,6 +13,21 @@ The demo has mistakes on purpose. Press End, ↑ and Enter to open `utbetaling.n
 | An open message | ↑ ↓ scroll to more samples and the list of problems. ← → show languages that don't fit. `n` and `p` go to the next and previous message, `a` accepts a problem, and Esc goes back. |
 | Both | `t` names the language of each borrowed phrase, for when color won't do. `?` explains the marks, and `q` quits. |
 
+## Your own sample values
+The program guesses each placeholder's value, and uses a first name when it can't, so `Du får {ytelse} fra {kontor}.` reads "Du får Kari fra Ola." To give better ones, add them to languages.json, by the placeholder's exact name.
+
+    { "samples": { "ytelse": "dagpenger", "kontor": "Nav Grünerløkka", "beløp": 18200 } }
+
+The list, the open message and the search then have your value in place of the guess, in every language, and through includes and fallbacks. Other placeholders keep their values, and a name that no message uses is ignored.
+
+- **A text** is printed exactly as it's written, whatever the placeholder's format. Braces and tags in it mean nothing.
+- **A whole number,** from 0 to 999,999,999, is printed as a count is, with the language's separators and the placeholder's currency. As a percentage, 1 is 100 %, so give a text such as `"60 %"` there.
+- **Anything else,** or an empty text, stops the program as it starts, with exit code 1 and the placeholder's name.
+
+If a plural or a select looks at the placeholder, your value picks its branch, in the list and in the open message's first rows. The rows after those show the remaining branches and the problems' examples, with the program's own values where yours won't do. So with `"dager": 14`, you see "14 dager", and then "én dag". In a plural, a text of plain digits counts as that number, and `#` takes any offset off it. Any other text picks `other`.
+
+Marks, acceptances and the report stay as they were. The one exception is a placeholder that's lost or invented just where your text takes two languages' plurals to `other`, and no number does, as with a Polish original and Lithuanian. That's flagged too.
+
 ## Accepting problems
 Some problems are harmless, such as an untranslated telephone number. In an open message, `a` opens a menu of each language's problems. Enter accepts one, or takes its acceptance back. Those marked L, X or B can't be accepted. An acceptance covers one problem, in one message, for one language, and doesn't spread through includes or fallbacks.
 
@@ -47,7 +62,7 @@ A search lists a message if the words that you type appear, in a row, in a text 
 
 Readers don't see tags such as `<b>` and `</lenke>`, so a text is searched both as it's written and with all its tags left out. `Du <b>får</b> svar` is found by `du får svar` and by `<b>får`. `<br>`, `<br/>` and `<br />` each leave a space.
 
-The files can't say which names and numbers real readers have. So **a filled-in name, number or date matches only the sample values that the open message shows for that placeholder.** In the demo, `mor til 2 barn` is found and `mor til 7 barn` isn't. If a screenshot has other values, type the words before or after them.
+The files can't say which names and numbers real readers have. So **a filled-in name, number or date matches only the sample values that the open message shows for that placeholder.** In the demo, `mor til 2 barn` is found and `mor til 7 barn` isn't. If a screenshot has other values, type the words before or after them, or give them in languages.json.
 
 A search never gives up or guesses, so a contrived message can make it hang, and even Ctrl-C has to wait for it. That takes about twenty optional paragraphs that all have the typed words and all occur twice, and a search that spans both copies. It also can't join a й that's written as и and a combining breve, if the breve begins another branch or include.
 
@@ -59,7 +74,7 @@ Give it a folder with a JSON file for each language, such as nb.json and en-GB.j
       "utbetaling.neste": "Du får {beløp, number, currency} for {@felles.dager}."
     }
 
-An optional languages.json names the source language, and the fallbacks to try before it. Each language in it needs a file.
+An optional languages.json names the source language, and the fallbacks to try before it. Each language in it needs a file. It can also have your own sample values, as above.
 
     { "source": "nb", "fallbacks": { "pl": ["en"] } }
 
@@ -75,13 +90,14 @@ The proofs start once the files are read and their texts parsed, and stop before
 - **Loops.** If one of a message's includes is part of a loop for some reader, the message is flagged for them with a real loop that has every step. No other loop is made up. It's only tested that the loop is a shortest one, and that a message which merely leads into a loop is flagged too.
 - **Placeholders.** A name is flagged as dropped exactly when just the original has it, or the translation loses it for some combination of sample values, and a row then shows that loss. It's flagged as invented exactly when just the translation has it, or prints it for sample values where the original neither prints it nor picks a branch by it, and a row then shows that. A version that's missing, broken or too large is flagged as that instead. Three things that this rests on are only tested: which branch a value picks, which branches tell the count without printing it, and that the sample values go every way that real ones can. They don't in a language whose plural rules aren't known, and its plurals are flagged for that. The only fractions among them are halves, which reach every branch but not every combination of two languages' branches.
 - **Missing branches.** A label is flagged exactly when one of the original's selects has it, and the translation selects on that name but never with that label. That's for versions that aren't missing, broken or too large. The extra labels that its line names are only tested.
+- **Your own values.** The list's wording and at least one row are filled from a sample that has all of your values that the message's choices look at. Wherever your text applies, it's printed as it's written, except by a `#` with an offset. These are only tested: reading the values, that they reach each placeholder on the screen and in the search, how numbers are printed, that every branch that they can reach has a row with them, and that problems and other placeholders' values stay as they were.
 - **Colors.** Each phrase in a row is credited to the language that wrote it, and is given that language's color unless it's the reader's own. The colors of filled-in values are only tested, and so is that languages differ in color: the first 10 on a terminal with 16 colors, 20 with 256, and 1,000 with full color.
 - **The list** holds, in order, exactly the messages that are on the chosen screen, have the chosen kind of open problem in the chosen language, or an accepted one if that's chosen, and are found by the search. That still holds after each acceptance. Which kind each problem counts as is only tested, and so are the menus.
 - **Acceptances.** A flagged problem is open unless an acceptance has its key, its language, its name in accepted.txt and the digest of its texts, and an L, X or B is always open. The list's marks have just the open problems, and so does the report's choice of what to print. Accepting or taking back only adds and removes that problem's acceptances, and keeps all others that were read from the file. These are only tested: that a reader's problems have different names, that the digest changes just when the texts do, reading and writing accepted.txt, and the report's fields, order and exit code.
 - **The search's fingerprints,** which let it skip most texts, never change its answer. The rest of the search is only tested: that it finds what readers can get, that it finds nothing else, and that it ends.
 
 ## What's only tested
-Everything else, including that every branch has a row. Rows, flags and searches are compared with a slow model on random catalogs in Bokmål, English, Polish and Ukrainian. Those have branching fallbacks, loops, missing and broken messages, two counts, offsets, ordinals, formatted numbers and dates, and tags. The search is also compared with every text of messages whose choices depend heavily on each other.
+Everything else, including that every branch has a row. Rows, flags and searches are compared with a slow model on random catalogs in Bokmål, English, Polish and Ukrainian. Those have branching fallbacks, loops, missing and broken messages, two counts, offsets, ordinals, formatted numbers and dates, and tags, and each is tried with and without a team's values. The search is also compared with every text of messages whose choices depend heavily on each other.
 
 Acceptances are compared with that model too, as texts and fallbacks change. Saving is tested with several programs at once, a failing disk and power cuts. Only this program's saves wait for each other, so an editor's or git's write in the instant before one can be lost. The limits in package.stet keep it from writing any other file.
 
