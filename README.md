@@ -83,21 +83,25 @@ The plural rules and number separators of these languages are known, in any regi
 Contrived files can be slow to load too. A loop of 5,000 messages takes about 20 seconds and 2 GB. Choices nested 200 deep through includes take more than 40 seconds, as does a select that prints its value in each of 1,000 branches.
 
 ## What's proved
-The proofs start once the files are read and their texts parsed, and stop before anything is drawn. They're about calls that return, so they don't rule out a crash.
+The proofs start once the files are read and their texts parsed, and stop before anything is drawn or printed. So noticing that a text is broken is only tested, and so is what ends up on the screen. The proofs don't rule out a crash.
 
-- **Fallbacks.** A reader gets their own text whenever there is one, even if it's empty, and otherwise that of the first fallback that has it. Their fallbacks are just the languages that theirs and the source lead to. Their own come before the source's, the nearest first, and those that they name themselves are in the order named. The order of two further ones that are equally near is only tested, and so is working out which ones a language names, from languages.json or from its own tag.
-- **Putting a message together** always ends. It gives the message's own parts in order, with each include replaced by what that reader gets for it, or by a mark for what's missing, broken, a loop or too large. That an include is only called too large past the limits is only tested.
-- **Loops.** If one of a message's includes is part of a loop for some reader, the message is flagged for them with a real loop that has every step. No other loop is made up. It's only tested that the loop is a shortest one, and that a message which merely leads into a loop is flagged too.
-- **Placeholders.** A name is flagged as dropped exactly when just the original has it, or the translation loses it for some combination of sample values, and a row then shows that loss. It's flagged as invented exactly when just the translation has it, or prints it for sample values where the original neither prints it nor picks a branch by it, and a row then shows that. A version that's missing, broken or too large is flagged as that instead. Three things that this rests on are only tested: which branch a value picks, which branches tell the count without printing it, and that the sample values go every way that real ones can. They don't in a language whose plural rules aren't known, and its plurals are flagged for that. The only fractions among them are halves, which reach every branch but not every combination of two languages' branches.
-- **Missing branches.** A label is flagged exactly when one of the original's selects has it, and the translation selects on that name but never with that label. That's for versions that aren't missing, broken or too large. The extra labels that its line names are only tested.
-- **Your own values.** The list's wording and at least one row are filled from a sample that has all of your values that the message's choices look at. Wherever your text applies, it's printed as it's written, except by a `#` with an offset. These are only tested: reading the values, that they reach each placeholder on the screen and in the search, how numbers are printed, that every branch that they can reach has a row with them, and that problems and other placeholders' values stay as they were.
-- **Colors.** Each phrase in a row is credited to the language that wrote it, and is given that language's color unless it's the reader's own. The colors of filled-in values are only tested, and so is that languages differ in color: the first 10 on a terminal with 16 colors, 20 with 256, and 1,000 with full color.
-- **The list** holds, in order, exactly the messages that are on the chosen screen, have the chosen kind of open problem in the chosen language, or an accepted one if that's chosen, and are found by the search. That still holds after each acceptance. Which kind each problem counts as is only tested, and so are the menus.
-- **Acceptances.** A flagged problem is open unless an acceptance has its key, its language, its name in accepted.txt and the digest of its texts, and an L, X or B is always open. The list's marks have just the open problems, and so does the report's choice of what to print. Accepting or taking back only adds and removes that problem's acceptances, and keeps all others that were read from the file. These are only tested: that a reader's problems have different names, that the digest changes just when the texts do, reading and writing accepted.txt, and the report's fields, order and exit code.
-- **The search's fingerprints,** which let it skip most texts, never change its answer. The rest of the search is only tested: that it finds what readers can get, that it finds nothing else, and that it ends.
+- **Fallbacks.** A reader gets their own text whenever there is one, even if it's empty, and otherwise that of the first fallback that has it. Their language's fallbacks come before the source's, the nearest first, and no other language is tried. Those that their language names are tried in the order named. Only tested: the order of further ones that are equally near, and which ones a language names, in languages.json or by its tag.
+- **Putting a message together** always ends. It gives the message's own parts in order. Each include is replaced by what that reader gets for it, or by a gap that says it's missing, broken, a loop or too large. Only tested: that a missing, broken or too large message is then flagged X or B, that no other is, and the limits on size.
+- **Loops.** If a message is part of a loop for some reader, it's flagged for them with every step of a real loop. No loop is made up. Only tested: that it's a shortest one, and that a message which merely leads into a loop is flagged too.
+- **Placeholders.** A name is flagged as dropped exactly when the translation lacks it altogether, or loses it for some sample values. It's flagged as invented exactly when the original lacks it altogether, or when for some sample values the translation prints it, and the original neither prints it nor picks a branch by it. If it takes certain values to bring that out, a row has them. Only tested: which branches tell the count without printing it, as "one day" does.
+- **Missing branches.** A label is flagged exactly when one of the original's selects has it, and the translation selects on that name but never with that label. So one select that has the label, even in an included message, hides another that lacks it. Only tested: the extra labels that the line names.
+- **Your own values.** If plurals or selects look at your values, at least one row is made for all of them together. Where your text is filled in, it's just as you wrote it, except for a `#` with an offset. The rest is only tested: that this row takes the branches that your values should, that your values reach the list, the search and every placeholder, how numbers are printed, and that problems and other placeholders' values stay as they were.
+- **Colors.** Each phrase in a row has the color of the language that wrote it, unless that's the reader's own. Only tested: the colors of filled-in values, and that languages differ in color. The first 10 do on a terminal with 16 colors, 20 with 256, and 1,000 with full color.
+- **The list** holds, in order, exactly the messages that match the chosen screen, problem and language, and that the search finds. That still holds after each acceptance. Only tested: which kind each problem counts as, and the menus.
+- **Acceptances.** A problem is open unless it was accepted for that message and language, with the same digest of the texts. An L, X or B is always open. A message's marks in the list, and the problems that the report picks from it, are just the open ones. Accepting a problem, or taking that back, changes no other problem's acceptances. Only tested: that doing so takes effect, that accepted.txt tells a reader's problems apart, that the digest changes just when the texts do, that the report goes through every message, and its exit code.
+- **The search** skips most texts to save time, and that never changes its answer. Only tested: that it finds what readers can get, that it finds nothing else, and that it ends.
+
+Placeholders and missing branches aren't compared in a version that's itself flagged as missing, broken or too large.
+
+Wherever these rules speak of sample values, two things are only tested: which branch a value picks, and that the samples go every way that real values can. They don't in a language whose plural rules aren't known, so its plurals are marked P. And their only fractions are halves, which reach every branch, but not every combination of two languages' branches.
 
 ## What's only tested
-Everything else, including that every branch has a row. Rows, flags and searches are compared with a slow model on random catalogs in Bokmål, English, Polish and Ukrainian. Those have branching fallbacks, loops, missing and broken messages, two counts, offsets, ordinals, formatted numbers and dates, and tags, and each is tried with and without a team's values. The search is also compared with every text of messages whose choices depend heavily on each other.
+Everything else, including that every branch has a row, and that each branch which your own values can reach has a row with them. Rows, flags and searches are compared with a slow model on random catalogs in Bokmål, English, Polish and Ukrainian. Those have branching fallbacks, loops, missing and broken messages, two counts, offsets, ordinals, formatted numbers and dates, and tags, and each is tried with and without a team's values. The search is also compared with every text of messages whose choices depend heavily on each other.
 
 Acceptances are compared with that model too, as texts and fallbacks change. Saving is tested with several programs at once, a failing disk and power cuts. Only this program's saves wait for each other, so an editor's or git's write in the instant before one can be lost. The limits in package.stet keep it from writing any other file.
 
