@@ -128,3 +128,23 @@ test "the smallest and the largest sample numbers are fine" {
   write_files([("languages.json", `{"samples": {"navn": ` + each("0", "999999999") + "}}")])
   expect run_with("--report") == (0, "")
 }
+
+// Returns a report's exit code, and the key, the language and the mark of each of its lines.
+fn reported_marks() -> (u8, Text) {
+  (code, printed) = run_with("--report")
+  (code, printed.lines().map(line => line.split('\t').list()[..3].join(" ")).join(", "))
+}
+
+test "a placeholder that's left unclosed after its style stops a build" {
+  write_files([
+    ("nb.json", `{"a": "Du får {beløp, number, currency}. Les mer: {@b}", "b": "nav.no"}`),
+    ("en.json", `{"a": "You get {beløp, number, currency. Read more: {@b}", "b": "nav.no"}`),
+  ])
+  expect reported_marks() == (3, "a en B")
+
+  write_files([
+    ("nb.json", `{"a": "Svar innen {frist, date, long, ellers mister du {ytelse}."}`),
+    ("en.json", `{"a": "Reply by {frist, date, long}, or you lose {ytelse}."}`),
+  ])
+  expect reported_marks() == (3, "a nb B")
+}
