@@ -1,3 +1,5 @@
+import random { Rng }
+
 fn parts_of(source: Str) -> List<Part> {
   match parse(source) {
     :parsed(parts) => parts
@@ -78,4 +80,56 @@ test "no run of tokens crashes the parser" (picks: List<u8>) {
 
 test "any text reads back once it's quoted" (text: Text) {
   expect parts_of("'\{" + text.replace("'", "''") + "'") == [:text("\{" + text)]
+}
+
+test "a style may have anything but a brace, and may quote those" {
+  source = each(
+    `{d, date, d. MMMM y}`,
+    `{b, number, #,##0.00}`,
+    `{c, number, ::currency/NOK}`,
+    `{d, date, d '{' M}`,
+    `{d, date, d '}' M}`,
+    `{t, time, h 'o''clock'}`,
+  )
+  expect parse(source) is :parsed([:placeholder(_)])
+}
+
+// In these texts, a ] is a brace that closes something.
+const arguments: List<Text> = [
+  `{x]`,
+  `{@b]`,
+  `{x, time]`,
+  `{x, number,]`,
+  `{x, number, currency]`,
+  `{x, number, #,##0.00]`,
+  `{x, number, ::currency/NOK .00]`,
+  `{x, number, percent]`,
+  `{x, date, long]`,
+  `{x, date, d '{' M]`,
+  `{x, time, h 'o''clock']`,
+]
+
+// Returns a correct message that's made of these pieces, and of choices between them.
+fn random_message(edit rng: Rng, pieces: [Text], depth: Int = 0) -> Text {
+  parts = List.filled_by(rng.below(5), _ => {
+    if depth == 2 or rng.below(4) > 0 { return copy pieces[rng.below(pieces.size)] }
+    start = ["select, a", "plural, one", "plural, offset:1 =1", "selectordinal, few"][rng.below(4)]
+    branches = List.filled_by(2, _ => random_message(edit rng, pieces, depth + 1))
+    "\{n, {start} \{{branches[0]}] other \{{branches[1]}]]"
+  })
+
+  parts.join("")
+}
+
+test "a correct message is broken once it loses any one of its closing braces" (seed: u32) {
+  // A message doesn't have both a lone apostrophe and a quoted }, since what's left can then be
+  // another correct message, as {x, date, long it's '}' is for ICU.
+  quoting: List<Text> = each(["it's "], ["'}' ", `'{x}' `, `{x, date, d '}' M]`])
+  var rng = random.new(seed)
+  message = random_message(edit rng, arguments + quoting + [". Les: ", ", ", "''", `'{' `, "#"])
+  expect parse(message.replace("]", "}")) is :parsed(_)
+  for at, byte in message.bytes {
+    if byte != ']' { continue }
+    expect parse((message[..at] + message[at + 1..]).replace("]", "}")) is :broken(_)
+  }
 }
