@@ -23,6 +23,7 @@ These were decided without the owner.
 13. Saving never loses another acceptance, and never changes a message file.
 14. Opening a message shows what its readers get with the values that the team gave.
 15. The team's values make no difference to a message that has none of their placeholders, or to a folder that gives none.
+16. A text with an unclosed placeholder is always marked B.
 
 ## Other rules
 - Unless languages.json names the source, it's nb, no or en, in that order, or else the first file.
@@ -31,6 +32,7 @@ These were decided without the owner.
 - A fallback follows the plural rules of the language that it's written in, and not the reader's.
 - A null is absent. Blank or broken text isn't, so it doesn't fall back.
 - A file with bad JSON, a repeated key or a value that isn't text stops the program with exit code 1. A mistake inside one message only marks that message as broken.
+- A brace in a style has to be quoted. As in ICU, every apostrophe there starts or ends a quotation, so `{t, time, h o'clock}` is unclosed, and `{d, date, long it's '}'` is closed.
 - Placeholders are compared with the original's after includes are followed, so writing an included phrase out isn't a problem. The original is the source's version, or if that's missing or broken, the next language's.
 - An original that includes a message that's broken, missing or a loop is still the original, without that message's placeholders or labels. Until it's mended, a translation that has those placeholders is flagged for inventing them, and one that drops them isn't flagged.
 - Empty text drops the original's placeholders. It stays empty, and is flagged too.

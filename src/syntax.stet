@@ -110,7 +110,7 @@ fn parse_argument(edit input: Scanner) -> Part {
 
 fn parse_format(edit input: Scanner, type_name: Str) -> Format {
   start = input.offset() - type_name.size
-  style = if input.eat_token(",") { input.eat_until('}').trim() } else { "" }
+  style = if input.eat_token(",") { parse_style(edit input) } else { "" }
   match type_name {
     "date" => :date
     "time" => :time
@@ -119,6 +119,19 @@ fn parse_format(edit input: Scanner, type_name: Str) -> Format {
     "number" if style.cut_text("currency/").1 is some(rest) => :money(rest.cut(' ').0)
     "number" => :number
     else => fail input.error_at(start, "there's no type called {type_name}")
+  }
+}
+
+// A style stops at any brace that isn't quoted, so that a later placeholder's } can't close it.
+// Unlike in the wording, ICU takes every apostrophe here to start or end a quotation.
+fn parse_style(edit input: Scanner) -> Text {
+  start = input.offset()
+  loop {
+    _ = input.eat_chars_while(char => char is not '{' | '}' | '\'')
+    end = input.offset()
+    if not input.eat("'") { return input.text_since(start).trim() }
+    _ = input.eat_until('\'')
+    if not input.eat("'") { fail input.error_at(end, "nothing closes the apostrophe") }
   }
 }
 

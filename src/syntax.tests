@@ -52,6 +52,8 @@ test "apostrophes quote only special characters" {
 test "a mistake says what and where" {
   (source, reason) = each(
     (`Blå {navn`, "expected `}` at character 10"),
+    (`{d, date, long. {@b}`, "expected `}` at character 17"),
+    (`{d, date, long. It's {@b}`, "nothing closes the apostrophe at character 19"),
     (`a}`, "nothing opened the } at character 2"),
     (`{{navn}}`, "expected a name at character 2"),
     (`{@ }`, "expected the key of a message at character 4"),
@@ -130,6 +132,9 @@ test "a correct message is broken once it loses any one of its closing braces" (
   expect parse(message.replace("]", "}")) is :parsed(_)
   for at, byte in message.bytes {
     if byte != ']' { continue }
-    expect parse((message[..at] + message[at + 1..]).replace("]", "}")) is :broken(_)
+    :parsed(parts) = parse((message[..at] + message[at + 1..]).replace("]", "}")) else continue
+
+    // A key may have apostrophes, so {@b '}' is a closed include, of a message that's missing.
+    expect message[..at].ends_with("@b") and includes(parts).any(key => key.ends_with("'"))
   }
 }
