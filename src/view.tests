@@ -496,3 +496,40 @@ test "a team's value that no select names is above its row, and its guess is no 
     == ["ytelse = dagpenger (other)", "Om dagpenger Om dagpenger"]
   expect finds(app, "om dagpenger") and finds(app, "om aap") and not finds(app, "om kari")
 }
+
+// Starts on one message, in Bokmål and English.
+fn app_of(nb: Str, en: Str) -> App { App(catalog_of(["nb a={nb}", "en a={en}"])) }
+
+test "a placeholder has the same value where another language gives it a format" {
+  (nb, en, in_nb, in_en) = each(
+    (
+      `Du har {totalDays, number} dager igjen.`,
+      `You have {totalDays} days left.`,
+      "Du har 3 dager igjen.",
+      "You have 3 days left.",
+    ),
+    (
+      `Du får {utbetaling, number, currency}.`,
+      `You get NOK {utbetaling}.`,
+      "Du får 12_450_kr.",
+      "You get NOK 12,450.",
+    ),
+    (
+      `Du får kr {utbetaling}.`,
+      `You get {utbetaling, number, currency}.`,
+      "Du får kr 12_450.",
+      "You get 12,450_kr.",
+    ),
+    (`Svar innen {x, date}.`, `Reply by {x}.`, "Svar innen 01.03.2027.", "Reply by 01.03.2027."),
+  )
+  expect wide_lines([], app_of(nb, en)).has("a · · {in_nb}")
+  expect wide_lines(["\r"], app_of(nb, en)).has("{in_nb} {in_en}")
+}
+
+test "a search finds just the value that the languages share" {
+  days = app_of(`Du har {totalDays, number} dager igjen.`, `You have {totalDays} days left.`)
+  expect finds(days, "you have 3 days") and not finds(days, "you have 12,450 days")
+
+  money = app_of(`Du får kr {utbetaling}.`, `You get {utbetaling, number, currency}.`)
+  expect finds(money, "kr 12 450") and not finds(money, "kr kari")
+}
