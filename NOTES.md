@@ -24,6 +24,7 @@ These were decided without the owner.
 14. Opening a message shows what its readers get with the values that the team gave.
 15. The team's values make no difference to a message that has none of their placeholders, or to a folder that gives none.
 16. A text with an unclosed placeholder is always marked B.
+17. In a row, a placeholder has one value in every language, wherever its formats can share one.
 
 ## Other rules
 - Unless languages.json names the source, it's nb, no or en, in that order, or else the first file.

@@ -13,8 +13,14 @@ The demo has mistakes on purpose. Press End, ↑ and Enter to open `utbetaling.n
 | An open message | ↑ ↓ scroll to more samples and the list of problems. ← → show languages that don't fit. `n` and `p` go to the next and previous message, `a` accepts a problem, and Esc goes back. |
 | Both | `t` names the language of each borrowed phrase, for when color won't do. `?` explains the marks, and `q` quits. |
 
+## Guessed values
+A placeholder's value is guessed once for the whole message, from **the first format that it's given**: in the source, or else in the next language, even through an include. If it has no format anywhere, its name decides. So `{beløp, number, currency}` in nb and `NOK {beløp}` in en read "12 450 kr" and "NOK 12,450".
+
+- **Numbers, amounts and percentages share one number.** A percentage is a share of one, so "60 %" reads "0,6" where it has no format, or just a number's.
+- **A date, a time and a number can't share a value.** Each of them gets its own guess, and the first is the one that's printed where there's no format.
+
 ## Your own sample values
-The program guesses each placeholder's value, and uses a first name when it can't, so `Du får {ytelse} fra {kontor}.` reads "Du får Kari fra Ola." To give better ones, add them to languages.json, by the placeholder's exact name.
+The program uses a first name when it can't guess, so `Du får {ytelse} fra {kontor}.` reads "Du får Kari fra Ola." To give better ones, add them to languages.json, by the placeholder's exact name.
 
     { "samples": { "ytelse": "dagpenger", "kontor": "Nav Grünerløkka", "beløp": 18200 } }
 

@@ -6,6 +6,7 @@ import ./catalog { Catalog, LanguageId }
 import ./choices { Fork, Value }
 import ./clues { Clue, is_added, is_lost }
 import ./filling { Span, StandIns }
+import ./guesses { Guesses }
 import ./plurals { Form }
 import ./problems { Problem }
 import ./reading { Gap, Reader, Reading, each_piece, has_label, has_name, is_listed, is_loop }
@@ -21,6 +22,7 @@ pub data Comparison {
   values: Map<Text, List<Value>>,  // Enough to reach every combination of branches.
   team_sample: Sample,             // Those that stand for the team's own values.
   names: List<Text>,               // The placeholders of all the versions.
+  guesses: Guesses,
 }
 
 pub data Version {
@@ -142,6 +144,7 @@ pub fn Audience.compare(self, key: Str) -> Comparison {
     values: space.values,
     team_sample: space.team_sample,
     names: Set.of(versions.flat_map(version => version.names)).keys(),
+    guesses: Guesses(readings),
     versions,
   }
 
@@ -227,7 +230,7 @@ pub fn Comparison.fill(self, catalog: Catalog, reader: LanguageId, sample: Sampl
 }
 
 pub fn Comparison.stand_ins(self) -> StandIns {
-  StandIns { names: @names, team_sample: @team_sample }
+  StandIns { guesses: @guesses, team_sample: @team_sample }
 }
 
 // Whether some row shows this value for a name. A word that no select names has a stand-in, which

@@ -1,21 +1,19 @@
 // Fills a reading in with a sample, which gives the words on a reader's screen.
-import unicode
 import ./catalog { Catalog, LanguageId }
 import ./choices { Value }
 import ./clues { picks }
+import ./guesses { Guesses }
 import ./plurals
 import ./reading { Gap, Piece, Reading }
 import ./samples { Sample }
-import ./syntax { Placeholder }
+import ./syntax { Format, Placeholder }
 
 pub data Span { text: Text, language: LanguageId, kind: SpanKind }
 pub type SpanKind = words | value | gap
 
 // What decides the values that a message prints, besides the sample.
 pub data StandIns {
-  // The placeholders in all languages. A guess depends on a placeholder's position here, so that
-  // two that were swapped look different.
-  names: [Text],
+  guesses: read Guesses,
 
   // A name that choices look at prints the team's value only when it has its value here.
   team_sample: read Sample,
@@ -108,7 +106,15 @@ pub fn printed(
     return written(if placeholder.offset > 0 { given.as_number() } else { given }, placeholder, tag)
   }
 
-  written(value_of(placeholder, sampled, stand_ins.names), placeholder, tag)
+  if sampled is some(value) and value is not :unlisted {
+    is_numeric = placeholder.format is :number | :percent | :money(_)
+    return written(if is_numeric { value.as_number() } else { value }, placeholder, tag)
+  }
+
+  match stand_ins.guesses.of(placeholder) {
+    :person(text) | :date(text) | :time(text) => text
+    :number(hundredths) => written_number(hundredths, placeholder.format, tag)
+  }
 }
 
 pub fn plain_text(spans: [Span]) -> Text { spans.map(span => span.text[..]).join("") }
@@ -120,54 +126,6 @@ pub fn gap_text(gap: Gap) -> Text {
     :circular(_) => "‹loop›"
     :too_large => "‹too large›"
   }
-}
-
-const people: List<Text> = ["Kari", "Ola", "Amina", "Piotr", "Máret", "Yusuf", "Olena", "Linh"]
-
-// A placeholder whose name begins or ends with one of these is taken to be that kind of value.
-const person_words: List<Text> = ["navn", "namn", "name"]
-const date_words: List<Text> = ["dato", "date", "frist", "deadline"]
-
-const amount_words: List<Text> = [
-  "beløp", "belop", "amount", "sum", "total", "sats", "inntekt", "income",
-]
-
-const count_words: List<Text> = [
-  "antall", "count", "nummer", "number", "dager", "days", "uker", "weeks",
-]
-
-// Returns the sample's value if it has one that can be printed, and otherwise a stand-in.
-fn value_of(placeholder: Placeholder, sampled: Value?, names: [Text]) -> Value {
-  if sampled is some(value) and value is not :unlisted {
-    return if placeholder.format is :number | :percent | :money(_) {
-      value.as_number()
-    } else {
-      value
-    }
-  }
-
-  position = names.find(placeholder.name) else panic("every placeholder is among the names")
-  person = Value.word(people[position % people.size])
-  date = Value.word("{(position % 28 + 1).zero_pad(2)}.03.2027")
-  amount = Value.number(12_450 + 1000 * position)
-  count = Value.number(3 + position)
-  match placeholder.format {
-    :date => date
-    :time => :word("{((9 + position) % 24).zero_pad(2)}:30")
-    :percent => :word("{60 + position}\u{a0}%")
-    :number if suggests(placeholder.name, count_words) => count
-    :number | :money(_) => amount
-    :plain if suggests(placeholder.name, person_words) => person
-    :plain if suggests(placeholder.name, date_words) => date
-    :plain if suggests(placeholder.name, amount_words) => amount
-    :plain if suggests(placeholder.name, count_words) => count
-    :plain => person
-  }
-}
-
-fn suggests(name: Str, words: [Text]) -> Bool {
-  lower = unicode.lower(name)
-  words.any(word => lower.starts_with(word) or lower.ends_with(word))
 }
 
 // The marks that go between thousands, and before a fraction.
@@ -186,18 +144,23 @@ const norwegian_separators: (Str, Str) = ("\u{a0}", ",")
 
 fn written(value: Value, placeholder: Placeholder, tag: Str) -> Text {
   (is_negative, number) = value.less(placeholder.offset) else return value.text()
+  sign = if is_negative { "-" } else { "" }
+  hundredths = 100 * number.whole + (if number.has_half { 50 } else { 0 })
+  sign + written_number(hundredths, placeholder.format, tag)
+}
+
+fn written_number(hundredths: Int, format: Format, tag: Str) -> Text {
   (thousands, decimal) =
     plurals.lineage(tag).filter_map(name => separators(name)).first() else norwegian_separators
-  sign = if is_negative { "-" } else { "" }
-  (whole, has_half) = if placeholder.format is :percent {
-    (100 * number.whole + (if number.has_half { 50 } else { 0 }), false)
+  (whole, rest) = if format is :percent {
+    (hundredths, 0)
   } else {
-    (Int(number.whole), number.has_half)
+    (hundredths / 100, hundredths % 100)
   }
 
-  fraction = if has_half { "{decimal}5" } else { "" }
-  digits = "{sign}{whole.with_commas().replace(",", thousands)}{fraction}"
-  match placeholder.format {
+  fraction = if rest == 0 { "" } else { "{decimal}{rest.zero_pad(2).trim_suffix("0")}" }
+  digits = "{whole.with_commas().replace(",", thousands)}{fraction}"
+  match format {
     :percent => "{digits}\u{a0}%"
     :money(unit) => "{digits}\u{a0}{unit}"
     :plain | :number | :date | :time => digits

@@ -5,8 +5,8 @@ import ./reading { Reader }
 fn spans_of(lines: [Str], n: Value = :unlisted) -> List<Span> {
   catalog = catalog_of(lines)
   reading = Reader(catalog, catalog.languages.size - 1).read(catalog, "a")
-  (names, team_sample) = (reading.names(), Sample())
-  fill(catalog, reading, Map.of_pairs([("n", n)]), StandIns { names, team_sample })
+  (guesses, team_sample) = (Guesses([reading]), Sample())
+  fill(catalog, reading, Map.of_pairs([("n", n)]), StandIns { guesses, team_sample })
 }
 
 fn shown(lines: [Str], n: Value = :unlisted) -> Text {
@@ -21,6 +21,21 @@ test "stand-ins suit their names, and differ from each other" {
 test "stand-ins follow their formats" {
   expect shown([`en a={a, number, currency} {b, number, percent} {c, date} {d, time}`])
     == "12,450_kr 61_% 03.03.2027 12:30"
+}
+
+test "a placeholder's first format picks its guess, for every other that can print that" {
+  (text, expected) = each(
+    (`{days} {days, number} {days, number, currency}`, "3 3 3_kr"),
+    (`{days} {days, number, currency} {days, number}`, "12_450 12_450_kr 12_450"),
+    (`{x} {x, date} {x, number, currency} {x, time}`, "01.03.2027 01.03.2027 12_450_kr 09:30"),
+    (`{dato} {dato, time} {dato, date}`, "09:30 09:30 01.03.2027"),
+  )
+  expect shown(["nb a={text}"]) == expected
+}
+
+test "a guessed percentage is a share of one in any other format" {
+  expect shown([`nb a={x, number, percent} {x} {x, number, currency}`]) == "60_% 0,6 0,6_kr"
+  expect shown([`en a={a} {x} {x, number, percent} {x, number}`]) == "Kari 0.61 61_% 0.61"
 }
 
 test "a count is written as its language writes it, less any offset" {

@@ -1,7 +1,7 @@
 // Reads the values back out of a row, as a designer would, and checks that the row agrees with
 // itself. This knows nothing of how values are guessed, so it can't share a mistake in that.
 import random { Rng }
-import ./worlds { Node, Placeholder, random_choice, random_include, random_value }
+import ./worlds { Node, Placeholder, World, random_choice, random_include, random_value }
 
 // Some of these names suggest a kind of value, and one suggests two.
 const names: List<Text> = ["x", "s", "n", "navn", "frist", "sum", "antall", "totalDays"]
@@ -33,6 +33,15 @@ fn type_of(placeholder: Placeholder) -> Text {
   if placeholder.format == "#" { "number" } else { placeholder.format.cut(',').0 }
 }
 
+// Returns the placeholders that have a format, in every language and branch.
+fn formatted_in(world: World) -> List<Placeholder> {
+  sights = List.filled_by(world.languages.size, id => world.see(id, none)).flat_map(own => own)
+  sights.filter_map(sight => match sight {
+    :value(_, placeholder) if placeholder.format != "" => copy placeholder
+    else => none
+  })
+}
+
 test "in a row, a placeholder has one value wherever its formats can share one" (seed: u32) {
   set_time_limit(120s)
   var rng = random.new(seed)
@@ -40,6 +49,7 @@ test "in a row, a placeholder has one value wherever its formats can share one" 
   if each(false, true) { world.add_team_values(edit rng) }
   audience = world.audience()
   compared = audience.compare("0")
+  formatted = formatted_in(world)
   for sample in compared.samples + [compared.typical] {
     var meanings = Map<(Text, Text), Meaning>()
     for reader in 0..world.languages.size {
@@ -54,9 +64,8 @@ test "in a row, a placeholder has one value wherever its formats can share one" 
 
     for name in names {
       plain = meanings.get((copy name, "")) else continue
-      formatted =
-        ["number", "date", "time"].filter_map(it => copy meanings.get((copy name, copy it)))
-      expect formatted.is_empty() or formatted.has(plain)
+      first = formatted.first_where(placeholder => placeholder.name == name) else continue
+      if meanings.get((copy name, type_of(first))) is some(meaning) { expect plain == meaning }
     }
   }
 }

@@ -58,15 +58,16 @@ fn untagged(text: Str) -> Text {
 
 const people: List<Text> = ["Kari", "Ola", "Amina", "Piotr", "Máret", "Yusuf", "Olena", "Linh"]
 
-// `position` is the placeholder's among all of the message's.
-fn stand_in(placeholder: Placeholder, position: Int, tag: Str) -> Text {
-  amount = "{12 + position}{if tag == "en" { "," } else { "\u{a0}" }}450"
-  match (placeholder.format[..], placeholder.name[..]) {
+// `position` is the placeholder's among all of the message's, and `formats` has all that any
+// version gives it. The first that can share a value with its own decides.
+fn stand_in(placeholder: Placeholder, position: Int, formats: [Text], tag: Str) -> Text {
+  first = formats.first_where(it => it.starts_with(placeholder.format.cut(',').0)) else ""
+  match (first[..], placeholder.name[..]) {
     ("date", _) | ("", "dato") => "0{position + 1}.03.2027"
     ("time", _) => "{(9 + position).zero_pad(2)}:30"
-    ("number, percent", _) => "{60 + position}\u{a0}%"
-    ("number, currency", _) => "{amount}\u{a0}kr"
-    ("number", _) | ("", "sum") => amount
+    ("number, percent", _) => formatted(placeholder, "0.6{position}", tag)
+    ("number" | "number, currency", _) | ("", "sum") =>
+      formatted(placeholder, "{12 + position}450", tag)
     else => people[position]
   }
 }
@@ -78,7 +79,7 @@ fn grouped(number: Int, tag: Str) -> Text {
 fn formatted(placeholder: Placeholder, value: Str, tag: Str) -> Text {
   number = value.to_float() else return value
   if placeholder.format == "number, percent" {
-    percent = (number * 100).to_int() else panic("the values are small")
+    percent = (number * 100).round().to_int() else panic("the values are small")
     return "{grouped(percent, tag)}\u{a0}%"
   }
 
@@ -91,12 +92,24 @@ fn formatted(placeholder: Placeholder, value: Str, tag: Str) -> Text {
 }
 
 // An open message: its placeholders, the values above its rows, and the stand-ins that are in them.
-data Shown { world: read World, names: List<Text>, values: Set<(Text, Text)> = Set() }
+data Shown {
+  world: read World,
+  names: List<Text>,
+  values: Set<(Text, Text)> = Set(),
+  formats: Map<Text, List<Text>> = Map(),
+}
 
 fn Shown.new(world: World, compared: Comparison) -> Shown {
   from world
 
   var shown = Shown { world, names: compared.names }
+  for reader in 0..world.languages.size {
+    for sight in world.see(reader, none) {
+      :value(_, Placeholder { name, format, .. }) = sight else continue
+      if format != "" { shown.formats.get_or_insert(name, []).push(format) }
+    }
+  }
+
   for values in compared.samples.map(sample => world.values_of(sample)) {
     for name, value in values {
       if value != "other" { shown.values.add((name, value)) }
@@ -122,7 +135,8 @@ fn Shown.printed(self, placeholder: Placeholder, value: Str, tag: Str) -> Text {
 
   if not @values.has((copy placeholder.name, copy value)) { return "?" }
   if value != "other" { return formatted(placeholder, value, tag) }
-  stand_in(placeholder, @names.find(placeholder.name) else panic("it's among them"), tag)
+  position = @names.find(placeholder.name) else panic("it's among them")
+  stand_in(placeholder, position, @formats.get(placeholder.name) else [], tag)
 }
 
 fn Shown.written(self, reader: Int, values: Values, has_tags: Bool = true) -> Text {
