@@ -337,3 +337,14 @@ test "a placeholder is flagged if the team's text loses it, though no number doe
   expect problems_of(lines, [("n", :number(10))]).is_empty()
   expect problems_of(lines, [("n", :word("kilka"))]) == [`Drops {sum} when n = kilka`]
 }
+
+test "a plural with direction marks between its parts has its usual rows" {
+  expect rows_of(["en a=\{\u{200e}n, plural, one \{# day}\u{200f} other \{# days}}"])
+    == ["n = 1: 1 day", "n = 2: 2 days"]
+}
+
+test "no number picks a negative branch" {
+  lines = [`nb a={n, plural, =-1 {i går} one {# dag} other {# dager}}`]
+  expect rows_of(lines) == ["n = 1: 1 dag", "n = 2: 2 dager"]
+  expect problems_of(lines) == [`No number picks the branch =-1 of {n}`]
+}

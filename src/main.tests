@@ -148,3 +148,18 @@ test "a placeholder that's left unclosed after its style stops a build" {
   ])
   expect reported_marks() == (3, "a nb B")
 }
+
+test "neither a direction mark inside braces nor a negative branch stops a build" {
+  (nb, file, other, marks) = each(
+    (`Hei, {navn}!`, "ar.json", `مرحبا {navn\u200f}`, ""),
+    (
+      `{n, plural, one {# dag} other {# dager}}`,
+      "en.json",
+      `{\u200en, plural, one {# day}\u200f other {# days}}`,
+      "",
+    ),
+    (`{n, plural, =-1 {i går} one {# dag} other {# dager}}`, "en.json", `{n}`, "a nb P"),
+  )
+  write_files([("nb.json", "\{\"a\": \"{nb}\"}"), (file, "\{\"a\": \"{other}\"}")])
+  expect reported_marks() == (0, marks)
+}
