@@ -138,3 +138,41 @@ test "a correct message is broken once it loses any one of its closing braces" (
     expect message[..at].ends_with("@b") and includes(parts).any(key => key.ends_with("'"))
   }
 }
+
+// In these texts, a space means nothing at a _, and only parts two words at a ~.
+const spaced_arguments: List<Text> = [
+  `{_x_}`,
+  `{_@_b_}`,
+  `{_x_,_time_}`,
+  `{_x_,_number_,_currency_}`,
+  `{_x_,_number_,_::currency/NOK_}`,
+  `{_x_,_number_,_::currency/NOK~.00_}`,
+  `{_s_,_select_,_a_{{_s_}}_other_{}_}`,
+  `{_n_,_plural_,_offset:_1~one_{#}_=_2_{}_=_-1_{}_other_{}_}`,
+  `{_n_,_selectordinal_,_offset:_1_=_0_{}_other_{#}_}`,
+]
+
+test "any mix of spaces and direction marks means as little as one space" (seed: u32) {
+  var rng = random.new(seed), source = ""
+  argument = each(spaced_arguments)
+  for char in argument.chars {
+    if char is not '_' | '~' {
+      source.push_char(char)
+      continue
+    }
+
+    for _ in 0..rng.below(3) + (if char == '~' { 1 } else { 0 }) {
+      source.add([" ", "\t", "\r\n", "\u{200e}", "\u{200f}"][rng.below(5)])
+    }
+  }
+
+  expect parts_of(source) == parts_of(argument.replace("_", "").replace("~", " "))
+}
+
+test "a direction mark stays in the wording, and can't be inside a name" {
+  mark = each("\u{200e}", "\u{200f}")
+  choice = Choice { name: "s", kind: :select, labels: [:other] }
+  expect parts_of("{mark}\{s, select, other \{{mark}a{mark}}}{mark}")
+    == [:text(mark), :choice(choice, [[:text("{mark}a{mark}")]]), :text(mark)]
+  expect parse("\{na{mark}vn}") == parse(`{na vn}`)
+}

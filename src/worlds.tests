@@ -78,7 +78,8 @@ pub fn random_choice(edit rng: Rng, name: Str, random_branch: fn(edit Rng) -> Li
   is_count = counts.has(name)
   var branches = Map<Text, List<Node>>()
   branches["other"] = random_branch(edit rng)
-  labels = if is_count { "={rng.below(2)} ={2 + rng.below(2)} one two few many" } else { "x y" }
+  exact = "={rng.below(2)} ={2 + rng.below(2)} =-{1 + rng.below(2)}"
+  labels = if is_count { "{exact} one two few many" } else { "x y" }
   for label in labels.words() {
     if rng.below(2) == 0 { branches[label] = random_branch(edit rng) }
   }
