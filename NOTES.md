@@ -34,6 +34,7 @@ These were decided without the owner.
 - A null is absent. Blank or broken text isn't, so it doesn't fall back.
 - A file with bad JSON, a repeated key or a value that isn't text stops the program with exit code 1. A mistake inside one message only marks that message as broken.
 - A brace in a style has to be quoted. As in ICU, every apostrophe there starts or ends a quotation, so `{t, time, h o'clock}` is unclosed, and `{d, date, long it's '}'` is closed.
+- The direction marks U+200E and U+200F are white space wherever a space means nothing inside braces. In the wording, they stay.
 - Placeholders are compared with the original's after includes are followed, so writing an included phrase out isn't a problem. The original is the source's version, or if that's missing or broken, the next language's.
 - An original that includes a message that's broken, missing or a loop is still the original, without that message's placeholders or labels. Until it's mended, a translation that has those placeholders is flagged for inventing them, and one that drops them isn't flagged.
 - Empty text drops the original's placeholders. It stays empty, and is flagged too.
@@ -41,7 +42,7 @@ These were decided without the owner.
 - A missing branch's line names the placeholder, the labels that are lacking, and any that only this version has. Labels are gathered from all the selects on that placeholder, after includes are followed. A version with no select on it is only checked for dropping it.
 - A reader is flagged for the problems of whatever they get, including a fallback's and an included message's.
 - A branch needn't print its count if just one whole number picks it, as with "one day" in English but not in Ukrainian. That holds even if a fraction picks it too, as 1.5 does in Danish.
-- A count can be below a plural's offset, down to 0, so a branch that only such a count picks has a row and is checked for placeholders. But such a count doesn't stop "you and one other" from telling the count, or make a plural lack a form. Counts are never negative, so a branch such as `=-1` marks its message as broken.
+- A count can be below a plural's offset, down to 0, so a branch that only such a count picks has a row and is checked for placeholders. But such a count doesn't stop "you and one other" from telling the count, or make a plural lack a form. Counts are never negative, so a branch such as `=-1` is marked P, as one that no number picks.
 - A version invents a placeholder if the original lacks it altogether, or if for some values it prints one that the original then neither prints nor picks a branch by. The line then gives such values, and a row has them.
 - A message is mixed only if a borrowed phrase has letters, so a borrowed telephone number is colored but not flagged.
 - A plural is flagged if it leaves to `other` a form that its language needs for a whole number below a million, if no number picks one of its branches, or if its language's rules aren't known.

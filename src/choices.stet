@@ -137,6 +137,7 @@ fn Fork.values_below_offset(self) -> List<Value> {
 
 fn named_value(label: Label) -> Value? {
   match label {
+    :exact(number) if number < 0 => none  // Counts are never negative.
     :exact(number) => :number(number)
 
     // A plural may look at the same value as a select, so digits have to count as a number.

@@ -18,7 +18,7 @@ pub data Choice { name: Text, kind: ChoiceKind, offset: u32 = 0, labels: List<La
   where labels.has(:other)
 
 pub type ChoiceKind = plural | selectordinal | select
-pub type Label = exact(Size) | form(Form) | word(Text) | other
+pub type Label = exact(Int) | form(Form) | word(Text) | other
 
 pub Label is Shown {
   fn text(self) -> Text {
@@ -60,7 +60,7 @@ fn parse_parts(edit input: Scanner, count: Placeholder?) -> List<Part> {
   while input.peek() is some(next) and next != '}' {
     if input.eat("\{") {
       parts.push(parse_argument(edit input))
-      input.expect_token("}")
+      expect_token(edit input, "}")
     } else if count is some(placeholder) and input.eat("#") {
       parts.push(:placeholder(placeholder))
     } else {
@@ -92,16 +92,37 @@ fn parse_text(edit input: Scanner, is_in_plural: Bool) -> Text {
   text
 }
 
+// Whether this is white space, outside the wording. Those who write from right to left put
+// direction marks there. The Scanner's own methods for tokens don't skip them, so use those below.
+fn is_space(char: Char) -> Bool {
+  char is ' ' | '\t' | '\n' | '\r' | '\u{c}' | '\u{200e}' | '\u{200f}'
+}
+
+fn skip_to_token(edit input: Scanner) -> Char? {
+  _ = input.eat_chars_while(is_space)
+  input.peek()
+}
+
+fn eat_token(edit input: Scanner, token: Str) -> Bool {
+  _ = skip_to_token(edit input)
+  input.eat(token)
+}
+
+fn expect_token(edit input: Scanner, token: Str) {
+  _ = skip_to_token(edit input)
+  input.expect_token(token)
+}
+
 // Reads what's between a pair of braces.
 fn parse_argument(edit input: Scanner) -> Part {
-  if input.eat_token("@") {
-    key = input.eat_chars_while(char => not is_special(char, false)).trim()
+  if eat_token(edit input, "@") {
+    key = unicode.trim_where(input.eat_chars_while(char => not is_special(char, false)), is_space)
     if key.is_empty() { fail input.error("expected the key of a message") }
     return :include(key)
   }
 
   name = parse_word(edit input, "a name")
-  if not input.eat_token(",") { return :placeholder(Placeholder { name }) }
+  if not eat_token(edit input, ",") { return :placeholder(Placeholder { name }) }
 
   type_name = parse_word(edit input, "a type")
   if ChoiceKind.from_name(type_name) is some(kind) { return parse_choice(edit input, name, kind) }
@@ -110,13 +131,14 @@ fn parse_argument(edit input: Scanner) -> Part {
 
 fn parse_format(edit input: Scanner, type_name: Str) -> Format {
   start = input.offset() - type_name.size
-  style = if input.eat_token(",") { parse_style(edit input) } else { "" }
+  style = if eat_token(edit input, ",") { parse_style(edit input) } else { "" }
   match type_name {
     "date" => :date
     "time" => :time
     "number" if style.contains("percent") => :percent
     "number" if style == "currency" => :money("kr")
-    "number" if style.cut_text("currency/").1 is some(rest) => :money(rest.cut(' ').0)
+    "number" if style.cut_text("currency/").1 is some(rest) =>
+      :money(unicode.split_prefix_where(rest, char => not is_space(char)).0)
     "number" => :number
     else => fail input.error_at(start, "there's no type called {type_name}")
   }
@@ -129,16 +151,16 @@ fn parse_style(edit input: Scanner) -> Text {
   loop {
     _ = input.eat_chars_while(char => char is not '{' | '}' | '\'')
     end = input.offset()
-    if not input.eat("'") { return input.text_since(start).trim() }
+    if not input.eat("'") { return unicode.trim_where(input.text_since(start), is_space) }
     _ = input.eat_until('\'')
     if not input.eat("'") { fail input.error_at(end, "nothing closes the apostrophe") }
   }
 }
 
 fn parse_choice(edit input: Scanner, name: Str, kind: ChoiceKind) -> Part {
-  input.expect_token(",")
+  expect_token(edit input, ",")
   var offset: u32 = 0
-  if kind is not :select and input.eat_token("offset:") {
+  if kind is not :select and eat_token(edit input, "offset:") {
     offset = u32.of(parse_number(edit input)) else fail input.error("the offset is too large")
   }
 
@@ -149,14 +171,14 @@ fn parse_choice(edit input: Scanner, name: Str, kind: ChoiceKind) -> Part {
   }
 
   var labels = List<Label>(), branches = List<List<Part>>()
-  while input.skip_to_token() is some(next) and next != '}' {
+  while skip_to_token(edit input) is some(next) and next != '}' {
     start = input.offset()
     label = parse_label(edit input, kind)
     if labels.has(label) { fail input.error_at(start, "the branch {label} is repeated") }
     labels.push(label)
-    input.expect_token("\{")
+    expect_token(edit input, "\{")
     branches.push(parse_parts(edit input, count))
-    input.expect_token("}")
+    expect_token(edit input, "}")
   }
 
   if not labels.has(:other) { fail input.error("expected a branch called other") }
@@ -164,7 +186,9 @@ fn parse_choice(edit input: Scanner, name: Str, kind: ChoiceKind) -> Part {
 }
 
 fn parse_label(edit input: Scanner, kind: ChoiceKind) -> Label {
-  if kind is not :select and input.eat("=") { return :exact(parse_number(edit input)) }
+  if kind is not :select and input.eat("=") {
+    return :exact(parse_number(edit input, is_signed: true))
+  }
 
   start = input.offset()
   word = parse_word(edit input, "the name of a branch")
@@ -173,10 +197,14 @@ fn parse_label(edit input: Scanner, kind: ChoiceKind) -> Label {
   :form(Form.from_name(word) else fail input.error_at(start, "{word} isn't a plural form"))
 }
 
-fn parse_number(edit input: Scanner) -> Size {
+fn parse_number(edit input: Scanner, is_signed: Bool = false) -> Int {
   start = input.offset()
-  digits = parse_word(edit input, "a whole number")
-  if digits.parse_digits(10) is some(number) and Size.of(number) is some(size) { return size }
+  word = parse_word(edit input, "a whole number")
+  (sign, digits) = if is_signed and word.starts_with("-") { (-1, word[1..]) } else { (1, word[..]) }
+  if digits.parse_digits(10) is some(number) and Size.of(number) is not none {
+    return sign * number
+  }
+
   fail input.error_at(start, "expected a whole number")
 }
 
@@ -189,7 +217,7 @@ fn is_in_word(char: Char) -> Bool {
 }
 
 fn parse_word(edit input: Scanner, expected: Str) -> Text {
-  _ = input.skip_to_token()
+  _ = skip_to_token(edit input)
   word = input.eat_chars_while(is_in_word)
   if word.is_empty() { fail input.error("expected {expected}") }
   word

@@ -60,7 +60,9 @@ test "a mistake says what and where" {
     (`{n, flertall, other {}}`, "there's no type called flertall at character 5"),
     (`{n, plural, one {a}}`, "expected a branch called other at character 20"),
     (`{n, plural, en {a} other {}}`, "en isn't a plural form at character 13"),
-    (`{n, plural, =-1 {a} other {}}`, "expected a whole number at character 14"),
+    (`{n, plural, =--1 {a} other {}}`, "expected a whole number at character 14"),
+    (`{n, plural, =- 1 {a} other {}}`, "expected a whole number at character 14"),
+    (`{n, plural, offset:-1 other {}}`, "expected a whole number at character 20"),
     (`{n, plural, offset:9999999999 other {}}`, "the offset is too large at character 30"),
     (`{s, select, a {} a {} other {}}`, "the branch a is repeated at character 18"),
   )
@@ -132,10 +134,11 @@ test "a correct message is broken once it loses any one of its closing braces" (
   expect parse(message.replace("]", "}")) is :parsed(_)
   for at, byte in message.bytes {
     if byte != ']' { continue }
-    :parsed(parts) = parse((message[..at] + message[at + 1..]).replace("]", "}")) else continue
+    left = parse((message[..at] + message[at + 1..]).replace("]", "}"))
 
     // A key may have apostrophes, so {@b '}' is a closed include, of a message that's missing.
-    expect message[..at].ends_with("@b") and includes(parts).any(key => key.ends_with("'"))
+    has_other_key = left is :parsed(parts) and includes(parts).any(key => key.ends_with("'"))
+    expect left is :broken(_) or (message[..at].ends_with("@b") and has_other_key)
   }
 }
 
