@@ -533,3 +533,26 @@ test "a search finds just the value that the languages share" {
   money = app_of(`Du får kr {utbetaling}.`, `You get {utbetaling, number, currency}.`)
   expect finds(money, "kr 12 450") and not finds(money, "kr kari")
 }
+
+test "a guess that's printed for other is none of the labels" {
+  text = `Du har {antall, select, 1 {ett barn} 2 {to barn} 3 {tre barn} other {{antall} barn}}`
+  children = App(catalog_of(["nb a={text}"]))
+  expect wide_lines(["\r"], children).filter(line => line.starts_with("Du har"))
+    == ["Du har ett barn", "Du har to barn", "Du har tre barn", "Du har 4 barn"]
+  expect finds(children, "du har 4 barn") and finds(children, "har tre barn")
+  expect not finds(children, "har 3 barn")
+
+  greeting = App(catalog_of([`nb a={navn, select, Kari {Hei, sjef} other {Hei, {navn}}}`]))
+  expect not has_text(frame_after([each("", "\r")], greeting), "Hei, Kari")
+}
+
+test "a team's digits pick their number's branch, and keep their leading zeros" {
+  (given, row) = each(("01", "01 dag 01 dzień"), ("05", "05 dager 05 dni"))
+  lines = [
+    `nb a={n, plural, one {# dag} other {# dager}}`,
+    `pl a={n, plural, one {# dzień} few {# dni} many {# dni} other {# dnia}}`,
+  ]
+  app = App(catalog_of(lines, [("n", :word(given))]))
+  expect wide_lines(["\r"], app)[4..6] == ["n = {given}", row]
+  expect not finds(app, "01 dager") and not finds(app, "05 dnia")
+}
