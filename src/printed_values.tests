@@ -1,6 +1,10 @@
 // Reads the values back out of a row, as a designer would, and checks that the row agrees with
 // itself. This knows nothing of how values are guessed, so it can't share a mistake in that.
 import random { Rng }
+import ./choices { Value }
+import ./comparison { Audience }
+import ./filling
+import ./fixtures { catalog_of }
 import ./worlds { Node, Placeholder, World, random_choice, random_include, random_value }
 
 // Some of these names suggest a kind of value, and one suggests two.
@@ -67,5 +71,76 @@ test "in a row, a placeholder has one value wherever its formats can share one" 
       first = formatted.first_where(placeholder => placeholder.name == name) else continue
       if meanings.get((copy name, type_of(first))) is some(meaning) { expect plain == meaning }
     }
+  }
+}
+
+// Returns the first language's text in the list, and in each row.
+fn texts_of(lines: [Str], team_values: [(Str, Value)] = []) -> List<Text> {
+  audience = Audience(catalog_of(lines, team_values))
+  compared = audience.compare("a")
+  samples = [compared.typical] + compared.samples
+  samples.map(sample => filling.plain_text(compared.fill(audience.catalog, 0, sample)))
+}
+
+// Returns a choice whose branches each say their own label.
+fn choice_of(name: Str, kind: Str, labels: [Text]) -> Text {
+  "\{{name}, {kind}, {labels.map(label => "{label} \{{label}} ").join("")}other \{other}}"
+}
+
+// Takes out Bokmål's and Czech's separators.
+fn as_label(printed: Str) -> Text { printed.replace("\u{a0}", "").replace(",", ".") }
+
+test "a guess is no longer printed for other once any language has it as a label" (seed: u32) {
+  set_time_limit(120s)
+  var rng = random.new(seed), labels = List.filled(2, List<Text>())
+  name = names[rng.below(names.size)]
+  format = ["", "", ", number", ", number, currency", ", number, percent", ", date"][rng.below(6)]
+  for _ in 0..35 {
+    selects = labels.map(own => choice_of(name, "select", own))
+    texts = texts_of(["nb a={selects[0]}|\{{name}}", "en a={selects[1]}\{{name}{format}}"])
+    printed = texts.filter_map(text => as_label(try text.strip_prefix("other|")))
+    guessed = Set.of(printed.filter(value => not labels[1].has(value))).keys()
+    expect guessed.size == 1 and not labels[0].has(guessed[0])
+    if guessed[0].has(' ') { return }  // It can't be a label.
+    labels[rng.below(2)].push(guessed[0])
+  }
+}
+
+const spellings: List<Text> = [
+  "0", "00", "1", "01", "001", "3", "03", "4", "21", "021", "1.5", "2.5", "1.0", "-1", "1e0",
+  "Kari",
+]
+
+// Czech has a form just for fractions, which are printed with a comma. A team's text never has one.
+fn czech_label(printed: Str, labels: [Text]) -> Text {
+  if printed.has(',') { return "many" }
+  number = as_label(printed).parse_digits(10) else return "other"
+  if labels.has("={number}") { return "={number}" }
+  if number == 1 { "one" } else if 2 <= number <= 4 { "few" } else { "other" }
+}
+
+test "a printed value picks the branches that are shown with it" (seed: u32) {
+  set_time_limit(120s)
+  var rng = random.new(seed)
+  name = names[rng.below(names.size)]
+  words = spellings.filter(_ => rng.below(4) == 0)
+  forms: List<Text> = ["={Int(rng.below(6)) - 1}", "one", "few", "many"]
+  (has_select, has_plural) = each((true, false), (false, true), (true, true))
+  select = if has_select { choice_of(name, "select", words) } else { "" }
+  plural = if has_plural { choice_of(name, "plural", forms) } else { "" }
+  team_values: List<(Str, Value)> = match rng.below(4) {
+    0 => []
+    1 => [(name[..], :number(rng.below(5)))]
+    else => [(name[..], :word(spellings[rng.below(spellings.size)]))]
+  }
+
+  for text in texts_of(["cs a=\{{name}}|{select}|{plural}"], team_values) {
+    [printed, word, form] = text.split('|').list() else panic("it has three parts")
+    label = as_label(printed)
+    if has_select {
+      expect word == if words.has(label) { label } else { "other" }
+    }
+
+    if has_plural { expect form == czech_label(printed, forms) }
   }
 }

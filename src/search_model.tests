@@ -129,7 +129,8 @@ fn Shown.new(world: World, compared: Comparison) -> Shown {
 // A value that the open message doesn't show is printed as "?", which is never typed.
 fn Shown.printed(self, placeholder: Placeholder, value: Str, tag: Str) -> Text {
   if @world.team_values.get(placeholder.name) is some(given) and given.spelling == value {
-    if given.is_text and placeholder.offset == 0 { return value }
+    is_counted = placeholder.offset > 0 and value.parse_digits(10) is not none
+    if given.is_text and not is_counted { return value }
     return formatted(placeholder, value, tag)
   }
 

@@ -52,7 +52,7 @@ pub fn random_world(edit rng: Rng, random_nodes: fn(edit Rng, Int) -> List<Node>
 
 // Gives about half of the names a value. A text may be a label, or all digits, or neither.
 pub fn World.add_team_values(edit self, edit rng: Rng) {
-  texts = ["x", "y", "other", "1", "21", "4000", `Two {@0} #`, "<b>a"]
+  texts = ["x", "y", "other", "1", "21", "4000", "01", "003", "-1", `Two {@0} #`, "<b>a"]
   for name in "n m s t u navn sum dato".words() {
     if rng.below(2) == 0 { continue }
     number = [rng.below(4), rng.below(40), 1_234_567, 999_999_999][rng.below(4)]
@@ -205,14 +205,15 @@ fn ordinal_form(tag: Str, n: Int) -> Str {
   }
 }
 
-fn Choice.form_of(self, tag: Str, value: Str) -> Str {
-  number = value.to_int() else return "other"
+fn Choice.form_of(self, tag: Str, number: Int) -> Str {
   n = (number - @offset).abs()
   if @kind == "plural" { plural_form(tag, n) } else { ordinal_form(tag, n) }
 }
 
 pub fn Choice.label_for(self, tag: Str, value: Str) -> Text {
-  for label in ["{value}", "={value}", "{@form_of(tag, value)}"] {
+  if @kind == "select" and @branches.has(value) { return value }
+  number = value.parse_digits(10) else return "other"
+  for label in ["={number}", "{@form_of(tag, number)}"] {
     if @branches.has(label) { return label }
   }
 
