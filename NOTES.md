@@ -2,10 +2,8 @@
 
 ## Open questions
 These were decided without the owner.
-- **What if a plural or a select looks at a placeholder that the team gave a value?** The value picks its branch, in the list and in the open message's first rows. Rule 5 still needs rows for the other branches, so those keep the program's own values, and so does a row that a problem's line names.
-- **Which branch of a plural does a text pick?** Plain digits, such as `"21"`, pick that number's, and a `#` takes any offset off them, since rule 9 forbids a sentence that no reader gets. Any other text picks `other`. If no number takes two languages there together, as with a Polish original and Lithuanian, rule 3 can then add a mark.
-- **Is a team's number a share of one, where it's printed as a percentage?** Yes, as a count is, so 60 reads "6 000 %". The text `"60 %"` gives the other reading.
-- **Does a bad value stop the program even if no message uses its name?** Yes.
+- **Does a team's `"01"` pick a select's branch `1`?** No. Leading zeros only make no difference in a plural. A select goes by the spelling, as ICU's does, so `01` and `1` can each have a branch.
+- **Do a select's digits get separators where they have no format, if they have one elsewhere?** No. A label is a text, so the year 2027 still reads "2027" there.
 
 ## Rules that must always hold
 1. A reader gets a fallback only when their language lacks the message, and then from the nearest language that has it.
@@ -25,6 +23,7 @@ These were decided without the owner.
 15. The team's values make no difference to a message that has none of their placeholders, or to a folder that gives none.
 16. A text with an unclosed placeholder is always marked B.
 17. In a row, a placeholder has one value in every language, wherever its formats can share one.
+18. A printed value is one that picks the branches shown with it.
 
 ## Other rules
 - Unless languages.json names the source, it's nb, no or en, in that order, or else the first file.
@@ -50,6 +49,7 @@ These were decided without the owner.
 - Each include that's part of a circle is reported with the shortest full loop through it, and isn't followed.
 - Includes stop being followed after about 100,000 bytes or 1,000 levels, and choices nest at most 100 deep. Past those, the message is marked as broken.
 - Unless the team gives it, a sample value is guessed from a placeholder's format or name, and is otherwise a first name. A select's `other` keeps its guess if the team's value is one of the message's labels.
+- A label rules out a guessed number however it spells it, as `03` does 3. Both `0.6` and `60` rule out "60 %".
 - A team's number may be written in any way that JSON has, such as `18200.0` or `1e3`. A tag in a team's text is plain text, which a search doesn't leave out.
 - Dates, times, currencies and percentages are laid out the same way in every language, and a style such as `integer` or `long` is ignored. Numbers have Western digits in groups of three, with their language's separators, or Norwegian's if it isn't known. Only pt-PT has its own region's.
 - A value that only selects look at is printed as it's written, even if it's all digits, unless it's given a number's format.

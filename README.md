@@ -18,6 +18,7 @@ A placeholder's value is guessed once for the whole message, from **the first fo
 
 - **Numbers, amounts and percentages share one number.** A percentage is a share of one, so "60 %" reads "0,6" where it has no format, or just a number's.
 - **A date, a time and a number can't share a value.** Each of them gets its own guess, and the first is the one that's printed where there's no format.
+- **A guess is never one of the placeholder's labels,** in any language's select, since it's printed for `other`. It moves on to a larger number, a later year or another name.
 
 ## Your own sample values
 The program uses a first name when it can't guess, so `Du får {ytelse} fra {kontor}.` reads "Du får Kari fra Ola." To give better ones, add them to languages.json, by the placeholder's exact name.
@@ -30,7 +31,7 @@ The list, the open message and the search then have your value in place of the g
 - **A whole number,** from 0 to 999,999,999, is printed as a count is, with the language's separators and the placeholder's currency. As a percentage, 1 is 100 %, so give a text such as `"60 %"` there.
 - **Anything else,** or an empty text, stops the program as it starts, with exit code 1 and the placeholder's name.
 
-If a plural or a select looks at the placeholder, your value picks its branch, in the list and in the open message's first rows. The rows after those show the remaining branches and the problems' examples, with the program's own values where yours won't do. So with `"dager": 14`, you see "14 dager", and then "én dag". In a plural, a text of plain digits counts as that number, and `#` takes any offset off it. Any other text picks `other`.
+If a plural or a select looks at the placeholder, your value picks its branch, in the list and in the open message's first rows. The rows after those show the remaining branches and the problems' examples, with the program's own values where yours won't do. So with `"dager": 14`, you see "14 dager", and then "én dag". In a plural, a text of plain digits counts as that number, so `"01"` reads "01 dag", and `#` takes any offset off it. It may have any number of leading zeros, and then up to 16 digits, or 17 as far as 72,057,594,037,927,936. Any other text picks `other`. A select goes by the exact spelling.
 
 Marks, acceptances and the report stay as they were. The one exception is a placeholder that's lost or invented just where your text takes two languages' plurals to `other`, and no number does, as with a Polish original and Lithuanian. That's flagged too.
 

@@ -19,22 +19,26 @@ pub Value is Shown {
   }
 }
 
-// Returns the number that a word's digits spell, and any other value as it is.
-pub fn Value.as_number(self) -> Value {
-  :word(word) = self else return self
-  if word.to_int() is some(n) and Size.of(n) is not none and "{n}" == word {
-    :number(n)
-  } else {
-    self
+// Returns the whole number that a plural takes this for. Plain digits may have leading zeros.
+fn Value.count(self) -> Int? {
+  match self {
+    :number(number) => number
+    :word(word) => Int(try Size.of(try word.parse_digits(10)))
+    :half_past(_) | :unlisted => none
   }
+}
+
+// Returns the number that's spelled just as this is, and any other value as it is. So "01" stays a
+// word, since a select can tell it from 1.
+pub fn Value.as_number(self) -> Value {
+  if self is :word(word) and @count() is some(n) and "{n}" == word { :number(n) } else { self }
 }
 
 // Returns whether a number is negative once `offset` is taken off it, and its size then.
 pub fn Value.less(self, offset: u32) -> (Bool, Number)? {
   halves = match self {
-    :number(number) => 2 * (number - offset)
     :half_past(number) => 2 * (number - offset) + 1
-    :word(_) | :unlisted => return none
+    :number(_) | :word(_) | :unlisted => 2 * ((try @count()) - offset)
   }
 
   (halves < 0, Number { whole: Size(halves.abs() / 2), has_half: halves % 2 != 0 })
@@ -55,7 +59,7 @@ fn Fork.form(self, value: Value) -> Form {
 // Whether a label is for just this value.
 fn names(label: Label, value: Value) -> Bool {
   match label {
-    :exact(number) => value == :number(number)
+    :exact(number) => value.count() == number
     :word(word) => value.text() == word
     :form(_) | :other => false
   }
@@ -174,13 +178,17 @@ pub spec fn Value.stands_for(self, given: Value, values: [Value]) -> Bool {
     or (self is :unlisted and every value in values { value.text() != given.text() })
 }
 
-// Returns what stands for this beside a name's distinct values: the one that's spelled the same,
-// or the one for any word that no select names, or else a new count.
+// Returns what stands for this beside a name's distinct values. If only selects look at the name,
+// that's the one that's spelled the same, or else the one for any word that no select names.
 pub fn Value.beside(self, distinct: [Value]) -> Value {
   claim result.stands_for(self, distinct)
 
-  if distinct.first_where(value => value.text() == @text()) is some(same) { return same }
-  if distinct.has(:unlisted) { :unlisted } else { @as_number() }
+  if not distinct.has(:unlisted) { return @as_number() }
+  if distinct.first_where(value => value.text() == @text()) is some(same) {
+    same
+  } else {
+    :unlisted
+  }
 }
 
 // Says of each branch whether it tells the reader the value without printing it. "One day" does in

@@ -296,6 +296,34 @@ test "the team's count comes first, and the other branches keep their rows" {
   expect rows_of(lines, [("n", :word("noen"))]) == ["n = noen: noen dager", "n = 1: én dag"]
 }
 
+test "a text counts as a number up to 2^56, after any number of zeros" {
+  lines = [`pl a={n, plural, one {one} few {few} many {many} other {other}}`]
+  (digits, form) = each(
+    ("1", "one"),
+    ("9999999999999993", "few"),
+    ("72057594037927936", "many"),
+    ("72057594037927937", "other"),
+    ("99999999999999999999", "other"),
+  )
+  given = "0".repeat(each(0, 40)) + digits
+  expect rows_of(lines, [("n", :word(given))])[0] == "n = {given}: {form}"
+}
+
+test "a team's text that only looks like a fraction picks other" {
+  lines = [`cs a={n, plural, one {# den} few {# dny} many {# dne} other {# dní}}`]
+  expect rows_of(lines, [("n", :word("1.5"))])
+    == ["n = 1.5: 1.5 dní", "n = 1: 1 den", "n = 2: 2 dny", "n = 1.5: 1,5 dne"]
+}
+
+test "a guess that steps past a label still differs from the others" {
+  (text, row) = each(
+    (`{antall, select, 03 {} other {{antall}}} {dager}`, "antall = other: 5 4"),
+    (`{x, select, 60 {} other {{x, number, percent}}}`, "x = other: 61\u{a0}%"),
+    (`{fra, select, Kari {} other {{fra}}} {til}`, "fra = other: Anne Lise Ola"),
+  )
+  expect rows_of(["nb a={text}"])[1] == row
+}
+
 test "an offset is taken off the team's count, even if that's given as a text" {
   lines = [`nb a={n, plural, offset:1 one {du og # annen av {n}} other {du og # andre}}`]
   given = each(Value.number(2), Value.word("2"))

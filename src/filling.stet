@@ -102,8 +102,7 @@ pub fn printed(
 
   (name, tag) = (placeholder.name[..], catalog.tag(language))
   if catalog.team_values.get(name) is some(given) and sampled == stand_ins.team_sample.get(name) {
-    // Digits in a text have picked a plural's branch as a count, and its # has to agree.
-    return written(if placeholder.offset > 0 { given.as_number() } else { given }, placeholder, tag)
+    return written(given, placeholder, tag)
   }
 
   if sampled is some(value) and value is not :unlisted {
@@ -143,6 +142,9 @@ table separators(name: Str) -> (Str, Str)? {
 const norwegian_separators: (Str, Str) = ("\u{a0}", ",")
 
 fn written(value: Value, placeholder: Placeholder, tag: Str) -> Text {
+  // A text is printed as it's written, unless a # has to take an offset off its digits.
+  if value is :word(text) and placeholder.offset == 0 { return text }
+
   (is_negative, number) = value.less(placeholder.offset) else return value.text()
   sign = if is_negative { "-" } else { "" }
   hundredths = 100 * number.whole + (if number.has_half { 50 } else { 0 })

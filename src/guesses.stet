@@ -1,7 +1,7 @@
 // Guesses the value of each placeholder in a message, once for all of its languages.
 import unicode
 import ./reading { Reading, each_piece }
-import ./syntax { Format, Placeholder }
+import ./syntax { Format, Label, Placeholder }
 
 // A number is in hundredths, since a percentage is a share of one.
 pub type Guess = person(Text) | date(Text) | time(Text) | number(hundredths: Int)
@@ -18,14 +18,19 @@ table can_print(format: Format, guess: Guess) -> Bool {
 pub type Guesses { by_name: Map<Text, List<Guess>> }
 
 pub fn Guesses.new(readings: [Reading]) -> Guesses {
+  usages = usages_in(readings)
   var by_name = Map<Text, List<Guess>>()
-  for name, formats in formats_in(readings) {
+  for name, usage in usages {
     position = by_name.size
-    by_name[name] = if formats.is_empty() {
-      [guess_for(name, :plain, position)]
-    } else {
-      formats.map(format => guess_for(name, format, position))
-    }
+    formats: List<Format> = if usage.formats.is_empty() { [:plain] } else { usage.formats }
+    by_name[name] = formats.map(format => {
+      var retries: Size = 0
+      loop {
+        guess = guess_for(name, format, position, usages.size, retries)
+        if not usage.labels.any(label => is_label(guess, format, label)) { return guess }
+        retries += 1
+      }
+    })
   }
 
   Guesses { by_name }
@@ -38,24 +43,44 @@ pub fn Guesses.of(self, placeholder: Placeholder) -> Guess {
     else panic("each of its formats has a guess")
 }
 
-// Returns every name in order of first use, with its formats other than the plain one.
-fn formats_in(readings: [Reading]) -> Map<Text, List<Format>> {
-  var formats = Map<Text, List<Format>>()
+// What all the versions say of one name: its formats, apart from the plain one, and its labels.
+data Usage { formats: List<Format> = [], labels: Set<Label> = Set() }
+
+// The names are in order of first use.
+fn usages_in(readings: [Reading]) -> Map<Text, Usage> {
+  var usages = Map<Text, Usage>()
   for reading in readings {
     each_piece(reading.pieces, piece => match piece.content {
       :placeholder(Placeholder { name, format, .. }) => {
-        edit own = formats.get_or_insert(name, [])
-        if format is not :plain { _ = own.push_unique(format) }
+        edit usage = usages.get_or_insert(name, Usage {})
+        if format is not :plain { _ = usage.formats.push_unique(format) }
       }
-      :choice(choice, _) => { _ = formats.get_or_insert(choice.name, []) }
+      :choice(choice, _) => usages.get_or_insert(choice.name, Usage {}).labels.extend(choice.labels)
       :text(_) | :gap(_) => {}
     })
   }
 
-  formats
+  usages
+}
+
+// A guess is printed for `other`, so it mustn't be a value that has its own branch, or look like
+// one.
+fn is_label(guess: Guess, format: Format, label: Label) -> Bool {
+  :word(word) = label else return false
+  match guess {
+    :person(text) | :date(text) | :time(text) => word == text
+    :number(hundredths) => word.to_float() is some(number)
+      and (number == F64(hundredths) / 100 or (format is :percent and number == F64(hundredths)))
+  }
 }
 
 const people: List<Text> = ["Kari", "Ola", "Amina", "Piotr", "Máret", "Yusuf", "Olena", "Linh"]
+
+// A label can't have a space, so these are never taken.
+const spare_people: List<Text> = [
+  "Anne Lise", "Jon Erik", "Siv Hege", "Per Arne", "Inga Marja", "Tor Inge", "Eva Marie",
+  "Odd Einar",
+]
 
 // A placeholder whose name begins or ends with one of these is taken to be that kind of value.
 const person_words: List<Text> = ["navn", "namn", "name"]
@@ -70,16 +95,18 @@ const count_words: List<Text> = [
 ]
 
 // A guess depends on the name's position among the message's, so that two that were swapped look
-// different.
-fn guess_for(name: Str, format: Format, position: Size) -> Guess {
-  person = Guess.person(people[position % people.size])
-  date = Guess.date("{(position % 28 + 1).zero_pad(2)}.03.2027")
-  amount = Guess.number(100 * (12_450 + 1000 * position))
-  count = Guess.number(100 * (3 + position))
+// different. Each retry has to give a new value, or one that can't be a label.
+fn guess_for(name: Str, format: Format, position: Size, name_count: Size, retries: Size) -> Guess {
+  step = position + retries * name_count
+  pool = if retries == 0 { people[..] } else { spare_people[..] }
+  person = Guess.person(pool[position % pool.size])
+  date = Guess.date("{(position % 28 + 1).zero_pad(2)}.03.{2027 + retries}")
+  amount = Guess.number(100 * (12_450 + 1000 * step))
+  count = Guess.number(100 * (3 + step))
   match format {
     :date => date
     :time => :time("{((9 + position) % 24).zero_pad(2)}:30")
-    :percent => :number(60 + position)
+    :percent => :number(60 + step)
     :number if suggests(name, count_words) => count
     :number | :money(_) => amount
     :plain if suggests(name, person_words) => person

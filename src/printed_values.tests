@@ -55,13 +55,21 @@ test "in a row, a placeholder has one value wherever its formats can share one" 
   compared = audience.compare("0")
   formatted = formatted_in(world)
   for sample in compared.samples + [compared.typical] {
+    values = world.values_of(sample)
     var meanings = Map<(Text, Text), Meaning>()
     for reader in 0..world.languages.size {
       spans = compared.fill(audience.catalog, reader, sample).filter(span => span.kind is :value)
-      sights = world.see(reader, world.values_of(sample)).filter(sight => sight is :value(_, _))
+      sights = world.see(reader, values).filter(sight => sight is :value(_, _))
       for at, sight in sights {
         :value(language, placeholder) = sight else panic("they were filtered")
-        meaning = meaning_of(spans[at].text, placeholder, world.languages[language].tag)
+
+        // No count is negative, so that's a team's text, which has no offset taken off it.
+        meaning = if values.get(placeholder.name)?.starts_with("-") == true {
+          Meaning.text(spans[at].text)
+        } else {
+          meaning_of(spans[at].text, placeholder, world.languages[language].tag)
+        }
+
         expect meanings.get_or_insert((placeholder.name, type_of(placeholder)), meaning) == meaning
       }
     }
@@ -95,6 +103,7 @@ test "a guess is no longer printed for other once any language has it as a label
   var rng = random.new(seed), labels = List.filled(2, List<Text>())
   name = names[rng.below(names.size)]
   format = ["", "", ", number", ", number, currency", ", number, percent", ", date"][rng.below(6)]
+  language = each(0, 1)
   for _ in 0..35 {
     selects = labels.map(own => choice_of(name, "select", own))
     texts = texts_of(["nb a={selects[0]}|\{{name}}", "en a={selects[1]}\{{name}{format}}"])
@@ -102,7 +111,7 @@ test "a guess is no longer printed for other once any language has it as a label
     guessed = Set.of(printed.filter(value => not labels[1].has(value))).keys()
     expect guessed.size == 1 and not labels[0].has(guessed[0])
     if guessed[0].has(' ') { return }  // It can't be a label.
-    labels[rng.below(2)].push(guessed[0])
+    labels[language].push(guessed[0])
   }
 }
 
