@@ -556,3 +556,11 @@ test "a team's digits pick their number's branch, and keep their leading zeros" 
   expect wide_lines(["\r"], app)[4..6] == ["n = {given}", row]
   expect not finds(app, "01 dager") and not finds(app, "05 dnia")
 }
+
+test "a search finds words that have invisible breaks and joiners in them" {
+  app = App(catalog_of(["nb a=Søk om arbeids\u{200b}avklarings\u{200b}penger i dag"]))
+  expect finds(app, "arbeidsavklaringspenger") and not finds(app, "arbeids avklarings")
+  expect finds(app, "arb\u{200b}eidsavklaringspenger")
+  expect finds(app, "\x1b[200~arbeidsavklaringspen\u{200b}ger\x1b[201~")  // This is pasted.
+  expect finds(App(catalog_of(["nb a=Ring{each("\u{2060}", "\u{feff}")} oss"])), "ring oss")
+}
