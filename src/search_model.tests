@@ -13,6 +13,19 @@ const phrases: List<Text> = ["a", "b ", " É", " ", "A  b", "\ne\u{a0}", "ab", "
 const markup: List<Text> = ["<b>", "</b>", "<A1>", "<", "</", ">", "b>", "<É>", "<1>"]
   + ["<br>", "<br/>", "<br />", "</br>", "<br", "/>"]
 
+// These only say where a line may break, and a reader doesn't see them.
+const invisibles: List<Text> = ["\u{ad}", "\u{200b}", "\u{2060}", "\u{feff}"]
+
+fn with_invisibles(edit rng: Rng, text: Str) -> Text {
+  var sprinkled = ""
+  for letter in text.char_list().map(char => "{char}") + [""] {
+    if rng.below(12) == 0 { sprinkled.add(invisibles[rng.below(invisibles.size)]) }
+    sprinkled.add(letter)
+  }
+
+  sprinkled
+}
+
 fn random_nodes(edit rng: Rng, key: Int, depth: Int) -> List<Node> {
   count = rng.below(if depth == 0 { 7 } else { 3 })
   nodes = List.filled_by(count, _ => match rng.below(if depth < 2 { 13 } else { 8 }) {
@@ -22,7 +35,10 @@ fn random_nodes(edit rng: Rng, key: Int, depth: Int) -> List<Node> {
     8..=12 => random_choice(edit rng, ["n", "m", "s", "t", "u"][rng.below(5)], (edit inner) => {
       random_nodes(edit inner, key, depth + 1)
     })
-    else => :words(phrases[rng.below(phrases.size)])
+    else => {
+      phrase = phrases[rng.below(phrases.size)]
+      :words(with_invisibles(edit rng, phrase))
+    }
   })
 
   // Words that follow each other are one stretch of the message's text.
@@ -156,7 +172,8 @@ fn Shown.written(self, reader: Int, values: Values, has_tags: Bool = true) -> Te
 }
 
 fn plain(text: Str) -> Text {
-  letters = text.replace("É", "e").replace("á", "a").lower_ascii()
+  var letters = text.replace("É", "e").replace("á", "a").lower_ascii()
+  for invisible in invisibles { letters = letters.replace(invisible, "") }
   letters.replace("\u{a0}", " ").words().list().join(" ")
 }
 
@@ -236,7 +253,8 @@ test "a search lists a message exactly when some reader can get the words" (seed
   findable = texts + [compared.key] + compared.names.map(name => "\{{name}}")
   entries = overview.entries(audience).filter(entry => entry.key == "0")
   for _ in 0..100 {
-    wording = random_search(edit rng, texts)
+    words = random_search(edit rng, texts)
+    wording = with_invisibles(edit rng, words)
     is_listed = Filter { wording }.apply(entries) == [0]
     expect is_listed == findable.any(text => text.contains(plain(wording)))
   }
