@@ -53,7 +53,7 @@ These were decided without the owner.
 - A team's number may be written in any way that JSON has, such as `18200.0` or `1e3`. A tag in a team's text is plain text, which a search doesn't leave out.
 - Dates, times, currencies and percentages are laid out the same way in every language, and a style such as `integer` or `long` is ignored. Numbers have Western digits in groups of three, with their language's separators, or Norwegian's if it isn't known. Only pt-PT has its own region's.
 - A value that only selects look at is printed as it's written, even if it's all digits, unless it's given a number's format.
-- A search also finds keys and `{placeholder}` names, and ignores case, accents and the kind and number of spaces.
+- A search also finds keys and `{placeholder}` names, and ignores case, accents and the kind and number of spaces. It also ignores soft hyphens, U+200B, U+2060 and U+FEFF, both in the texts and in what's typed.
 - A search finds the words that mark a gap, such as `‹missing klage.rett›`, which is how to find what includes a missing key.
 - A tag is `<name>` or `</name>`, where the name is an ASCII letter and then any ASCII letters or digits. It's written whole, with no placeholder, include or branch's edge inside it, and needs no partner. `<br/>` and `<br />` are tags too, and any other `<` is plain text. `<BR>` and `</br>` leave no space. Tags are shown as they're written, and an apostrophe before `<` doesn't begin a quotation.
 - For a search, a placeholder's sample values are those above the open message's rows, and the stand-ins that are printed in them. Any other value can still pick branches, but a match can't touch the place where it's printed.

@@ -2,11 +2,13 @@
 import text_search
 import ./fingerprints { Fingerprint }
 
-// Removes what a search ignores: case, accents, and the kind and number of spaces. A space at
-// either end is kept, since it may separate this from the words around it.
+// Removes what a search ignores: case, accents, hints on where to break a line, and the kind and
+// number of spaces. A space at either end is kept, since it may separate this from the words around
+// it.
 pub fn simplified(text: Str) -> Text {
   var simple = ""
   for char in text_search.fold(text).chars {
+    if char is '\u{200b}' | '\u{2060}' | '\u{feff}' { continue }  // `fold` drops soft hyphens.
     if not char.is_space() {
       simple.push_char(char)
     } else if not simple.ends_with(" ") {
