@@ -4,6 +4,7 @@
 These were decided without the owner.
 - **Does a team's `"01"` pick a select's branch `1`?** No. Leading zeros only make no difference in a plural. A select goes by the spelling, as ICU's does, so `01` and `1` can each have a branch.
 - **Do a select's digits get separators where they have no format, if they have one elsewhere?** No. A label is a text, so the year 2027 still reads "2027" there.
+- **Should an acceptance hold if one of its texts counted as broken when it was saved, and doesn't now, or the other way around?** It does, unless that changes which version is the original, or what's included. Rule 11 then opens it again.
 
 ## Rules that must always hold
 1. A reader gets a fallback only when their language lacks the message, and then from the nearest language that has it.

@@ -29,11 +29,11 @@ The list, the open message and the search then have your value in place of the g
 
 - **A text** is printed exactly as it's written, whatever the placeholder's format. Braces and tags in it mean nothing.
 - **A whole number,** from 0 to 999,999,999, is printed as a count is, with the language's separators and the placeholder's currency. As a percentage, 1 is 100 %, so give a text such as `"60 %"` there.
-- **Anything else,** or an empty text, stops the program as it starts, with exit code 1 and the placeholder's name.
+- **Anything else,** or an empty text, stops the program as it starts, with exit code 1 and the placeholder's name, even if no message uses it.
 
 If a plural or a select looks at the placeholder, your value picks its branch, in the list and in the open message's first rows. The rows after those show the remaining branches and the problems' examples, with the program's own values where yours won't do. So with `"dager": 14`, you see "14 dager", and then "én dag". In a plural, a text of plain digits counts as that number, so `"01"` reads "01 dag", and `#` takes any offset off it. It may have any number of leading zeros, and then up to 16 digits, or 17 as far as 72,057,594,037,927,936. Any other text picks `other`. A select goes by the exact spelling.
 
-Marks, acceptances and the report stay as they were. The one exception is a placeholder that's lost or invented just where your text takes two languages' plurals to `other`, and no number does, as with a Polish original and Lithuanian. That's flagged too.
+Marks, acceptances and the report stay as they were. The one exception is a placeholder that's lost or invented just where your text goes a way that no number does. It may take two languages' plurals to `other`, as with a Polish original and Lithuanian, or `"01"` may pick a plural's `one` but not a select's `1`. That's flagged too.
 
 ## Accepting problems
 Some problems are harmless, such as an untranslated telephone number. In an open message, `a` opens a menu of each language's problems. Enter accepts one, or takes its acceptance back. Those marked L, X or B can't be accepted. An acceptance covers one problem, in one message, for one language, and doesn't spread through includes or fallbacks.
@@ -112,4 +112,4 @@ Everything else, including that every branch has a row, and that each branch whi
 
 Acceptances are compared with that model too, as texts and fallbacks change. Saving is tested with several programs at once, a failing disk and power cuts. Only this program's saves wait for each other, so an editor's or git's write in the instant before one can be lost. The limits in package.stet keep it from writing any other file.
 
-The model never has a select and a plural on the same name, which just has example tests. Every known language's plural rules, for amounts and positions, are tested against CLDR's conditions as ICU 72 has them, on the whole and half numbers up to 1,124 and some in the millions. The separators in numbers are tested against a table of ICU's.
+Values are also read back from random rows, to check that each placeholder has just one, and that it picks the branches shown. That includes a select and a plural on the same name, which the model never has. Random messages lose each closing brace in turn, to check that they're then broken. Every known language's plural rules, for amounts and positions, are tested against CLDR's conditions as ICU 72 has them, on the whole and half numbers up to 1,124 and some in the millions. The separators in numbers are tested against a table of ICU's.

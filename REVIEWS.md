@@ -1,4 +1,5 @@
 # Reviews
+The first review's bugs 1 and 3, and the second's 1 to 4, have since been fixed.
 
 ## 2027-01-09, after the team's sample values
 One bug that matters, and four small ones. Each was seen in the built program. nb is the source, and a message's key is `a` unless it's named.
