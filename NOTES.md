@@ -1,11 +1,5 @@
 # Notes
 
-## Open questions
-These were decided without the owner.
-- **Does a team's `"01"` pick a select's branch `1`?** No. Leading zeros only make no difference in a plural. A select goes by the spelling, as ICU's does, so `01` and `1` can each have a branch.
-- **Do a select's digits get separators where they have no format, if they have one elsewhere?** No. A label is a text, so the year 2027 still reads "2027" there.
-- **Should an acceptance hold if one of its texts counted as broken when it was saved, and doesn't now, or the other way around?** It does, unless that changes which version is the original, or what's included. Rule 11 then opens it again.
-
 ## Rules that must always hold
 1. A reader gets a fallback only when their language lacks the message, and then from the nearest language that has it.
 2. Text that was left empty on purpose stays empty.
@@ -48,12 +42,13 @@ These were decided without the owner.
 - A plural is flagged if it leaves to `other` a form that its language needs for a whole number below a million, if no number picks one of its branches, or if its language's rules aren't known.
 - A language whose plural rules aren't known always gets `other`, unless a branch names the number. Its remaining branches have no rows, and aren't searched or checked for placeholders. This is an exception to rules 3, 5 and 8.
 - Each include that's part of a circle is reported with the shortest full loop through it, and isn't followed.
-- Includes stop being followed after about 100,000 bytes or 1,000 levels, and choices nest at most 100 deep. Past those, the message is marked as broken.
+- Includes stop being followed after about 100,000 bytes or 1,000 levels, and choices nest at most 99 deep. Past those, the message is marked as broken.
 - Unless the team gives it, a sample value is guessed from a placeholder's format or name, and is otherwise a first name. A select's `other` keeps its guess if the team's value is one of the message's labels.
 - A label rules out a guessed number however it spells it, as `03` does 3. Both `0.6` and `60` rule out "60 %".
 - A team's number may be written in any way that JSON has, such as `18200.0` or `1e3`. A tag in a team's text is plain text, which a search doesn't leave out.
 - Dates, times, currencies and percentages are laid out the same way in every language, and a style such as `integer` or `long` is ignored. Numbers have Western digits in groups of three, with their language's separators, or Norwegian's if it isn't known. Only pt-PT has its own region's.
-- A value that only selects look at is printed as it's written, even if it's all digits, unless it's given a number's format.
+- A select goes by the spelling, as ICU's does, so a team's `"01"` doesn't pick its branch `1`. Leading zeros only make no difference in a plural.
+- A value that only selects look at is printed as it's written, even if it's all digits, except where it's given a number's format. So the year 2027 reads "2027" where it has no format, even if it has one elsewhere.
 - A search also finds keys and `{placeholder}` names, and ignores case, accents and the kind and number of spaces. It also ignores soft hyphens, U+200B, U+2060 and U+FEFF, both in the texts and in what's typed.
 - A search finds the words that mark a gap, such as `‹missing klage.rett›`, which is how to find what includes a missing key.
 - A tag is `<name>` or `</name>`, where the name is an ASCII letter and then any ASCII letters or digits. It's written whole, with no placeholder, include or branch's edge inside it, and needs no partner. `<br/>` and `<br />` are tags too, and any other `<` is plain text. `<BR>` and `</br>` leave no space. Tags are shown as they're written, and an apostrophe before `<` doesn't begin a quotation.
@@ -61,6 +56,7 @@ These were decided without the owner.
 - The menu of problems lists them in the report's order, including those that can't be accepted. An accepted line has no mark before it, there or in the open message. The menu closes after Enter, unless it has to say why nothing changed.
 - Accepting anew replaces the old acceptance, so changing the texts back opens the problem again.
 - What a version includes is all that its includes lead to for that reader, in any branch, even around a loop. Adding a message that was missing there is a change.
+- An acceptance still holds if one of its texts counted as broken when it was saved and doesn't now, or the other way around, unless that changes which version is the original, or what's included.
 - An acceptance whose problem is gone stays in accepted.txt, and isn't shown or counted.
 - Saving also brings in what others have accepted or taken back since the program started. It only replaces an outdated acceptance that the program had already read, and taking one back leaves any for other texts.
 - Saving fails if accepted.txt is a link, or by then has a line that can't be understood. Blank lines, repeated lines, CR LF and a byte-order mark are understood, and aren't written back.
