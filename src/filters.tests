@@ -169,6 +169,12 @@ test "a tag that breaks the line counts as a space" {
   expect search(lines, each("hilsennav", "navoslo", "oslonorge")) == ""
 }
 
+test "one that's in capitals, or that closes, leaves no space" {
+  lines = ["nb a=Hilsen<BR>Nav</br>Oslo"]
+  expect search(lines, "hilsennavoslo") == "a"
+  expect search(lines, each("hilsen nav", "nav oslo")) == ""
+}
+
 test "anything else in angle brackets is plain text" {
   text = each("<>", "</>", "<1>", "<b/>", "<//b>", "<b >", "< b>", "<a-b>", "<é>", "<bå>", "<b")
   expect search(["nb a=<i>en</i>{text} to"], "en{text} to") == "a"

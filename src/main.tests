@@ -163,3 +163,30 @@ test "neither a direction mark inside braces nor a negative branch stops a build
   write_files([("nb.json", "\{\"a\": \"{nb}\"}"), (file, "\{\"a\": \"{other}\"}")])
   expect reported_marks() == (0, marks)
 }
+
+test "with no setup, the source is nb, no or en, in any region, or else the first file" {
+  (source, others, marks) = each(
+    ("no", "de en", "a de D, a en D"),
+    ("en", "de", "a de D"),
+    ("de", "sv", "a sv D"),
+    ("nb-NO", "en", "a en D"),
+  )
+  Fs.files.clear()
+  write_files([("{source}.json", `{"a": "Hei {navn}"}`)])
+  for tag in others.words() { write_files([("{tag}.json", `{"a": "Hallo"}`)]) }
+  expect reported_marks() == (3, marks)
+}
+
+test "an original that includes a missing message is still the original" {
+  write_files([("nb.json", `{"a": "Hei {@b}"}`), ("en.json", `{"a": "Hi {navn}"}`)])
+  lines = [
+    "a\tnb\tX\tMissing: b, and no fallback has it\tHei \{@b}\tHei \{@b}\n",
+    "a\ten\tI\tInvents \{navn}\tHei \{@b}\tHi \{navn}\n",
+  ]
+  expect run_with("--report") == (3, lines.join(""))
+}
+
+test "a report's language is spelled just as its file's name is" {
+  write_files([("nb.json", `{"a": "Hei {@b}"}`), ("en.json", `{"a": "Hi {navn}"}`)])
+  expect run_with("--report --language EN") == (2, "")
+}

@@ -30,6 +30,12 @@ test "a tab or a line break is one space, in any field" {
     == [`a b|nb|X|Missing: c d, and no fallback has it|{@c d}|{@c d}`]
 }
 
+test "choices may be nested 99 deep, and no deeper" {
+  (depth, problems) = each((99, ""), (100, "B Broken: a in nb: its choices are nested too deeply"))
+  (lines, _) = report_on(["nb a=" + `{s, select, other {`.repeat(depth) + "x" + "}}".repeat(depth)])
+  expect lines.map(line => line.split('|').list()[2..4].join(" ")).join("") == problems
+}
+
 test "only D, I, S, L, X and B are serious" {
   (text, marks, is_serious) = each(
     (`en a={s, select, x {} other {}}`, "", false),

@@ -187,6 +187,12 @@ test "a menu says how many messages each choice leaves" {
   expect lines_of(frame_after(["p"])).any(line => line.contains("Dropped placeholder (D) 2"))
 }
 
+test "the screen menu has the keys that have no screen first" {
+  menu = lines_of(frame_after(["s"], App(catalog_of(["nb ting=Ting", "nb hjem.hei=Hei"]))))
+  items = menu.filter_map(line => line.split_text("│").get(1)?.trim())
+  expect items.first_items(3) == ["All 2", "(no screen) 1", "hjem 1"]
+}
+
 test "a missing branch is in the list, the problem menu and the help" {
   app = App(catalog_of([
     `nb a={svar, select, innvilget {Søknaden er innvilget.} other {Søknaden er avslått.}}`,
@@ -377,6 +383,18 @@ test "two programs keep each other's acceptances" {
   for (name, bytes) in demo_files { expect io.read("demo/{name}") == bytes }
 }
 
+test "an acceptance whose problem is gone isn't counted, but stays in the file" {
+  nb = `{"a": "Hei {navn}", "b": "Takk"}`
+  _ = frame_after(["\r", "a\r"], team_app(nb, `{"a": "Hello"}`, `{}`))
+  first = io.read_text("demo/accepted.txt")
+  expect first.starts_with("a\ten\tD \{navn}\t")
+
+  mended = team_app(nb, `{"a": "Hello {navn}"}`, `{}`)
+  expect has_text(frame_after(["p"], mended), "Accepted 0")
+  _ = frame_after([down, "\r", "a\r"], mended)
+  expect saved_lines() == 2 and io.read_text("demo/accepted.txt").starts_with("{first}b\ten\tF\t")
+}
+
 test "the menu has a loop, but won't accept it" {
   frame = frame_after(["/klage.frist\r\r", "a\r"], demo_app())
   expect ui.highlighted_text(frame).contains("Loop: klage.frist")
@@ -497,6 +515,13 @@ test "a team's value that no select names is above its row, and its guess is no 
   expect finds(app, "om dagpenger") and finds(app, "om aap") and not finds(app, "om kari")
 }
 
+test "a team's digits don't pick a select's branch that's spelled another way" {
+  app = App(catalog_of([`nb a={m, select, 1 {januar} other {måned {m}}}`], [("m", :word("01"))]))
+  expect wide_lines([], app).has("a · måned 01")
+  expect wide_lines(["\r"], app)[4..].filter(line => not line.contains("─")).first_items(5)
+    == ["m = 01 (other)", "måned 01", "m = 1", "januar", "No problems"]
+}
+
 // Starts on one message, in Bokmål and English.
 fn app_of(nb: Str, en: Str) -> App { App(catalog_of(["nb a={nb}", "en a={en}"])) }
 
@@ -524,6 +549,13 @@ test "a placeholder has the same value where another language gives it a format"
   )
   expect wide_lines([], app_of(nb, en)).has("a · · {in_nb}")
   expect wide_lines(["\r"], app_of(nb, en)).has("{in_nb} {in_en}")
+}
+
+test "a guess has each language's separators, or Norwegian's, and a currency only where it's named" {
+  lines = [`nb a={x, number, ::currency/EUR} {y, number, integer}`, `ca a={x} {y}`, `en a={x} {y}`]
+  app = App(catalog_of(lines))
+  expect wide_lines([], app).has("a · · · 12_450_EUR 13_450")
+  expect wide_lines(["\r"], app).has("12_450_EUR 13_450 12_450 13_450 12,450 13,450")
 }
 
 test "a search finds just the value that the languages share" {
