@@ -1,8 +1,9 @@
 // Every language's messages, and which of them a reader gets.
-import ./choices { Fork, Value }
+import ./choices { Fork }
 import ./fallbacks
 import ./plurals { Rules }
 import ./syntax { Choice, Message }
+import ./values { Value }
 
 // A position in `Catalog.languages`.
 pub type LanguageId = Size

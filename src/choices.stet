@@ -1,54 +1,14 @@
 // Which branch a value picks, and which values are worth trying.
 import ./plurals { Form, Number, Rules }
 import ./syntax { Choice, Label }
-
-pub type Value =
-  | number(Int)
-  | half_past(Int)  // That number and a half.
-  | word(Text)
-  | unlisted  // Any word that no select names.
-
-pub Value is Shown {
-  fn text(self) -> Text {
-    match self {
-      :number(number) => "{number}"
-      :half_past(number) => "{number}.5"
-      :word(word) => word
-      :unlisted => "other"
-    }
-  }
-}
-
-// Returns the whole number that a plural takes this for. Plain digits may have leading zeros.
-fn Value.count(self) -> Int? {
-  match self {
-    :number(number) => number
-    :word(word) => Int(try Size.of(try word.parse_digits(10)))
-    :half_past(_) | :unlisted => none
-  }
-}
-
-// Returns the number that's spelled just as this is, and any other value as it is. So "01" stays a
-// word, since a select can tell it from 1.
-pub fn Value.as_number(self) -> Value {
-  if self is :word(word) and @count() is some(n) and "{n}" == word { :number(n) } else { self }
-}
-
-// Returns whether a number is negative once `offset` is taken off it, and its size then.
-pub fn Value.less(self, offset: u32) -> (Bool, Number)? {
-  halves = match self {
-    :half_past(number) => 2 * (number - offset) + 1
-    :number(_) | :word(_) | :unlisted => 2 * ((try @count()) - offset)
-  }
-
-  (halves < 0, Number { whole: Size(halves.abs() / 2), has_half: halves % 2 != 0 })
-}
+import ./values { Value }
 
 // A choice, with the rules of the language that it's written in.
 pub data Fork { choice: Choice, rules: Rules }
 
 fn Fork.form(self, value: Value) -> Form {
-  (_, number) = value.less(@choice.offset) else return :other
+  hundredths = value.hundredths_after(@choice.offset) else return :other
+  number = Number { whole: Size(hundredths.abs() / 100), has_half: hundredths % 100 != 0 }
   match @choice.kind {
     :plural => @rules.cardinal(number)
     :selectordinal => @rules.ordinal(number)
@@ -143,9 +103,7 @@ fn named_value(label: Label) -> Value? {
   match label {
     :exact(number) if number < 0 => none  // Counts are never negative.
     :exact(number) => :number(number)
-
-    // A plural may look at the same value as a select, so digits have to count as a number.
-    :word(word) => Value.word(word).as_number()
+    :word(word) => :word(word)
     :form(_) | :other => none
   }
 }
@@ -156,6 +114,8 @@ pub fn outcome_of(forks: [Fork], value: Value) -> List<(Size, Form)> {
 }
 
 // Returns one value for each way that these forks, which look at the same name, can go together.
+// If they're all selects, those are their labels and `unlisted`, so a year such as 2027 is a word.
+// Otherwise the name is a count, which is never `unlisted`, and such a label is a number.
 pub fn distinct_values(forks: [Fork]) -> List<Value> {
   is_count = forks.any(fork => fork.choice.kind is not :select)
   var by_outcome = Map<List<(Size, Form)>, Value>()
@@ -163,32 +123,27 @@ pub fn distinct_values(forks: [Fork]) -> List<Value> {
   for value in Set.of(tried) {
     if is_count and value is :unlisted { continue }
     outcome = outcome_of(forks, value)
-    if not by_outcome.has(outcome) { by_outcome[outcome] = value }
+    if by_outcome.has(outcome) { continue }
+    by_outcome[outcome] = if is_count { value.as_number() } else { value }
   }
 
-  // Digits that only selects look at are a word, such as a year, and aren't printed as an amount.
   by_outcome.values()
-    .map(value => if value is :number(n) and not is_count { Value.word("{n}") } else { copy value })
 }
 
-// Whether this is spelled as `given` is, or is the word that no select names while none of these
-// values is spelled so.
-pub spec fn Value.stands_for(self, given: Value, values: [Value]) -> Bool {
-  @text() == given.text()
-    or (self is :unlisted and every value in values { value.text() != given.text() })
+// Whether `value` is spelled as `given` is, or is the word that no select names while none of
+// `values` is spelled so.
+pub spec fn stands_for(value: Value, given: Value, values: [Value]) -> Bool {
+  value.text() == given.text()
+    or (value is :unlisted and every other in values { other.text() != given.text() })
 }
 
-// Returns what stands for this beside a name's distinct values. If only selects look at the name,
-// that's the one that's spelled the same, or else the one for any word that no select names.
-pub fn Value.beside(self, distinct: [Value]) -> Value {
-  claim result.stands_for(self, distinct)
+// Returns the value that samples have for `given`, in the same terms as the name's distinct values.
+pub fn sampled_as(given: Value, distinct: [Value]) -> Value {
+  claim stands_for(result, given, distinct)
 
-  if not distinct.has(:unlisted) { return @as_number() }
-  if distinct.first_where(value => value.text() == @text()) is some(same) {
-    same
-  } else {
-    :unlisted
-  }
+  is_count = not distinct.has(:unlisted)
+  if is_count { return given.as_number() }
+  distinct.first_where(value => value.text() == given.text()) else :unlisted
 }
 
 // Says of each branch whether it tells the reader the value without printing it. "One day" does in

@@ -3,7 +3,7 @@ part proofs/comparison
 
 import unicode
 import ./catalog { Catalog, LanguageId }
-import ./choices { Fork, Value }
+import ./choices { Fork }
 import ./clues { Clue, is_added, is_lost }
 import ./filling { Span, StandIns }
 import ./guesses { Guesses }
@@ -12,6 +12,7 @@ import ./problems { Problem }
 import ./reading { Gap, Reader, Reading, each_piece, has_label, has_name, is_listed, is_loop }
 import ./samples { Condition, Route, Sample, Space, extends, have_clue, is_among, are_routes_of }
 import ./syntax { Label }
+import ./values { Value }
 
 pub data Comparison {
   key: Text,

@@ -1,12 +1,12 @@
 // Fills a reading in with a sample, which gives the words on a reader's screen.
 import ./catalog { Catalog, LanguageId }
-import ./choices { Value }
 import ./clues { picks }
 import ./guesses { Guesses }
 import ./plurals
 import ./reading { Gap, Piece, Reading }
 import ./samples { Sample }
 import ./syntax { Format, Placeholder }
+import ./values { Value }
 
 pub data Span { text: Text, language: LanguageId, kind: SpanKind }
 pub type SpanKind = words | value | gap
@@ -145,10 +145,9 @@ fn written(value: Value, placeholder: Placeholder, tag: Str) -> Text {
   // A text is printed as it's written, unless a # has to take an offset off its digits.
   if value is :word(text) and placeholder.offset == 0 { return text }
 
-  (is_negative, number) = value.less(placeholder.offset) else return value.text()
-  sign = if is_negative { "-" } else { "" }
-  hundredths = 100 * number.whole + (if number.has_half { 50 } else { 0 })
-  sign + written_number(hundredths, placeholder.format, tag)
+  hundredths = value.hundredths_after(placeholder.offset) else return value.text()
+  sign = if hundredths < 0 { "-" } else { "" }
+  sign + written_number(hundredths.abs(), placeholder.format, tag)
 }
 
 fn written_number(hundredths: Int, format: Format, tag: Str) -> Text {

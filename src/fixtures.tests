@@ -1,8 +1,8 @@
 import ./catalog { Catalog, Translation }
-import ./choices { Value }
 import ./comparison { Audience }
 import ./findings { Judge }
 import ./problems { Kind }
+import ./values { Value }
 
 // Builds a catalog from lines such as "nb greeting=Hei". The first line is in the source language,
 // and every other language falls back to that.

@@ -3,8 +3,8 @@ import io
 import json { Json }
 import scan
 import ./catalog { Catalog, LanguageId, Translation }
-import ./choices { Value }
 import ./plurals
+import ./values { Value }
 
 const setup_file = "languages.json"
 

@@ -1,10 +1,10 @@
 // Reads the values back out of a row, as a designer would, and checks that the row agrees with
 // itself. This knows nothing of how values are guessed, so it can't share a mistake in that.
 import random { Rng }
-import ./choices { Value }
 import ./comparison { Audience }
 import ./filling
 import ./fixtures { catalog_of }
+import ./values { Value }
 import ./worlds { Node, Placeholder, World, random_choice, random_include, random_value }
 
 // Some of these names suggest a kind of value, and one suggests two.

@@ -1,10 +1,11 @@
 // Chooses a few samples that between them reach every branch of a message, in every language.
 // Trying every combination of values would bury the designer in rows, so this works on conditions.
 import ./catalog { Catalog, LanguageId }
-import ./choices { Fork, Value }
+import ./choices { Fork, stands_for }
 import ./clues { Clue, picks }
 import ./reading { Piece, Reading, each_piece }
 import ./syntax { Choice }
+import ./values { Value }
 
 // The values that a message's choices look at, by name.
 pub type Sample = Map<Text, Value>
@@ -145,7 +146,7 @@ pub spec fn is_among(sample: Sample, values: Map<Text, List<Value>>) -> Bool {
 pub spec fn is_teams(sample: Sample, catalog: Catalog, values: Map<Text, List<Value>>) -> Bool {
   every name: Text {
     if values.get(name) is some(own) and catalog.team_values.get(name) is some(given) {
-      sample.get(name) is some(value) and value.stands_for(given, own)
+      sample.get(name) is some(value) and stands_for(value, given, own)
     } else {
       not sample.has(name)
     }
@@ -177,13 +178,15 @@ fn add_team_values(edit values: Map<Text, List<Value>>, catalog: Catalog) -> Sam
       if not _rest.has(each)
           and values.get(each) is some(theirs)
           and catalog.team_values.get(each) is some(given) {
-        team_sample.get(each) is some(value) and value.stands_for(given, theirs)
+        team_sample.get(each) is some(value) and stands_for(value, given, theirs)
       } else {
         not team_sample.has(each)
       }
     }
 
-    if catalog.team_values.get(name) is some(given) { team_sample[name] = given.beside(own) }
+    if catalog.team_values.get(name) is some(given) {
+      team_sample[name] = choices.sampled_as(given, own)
+    }
   }
 
   for name, value in team_sample {

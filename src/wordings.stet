@@ -1,6 +1,5 @@
 // All that a search can find a message by: its key, its placeholders, and what its readers can get.
 import ./catalog { Catalog, LanguageId }
-import ./choices { Value }
 import ./comparison { Comparison }
 import ./filling
 import ./fingerprints { Fingerprint }
@@ -9,6 +8,7 @@ import ./queries { Query }
 import ./reading { Piece, each_piece }
 import ./syntax { Placeholder }
 import ./tags
+import ./values { Value }
 
 pub type Wording {
   fixed: List<u8>,  // A line for the key, each placeholder, and each text that never varies.

@@ -2,8 +2,8 @@
 // loops and plural rules, and must stay independent of the code.
 import random { Rng }
 import ./catalog { Catalog, Translation }
-import ./choices { Value }
 import ./comparison { Audience }
+import ./values { Value }
 
 pub type Node = words(Text) | value(Placeholder) | include(Int) | choice(Choice)
 
