@@ -52,7 +52,7 @@
 - A search also finds keys and `{placeholder}` names, and ignores case, accents and the kind and number of spaces. It also ignores soft hyphens, U+200B, U+2060 and U+FEFF, both in the texts and in what's typed.
 - A search finds the words that mark a gap, such as `‹missing klage.rett›`, which is how to find what includes a missing key.
 - A tag is `<name>` or `</name>`, where the name is an ASCII letter and then any ASCII letters or digits. It's written whole, with no placeholder, include or branch's edge inside it, and needs no partner. `<br/>` and `<br />` are tags too, and any other `<` is plain text. `<BR>` and `</br>` leave no space. Tags are shown as they're written, and an apostrophe before `<` doesn't begin a quotation.
-- For a search, a placeholder's sample values are those above the open message's rows, and the stand-ins that are printed in them. Any other value can still pick branches, but a match can't touch the place where it's printed.
+- For a search, a placeholder's sample values are those above the open message's rows, and the guesses that are printed in them. Any other value can still pick branches, but a match can't touch the place where it's printed.
 - The menu of problems lists them in the report's order, including those that can't be accepted. An accepted line has no mark before it, there or in the open message. The menu closes after Enter, unless it has to say why nothing changed.
 - Accepting anew replaces the old acceptance, so changing the texts back opens the problem again.
 - What a version includes is all that its includes lead to for that reader, in any branch, even around a loop. Adding a message that was missing there is a change.

@@ -5,7 +5,7 @@ import unicode
 import ./catalog { Catalog, LanguageId }
 import ./choices { Fork }
 import ./clues { Clue, is_added, is_lost }
-import ./filling { Span, StandIns }
+import ./filling { Filler, Span }
 import ./guesses { Guesses }
 import ./plurals { Form }
 import ./problems { Problem }
@@ -227,17 +227,17 @@ spec fn is_unreadable(reading: Reading, key: Str) -> Bool {
 }
 
 pub fn Comparison.fill(self, catalog: Catalog, reader: LanguageId, sample: Sample) -> List<Span> {
-  filling.fill(catalog, @versions[reader].reading, sample, @stand_ins())
+  @filler(catalog).fill(@versions[reader].reading, sample)
 }
 
-pub fn Comparison.stand_ins(self) -> StandIns {
-  StandIns { guesses: @guesses, team_sample: @team_sample }
+pub fn Comparison.filler(self, catalog: Catalog) -> Filler {
+  Filler { catalog, team_sample: @team_sample, guesses: @guesses }
 }
 
-// Whether some row shows this value for a name. A word that no select names has a stand-in, which
-// is only shown where it's printed, unless it's the team's.
-pub fn Comparison.shows(self, name: Str, value: Value) -> Bool {
-  if @team_sample.get(name) == value { return true }
+// Whether some row shows this value for a name. A word that no select names is a guess, which is
+// only shown where it's printed, unless the team gave it.
+pub fn Comparison.shows(self, catalog: Catalog, name: Str, value: Value) -> Bool {
+  if @filler(catalog).team_value(name, value) is not none { return true }
   @samples.any(sample => {
     sample.get(name) == value
       and (value is not :unlisted or @versions.any(version => version.prints(name, sample)))

@@ -11,22 +11,22 @@ import ./values { Value }
 pub data Span { text: Text, language: LanguageId, kind: SpanKind }
 pub type SpanKind = words | value | gap
 
-// What decides the values that a message prints, besides the sample.
-pub data StandIns {
+// All that decides what one message prints, besides the sample. A placeholder gets the team's value
+// if the sample has that, or else the sample's own, or else a guess.
+pub data Filler {
+  catalog: read Catalog,
+  team_sample: read Sample,  // The values that stand for the team's in a sample.
   guesses: read Guesses,
-
-  // A name that choices look at prints the team's value only when it has its value here.
-  team_sample: read Sample,
 }
 
-pub fn fill(catalog: Catalog, reading: Reading, sample: Sample, stand_ins: StandIns) -> List<Span> {
+pub fn Filler.fill(self, reading: Reading, sample: Sample) -> List<Span> {
   // The words are just those of the branches that the sample picks, each with its language.
   claim every language: LanguageId, text: Text {
     result.has(Span { text, language, kind: :words })
-      == has_words(catalog, reading.pieces, sample, language, text)
+      == has_words(@catalog, reading.pieces, sample, language, text)
   }
 
-  fill_pieces(catalog, reading.pieces, sample, stand_ins)
+  @fill_pieces(reading.pieces, sample)
 }
 
 spec fn has_words(
@@ -48,22 +48,17 @@ spec fn has_words(
   }
 }
 
-fn fill_pieces(
-  catalog: Catalog,
-  pieces: [Piece],
-  sample: Sample,
-  stand_ins: StandIns,
-) -> List<Span> {
+fn Filler.fill_pieces(self, pieces: [Piece], sample: Sample) -> List<Span> {
   claim every language: LanguageId, text: Text {
     result.has(Span { text, language, kind: :words })
-      == has_words(catalog, pieces, sample, language, text)
+      == has_words(@catalog, pieces, sample, language, text)
   }
 
   var spans = List<Span>()
   for done, piece in pieces {
     invariant every id: LanguageId, text: Text {
       spans.has(Span { text, language: id, kind: :words })
-        == has_words(catalog, pieces[..done], sample, id, text)
+        == has_words(@catalog, pieces[..done], sample, id, text)
     }
 
     language = piece.language
@@ -71,13 +66,13 @@ fn fill_pieces(
       :text(text) => spans.push(Span { text, language, kind: :words })
       :gap(gap) => spans.push(Span { text: gap_text(gap), language, kind: :gap })
       :placeholder(placeholder) => {
-        text = printed(catalog, language, placeholder, sample.get(placeholder.name), stand_ins)
+        text = @printed(placeholder, language, sample.get(placeholder.name))
         spans.push(Span { text, language, kind: :value })
       }
       :choice(choice, branches) => {
         value = sample.get(choice.name) else panic("a sample has a value for every choice")
-        branch = branches[catalog.fork(language, choice).pick(value)]
-        spans.append(fill_pieces(catalog, branch, sample, stand_ins))
+        branch = branches[@catalog.fork(language, choice).pick(value)]
+        spans.append(@fill_pieces(branch, sample))
       }
     }
   }
@@ -85,23 +80,29 @@ fn fill_pieces(
   spans
 }
 
+// Returns what the team gave for a name, if a sample has that. `sampled` is the sample's value for
+// the name, or none if no choice looks at it, and then every sample has the team's.
+pub fn Filler.team_value(self, name: Str, sampled: Value?) -> read Value? {
+  if sampled != @team_sample.get(name) { return none }
+  @catalog.team_values.get(name)
+}
+
 // `sampled` is the sample's value for the placeholder, if a choice looks at it.
-pub fn printed(
-  catalog: Catalog,
-  language: LanguageId,
+pub fn Filler.printed(
+  self,
   placeholder: Placeholder,
+  language: LanguageId,
   sampled: Value?,
-  stand_ins: StandIns,
 ) -> Text {
   // The team's text is printed just as it's written, whatever the format or the language.
-  claim if catalog.team_values.get(placeholder.name) is some(:word(text))
-      and sampled == stand_ins.team_sample.get(placeholder.name)
+  claim if @catalog.team_values.get(placeholder.name) is some(:word(text))
+      and sampled == @team_sample.get(placeholder.name)
       and placeholder.offset == 0 {
     result == text
   }
 
-  (name, tag) = (placeholder.name[..], catalog.tag(language))
-  if catalog.team_values.get(name) is some(given) and sampled == stand_ins.team_sample.get(name) {
+  tag = @catalog.tag(language)
+  if @team_value(placeholder.name, sampled) is some(given) {
     return written(given, placeholder, tag)
   }
 
@@ -110,7 +111,7 @@ pub fn printed(
     return written(if is_numeric { value.as_number() } else { value }, placeholder, tag)
   }
 
-  match stand_ins.guesses.of(placeholder) {
+  match @guesses.of(placeholder) {
     :person(text) | :date(text) | :time(text) => text
     :number(hundredths) => written_number(hundredths, placeholder.format, tag)
   }

@@ -6,19 +6,19 @@ fn spans_of(lines: [Str], n: Value = :unlisted) -> List<Span> {
   catalog = catalog_of(lines)
   reading = Reader(catalog, catalog.languages.size - 1).read(catalog, "a")
   (guesses, team_sample) = (Guesses([reading]), Sample())
-  fill(catalog, reading, Map.of_pairs([("n", n)]), StandIns { guesses, team_sample })
+  Filler { catalog, team_sample, guesses }.fill(reading, Map.of_pairs([("n", n)]))
 }
 
 fn shown(lines: [Str], n: Value = :unlisted) -> Text {
   plain_text(spans_of(lines, n)).replace("\u{a0}", "_")
 }
 
-test "stand-ins suit their names, and differ from each other" {
+test "guesses suit their names, and differ from each other" {
   expect shown([`nb a={fra} {til} {sluttDato} {Beløp} {antallBarn}`])
     == "Kari Ola 03.03.2027 15_450 7"
 }
 
-test "stand-ins follow their formats" {
+test "guesses follow their formats" {
   expect shown([`en a={a, number, currency} {b, number, percent} {c, date} {d, time}`])
     == "12,450_kr 61_% 03.03.2027 12:30"
 }

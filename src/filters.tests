@@ -137,7 +137,7 @@ test "a year that a select names is found as it's written" {
   expect search(lines, "satser for 2027") == "a"
 }
 
-test "a stand-in for any other word is found only if a row prints it" {
+test "a guess for any other word is found only if a row prints it" {
   expect search([`nb a={s, select, mor {} other {}}{t, select, x {} other {Hei {s}}}`], "kari")
     == "a"
 

@@ -88,9 +88,8 @@ fn heading(app: App, opened: Opened, language: LanguageId) {
 
 fn row_title(catalog: Catalog, message: Comparison, sample: Sample) -> Text {
   parts = sample.map((name, value) => {
-    hides_team_value = value is :unlisted and message.team_sample.get(name) == value
-    match catalog.team_values.get(name) {
-      some(given) if hides_team_value => "{name} = {given} ({value})"
+    match message.filler(catalog).team_value(name, value) {
+      some(given) if value is :unlisted => "{name} = {given} ({value})"
       else => "{name} = {value}"
     }
   })

@@ -76,7 +76,7 @@ const people: List<Text> = ["Kari", "Ola", "Amina", "Piotr", "Máret", "Yusuf", 
 
 // `position` is the placeholder's among all of the message's, and `formats` has all that any
 // version gives it. The first that can share a value with its own decides.
-fn stand_in(placeholder: Placeholder, position: Int, formats: [Text], tag: Str) -> Text {
+fn guess(placeholder: Placeholder, position: Int, formats: [Text], tag: Str) -> Text {
   first = formats.first_where(it => it.starts_with(placeholder.format.cut(',').0)) else ""
   match (first[..], placeholder.name[..]) {
     ("date", _) | ("", "dato") => "0{position + 1}.03.2027"
@@ -107,7 +107,7 @@ fn formatted(placeholder: Placeholder, value: Str, tag: Str) -> Text {
   if placeholder.format == "number, currency" { "{digits}\u{a0}kr" } else { digits }
 }
 
-// An open message: its placeholders, the values above its rows, and the stand-ins that are in them.
+// An open message: its placeholders, the values above its rows, and the guesses that are in them.
 data Shown {
   world: read World,
   names: List<Text>,
@@ -153,7 +153,7 @@ fn Shown.printed(self, placeholder: Placeholder, value: Str, tag: Str) -> Text {
   if not @values.has((copy placeholder.name, copy value)) { return "?" }
   if value != "other" { return formatted(placeholder, value, tag) }
   position = @names.find(placeholder.name) else panic("it's among them")
-  stand_in(placeholder, position, @formats.get(placeholder.name) else [], tag)
+  guess(placeholder, position, @formats.get(placeholder.name) else [], tag)
 }
 
 fn Shown.written(self, reader: Int, values: Values, has_tags: Bool = true) -> Text {

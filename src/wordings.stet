@@ -100,14 +100,14 @@ fn Outliner.add_placeholder(
     @id_of(name),
     List.filled_by(values.size, at => Size(at)),
     (edit inner, at) => {
-      if not @compared.shows(name, values[at]) { return inner.add_unknown() }
+      if not @compared.shows(@catalog, name, values[at]) { return inner.add_unknown() }
       inner.add_words(@printed(placeholder, language, values[at]))
     },
   )
 }
 
 fn Outliner.printed(self, placeholder: Placeholder, language: LanguageId, sampled: Value?) -> Text {
-  filling.printed(@catalog, language, placeholder, sampled, @compared.stand_ins())
+  @compared.filler(@catalog).printed(placeholder, language, sampled)
 }
 
 fn Outliner.id_of(self, name: Str) -> Size {
