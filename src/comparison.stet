@@ -5,7 +5,6 @@ import unicode
 import ./catalog { Catalog, LanguageId }
 import ./choices { Fork }
 import ./clues { Clue, is_added, is_lost }
-import ./filling { Filler, Span }
 import ./guesses { Guesses }
 import ./plurals { Form }
 import ./problems { Problem }
@@ -31,14 +30,6 @@ pub data Version {
   names: List<Text>,
   routes: List<Route>,
   problems: List<Problem> = [],
-}
-
-fn Version.routes_for(self, sample: Sample) -> List<Route> {
-  @routes.filter(route => route.condition.holds_for(sample))
-}
-
-fn Version.prints(self, name: Str, sample: Sample) -> Bool {
-  @routes_for(sample).any(route => route.printed.has(name))
 }
 
 // A catalog that's ready to be read in each of its languages.
@@ -224,32 +215,6 @@ spec fn is_unreadable(reading: Reading, key: Str) -> Bool {
   any gap in reading.gaps {
     gap is :too_large or (gap is :missing(other) | :broken(other, _, _) and other == key)
   }
-}
-
-pub fn Comparison.fill(self, catalog: Catalog, reader: LanguageId, sample: Sample) -> List<Span> {
-  @filler(catalog).fill(@versions[reader].reading, sample)
-}
-
-pub fn Comparison.filler(self, catalog: Catalog) -> Filler {
-  Filler { catalog, team_sample: @team_sample, guesses: @guesses }
-}
-
-// Whether some row shows this value for a name. A word that no select names is a guess, which is
-// only shown where it's printed, unless the team gave it.
-pub fn Comparison.shows(self, catalog: Catalog, name: Str, value: Value) -> Bool {
-  if @filler(catalog).team_value(name, value) is not none { return true }
-  @samples.any(sample => {
-    sample.get(name) == value
-      and (value is not :unlisted or @versions.any(version => version.prints(name, sample)))
-  })
-}
-
-// Returns the placeholders that the original prints for this sample, and this reader doesn't get.
-pub fn Comparison.dropped_in(self, reader: LanguageId, sample: Sample) -> List<Text> {
-  original = @original else return []
-  taken = @versions[reader].routes_for(sample)
-  printed = Set.of(@versions[original].routes_for(sample).flat_map(route => route.printed))
-  printed.keys().filter(name => not taken.any(route => route.conveys(name)))
 }
 
 // Every problem's example, and every branch.

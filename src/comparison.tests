@@ -1,5 +1,7 @@
 import random { Rng }
+import ./filling
 import ./fixtures { catalog_of, kinds_for }
+import ./grid { Grid }
 
 // Returns what's wrong with message "a" in the last language.
 fn problems_of(lines: [Str], team_values: [(Str, Value)] = []) -> List<Text> {
@@ -21,7 +23,7 @@ fn rows_of(lines: [Str], team_values: [(Str, Value)] = []) -> List<Text> {
   audience = Audience(catalog_of(lines, team_values))
   (compared, last) = (audience.compare("a"), audience.catalog.languages.size - 1)
   compared.samples.map(sample => {
-    text = filling.plain_text(compared.fill(audience.catalog, last, sample))
+    text = filling.plain_text(Grid { catalog: audience.catalog, compared }.cell(last, sample))
     "{problems.describe_sample(sample)}: {text}"
   })
 }
@@ -222,7 +224,9 @@ test "a select's value is printed as it's written, whatever it looks like" (
   tag = each("nb", "en", "de")
   audience = Audience(catalog_of(["{tag} a=\{s, select, {label} \{\{s}} other \{}}"]))
   compared = audience.compare("a")
-  expect filling.plain_text(compared.fill(audience.catalog, 0, compared.samples[0])) == label
+  expect filling.plain_text(
+    Grid { catalog: audience.catalog, compared }.cell(0, compared.samples[0])
+  ) == label
 }
 
 test "a letter with many optional paragraphs needs few samples" {

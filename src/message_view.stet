@@ -3,9 +3,10 @@ import extra/term_ui as ui
 import extra/tui { Run }
 import ./accept_view
 import ./app { AcceptMenu, App, Opened }
-import ./catalog { Catalog, LanguageId }
+import ./catalog { LanguageId }
 import ./comparison { Comparison }
 import ./findings
+import ./grid { Grid }
 import ./samples { Sample }
 import ./styles
 
@@ -86,34 +87,14 @@ fn heading(app: App, opened: Opened, language: LanguageId) {
   ui.label(notes.join(", "), style: styles.muted)
 }
 
-fn row_title(catalog: Catalog, message: Comparison, sample: Sample) -> Text {
-  parts = sample.map((name, value) => {
-    match message.filler(catalog).team_value(name, value) {
-      some(given) if value is :unlisted => "{name} = {given} ({value})"
-      else => "{name} = {value}"
-    }
-  })
-
-  parts.join(", ")
-}
-
 fn sample_row(app: App, message: Comparison, sample: Sample, columns: Columns) {
-  if not sample.is_empty() {
-    ui.text(row_title(app.catalog(), message, sample), style: styles.strong)
-  }
+  grid = Grid { catalog: app.catalog(), compared: message }
+  if not sample.is_empty() { ui.text(grid.row_title(sample), style: styles.strong) }
 
   columns.row(language => {
-    ui.styled_text(
-      styles.painted(
-        app.catalog(),
-        message.fill(app.catalog(), language, sample),
-        language,
-        app.shows_tags,
-      )
-    )
-    for name in message.dropped_in(language, sample) {
-      ui.text("! no \{{name}}", style: styles.alarm)
-    }
+    spans = grid.cell(language, sample)
+    ui.styled_text(styles.painted(app.catalog(), spans, language, app.shows_tags))
+    for name in grid.dropped_in(language, sample) { ui.text("! no \{{name}}", style: styles.alarm) }
   })
 
   ui.separator()

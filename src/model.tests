@@ -3,6 +3,7 @@
 import random { Rng }
 import ./comparison { Audience, Comparison, Version }
 import ./fixtures { kinds_for }
+import ./grid { Grid }
 import ./worlds { Gap, Node, Sight, World, random_choice, random_include, random_value }
 
 const names: List<Text> = ["n", "m", "s", "sum", "navn"]
@@ -79,11 +80,12 @@ test "samples show what the model does, and reach every phrase that any values r
   world = random_world(seed)
   audience = world.audience()
   compared = audience.compare("0")
+  grid = Grid { catalog: audience.catalog, compared }
   all_values = world.all_values()
   for reader in 0..world.languages.size {
     var reached = Set<Text>()
     for sample in compared.samples {
-      phrases = compared.fill(audience.catalog, reader, sample).flat_map(span => match span.kind {
+      phrases = grid.cell(reader, sample).flat_map(span => match span.kind {
         :words => span.text.trim_suffix(";").split(';').map(word => "{span.language}:{word};")
         :gap => [copy span.text]
         :value => []
@@ -148,14 +150,16 @@ test "the values on an invention's line have a row, and every such row shows it"
 test "a row marks just the placeholders that its values lose" (seed: u32) {
   set_time_limit(120s)
   world = random_world(seed)
-  compared = world.audience().compare("0")
+  audience = world.audience()
+  compared = audience.compare("0")
   original = compared.original else return
+  grid = Grid { catalog: audience.catalog, compared }
   for sample in compared.samples {
     theirs = world.see(original, world.values_of(sample))
     for reader in 0..world.languages.size {
       own = world.see(reader, world.values_of(sample))
       lost = names.filter(name => loses(world, theirs, own, name))
-      expect Set.of(compared.dropped_in(reader, sample)) == Set.of(lost)
+      expect Set.of(grid.dropped_in(reader, sample)) == Set.of(lost)
     }
   }
 }

@@ -5,6 +5,7 @@ import ./catalog { Catalog, LanguageId }
 import ./comparison { Audience, Comparison }
 import ./filling { Span }
 import ./findings { Judge }
+import ./grid { Grid }
 import ./problems { Kind }
 import ./wordings { Wording }
 
@@ -116,14 +117,15 @@ fn entry_of(catalog: Catalog, compared: Comparison, accepted: [Acceptance]) -> E
     findings.marks_are_right(judge, id, own, kinds[id], has_accepted[id])
   }
 
+  grid = Grid { catalog, compared }
   Entry {
     key: compared.key,
     screen: if compared.key.cut('.') is (screen, some(_)) { screen } else { "" },
-    wording: Frozen.of(Wording(catalog, compared)),
+    wording: Frozen.of(Wording(grid)),
     kinds,
     has_accepted,
     previews: Frozen.of(
-      List.filled_by(compared.versions.size, id => compared.fill(catalog, id, compared.typical))
+      List.filled_by(compared.versions.size, id => grid.cell(id, compared.typical))
     ),
   }
 }

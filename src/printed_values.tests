@@ -4,6 +4,7 @@ import random { Rng }
 import ./comparison { Audience }
 import ./filling
 import ./fixtures { catalog_of }
+import ./grid { Grid }
 import ./values { Value }
 import ./worlds { Node, Placeholder, World, random_choice, random_include, random_value }
 
@@ -53,12 +54,13 @@ test "in a row, a placeholder has one value wherever its formats can share one" 
   if each(false, true) { world.add_team_values(edit rng) }
   audience = world.audience()
   compared = audience.compare("0")
+  grid = Grid { catalog: audience.catalog, compared }
   formatted = formatted_in(world)
   for sample in compared.samples + [compared.typical] {
     values = world.values_of(sample)
     var meanings = Map<(Text, Text), Meaning>()
     for reader in 0..world.languages.size {
-      spans = compared.fill(audience.catalog, reader, sample).filter(span => span.kind is :value)
+      spans = grid.cell(reader, sample).filter(span => span.kind is :value)
       sights = world.see(reader, values).filter(sight => sight is :value(_, _))
       for at, sight in sights {
         :value(language, placeholder) = sight else panic("they were filtered")
@@ -87,7 +89,9 @@ fn texts_of(lines: [Str], team_values: [(Str, Value)] = []) -> List<Text> {
   audience = Audience(catalog_of(lines, team_values))
   compared = audience.compare("a")
   samples = [compared.typical] + compared.samples
-  samples.map(sample => filling.plain_text(compared.fill(audience.catalog, 0, sample)))
+  samples.map(
+    sample => filling.plain_text(Grid { catalog: audience.catalog, compared }.cell(0, sample))
+  )
 }
 
 // Returns a choice whose branches each say their own label.

@@ -100,6 +100,6 @@ pub fn Problem.describe(self, catalog: Catalog) -> Text {
 
 fn describe_labels(labels: [Label]) -> Text { labels.map(label => label.text()).join(", ") }
 
-pub fn describe_sample(sample: Sample) -> Text {
+pub fn describe_sample<V: Shown>(sample: Map<Text, V>) -> Text {
   sample.map((name, value) => "{name} = {value}").join(", ")
 }

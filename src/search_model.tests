@@ -4,6 +4,7 @@ import random { Rng }
 import ./comparison { Comparison }
 import ./filling
 import ./filters { Filter }
+import ./grid { Grid }
 import ./overview
 import ./worlds { Node, Placeholder, Values, World, random_choice, random_include, random_value }
 
@@ -213,7 +214,7 @@ test "a row has the text that the model writes, with its numbers and dates" (see
   shown = Shown(world, compared)
   for sample in compared.samples {
     for reader in 0..world.languages.size {
-      row = filling.plain_text(compared.fill(audience.catalog, reader, sample))
+      row = filling.plain_text(Grid { catalog: audience.catalog, compared }.cell(reader, sample))
       expect row == shown.written(reader, world.values_of(sample))
     }
   }

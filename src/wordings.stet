@@ -1,14 +1,13 @@
 // All that a search can find a message by: its key, its placeholders, and what its readers can get.
-import ./catalog { Catalog, LanguageId }
-import ./comparison { Comparison }
+import ./catalog { LanguageId }
 import ./filling
 import ./fingerprints { Fingerprint }
+import ./grid { Grid }
 import ./outlines { Outline }
 import ./queries { Query }
 import ./reading { Piece, each_piece }
 import ./syntax { Placeholder }
 import ./tags
-import ./values { Value }
 
 pub type Wording {
   fixed: List<u8>,  // A line for the key, each placeholder, and each text that never varies.
@@ -16,7 +15,8 @@ pub type Wording {
 }
   claim every each in @varying { each.1.is_covered_by(each.0) }
 
-pub fn Wording.new(catalog: Catalog, compared: Comparison) -> Wording {
+pub fn Wording.new(grid: Grid) -> Wording {
+  compared = grid.compared
   labels = [compared.key] + compared.names.map(name => "\{{name}}")
   var lines = Set.of(labels.map(label => queries.simplified(label).into_bytes()))
   var varying = Set<Outline>()
@@ -26,7 +26,7 @@ pub fn Wording.new(catalog: Catalog, compared: Comparison) -> Wording {
     for keeps_tags in [false, true] {
       if keeps_tags and not has_tags(pieces) { continue }
       var outline = Outline()
-      Outliner { catalog, compared, keeps_tags }.add_pieces(edit outline, pieces)
+      Outliner { grid, keeps_tags }.add_pieces(edit outline, pieces)
       if outline.varies() { varying.add(outline) } else { lines.add(outline.bytes) }
     }
   }
@@ -63,7 +63,7 @@ fn has_tags(pieces: [Piece]) -> Bool {
   found
 }
 
-data Outliner { catalog: read Catalog, compared: read Comparison, keeps_tags: Bool }
+data Outliner { grid: read Grid, keeps_tags: Bool }
 
 fn Outliner.add_pieces(self, edit outline: Outline, pieces: [Piece]) {
   for piece in pieces {
@@ -72,8 +72,8 @@ fn Outliner.add_pieces(self, edit outline: Outline, pieces: [Piece]) {
       :gap(gap) => outline.add_words(filling.gap_text(gap))
       :placeholder(placeholder) => @add_placeholder(edit outline, placeholder, piece.language)
       :choice(choice, branches) => {
-        fork = @catalog.fork(piece.language, choice)
-        values = @compared.values.get(choice.name) else panic("every choice has values")
+        fork = @grid.catalog.fork(piece.language, choice)
+        values = @grid.compared.values.get(choice.name) else panic("every choice has values")
         outline.add_choice(
           @id_of(choice.name),
           values.map(value => fork.pick(value)),
@@ -92,24 +92,20 @@ fn Outliner.add_placeholder(
   placeholder: Placeholder,
   language: LanguageId,
 ) {
-  name = placeholder.name
-  values =
-    @compared.values.get(name) else return outline.add_words(@printed(placeholder, language, none))
+  (name, filler) = (placeholder.name[..], @grid.filler())
+  values = @grid.compared.values.get(name)
+    else return outline.add_words(filler.printed(placeholder, language, none))
 
   outline.add_choice(
     @id_of(name),
     List.filled_by(values.size, at => Size(at)),
     (edit inner, at) => {
-      if not @compared.shows(@catalog, name, values[at]) { return inner.add_unknown() }
-      inner.add_words(@printed(placeholder, language, values[at]))
+      if not @grid.shows(name, values[at]) { return inner.add_unknown() }
+      inner.add_words(filler.printed(placeholder, language, values[at]))
     },
   )
 }
 
-fn Outliner.printed(self, placeholder: Placeholder, language: LanguageId, sampled: Value?) -> Text {
-  @compared.filler(@catalog).printed(placeholder, language, sampled)
-}
-
 fn Outliner.id_of(self, name: Str) -> Size {
-  @compared.names.find(name) else panic("every choice is among the names")
+  @grid.compared.names.find(name) else panic("every choice is among the names")
 }
