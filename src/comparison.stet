@@ -1,17 +1,15 @@
 // One message in every language: what each reader gets, what's wrong with it, and samples to show.
 part proofs/comparison
 
-import unicode
 import ./catalog { Catalog, LanguageId }
-import ./choices { Fork }
-import ./clues { Clue, is_added, is_lost }
+import ./clues { is_added, is_lost }
+import ./flags { flags_branches, flags_drop, flags_invention, is_unreadable }
 import ./guesses { Guesses }
-import ./plurals { Form }
 import ./problems { Problem }
-import ./reading { Gap, Reader, Reading, each_piece, has_label, has_name, is_listed, is_loop }
-import ./samples { Condition, Route, Sample, Space, extends, have_clue, is_among, are_routes_of }
-import ./syntax { Label }
+import ./reading { Reader, Reading, has_name, is_loop }
+import ./samples { Condition, Sample, Space, are_routes_of, extends, is_among }
 import ./values { Value }
+import ./versions { Version, are_placeholder_flags }
 
 pub data Comparison {
   key: Text,
@@ -23,13 +21,6 @@ pub data Comparison {
   team_sample: Sample,             // Those that stand for the team's own values.
   names: List<Text>,               // The placeholders of all the versions.
   guesses: Guesses,
-}
-
-pub data Version {
-  reading: Reading,
-  names: List<Text>,
-  routes: List<Route>,
-  problems: List<Problem> = [],
 }
 
 // A catalog that's ready to be read in each of its languages.
@@ -90,39 +81,13 @@ pub fn Audience.compare(self, key: Str) -> Comparison {
   }
 
   space = Space(@catalog, readings)
-  var versions = readings.map(reading => Version {
-    reading,
-    names: reading.names(),
-    routes: space.routes(@catalog, reading),
-  })
+  var all = readings.map(reading => Version(@catalog, space, reading))
 
   // The original is the source's version, unless that's missing or broken.
-  original = versions.find_where(version => is_readable(version.reading, key))
-  spec unchecked = versions
-  for id in 0..versions.size {
-    invariant versions.size == unchecked.size
-    invariant every i, version in versions {
-      identical(version, Version { ..unchecked[i], problems: version.problems })
-    }
+  original = all.find_where(version => versions.is_readable(version.reading, key))
+  versions.find_problems(edit all, original, key, @catalog, space)
 
-    invariant every i in 0..id { are_gaps_of(versions[i].problems, versions[i].reading) }
-    invariant every i in 0..id {
-      is_unreadable(unchecked[i].reading, key)
-        or (original is some(at)
-          and are_placeholder_flags(versions[i].problems, space, unchecked[at], unchecked[i])
-          and flags_branches(versions[i].problems, unchecked[at].reading, unchecked[i].reading))
-    }
-
-    var found = List<Problem>()
-    if original is some(at) and is_readable(versions[id].reading, key) {
-      found = placeholder_problems(space, versions[at], versions[id])
-        + branch_problems(versions[at].reading, versions[id].reading)
-    }
-
-    versions[id].problems = found + own_problems(@catalog, space, versions[id].reading)
-  }
-
-  conditions = worth_showing(versions)
+  conditions = worth_showing(all)
   covering = space.cover(conditions)
 
   // The first samples tend to be special cases, such as none or one.
@@ -135,13 +100,13 @@ pub fn Audience.compare(self, key: Str) -> Comparison {
     typical,
     values: space.values,
     team_sample: space.team_sample,
-    names: Set.of(versions.flat_map(version => version.names)).keys(),
+    names: Set.of(all.flat_map(version => version.names)).keys(),
     guesses: Guesses(readings),
-    versions,
+    versions: all,
   }
 
   prove every version in compared.versions {
-    version.is_made_for(@catalog, used) and compared.has_rows_for(version.problems)
+    is_made_for(version, @catalog, used) and compared.has_rows_for(version.problems)
   }
 
   prove every version in compared.versions {
@@ -186,37 +151,6 @@ spec fn Comparison.flags_placeholders(
   }
 }
 
-spec fn flags_drop(problems: [Problem], name: Str) -> Bool {
-  any problem in problems { problem is :dropped(lost, _) and lost == name }
-}
-
-spec fn flags_invention(problems: [Problem], name: Str) -> Bool {
-  any problem in problems { problem is :invented(added, _) and added == name }
-}
-
-// A label is flagged exactly when the original has it, and the translation selects on that name
-// without it. Every select has the label `other`.
-spec fn flags_branches(problems: [Problem], original: Reading, translation: Reading) -> Bool {
-  every name: Text, label: Label {
-    flags_label(problems, name, label)
-      == (has_label(original.pieces, name, label)
-        and has_label(translation.pieces, name, :other)
-        and not has_label(translation.pieces, name, label))
-  }
-}
-
-spec fn flags_label(problems: [Problem], name: Str, label: Label) -> Bool {
-  any problem in problems {
-    problem is :lacking_branches(selected, lacked, _) and selected == name and lacked.has(label)
-  }
-}
-
-spec fn is_unreadable(reading: Reading, key: Str) -> Bool {
-  any gap in reading.gaps {
-    gap is :too_large or (gap is :missing(other) | :broken(other, _, _) and other == key)
-  }
-}
-
 // Every problem's example, and every branch.
 fn worth_showing(versions: [Version]) -> List<Condition> {
   claim every version in versions, problem in version.problems {
@@ -232,162 +166,4 @@ fn worth_showing(versions: [Version]) -> List<Condition> {
   examples = versions.flat_map(version => version.problems.filter_map(problem => problem.example()))
   examples.map(example => Condition.only(example))
     + versions.flat_map(version => version.routes.map(route => route.condition))
-}
-
-// Whether there's a message to compare, even if something that it includes has a gap.
-fn is_readable(reading: Reading, key: Str) -> Bool {
-  reading.gaps.all(gap => match gap {
-    :missing(other) | :broken(other, _, _) => other != key
-    :circular(_) => true
-    :too_large => false
-  })
-}
-
-fn placeholder_problems(space: Space, original: Version, translation: Version) -> List<Problem> {
-  claim are_placeholder_flags(result, space, original, translation)
-  claim every problem in result { problem is :dropped(_, _) | :invented(_, _) }
-
-  dropped = original.names.filter_map(name => {
-    Problem.dropped(name, try when_dropped(space, original, translation, name))
-  })
-
-  invented = translation.names.filter_map(name => {
-    Problem.invented(name, try when_invented(space, original, translation, name))
-  })
-
-  dropped + invented
-}
-
-// Returns values for which the original prints `name`, and the translation doesn't get it across.
-fn when_dropped(space: Space, original: Version, translation: Version, name: Text) -> Sample? {
-  claim match result {
-    some(when) => drops_when(original, translation, name, when)
-    none => keeps(space, original, translation, name)
-  }
-
-  if not translation.names.has(name) { return Sample() }
-
-  conveying = translation.routes.filter(route => route.conveys(name)).map(route => route.condition)
-  original.when_printed(space, name, conveying)
-}
-
-// Returns values for which the translation prints `name`, and the original has no use for it.
-fn when_invented(space: Space, original: Version, translation: Version, name: Text) -> Sample? {
-  claim match result {
-    some(when) => invents_when(original, translation, name, when)
-    none => never_adds(space, original, translation, name)
-  }
-
-  if not original.names.has(name) { return Sample() }
-
-  using = original.routes.filter(route => route.uses(name)).map(route => route.condition)
-  translation.when_printed(space, name, using)
-}
-
-// Returns values for which this version prints `name`, and none of `avoided` holds.
-fn Version.when_printed(self, space: Space, name: Text, avoided: [Condition]) -> Sample? {
-  claim every sample: Sample {
-    is_example = have_clue(@routes, Clue { sample, name, way: :printed })
-      and every other in avoided { not other.admits(sample) }
-    match result {
-      some(when) => if extends(sample, when) { is_example }
-      none => if is_among(sample, space.values) { not is_example }
-    }
-  }
-
-  for route in @routes {
-    if not route.printed.has(name) { continue }
-    if space.find_outside(route.condition, avoided) is some(sample) { return sample }
-  }
-
-  none
-}
-
-// A reader whose value has lost its branch gets `other`, which may say the opposite.
-fn branch_problems(original: Reading, translation: Reading) -> List<Problem> {
-  claim flags_branches(result, original, translation)
-  claim every problem in result { problem is :lacking_branches(_, _, _) }
-
-  (theirs, own) = (original.labels(), translation.labels())
-  var found = List<Problem>()
-  for name, given in own {
-    invariant every problem in found { problem is :lacking_branches(_, _, _) }
-    invariant every each: Text, label: Label {
-      flags_label(found, each, label)
-        == (own.has(each)
-          and not _rest.has(each)
-          and is_listed(theirs, each, label)
-          and not is_listed(own, each, label))
-    }
-
-    wanted = theirs.get(name) else continue
-    lacked = wanted.difference(given).keys()
-    if lacked.is_empty() { continue }
-    found.push(:lacking_branches(name, lacked, given.difference(wanted).keys()))
-  }
-
-  found
-}
-
-// The problems that a reading has whatever the original says.
-fn own_problems(catalog: Catalog, space: Space, reading: Reading) -> List<Problem> {
-  claim are_gaps_of(result, reading)
-  claim every problem in result {
-    problem is not :dropped(_, _) | :invented(_, _) | :lacking_branches(_, _, _)
-  }
-
-  var found = reading.gaps.map(gap => Problem.gap(gap))
-  languages = languages_of(reading)
-  if languages.size > 1 { found.push(:mixed(languages, reading.borrowed)) }
-
-  found.append(plural_problems(space, samples.forks_of(catalog, reading)))
-  if reading.origin is some(origin) and origin != reading.reader { found.push(:fallback(origin)) }
-  found
-}
-
-// Returns the languages that supply words, and not just punctuation or values. The reader's counts
-// if the message is their own, since they then expect all of it in their language.
-fn languages_of(reading: Reading) -> List<LanguageId> {
-  var languages = Set<LanguageId>()
-  if reading.origin == reading.reader { languages.add(reading.reader) }
-  each_piece(reading.pieces, piece => {
-    if piece.content is :text(text) and text.chars.any(unicode.is_letter) {
-      languages.add(piece.language)
-    }
-  })
-
-  languages.keys()
-}
-
-// Plurals that would have the same line share one problem.
-fn plural_problems(space: Space, forks: [Fork]) -> List<Problem> {
-  claim every problem in result {
-    problem is :lacking_form(_, _, _) | :unused_branch(_, _) | :unknown_rules
-  }
-
-  var found = List<Problem>(), lacks = Map<(Text, Form), Int>()
-  for fork in forks {
-    if fork.choice.kind is :select { continue }
-    if not fork.rules.is_known() {
-      _ = found.push_unique(:unknown_rules)
-      continue
-    }
-
-    name = fork.choice.name
-    for form, value in fork.lacking_forms() {
-      // Each is counted even if it shares a line, since other languages have a say in that.
-      edit nth = lacks.get_or_insert((name, form), 0)
-      nth += 1
-      when = Map.of_pairs([(name, space.equivalent(name, value))])
-      if not found.any(
-        it => it is :lacking_form(lacked, shown, _) and lacked == form and shown == when
-      ) {
-        found.push(:lacking_form(form, when, nth))
-      }
-    }
-
-    for label in fork.unused_labels() { _ = found.push_unique(:unused_branch(name, label)) }
-  }
-
-  found
 }

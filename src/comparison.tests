@@ -1,7 +1,9 @@
 import random { Rng }
+import ./catalog
 import ./filling
 import ./fixtures { catalog_of, kinds_for }
 import ./grid { Grid }
+import ./problems
 
 // Returns what's wrong with message "a" in the last language.
 fn problems_of(lines: [Str], team_values: [(Str, Value)] = []) -> List<Text> {

@@ -1,9 +1,10 @@
 // Checks comparisons of random catalogs against the slow model in worlds.tests, by trying every
 // combination of values.
 import random { Rng }
-import ./comparison { Audience, Comparison, Version }
+import ./comparison { Audience, Comparison }
 import ./fixtures { kinds_for }
 import ./grid { Grid }
+import ./versions { Version }
 import ./worlds { Gap, Node, Sight, World, random_choice, random_include, random_value }
 
 const names: List<Text> = ["n", "m", "s", "sum", "navn"]

@@ -26,7 +26,7 @@ pub type Problem =
   | lacking_branches(name: Text, lacked: List<Label>, extra: List<Label>)
   | gap(Gap)
   | mixed(languages: List<LanguageId>, borrowed: Map<Text, LanguageId>)
-  | lacking_form(Form, when: Sample, nth: Int)  // Several plurals on a name may lack the form.
+  | lacking_form(Form, when: Sample, nth: Int)  // `nth` tells plurals apart, in the subject.
   | unused_branch(name: Text, label: Label)
   | unknown_rules
   | fallback(LanguageId)
