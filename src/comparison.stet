@@ -3,13 +3,13 @@ part proofs/comparison
 
 import ./catalog { Catalog, LanguageId }
 import ./clues { is_added, is_lost }
-import ./flags { flags_branches, flags_drop, flags_invention, is_unreadable }
+import ./flags { flags_branches, flags_drop, flags_invention, flags_loops, is_unreadable }
 import ./guesses { Guesses }
 import ./problems { Problem }
 import ./reading { Reader, Reading, has_name, is_loop }
 import ./samples { Condition, Sample, Space, are_routes_of, extends, is_among }
 import ./values { Value }
-import ./versions { Version, are_placeholder_flags }
+import ./versions { Version, are_gaps_of, are_placeholder_flags }
 
 pub data Comparison {
   key: Text,
@@ -39,53 +39,36 @@ pub fn Audience.compare(self, key: Str) -> Comparison {
     identical(version.reading, @readers[id].read(@catalog, key))
   }
 
-  // Each loop that a reader has through this message is flagged in full, and no loop is made up.
-  claim every id, version in result.versions, next: Text, keys: List<Text> {
-    if is_loop(@catalog, id, keys, key, next) {
-      any problem in version.problems {
-        problem is :gap(:circular(shown)) and is_loop(@catalog, id, shown, key, next)
-      }
-    }
-  }
-
-  claim every id, version in result.versions, problem in version.problems {
-    if problem is :gap(:circular(keys)) {
-      keys.size >= 2 and is_loop(@catalog, id, keys, keys[0], keys[1])
-    }
-  }
-
-  claim every version in result.versions, gap in version.reading.gaps {
-    version.problems.has(:gap(gap))
-  }
-
-  // Each version that can be read is checked against the first that can.
-  claim result.original
-    == result.versions.find_where(version => not is_unreadable(version.reading, key))
-  claim every version in result.versions {
-    is_unreadable(version.reading, key)
-      or (result.original is some(at)
-        and result.flags_placeholders(@catalog, result.versions[at].reading, version)
-        and flags_branches(version.problems, result.versions[at].reading, version.reading))
-  }
-
-  // The list's sample and some row have all of the team's values that pick branches.
-  claim samples.is_teams(result.team_sample, @catalog, result.values)
-  claim extends(result.typical, result.team_sample)
-  claim any row in result.samples { extends(row, result.team_sample) }
+  claim every id, version in result.versions { flags_loops(version.problems, @catalog, id, key) }
+  claim every version in result.versions { are_gaps_of(version.problems, version.reading) }
+  claim result.is_checked(@catalog) and result.has_team_values(@catalog)
 
   readings = @readers.map(reader => reader.read(@catalog, key))
+
+  // A reading only has its reader's loops, and those are real.
   prove every id, reading in readings, gap in reading.gaps {
     if gap is :circular(keys) {
       keys.size >= 2 and is_loop(@catalog, id, keys, keys[0], keys[1])
     }
   }
 
-  space = Space(@catalog, readings)
-  var all = readings.map(reading => Version(@catalog, space, reading))
+  Comparison(@catalog, key, readings)
+}
+
+fn Comparison.new(catalog: Catalog, key: Str, readings: [Reading]) -> Comparison {
+  claim result.key == key and result.versions.size == readings.size
+  claim every id, version in result.versions {
+    identical(version.reading, readings[id]) and are_gaps_of(version.problems, readings[id])
+  }
+
+  claim result.is_checked(catalog) and result.has_team_values(catalog)
+
+  space = Space(catalog, readings)
+  var all = readings.map(reading => Version(catalog, space, reading))
 
   // The original is the source's version, unless that's missing or broken.
   original = all.find_where(version => versions.is_readable(version.reading, key))
-  versions.find_problems(edit all, original, key, @catalog, space)
+  versions.find_problems(edit all, original, key, catalog, space)
 
   conditions = worth_showing(all)
   covering = space.cover(conditions)
@@ -105,21 +88,36 @@ pub fn Audience.compare(self, key: Str) -> Comparison {
     versions: all,
   }
 
-  prove every version in compared.versions {
-    is_made_for(version, @catalog, used) and compared.has_rows_for(version.problems)
-  }
-
-  prove every version in compared.versions {
-    if not is_unreadable(version.reading, key) and original is some(at) {
-      compared.flags_placeholders(@catalog, compared.versions[at].reading, version)
-    }
-  } by {
-    if original is some(first) {
-      flags_are_right(compared, @catalog, used, compared.versions[first], version)
-    }
-  }
-
+  proof routes_settle_flags(compared, catalog, used)
   compared
+}
+
+// Every problem's example, and every branch.
+fn worth_showing(versions: [Version]) -> List<Condition> {
+  claim every version in versions, problem in version.problems {
+    if problem is :dropped(_, when) | :invented(_, when) {
+      any condition in result {
+        every sample: Sample {
+          if condition.admits(sample) { extends(sample, when) }
+        }
+      }
+    }
+  }
+
+  examples = versions.flat_map(version => version.problems.filter_map(problem => problem.example()))
+  examples.map(example => Condition.only(example))
+    + versions.flat_map(version => version.routes.map(route => route.condition))
+}
+
+// Whether each version that can be read is checked against the first that can.
+spec fn Comparison.is_checked(self, catalog: Catalog) -> Bool {
+  @original == @versions.find_where(version => not is_unreadable(version.reading, @key))
+    and every version in @versions {
+      is_unreadable(version.reading, @key)
+        or (@original is some(at)
+          and @flags_placeholders(catalog, @versions[at].reading, version)
+          and flags_branches(version.problems, @versions[at].reading, version.reading))
+    }
 }
 
 // A name is flagged as dropped when just the original has it or any sample loses it, and in that
@@ -151,19 +149,9 @@ spec fn Comparison.flags_placeholders(
   }
 }
 
-// Every problem's example, and every branch.
-fn worth_showing(versions: [Version]) -> List<Condition> {
-  claim every version in versions, problem in version.problems {
-    if problem is :dropped(_, when) | :invented(_, when) {
-      any condition in result {
-        every sample: Sample {
-          if condition.admits(sample) { extends(sample, when) }
-        }
-      }
-    }
-  }
-
-  examples = versions.flat_map(version => version.problems.filter_map(problem => problem.example()))
-  examples.map(example => Condition.only(example))
-    + versions.flat_map(version => version.routes.map(route => route.condition))
+// Whether the list's sample and some row have all of the team's values that pick branches.
+spec fn Comparison.has_team_values(self, catalog: Catalog) -> Bool {
+  samples.is_teams(@team_sample, catalog, @values)
+    and extends(@typical, @team_sample)
+    and any row in @samples { extends(row, @team_sample) }
 }

@@ -1,6 +1,7 @@
 // Says what a version's problems flag, for the claims in versions.stet and comparison.stet.
+import ./catalog { Catalog }
 import ./problems { Problem }
-import ./reading { Reading, has_label }
+import ./reading { Reading, has_label, is_loop }
 import ./syntax { Label }
 
 pub spec fn flags_drop(problems: [Problem], name: Str) -> Bool {
@@ -26,6 +27,23 @@ pub spec fn flags_label(problems: [Problem], name: Str, label: Label) -> Bool {
   any problem in problems {
     problem is :lacking_branches(selected, lacked, _) and selected == name and lacked.has(label)
   }
+}
+
+// Whether each loop that a reader has through this message is flagged in full, and no loop is made
+// up.
+pub spec fn flags_loops(problems: [Problem], catalog: Catalog, reader: Int, key: Str) -> Bool {
+  (every next: Text, keys: List<Text> {
+    if is_loop(catalog, reader, keys, key, next) {
+      any problem in problems {
+        problem is :gap(:circular(shown)) and is_loop(catalog, reader, shown, key, next)
+      }
+    }
+  })
+    and every problem in problems {
+      if problem is :gap(:circular(keys)) {
+        keys.size >= 2 and is_loop(catalog, reader, keys, keys[0], keys[1])
+      }
+    }
 }
 
 // This is kept apart from `is_readable`, which it checks.

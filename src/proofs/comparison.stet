@@ -29,3 +29,29 @@ proof fn flags_are_right(
   require every row in compared.samples { is_among(row, space.values) }
   claim compared.flags_placeholders(catalog, original.reading, version)
 }
+
+// Applies that to each version that can be read.
+proof fn routes_settle_flags(compared: Comparison, catalog: Catalog, space: Space) {
+  require identical(compared.values, space.values)
+  require every row in compared.samples { is_among(row, space.values) }
+  require every version in compared.versions {
+    is_made_for(version, catalog, space) and compared.has_rows_for(version.problems)
+  }
+
+  require every version in compared.versions {
+    if not is_unreadable(version.reading, compared.key) and compared.original is some(at) {
+      at < compared.versions.size
+        and are_placeholder_flags(version.problems, space, compared.versions[at], version)
+    }
+  }
+
+  claim every version in compared.versions {
+    if not is_unreadable(version.reading, compared.key) and compared.original is some(at) {
+      compared.flags_placeholders(catalog, compared.versions[at].reading, version)
+    }
+  } by {
+    if compared.original is some(first) {
+      flags_are_right(compared, catalog, space, compared.versions[first], version)
+    }
+  }
+}
