@@ -3,11 +3,12 @@ part proofs/comparison
 
 import ./catalog { Catalog, LanguageId }
 import ./clues { is_added, is_lost }
+import ./conditions { Condition }
 import ./flags { flags_branches, flags_drop, flags_invention, flags_loops, is_unreadable }
 import ./guesses { Guesses }
 import ./problems { Problem }
 import ./reading { Reader, Reading, has_name, is_loop }
-import ./samples { Condition, Sample, Space, are_routes_of, extends, is_among }
+import ./samples { Sample, Space, are_routes_of, extends, is_among }
 import ./values { Value }
 import ./versions { Version, are_gaps_of, are_placeholder_flags }
 

@@ -5,11 +5,12 @@ import unicode
 import ./catalog { Catalog, LanguageId }
 import ./choices { Fork }
 import ./clues { Clue }
+import ./conditions { Condition }
 import ./flags { flags_branches, flags_drop, flags_invention, flags_label, is_unreadable }
 import ./plurals { Form }
 import ./problems { Problem }
 import ./reading { Gap, Reading, each_piece, is_listed }
-import ./samples { Condition, Route, Sample, Space, extends, have_clue, is_among }
+import ./samples { Route, Sample, Space, extends, have_clue, is_among }
 import ./syntax { Label }
 
 pub data Version {
