@@ -8,7 +8,8 @@ import ./flags { flags_branches, flags_drop, flags_invention, flags_loops, is_un
 import ./guesses { Guesses }
 import ./problems { Problem }
 import ./reading { Reader, Reading, has_name, is_loop }
-import ./samples { Sample, Space, are_routes_of, extends, is_among }
+import ./routes { are_routes_of }
+import ./samples { Sample, Space, extends, is_among }
 import ./values { Value }
 import ./versions { Version, are_gaps_of, are_placeholder_flags }
 

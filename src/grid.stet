@@ -3,7 +3,8 @@ import ./catalog { Catalog, LanguageId }
 import ./comparison { Comparison }
 import ./filling { Filler, Span }
 import ./problems
-import ./samples { Route, Sample }
+import ./routes { Route }
+import ./samples { Sample }
 import ./values { Value }
 
 pub data Grid { catalog: read Catalog, compared: read Comparison }

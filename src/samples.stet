@@ -1,11 +1,9 @@
 // Chooses a few samples that between them reach every branch of a message, in every language.
 // Trying every combination of values would bury the designer in rows, so this works on conditions.
-import ./catalog { Catalog, LanguageId }
+import ./catalog { Catalog }
 import ./choices { Fork, stands_for }
-import ./clues { Clue, picks }
 import ./conditions { Condition }
-import ./reading { Piece, Reading, each_piece }
-import ./syntax { Choice }
+import ./reading { Reading, each_piece }
 import ./values { Value }
 
 // The values that a message's choices look at, by name.
@@ -16,25 +14,13 @@ pub spec fn extends(sample: Sample, part: Sample) -> Bool {
   every name, value in part { sample.get(name) == value }
 }
 
-// A branch, or the top level of a message, and when a reader gets it.
-pub data Route {
-  condition: Condition,
-  printed: List<Text>,   // The placeholders that are directly in it.
-  deciding: List<Text>,  // The names that the choices directly in it look at.
-  implied: Text?,        // A name whose value the reader can tell from getting this branch.
-}
-
-// Whether a reader who gets this branch learns the value of `name`.
-pub fn Route.conveys(self, name: Str) -> Bool { @printed.has(name) or @implied == name }
-
-// Whether this branch prints `name`, or goes on to pick another by it.
-pub fn Route.uses(self, name: Str) -> Bool { @printed.has(name) or @deciding.has(name) }
-
 // The values that are worth trying for one message.
 pub type Space {
   pub readonly values: Map<Text, List<Value>>,  // Enough to reach every combination of branches.
   pub readonly team_sample: Sample,             // Those that stand for the team's own values.
-  telling_branches: Map<Fork, List<Bool>>,      // Slow to work out, and includes may repeat a fork.
+
+  // These are slow to work out, and includes may repeat a fork.
+  pub readonly telling_branches: Map<Fork, List<Bool>>,
 }
   claim every name, value in @team_sample { @values.get(name) is some(own) and own.has(value) }
   claim every fork, kept in @telling_branches {
@@ -124,132 +110,7 @@ pub fn forks_of(catalog: Catalog, reading: Reading) -> List<Fork> {
   forks.keys()
 }
 
-pub spec fn have_clue(routes: [Route], clue: Clue) -> Bool {
-  any route in routes {
-    route.condition.admits(clue.sample) and match clue.way {
-      :printed => route.printed.has(clue.name)
-      :deciding => route.deciding.has(clue.name)
-      :told => route.implied == clue.name
-    }
-  }
-}
-
-// Whether these routes have just the clues that the reading has, for every sample of these values.
-pub spec fn are_routes_of(
-  routes: [Route],
-  catalog: Catalog,
-  reading: Reading,
-  values: Map<Text, List<Value>>,
-) -> Bool {
-  every clue: Clue {
-    if is_among(clue.sample, values) {
-      have_clue(routes, clue) == clue.is_in(catalog, reading.pieces)
-    }
-  }
-}
-
-// Returns a route for the top level, and one for each branch that can be reached, without repeats.
-pub fn Space.routes(self, catalog: Catalog, reading: Reading) -> List<Route> {
-  claim are_routes_of(result, catalog, reading, @values)
-
-  @routes_under(catalog, reading.pieces, Condition {}, none)
-}
-
-fn Space.routes_under(
-  self,
-  catalog: Catalog,
-  pieces: [Piece],
-  condition: Condition,
-  implied: Str?,
-) -> List<Route> {
-  claim every clue: Clue {
-    if is_among(clue.sample, @values) {
-      have_clue(result, clue)
-        == (condition.admits(clue.sample)
-          and (is_implied(clue, implied) or clue.is_in(catalog, pieces)))
-    }
-  }
-
-  var routes: List<Route> = [Route { condition, printed: [], deciding: [], implied }]
-  for piece in pieces {
-    if piece.content is :placeholder(placeholder) {
-      _ = routes[0].printed.push_unique(placeholder.name)
-    }
-
-    if piece.content is :choice(choice, branches) {
-      _ = routes[0].deciding.push_unique(choice.name)
-      add_routes(edit routes, @routes_into(catalog, piece.language, choice, branches, condition))
-    }
-  }
-
-  routes
-}
-
-spec fn is_implied(clue: Clue, implied: Str?) -> Bool {
-  clue.way is :told and implied is some(name) and name == clue.name
-}
-
-fn Space.routes_into(
-  self,
-  catalog: Catalog,
-  language: LanguageId,
-  choice: Choice,
-  branches: [List<Piece>],
-  condition: Condition,
-) -> List<Route> {
-  claim every clue: Clue {
-    if is_among(clue.sample, @values) {
-      have_clue(result, clue)
-        == (condition.admits(clue.sample) and any at, branch in branches {
-          picks(catalog, language, choice, clue.sample, at)
-            and (clue.is_told(catalog, language, choice, at) or clue.is_in(catalog, branch))
-        })
-    }
-  }
-
-  fork = catalog.fork(language, choice)
-  is_telling = @telling_branches.get(fork) else panic("the space was made from this reading")
-  groups = fork.grouped(@values_of(choice.name))
-  prove every sample: Sample, at: Size {
-    if is_among(sample, @values) {
-      picks(catalog, language, choice, sample, at)
-        == (groups.get(at) is some(values)
-          and sample.get(choice.name) is some(value)
-          and values.has(value))
-    }
-  }
-
-  var routes = List<Route>()
-  for at, values in groups {
-    invariant every clue: Clue {
-      if is_among(clue.sample, @values) {
-        have_clue(routes, clue)
-          == (condition.admits(clue.sample) and any i, branch in branches {
-            not _rest.has(i)
-              and picks(catalog, language, choice, clue.sample, i)
-              and (clue.is_told(catalog, language, choice, i) or clue.is_in(catalog, branch))
-          })
-      }
-    }
-
-    inner = condition.limited(choice.name, values) else continue
-    told: Str? = if is_telling[at] { choice.name[..] } else { none }
-    routes.append(@routes_under(catalog, branches[at], inner, told))
-  }
-
-  routes
-}
-
-fn add_routes(edit routes: List<Route>, more: [Route]) {
-  claim routes.size >= (old routes).size and identical(routes[..(old routes).size], old routes)
-  claim every clue: Clue {
-    have_clue(routes, clue) == (have_clue(old routes, clue) or have_clue(more, clue))
-  }
-
-  for route in more { _ = routes.push_unique(route) }
-}
-
-fn Space.values_of(self, name: Str) -> [Value] {
+pub fn Space.values_of(self, name: Str) -> [Value] {
   from self
 
   @values.get(name) else panic("the space was made from the same readings")

@@ -1,12 +1,13 @@
 import ./fixtures { catalog_of }
 import ./reading { Reader }
+import ./routes { Route }
 
 // Returns the space of message "a", and each language's routes through it.
-fn explore(lines: [Str]) -> (Space, List<List<Route>>) {
+pub fn explore(lines: [Str]) -> (Space, List<List<Route>>) {
   catalog = catalog_of(lines)
   readings = List.filled_by(catalog.languages.size, id => Reader(catalog, id).read(catalog, "a"))
   space = Space(catalog, readings)
-  (space, readings.map(reading => space.routes(catalog, reading)))
+  (space, readings.map(reading => routes.through(space, catalog, reading)))
 }
 
 fn spelled(sample: Sample) -> Text { sample.map((_, value) => value.text()).join(" ") }
@@ -37,20 +38,10 @@ test "a nested choice is reached through the branch around it" {
     == ["x 1", "other 1", "other 2"]
 }
 
-test "a branch that contradicts the one around it has no route" {
-  (_, routes) = explore([`nb a={n, plural, one {{n, plural, =5 {{never}} other {}}} other {}}`])
-  expect routes[0].size == 4 and routes[0].all(route => route.printed.is_empty())
-}
-
 test "a way around every branch that prints is found, if there is one" {
   (last, expected) = each(("", some("other y")), (`{p}`, none))
   (space, routes) =
     explore([`nb a={s, select, x {{p}} other {}} {t, select, y {` + last + `} other {{p}}}`])
   printing = routes[0].filter(route => route.printed.has("p")).map(route => route.condition)
   expect space.find_outside(Condition {}, printing).map(spelled) == expected
-}
-
-test "a phrase that's included many times adds its routes once" {
-  (_, routes) = explore([`nb a={@b}{@b}{@b}`, `nb b={n, plural, one {} other {#}}`])
-  expect routes[0].size == 3
 }

@@ -10,7 +10,8 @@ import ./flags { flags_branches, flags_drop, flags_invention, flags_label, is_un
 import ./plurals { Form }
 import ./problems { Problem }
 import ./reading { Gap, Reading, each_piece, is_listed }
-import ./samples { Route, Sample, Space, extends, have_clue, is_among }
+import ./routes { Route, have_clue }
+import ./samples { Sample, Space, extends, is_among }
 import ./syntax { Label }
 
 pub data Version {
@@ -22,7 +23,7 @@ pub data Version {
 
 // It has no problems yet, since finding them takes the original too.
 pub fn Version.new(catalog: Catalog, space: Space, reading: Reading) -> Version {
-  Version { reading, names: reading.names(), routes: space.routes(catalog, reading) }
+  Version { reading, names: reading.names(), routes: routes.through(space, catalog, reading) }
 }
 
 // Whether there's a message to compare, even if something that it includes has a gap.
