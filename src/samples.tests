@@ -10,7 +10,7 @@ pub fn explore(lines: [Str]) -> (Space, List<List<Route>>) {
   (space, readings.map(reading => routes.through(space, catalog, reading)))
 }
 
-fn spelled(sample: Sample) -> Text { sample.map((_, value) => value.text()).join(" ") }
+pub fn spelled(sample: Sample) -> Text { sample.map((_, value) => value.text()).join(" ") }
 
 fn samples_of(lines: [Str]) -> List<Text> {
   (space, routes) = explore(lines)
@@ -36,12 +36,4 @@ test "choices that are side by side share their samples" {
 test "a nested choice is reached through the branch around it" {
   expect samples_of([`nb a={s, select, x {} other {{n, plural, one {} other {}}}}`])
     == ["x 1", "other 1", "other 2"]
-}
-
-test "a way around every branch that prints is found, if there is one" {
-  (last, expected) = each(("", some("other y")), (`{p}`, none))
-  (space, routes) =
-    explore([`nb a={s, select, x {{p}} other {}} {t, select, y {` + last + `} other {{p}}}`])
-  printing = routes[0].filter(route => route.printed.has("p")).map(route => route.condition)
-  expect space.find_outside(Condition {}, printing).map(spelled) == expected
 }

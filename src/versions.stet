@@ -6,6 +6,7 @@ import ./catalog { Catalog, LanguageId }
 import ./choices { Fork }
 import ./clues { Clue }
 import ./conditions { Condition }
+import ./counterexamples
 import ./flags { flags_branches, flags_drop, flags_invention, flags_label, is_unreadable }
 import ./plurals { Form }
 import ./problems { Problem }
@@ -123,7 +124,7 @@ fn Version.when_printed(self, space: Space, name: Text, avoided: [Condition]) ->
 
   for route in @routes {
     if not route.printed.has(name) { continue }
-    if space.find_outside(route.condition, avoided) is some(sample) { return sample }
+    if counterexamples.find(space, route.condition, avoided) is some(sample) { return sample }
   }
 
   none
