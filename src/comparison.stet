@@ -10,6 +10,7 @@ import ./problems { Problem }
 import ./reading { Reader, Reading, has_name, is_loop }
 import ./routes { are_routes_of }
 import ./samples { Sample, Space, extends, is_among }
+import ./team_values { is_teams }
 import ./values { Value }
 import ./versions { Version, are_gaps_of, are_placeholder_flags }
 
@@ -76,12 +77,12 @@ fn Comparison.new(catalog: Catalog, key: Str, readings: [Reading]) -> Comparison
   covering = space.cover(conditions)
 
   // The first samples tend to be special cases, such as none or one.
-  typical = space.with_team_values(covering[covering.size / 2])
+  typical = team_values.put_into(space, covering[covering.size / 2])
   spec used = space
   compared = Comparison {
     key,
     original,
-    samples: space.rows_from(covering, conditions),
+    samples: team_values.rows_from(space, covering, conditions),
     typical,
     values: space.values,
     team_sample: space.team_sample,
@@ -153,7 +154,7 @@ spec fn Comparison.flags_placeholders(
 
 // Whether the list's sample and some row have all of the team's values that pick branches.
 spec fn Comparison.has_team_values(self, catalog: Catalog) -> Bool {
-  samples.is_teams(@team_sample, catalog, @values)
+  is_teams(@team_sample, catalog, @values)
     and extends(@typical, @team_sample)
     and any row in @samples { extends(row, @team_sample) }
 }
