@@ -5,8 +5,8 @@ import ./acceptances { Acceptance, Acceptances }
 import ./app { App }
 import ./filters { Filter, Wanted }
 import ./findings { Finding }
+import ./fixtures { report_on }
 import ./problems { Kind }
-import ./report
 import ./worlds { Message, Node, World, random_choice, random_include, random_value }
 
 fn random_nodes(edit rng: Rng, key: Int, depth: Int = 0) -> List<Node> {
@@ -102,10 +102,8 @@ test "the marks, the narrowing and the report agree, whatever is accepted or tak
     if rng.choice(found) is some(finding) { toggle(edit app, edit saved, finding) }
   }
 
-  var printed = List<u8>()
-  _ = report.write(audience, Acceptances(saved), none, line => printed.extend(line))
-  reported =
-    Set.of(printed.utf8_lossy().lines().map(line => line.split('\t').list()[..3].join(" ")))
+  (printed, _) = report_on(audience.catalog, saved)
+  reported = Set.of(printed.lines().map(line => line.split('\t').list()[..3].join(" ")))
 
   var marked = Set<Text>(), listed = Set<Text>()
   for language in 0..audience.catalog.languages.size {

@@ -1,32 +1,13 @@
 import random { Rng }
 import ./catalog
-import ./filling
-import ./fixtures { catalog_of, kinds_for }
-import ./grid { Grid }
+import ./fixtures { catalog_of, kinds_for, problems_of, rows_of, texts_of }
 import ./problems
-
-// Returns what's wrong with message "a" in the last language.
-fn problems_of(lines: [Str], team_values: [(Str, Value)] = []) -> List<Text> {
-  audience = Audience(catalog_of(lines, team_values))
-  last = audience.catalog.languages.size - 1
-  audience.compare("a").versions[last].problems.map(problem => problem.describe(audience.catalog))
-}
 
 // Returns each language's marks for message "a".
 fn marks_of(lines: [Str]) -> List<Text> {
   audience = Audience(catalog_of(lines))
   List.filled_by(audience.catalog.languages.size, id => {
     kinds_for(audience, "a", id).map(kind => kind.mark).join("")
-  })
-}
-
-// Returns the rows of message "a" in the last language, each after its values.
-fn rows_of(lines: [Str], team_values: [(Str, Value)] = []) -> List<Text> {
-  audience = Audience(catalog_of(lines, team_values))
-  (compared, last) = (audience.compare("a"), audience.catalog.languages.size - 1)
-  compared.samples.map(sample => {
-    text = filling.plain_text(Grid { catalog: audience.catalog, compared }.cell(last, sample))
-    "{problems.describe_sample(sample)}: {text}"
   })
 }
 
@@ -224,11 +205,7 @@ test "a select's value is printed as it's written, whatever it looks like" (
 ) {
   label = "{number}{["", "", ".5", "-1", "a"][ending % 5]}"
   tag = each("nb", "en", "de")
-  audience = Audience(catalog_of(["{tag} a=\{s, select, {label} \{\{s}} other \{}}"]))
-  compared = audience.compare("a")
-  expect filling.plain_text(
-    Grid { catalog: audience.catalog, compared }.cell(0, compared.samples[0])
-  ) == label
+  expect texts_of(catalog_of(["{tag} a=\{s, select, {label} \{\{s}} other \{}}"]), 0)[1].1 == label
 }
 
 test "a letter with many optional paragraphs needs few samples" {

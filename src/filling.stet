@@ -117,8 +117,6 @@ pub fn Filler.printed(
   }
 }
 
-pub fn plain_text(spans: [Span]) -> Text { spans.map(span => span.text[..]).join("") }
-
 pub fn gap_text(gap: Gap) -> Text {
   match gap {
     :missing(key) => "‹missing {key}›"

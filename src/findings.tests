@@ -1,8 +1,6 @@
-import ./acceptances { Acceptances }
 import ./catalog { Translation }
 import ./comparison { Audience }
-import ./fixtures { catalog_of }
-import ./report
+import ./fixtures { catalog_of, report_on }
 
 // Returns the lines of a message's problems in every language, each after its tag.
 fn lines_in(catalog: Catalog, accepted: [Acceptance], key: Str = "a") -> List<Text> {
@@ -18,14 +16,6 @@ fn toggle(edit accepted: List<Acceptance>, catalog: Catalog, line: Str) {
   at = lines_in(catalog, accepted).find_where(it => it == line) else panic("no line is {line}")
   change = judge.toggled(judge.findings().flat_map(own => own)[at]) else return
   accepted = change.applied_to(accepted)
-}
-
-// Returns the report, and whether it's serious.
-fn report_on(catalog: Catalog, accepted: [Acceptance]) -> (Text, Bool) {
-  var printed = List<u8>()
-  is_serious =
-    report.write(Audience(catalog), Acceptances(accepted), none, line => printed.extend(line))
-  (printed.utf8_lossy(), is_serious)
 }
 
 test "the report is serious until each dropped placeholder is accepted" {

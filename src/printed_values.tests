@@ -1,9 +1,7 @@
 // Reads the values back out of a row, as a designer would, and checks that the row agrees with
 // itself. This knows nothing of how values are guessed, so it can't share a mistake in that.
 import random { Rng }
-import ./comparison { Audience }
-import ./filling
-import ./fixtures { catalog_of }
+import ./fixtures { catalog_of, texts_of }
 import ./grid { Grid }
 import ./values { Value }
 import ./worlds { Node, Placeholder, World, random_choice, random_include, random_value }
@@ -84,16 +82,6 @@ test "in a row, a placeholder has one value wherever its formats can share one" 
   }
 }
 
-// Returns the first language's text in the list, and in each row.
-fn texts_of(lines: [Str], team_values: [(Str, Value)] = []) -> List<Text> {
-  audience = Audience(catalog_of(lines, team_values))
-  compared = audience.compare("a")
-  samples = [compared.typical] + compared.samples
-  samples.map(
-    sample => filling.plain_text(Grid { catalog: audience.catalog, compared }.cell(0, sample))
-  )
-}
-
 // Returns a choice whose branches each say their own label.
 fn choice_of(name: Str, kind: Str, labels: [Text]) -> Text {
   "\{{name}, {kind}, {labels.map(label => "{label} \{{label}} ").join("")}other \{other}}"
@@ -110,8 +98,9 @@ test "a guess is no longer printed for other once any language has it as a label
   language = each(0, 1)
   for _ in 0..35 {
     selects = labels.map(own => choice_of(name, "select", own))
-    texts = texts_of(["nb a={selects[0]}|\{{name}}", "en a={selects[1]}\{{name}{format}}"])
-    printed = texts.filter_map(text => as_label(try text.strip_prefix("other|")))
+    catalog = catalog_of(["nb a={selects[0]}|\{{name}}", "en a={selects[1]}\{{name}{format}}"])
+    printed =
+      texts_of(catalog, 0).filter_map(((_, text)) => as_label(try text.strip_prefix("other|")))
     guessed = Set.of(printed.filter(value => not labels[1].has(value))).keys()
     expect guessed.size == 1 and not labels[0].has(guessed[0])
     if guessed[0].has(' ') { return }  // It can't be a label.
@@ -147,7 +136,7 @@ test "a printed value picks the branches that are shown with it" (seed: u32) {
     else => [(name[..], :word(spellings[rng.below(spellings.size)]))]
   }
 
-  for text in texts_of(["cs a=\{{name}}|{select}|{plural}"], team_values) {
+  for (_, text) in texts_of(catalog_of(["cs a=\{{name}}|{select}|{plural}"], team_values), 0) {
     [printed, word, form] = text.split('|').list() else panic("it has three parts")
     label = as_label(printed)
     if has_select {

@@ -2,8 +2,8 @@
 // for every combination of values. There are few words and names, so that they often repeat.
 import random { Rng }
 import ./comparison { Comparison }
-import ./filling
 import ./filters { Filter }
+import ./fixtures { plain_text }
 import ./grid { Grid }
 import ./overview
 import ./worlds { Node, Placeholder, Values, World, random_choice, random_include, random_value }
@@ -214,7 +214,7 @@ test "a row has the text that the model writes, with its numbers and dates" (see
   shown = Shown(world, compared)
   for sample in compared.samples {
     for reader in 0..world.languages.size {
-      row = filling.plain_text(Grid { catalog: audience.catalog, compared }.cell(reader, sample))
+      row = plain_text(Grid { catalog: audience.catalog, compared }.cell(reader, sample))
       expect row == shown.written(reader, world.values_of(sample))
     }
   }
@@ -231,7 +231,7 @@ test "the list's wording has the team's values, and its old ones for other names
 
   shown = Shown(world, audience.compare("0"))
   for reader, preview in overview.entries(audience)[0].previews.value {
-    expect filling.plain_text(preview) == shown.written(reader, values)
+    expect plain_text(preview) == shown.written(reader, values)
   }
 }
 
