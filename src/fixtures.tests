@@ -1,4 +1,4 @@
-// Helpers that the tests share.
+// Helpers that the tests share. Those that draw a screen are in screens.tests.
 import ./acceptances { Acceptance, Acceptances }
 import ./catalog { Catalog, Translation }
 import ./comparison { Audience }

@@ -1,64 +1,20 @@
-// A Session runs the view with no terminal.
 import io
 import system { FakeDisk }
 import extra/tui { Frame }
-import ./acceptances { Acceptance, Acceptances }
+import ./acceptances { Acceptance, Change }
 import ./accepted_file
-import ./catalog { Catalog, Translation }
 import ./comparison { Audience }
 import ./digests
 import ./fixtures { catalog_of }
-import ./loading
-
-const down = "\x1b[B"
-const right = "\x1b[C"
-const left = "\x1b[D"
-const end = "\x1b[F"
-const escape = "\x1b"
-
-const demo_files = embed "../demo/"
-
-fn disk_with_demo() -> FakeDisk {
-  var disk = FakeDisk.new()
-  for (name, bytes) in demo_files { disk.files["demo/{name}"] = copy bytes }
-  disk
+import ./screens {
+  app_of, demo_app, demo_files, down, end, escape, finds, frame_after, has_text, left, lines_of,
+  render, right, started, usual_lines, wide_lines,
 }
 
-// Every app here saves its acceptances beside the demo.
-with Fs, Disk, FileInfo, FileControl = disk_with_demo()
+with Fs, Disk, FileInfo, FileControl = FakeDisk.new()
 
-fn demo_app() -> App { App(loading.load("demo"), accepted_file.load("demo")) }
-
-fn small_app() -> App {
-  App(catalog_of([
-    "nb felles.oss=oss",
-    `nb hjem.hei=Hei, {navn}`,
-    `nb hjem.ring=Ring {@felles.oss}`,
-    `nb lønn.dager={n, plural, one {Én dag} other {# dager}}`,
-    "en hjem.hei=Hello",
-    `en hjem.ring=Call {@felles.oss}`,
-    `en lønn.dager={n, plural, one {A day} other {Days}}`,
-  ]))
-}
-
-fn render(edit session: ui.Session, edit app: App) -> Frame {
-  session.render((edit provider) => with ui.View = edit provider { show(edit app, "demo") })
-}
-
-// Returns the screen after each group of keys has been typed in turn.
-fn frame_after(groups: [Str], take app: App = small_app(), size: (Int, Int) = (80, 24)) -> Frame {
-  var session = ui.Session.new(size), frame = render(edit session, edit app)
-  for keys in groups {
-    session.send_keys(keys)
-    frame = render(edit session, edit app)
-  }
-
-  frame
-}
-
-// The screen's lines, with single spaces between their words.
-fn lines_of(frame: Frame) -> List<Text> {
-  frame.text().lines().map(line => line.words().list().join(" "))
+fn color_of(frame: Frame, text: Str) -> tui.Color? {
+  frame.runs().flat_map(row => row).first_where(run => run.text.trim() == text)?.style.color
 }
 
 test "the list marks each language's problems, beside the source's words" {
@@ -70,10 +26,6 @@ test "the list marks each language's problems, beside the source's words" {
 
 test "the selected row's marks are spelled out" {
   expect lines_of(frame_after([down])).has("D Dropped placeholder: en")
-}
-
-fn color_of(frame: Frame, text: Str) -> tui.Color? {
-  frame.runs().flat_map(row => row).first_where(run => run.text.trim() == text)?.style.color
 }
 
 test "an open message has its languages side by side, for each sample" {
@@ -92,24 +44,15 @@ test "an open message has its languages side by side, for each sample" {
 }
 
 test "a borrowed phrase has the color of its language's heading, and the reader's own has none" {
-  frame = frame_after(["\r"], App(catalog_of([
-    "nb a=Hei",
-    `nb b=lånt{@c}`,
-    `en a=own{@b}`,
-    "en c=again",
-  ])))
+  frame = frame_after(["\r"], app_of(["nb a=Hei", `nb b=lånt{@c}`, `en a=own{@b}`, "en c=again"]))
   expect color_of(frame, "lånt") == color_of(frame, "nb")
     and color_of(frame, "nb") != color_of(frame, "en")
   expect color_of(frame, "lånt") != :usual and color_of(frame, "again") == :usual
 }
 
 test "each borrowed language has its own color, and so do its values, in the list too" {
-  app = App(Catalog([
-    Translation { tag: "nb", texts: Map.of_pairs([("c", "lånt")]) },
-    Translation { tag: "en", texts: Map.of_pairs([("b", `loan{navn}{@c}`)]) },
-    Translation { tag: "pl", texts: Map.of_pairs([("a", `swoje{@b}`)]), fallbacks: [1] },
-  ]))
-
+  lines = ["nb c=lånt", `en b=loan{navn}{@c}`, `pl a=swoje{@b}`]
+  app = app_of(lines, `{"fallbacks": {"pl": ["en"]}}`)
   (opened, listed) = (frame_after(["\r"], app), frame_after(["l{end}\r", end], app))
   (norwegian, english) = (color_of(opened, "nb"), color_of(opened, "en"))
   frame = each(opened, listed)
@@ -128,14 +71,14 @@ test "t names the language of a borrowed phrase" {
 }
 
 test "empty text leaves its cell empty, where absent text falls back" {
-  lines = lines_of(frame_after(["\r"], App(catalog_of(["nb a=Hei", "en a=", "pl"]))))
+  lines = lines_of(frame_after(["\r"], app_of(["nb a=Hei", "en a=", "pl"])))
   expect lines.has("original empty from nb") and lines.has("Hei Hei")
 }
 
 test "a loop is shown to its last step, however long it is" {
   keys = List.filled_by(301, i => "step{i % 300}")
   texts = List.filled_by(300, i => "nb {keys[i]}=\{@{keys[i + 1]}}")
-  var app = App(catalog_of(texts.map(text => text[..]))), session = ui.Session.new((80, 24))
+  var app = app_of(texts.map(text => text[..])), session = ui.Session.new((80, 24))
   var seen = Set<Text>()
   session.send_keys("\r")
   for _ in 0..40 {
@@ -153,7 +96,7 @@ test "n and p move between messages, and the list follows" {
 }
 
 test "languages that don't fit are reached with the arrows" {
-  app = App(catalog_of(["nb a=Hei", "en a=Hi", "pl a=Cześć"]))
+  app = app_of(["nb a=Hei", "en a=Hi", "pl a=Cześć"])
   expect lines_of(frame_after(["\r"], app, (40, 12)))[..2] == ["a 1 more →", "nb en"]
   expect lines_of(frame_after(["\r", right, right], app, (40, 12)))[..2] == ["a ← 1 more", "en pl"]
   expect lines_of(frame_after(["\r", right, right, left], app, (40, 12)))[1] == "nb en"
@@ -188,16 +131,16 @@ test "a menu says how many messages each choice leaves" {
 }
 
 test "the screen menu has the keys that have no screen first" {
-  menu = lines_of(frame_after(["s"], App(catalog_of(["nb ting=Ting", "nb hjem.hei=Hei"]))))
+  menu = lines_of(frame_after(["s"], app_of(["nb ting=Ting", "nb hjem.hei=Hei"])))
   items = menu.filter_map(line => line.split_text("│").get(1)?.trim())
   expect items.first_items(3) == ["All 2", "(no screen) 1", "hjem 1"]
 }
 
 test "a missing branch is in the list, the problem menu and the help" {
-  app = App(catalog_of([
+  app = app_of([
     `nb a={svar, select, innvilget {Søknaden er innvilget.} other {Søknaden er avslått.}}`,
     `en a={svar, select, granted {Approved.} other {Refused.}}`,
-  ]))
+  ])
 
   expect lines_of(frame_after([], app)).has("S Missing branch: en")
   expect lines_of(frame_after(["\r"], app))
@@ -210,23 +153,23 @@ test "a missing branch is in the list, the problem menu and the help" {
   expect lines_of(frame_after([narrow, "l{down}\r"], app)).has("No messages match.")
 }
 
-// English and Polish both drop two placeholders. These are accepted for English.
-fn app_accepting(subjects: [Str]) -> App {
-  catalog = catalog_of([`nb a={navn} får {sum}`, "en a=Money", "pl a=Pieniądze"])
+const two_drops: [Str] = [`nb a={navn} får {sum}`, "en a=Money", "pl a=Pieniądze"]
+
+// Saves an acceptance of one of those drops, for English.
+fn accept_in_english(subject: Str) {
+  catalog = catalog_of(two_drops)
   digest = digests.of(catalog, Audience(catalog).compare("a"), 1)
-  App(catalog, Acceptances(subjects.map(subject => Acceptance {
-    key: "a",
-    tag: "en",
-    subject,
-    digest,
-  })))
+  added = [Acceptance { key: "a", tag: "en", subject, digest }]
+  io.make_folders("texts")
+  _ = accepted_file.save("texts", Change { added })
 }
 
 test "an accepted problem has no mark, but keeps its line and its rows" {
-  expect lines_of(frame_after([], app_accepting([`D {sum}`])))
-    .any(line => line.starts_with("a · D D"))
+  accept_in_english(`D {sum}`)
+  expect lines_of(frame_after([], app_of(two_drops))).any(line => line.starts_with("a · D D"))
 
-  app = app_accepting([`D {navn}`, `D {sum}`])
+  accept_in_english(`D {navn}`)
+  app = app_of(two_drops)
   listed = lines_of(frame_after([], app))
   expect listed.any(line => line.starts_with("a · · D")) and listed.has("D Dropped placeholder: pl")
 
@@ -237,7 +180,8 @@ test "an accepted problem has no mark, but keeps its line and its rows" {
 
 test "an accepted problem counts under Accepted alone, for its own language" {
   (steps, open, accepted) = each((0, 1, 1), (1, 0, 0), (2, 0, 1), (3, 1, 0))
-  menu = frame_after(["l{down.repeat(steps)}\r", "p"], app_accepting([`D {navn}`, `D {sum}`]))
+  for subject in [`D {navn}`, `D {sum}`] { accept_in_english(subject) }
+  menu = frame_after(["l{down.repeat(steps)}\r", "p"], app_of(two_drops))
   for item in ["Any problem {open}", "Dropped placeholder (D) {open}", "Accepted {accepted}"] {
     expect lines_of(menu).any(line => line.contains(item))
   }
@@ -263,7 +207,7 @@ test "any keys at any size leave a listed message selected" (
   height: u8,
 ) {
   set_time_limit(120s)
-  var app = small_app(), session = ui.Session.new((1 + width % 100, 1 + height % 30))
+  var app = app_of(usual_lines), session = ui.Session.new((1 + width % 100, 1 + height % 30))
 
   // Random keys seldom get as far as accepting a problem that the list is narrowed by.
   session.send_keys(each("", "p{down}\r\ra"))
@@ -278,7 +222,7 @@ test "any keys at any size leave a listed message selected" (
       if app.rows.has(message.at) {
         expect app.entry(app.selected)?.key == message.compared.key
       } else {
-        expect Fs.files.has("demo/accepted.txt")  // Nothing else takes it off the list.
+        expect Fs.files.has("texts/accepted.txt")  // Nothing else takes it off the list.
       }
     }
   }
@@ -290,13 +234,13 @@ test "languages share one column of marks if there's no room for one each" {
 }
 
 test "a line break is marked in the list, and kept in an open message" {
-  app = App(catalog_of(["nb a=Hilsen\noss"]))
+  app = app_of(["nb a=Hilsen\noss"])
   expect lines_of(frame_after([], app)).has("a · Hilsen↵oss")
   expect lines_of(frame_after(["\r"], app)).has("oss")
 }
 
 test "a message that's found without its tags is still shown with them" {
-  app = App(catalog_of(["nb a=Du <b>får</b> svar"]))
+  app = app_of(["nb a=Du <b>får</b> svar"])
   expect lines_of(frame_after(["/du får svar\r"], app)).has("a · Du <b>får</b> svar")
   expect lines_of(frame_after(["/du får svar\r", "\r"], app)).has("Du <b>får</b> svar")
 }
@@ -332,80 +276,77 @@ test "the demo's English and Ukrainian differ on a terminal with sixteen colors"
   expect drawn[0] != drawn[1]
 }
 
-fn has_text(frame: Frame, text: Str) -> Bool { lines_of(frame).any(line => line.contains(text)) }
+fn saved_lines() -> Int { io.read_text("texts/accepted.txt").lines().size }
 
-fn saved_lines() -> Int { io.read_text("demo/accepted.txt").lines().size }
-
-fn money_app() -> App {
-  lines = [`nb a={g, select, kvinne {Hun} other {Hen}} får {sum}.`, "en a=They get money."]
-  App(catalog_of(lines), accepted_file.load("demo"))
-}
+const money: [Str] = [
+  `nb a={g, select, kvinne {Hun} other {Hen}} får {sum}.`,
+  "en a=They get money.",
+]
 
 test "a accepts one problem at a time, which lasts until it's taken back" {
-  menu = frame_after(["\r", "a"], money_app())
+  menu = frame_after(["\r", "a"], app_of(money))
   expect ui.highlighted_text(menu).contains(`Drops {g}`) and has_text(menu, `│ D en Drops {sum}`)
-  expect not io.exists("demo/accepted.txt")
-  expect lines_of(frame_after(["\r", "a\r"], money_app()))[1] == "nb en D"
+  expect not io.exists("texts/accepted.txt")
+  expect lines_of(frame_after(["\r", "a\r"], app_of(money)))[1] == "nb en D"
 
   for groups in [["\r", "a{down}\r"], ["\r", ""]] {
-    opened = lines_of(frame_after(groups.map(keys => keys[..]), money_app(), (80, 30)))
+    opened = lines_of(frame_after(groups.map(keys => keys[..]), app_of(money), (80, 30)))
     expect opened[1] == "nb en"
       and opened.has(`! no {sum}`)
       and opened.has(`en Drops {sum} (accepted)`)
   }
 
-  counts = frame_after(["p"], money_app())
+  counts = frame_after(["p"], app_of(money))
   expect has_text(counts, "Any problem 0") and has_text(counts, "Accepted 1") and saved_lines() == 2
-  expect has_text(frame_after(["\r", "a{down}\r", escape], money_app()), "a · D")
+  expect has_text(frame_after(["\r", "a{down}\r", escape], app_of(money)), "a · D")
   expect saved_lines() == 1
 }
 
 test "n and p go on from a message that accepting took off the list" {
   lines = ["a", "b", "c"].flat_map(key => ["nb {key}=Hei, \{navn}!", "en {key}=Hello!"])
-  app = App(catalog_of(lines.map(line => line[..])))
+  app = app_of(lines.map(line => line[..]))
   (keys, shown) = each(("", "b"), ("n", "c"), ("np", "a"), ("p", "a"))
   expect lines_of(frame_after(["p{down}{down}\r", down, "\r", "a\r", keys], app))[0] == shown
 }
 
 test "two programs keep each other's acceptances" {
-  (first, second) = (demo_app(), demo_app())
+  (first, second) = (demo_app(), started())
   open_number = "/felles.telefon\r\r"
   _ = frame_after([open_number, "a\r", "a{down}\r"], first)
   last = frame_after([open_number, "a{down}{down}\r", "a{end}\r"], second)
   expect lines_of(last)[1] == "nb en nn pl uk" and saved_lines() == 4
 
-  counts = frame_after(["p"], demo_app())
+  counts = frame_after(["p"], started())
   for text in ["Any problem 14", "untranslated (F) 8", "Accepted 1"] {
     expect has_text(counts, text)
   }
 
-  expect has_text(frame_after([], demo_app()), "felles.telefon · · · · ·")
-  for (name, bytes) in demo_files { expect io.read("demo/{name}") == bytes }
+  expect has_text(frame_after([], started()), "felles.telefon · · · · ·")
+  for (name, bytes) in demo_files { expect io.read("texts/{name}") == bytes }
 }
 
 test "an acceptance whose problem is gone isn't counted, but stays in the file" {
-  nb = `{"a": "Hei {navn}", "b": "Takk"}`
-  _ = frame_after(["\r", "a\r"], team_app(nb, `{"a": "Hello"}`, `{}`))
-  first = io.read_text("demo/accepted.txt")
+  _ = frame_after(["\r", "a\r"], app_of([`nb a=Hei {navn}`, "nb b=Takk", "en a=Hello"]))
+  first = io.read_text("texts/accepted.txt")
   expect first.starts_with("a\ten\tD \{navn}\t")
 
-  mended = team_app(nb, `{"a": "Hello {navn}"}`, `{}`)
+  mended = app_of([`nb a=Hei {navn}`, "nb b=Takk", `en a=Hello {navn}`])
   expect has_text(frame_after(["p"], mended), "Accepted 0")
   _ = frame_after([down, "\r", "a\r"], mended)
-  expect saved_lines() == 2 and io.read_text("demo/accepted.txt").starts_with("{first}b\ten\tF\t")
+  expect saved_lines() == 2 and io.read_text("texts/accepted.txt").starts_with("{first}b\ten\tF\t")
 }
 
 test "the menu has a loop, but won't accept it" {
   frame = frame_after(["/klage.frist\r\r", "a\r"], demo_app())
   expect ui.highlighted_text(frame).contains("Loop: klage.frist")
   expect has_text(frame, "A problem marked L can't be accepted.")
-    and not io.exists("demo/accepted.txt")
+    and not io.exists("texts/accepted.txt")
 }
 
 test "if saving fails, it says why, and nothing changes" {
-  app = money_app()
+  app = app_of(money)
   (is_full, reason) = each((true, "full"), (false, "line 1"))
-  if is_full { Fs.free_bytes = 0 } else { io.save("demo/accepted.txt", "=======") }
+  if is_full { Fs.free_bytes = 0 } else { io.save("texts/accepted.txt", "=======") }
   files = copy Fs.files
   frame = frame_after(["\r", "a\r"], app, (120, 24))
   expect has_text(frame, "Saving failed, so nothing changed") and has_text(frame, reason)
@@ -414,38 +355,25 @@ test "if saving fails, it says why, and nothing changes" {
 }
 
 test "a message with no problems has an empty menu, and the help has the key" {
-  app = App(catalog_of(["nb a=Hei"]))
+  app = app_of(["nb a=Hei"])
   expect has_text(frame_after(["\r", "a"], app), "│ No problems")
   expect frame_after(["\r", "a\r"], app).text() == frame_after(["\r"], app).text()
   expect has_text(frame_after(["?"], app), "a accept a problem")
 }
 
-// Starts on a folder with these two files' contents, and these samples in its languages.json.
-fn team_app(nb: Str, en: Str, samples: Str) -> App {
-  Fs.files.retain((path, _) => not path.ends_with(".json"))
-  io.make_folders("demo")
-  io.save("demo/nb.json", nb)
-  io.save("demo/en.json", en)
-  io.save("demo/languages.json", `{"samples": ` + samples + "}")
-  demo_app()
-}
+// Returns a languages.json that has these samples.
+fn giving(samples: Str) -> Text { `{"samples": ` + samples + "}" }
 
-fn benefit_app(samples: Str) -> App {
-  (nb, en) = (`{"a": "Du får {ytelse} fra {kontor}."}`, `{"a": "You get {ytelse} from {kontor}."}`)
-  team_app(nb, en, samples)
-}
-
-// The lines of a screen that's too large to wrap or scroll, with _ for a no-break space.
-fn wide_lines(groups: [Str], app: App) -> List<Text> {
-  lines_of(frame_after(groups, app, (140, 50))).map(line => line.replace("\u{a0}", "_"))
-}
-
-fn finds(app: App, typed: Str) -> Bool {
-  not wide_lines(["/{typed}\r"], app).has("No messages match.")
-}
+const benefit: [Str] = [
+  `nb a=Du får {ytelse} fra {kontor}.`,
+  `en a=You get {ytelse} from {kontor}.`,
+]
 
 test "the team's values replace the guesses in the list, the open message and the search" {
-  app = benefit_app(`{"ytelse": "dagpenger", "kontor": "Nav Grünerløkka", "beløp": 18200}`)
+  app = app_of(
+    benefit,
+    giving(`{"ytelse": "dagpenger", "kontor": "Nav Grünerløkka", "beløp": 18200}`),
+  )
   expect wide_lines([], app).has("a · · Du får dagpenger fra Nav Grünerløkka.")
   expect wide_lines(["\r"], app)
     .has("Du får dagpenger fra Nav Grünerløkka. You get dagpenger from Nav Grünerløkka.")
@@ -459,48 +387,41 @@ test "a placeholder keeps its guess unless the team gives its exact name" {
     (`{"Ytelse": "dagpenger"}`, "Du får Kari fra Ola."),
     (`{}`, "Du får Kari fra Ola."),
   )
-  expect wide_lines([], benefit_app(samples)).has("a · · {wording}")
+  expect wide_lines([], app_of(benefit, giving(samples))).has("a · · {wording}")
 }
 
 test "a team's number has separators and a currency, and its text has neither" {
-  nb = `{"a": "Du får {beløp, number, currency}."}`
-  en = `{"a": "You get {beløp, number, currency}."}`
-  app = team_app(nb, en, `{"beløp": 1234567}`)
+  lines = [`nb a=Du får {beløp, number, currency}.`, `en a=You get {beløp, number, currency}.`]
+  app = app_of(lines, giving(`{"beløp": 1234567}`))
   expect wide_lines(["\r"], app).has("Du får 1_234_567_kr. You get 1,234,567_kr.")
   expect finds(app, "get 1,234,567 kr")
-  expect wide_lines(["\r"], team_app(nb, en, `{"beløp": "1234567"}`))
+  expect wide_lines(["\r"], app_of(lines, giving(`{"beløp": "1234567"}`)))
     .has("Du får 1234567. You get 1234567.")
 }
 
 test "the team's values come through includes and fallbacks, and their braces mean nothing" {
-  benefit = each("dagpenger", `{@a} #`)
-  app = team_app(
-    `{"a": "Om {@b}", "b": "{ytelse} fra {dato, date}"}`,
-    `{"a": "About {@b}"}`,
-    `{"dato": "1. mai", "ytelse": "` + benefit + `"}`,
-  )
-  expect wide_lines([], app).has("a · M Om {benefit} fra 1. mai")
-  expect wide_lines(["\r"], app).has("Om {benefit} fra 1. mai About {benefit} fra 1. mai")
+  given = each("dagpenger", `{@a} #`)
+  lines = [`nb a=Om {@b}`, `nb b={ytelse} fra {dato, date}`, `en a=About {@b}`]
+  app = app_of(lines, giving(`{"dato": "1. mai", "ytelse": "` + given + `"}`))
+  expect wide_lines([], app).has("a · M Om {given} fra 1. mai")
+  expect wide_lines(["\r"], app).has("Om {given} fra 1. mai About {given} fra 1. mai")
 }
 
 test "a tag in a team's text is plain text" {
-  app = benefit_app(`{"ytelse": "<b>AAP</b>"}`)
+  app = app_of(benefit, giving(`{"ytelse": "<b>AAP</b>"}`))
   expect finds(app, "får <b>aap</b> fra") and not finds(app, "får aap fra")
 }
 
 test "an acceptance still holds once the team gives a value" {
-  (nb, en) = (`{"a": "Hei, {navn}!"}`, `{"a": "Hello!"}`)
-  _ = frame_after(["\r", "a\r"], team_app(nb, en, `{}`))
-  opened = wide_lines(["\r"], team_app(nb, en, `{"navn": "Åse"}`))
+  lines = [`nb a=Hei, {navn}!`, "en a=Hello!"]
+  _ = frame_after(["\r", "a\r"], app_of(lines))
+  opened = wide_lines(["\r"], app_of(lines, giving(`{"navn": "Åse"}`)))
   expect opened.has("Hei, Åse! Hello!") and opened.has(`en Drops {navn} (accepted)`)
 }
 
 test "the team's count picks its branch in the list, and a search finds just the counts shown" {
-  app = team_app(
-    `{"a": "{rolle, select, mor {Mor} other {Far}} til {n, plural, =0 {ingen} one {ett} other {#}} barn"}`,
-    `{}`,
-    `{"rolle": "mor", "n": 7}`,
-  )
+  nb = `nb a={rolle, select, mor {Mor} other {Far}} til {n, plural, =0 {ingen} one {ett} other {#}} barn`
+  app = app_of([nb, "en"], giving(`{"rolle": "mor", "n": 7}`))
   expect wide_lines([], app).has("a · F Mor til 7 barn")
   expect wide_lines(["\r"], app)[4..6] == ["rolle = mor, n = 7", "Mor til 7 barn Mor til 7 barn"]
   expect finds(app, "mor til 7 barn") and finds(app, "far til 7") and finds(app, "mor til ett barn")
@@ -508,22 +429,19 @@ test "the team's count picks its branch in the list, and a search finds just the
 }
 
 test "a team's value that no select names is above its row, and its guess is no longer found" {
-  nb = `{"a": "Om {ytelse, select, aap {AAP} other {{ytelse}}}"}`
-  app = team_app(nb, `{}`, `{"ytelse": "dagpenger"}`)
+  lines = [`nb a=Om {ytelse, select, aap {AAP} other {{ytelse}}}`, "en"]
+  app = app_of(lines, giving(`{"ytelse": "dagpenger"}`))
   expect wide_lines(["\r"], app)[4..6]
     == ["ytelse = dagpenger (other)", "Om dagpenger Om dagpenger"]
   expect finds(app, "om dagpenger") and finds(app, "om aap") and not finds(app, "om kari")
 }
 
 test "a team's digits don't pick a select's branch that's spelled another way" {
-  app = App(catalog_of([`nb a={m, select, 1 {januar} other {måned {m}}}`], [("m", :word("01"))]))
+  app = app_of([`nb a={m, select, 1 {januar} other {måned {m}}}`], giving(`{"m": "01"}`))
   expect wide_lines([], app).has("a · måned 01")
   expect wide_lines(["\r"], app)[4..].filter(line => not line.contains("─")).first_items(5)
     == ["m = 01 (other)", "måned 01", "m = 1", "januar", "No problems"]
 }
-
-// Starts on one message, in Bokmål and English.
-fn app_of(nb: Str, en: Str) -> App { App(catalog_of(["nb a={nb}", "en a={en}"])) }
 
 test "a placeholder has the same value where another language gives it a format" {
   (nb, en, in_nb, in_en) = each(
@@ -547,34 +465,35 @@ test "a placeholder has the same value where another language gives it a format"
     ),
     (`Svar innen {x, date}.`, `Reply by {x}.`, "Svar innen 01.03.2027.", "Reply by 01.03.2027."),
   )
-  expect wide_lines([], app_of(nb, en)).has("a · · {in_nb}")
-  expect wide_lines(["\r"], app_of(nb, en)).has("{in_nb} {in_en}")
+  expect wide_lines([], app_of(["nb a={nb}", "en a={en}"])).has("a · · {in_nb}")
+  expect wide_lines(["\r"], app_of(["nb a={nb}", "en a={en}"])).has("{in_nb} {in_en}")
 }
 
 test "a guess has each language's separators, or Norwegian's, and a currency only where it's named" {
   lines = [`nb a={x, number, ::currency/EUR} {y, number, integer}`, `ca a={x} {y}`, `en a={x} {y}`]
-  app = App(catalog_of(lines))
+  app = app_of(lines)
   expect wide_lines([], app).has("a · · · 12_450_EUR 13_450")
   expect wide_lines(["\r"], app).has("12_450_EUR 13_450 12_450 13_450 12,450 13,450")
 }
 
 test "a search finds just the value that the languages share" {
-  days = app_of(`Du har {totalDays, number} dager igjen.`, `You have {totalDays} days left.`)
+  days =
+    app_of([`nb a=Du har {totalDays, number} dager igjen.`, `en a=You have {totalDays} days left.`])
   expect finds(days, "you have 3 days") and not finds(days, "you have 12,450 days")
 
-  money = app_of(`Du får kr {utbetaling}.`, `You get {utbetaling, number, currency}.`)
-  expect finds(money, "kr 12 450") and not finds(money, "kr kari")
+  amount = app_of([`nb a=Du får kr {utbetaling}.`, `en a=You get {utbetaling, number, currency}.`])
+  expect finds(amount, "kr 12 450") and not finds(amount, "kr kari")
 }
 
 test "a guess that's printed for other is none of the labels" {
   text = `Du har {antall, select, 1 {ett barn} 2 {to barn} 3 {tre barn} other {{antall} barn}}`
-  children = App(catalog_of(["nb a={text}"]))
+  children = app_of(["nb a={text}"])
   expect wide_lines(["\r"], children).filter(line => line.starts_with("Du har"))
     == ["Du har ett barn", "Du har to barn", "Du har tre barn", "Du har 4 barn"]
   expect finds(children, "du har 4 barn") and finds(children, "har tre barn")
   expect not finds(children, "har 3 barn")
 
-  greeting = App(catalog_of([`nb a={navn, select, Kari {Hei, sjef} other {Hei, {navn}}}`]))
+  greeting = app_of([`nb a={navn, select, Kari {Hei, sjef} other {Hei, {navn}}}`])
   expect not has_text(frame_after([each("", "\r")], greeting), "Hei, Kari")
 }
 
@@ -584,15 +503,15 @@ test "a team's digits pick their number's branch, and keep their leading zeros" 
     `nb a={n, plural, one {# dag} other {# dager}}`,
     `pl a={n, plural, one {# dzień} few {# dni} many {# dni} other {# dnia}}`,
   ]
-  app = App(catalog_of(lines, [("n", :word(given))]))
+  app = app_of(lines, giving(`{"n": "` + given + `"}`))
   expect wide_lines(["\r"], app)[4..6] == ["n = {given}", row]
   expect not finds(app, "01 dager") and not finds(app, "05 dnia")
 }
 
 test "a search finds words that have invisible breaks and joiners in them" {
-  app = App(catalog_of(["nb a=Søk om arbeids\u{200b}avklarings\u{200b}penger i dag"]))
+  app = app_of(["nb a=Søk om arbeids\u{200b}avklarings\u{200b}penger i dag"])
   expect finds(app, "arbeidsavklaringspenger") and not finds(app, "arbeids avklarings")
   expect finds(app, "arb\u{200b}eidsavklaringspenger")
   expect finds(app, "\x1b[200~arbeidsavklaringspen\u{200b}ger\x1b[201~")  // This is pasted.
-  expect finds(App(catalog_of(["nb a=Ring{each("\u{2060}", "\u{feff}")} oss"])), "ring oss")
+  expect finds(app_of(["nb a=Ring{each("\u{2060}", "\u{feff}")} oss"]), "ring oss")
 }
