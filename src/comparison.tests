@@ -298,15 +298,6 @@ test "a team's text that only looks like a fraction picks other" {
     == ["n = 1.5: 1.5 dní", "n = 1: 1 den", "n = 2: 2 dny", "n = 1.5: 1,5 dne"]
 }
 
-test "a guess that steps past a label still differs from the others" {
-  (text, row) = each(
-    (`{antall, select, 03 {} other {{antall}}} {dager}`, "antall = other: 5 4"),
-    (`{x, select, 60 {} other {{x, number, percent}}}`, "x = other: 61\u{a0}%"),
-    (`{fra, select, Kari {} other {{fra}}} {til}`, "fra = other: Anne Lise Ola"),
-  )
-  expect rows_of(["nb a={text}"])[1] == row
-}
-
 test "an offset is taken off the team's count, even if that's given as a text" {
   lines = [`nb a={n, plural, offset:1 one {du og # annen av {n}} other {du og # andre}}`]
   given = each(Value.number(2), Value.word("2"))

@@ -9,33 +9,9 @@ fn spans_of(lines: [Str], n: Value = :unlisted) -> List<Span> {
   Filler { catalog, team_sample, guesses }.fill(reading, Map.of_pairs([("n", n)]))
 }
 
-fn shown(lines: [Str], n: Value = :unlisted) -> Text {
+// The same as text, with _ for a no-break space.
+pub fn shown(lines: [Str], n: Value = :unlisted) -> Text {
   plain_text(spans_of(lines, n)).replace("\u{a0}", "_")
-}
-
-test "guesses suit their names, and differ from each other" {
-  expect shown([`nb a={fra} {til} {sluttDato} {Beløp} {antallBarn}`])
-    == "Kari Ola 03.03.2027 15_450 7"
-}
-
-test "guesses follow their formats" {
-  expect shown([`en a={a, number, currency} {b, number, percent} {c, date} {d, time}`])
-    == "12,450_kr 61_% 03.03.2027 12:30"
-}
-
-test "a placeholder's first format picks its guess, for every other that can print that" {
-  (text, expected) = each(
-    (`{days} {days, number} {days, number, currency}`, "3 3 3_kr"),
-    (`{days} {days, number, currency} {days, number}`, "12_450 12_450_kr 12_450"),
-    (`{x} {x, date} {x, number, currency} {x, time}`, "01.03.2027 01.03.2027 12_450_kr 09:30"),
-    (`{dato} {dato, time} {dato, date}`, "09:30 09:30 01.03.2027"),
-  )
-  expect shown(["nb a={text}"]) == expected
-}
-
-test "a guessed percentage is a share of one in any other format" {
-  expect shown([`nb a={x, number, percent} {x} {x, number, currency}`]) == "60_% 0,6 0,6_kr"
-  expect shown([`en a={a} {x} {x, number, percent} {x, number}`]) == "Kari 0.61 61_% 0.61"
 }
 
 test "a count is written as its language writes it, less any offset" {

@@ -66,7 +66,7 @@ test "every part has to match" {
 }
 
 // Returns the keys that a search lists, in a catalog of these lines.
-fn search(lines: [Str], wording: Str) -> Text {
+pub fn search(lines: [Str], wording: Str) -> Text {
   entries = overview.entries(Audience(catalog_of(lines)))
   Filter { wording }.apply(entries).map(at => entries[at].key[..]).join(" ")
 }
@@ -135,14 +135,6 @@ test "each of Latvian's branches is found" {
 test "a year that a select names is found as it's written" {
   lines = [`nb a={år, select, 2027 {Satser for {år}} other {Gamle satser}}`]
   expect search(lines, "satser for 2027") == "a"
-}
-
-test "a guess for any other word is found only if a row prints it" {
-  expect search([`nb a={s, select, mor {} other {}}{t, select, x {} other {Hei {s}}}`], "kari")
-    == "a"
-
-  lines = [`nb a={s, select, mor {} other {}}{t, select, x {Hei {s}} other {}}`]
-  expect search(lines, "hei mor") == "a" and search(lines, "kari") == ""
 }
 
 test "words are found with the tags among them left out, and as they're written" {

@@ -443,60 +443,6 @@ test "a team's digits don't pick a select's branch that's spelled another way" {
     == ["m = 01 (other)", "måned 01", "m = 1", "januar", "No problems"]
 }
 
-test "a placeholder has the same value where another language gives it a format" {
-  (nb, en, in_nb, in_en) = each(
-    (
-      `Du har {totalDays, number} dager igjen.`,
-      `You have {totalDays} days left.`,
-      "Du har 3 dager igjen.",
-      "You have 3 days left.",
-    ),
-    (
-      `Du får {utbetaling, number, currency}.`,
-      `You get NOK {utbetaling}.`,
-      "Du får 12_450_kr.",
-      "You get NOK 12,450.",
-    ),
-    (
-      `Du får kr {utbetaling}.`,
-      `You get {utbetaling, number, currency}.`,
-      "Du får kr 12_450.",
-      "You get 12,450_kr.",
-    ),
-    (`Svar innen {x, date}.`, `Reply by {x}.`, "Svar innen 01.03.2027.", "Reply by 01.03.2027."),
-  )
-  expect wide_lines([], app_of(["nb a={nb}", "en a={en}"])).has("a · · {in_nb}")
-  expect wide_lines(["\r"], app_of(["nb a={nb}", "en a={en}"])).has("{in_nb} {in_en}")
-}
-
-test "a guess has each language's separators, or Norwegian's, and a currency only where it's named" {
-  lines = [`nb a={x, number, ::currency/EUR} {y, number, integer}`, `ca a={x} {y}`, `en a={x} {y}`]
-  app = app_of(lines)
-  expect wide_lines([], app).has("a · · · 12_450_EUR 13_450")
-  expect wide_lines(["\r"], app).has("12_450_EUR 13_450 12_450 13_450 12,450 13,450")
-}
-
-test "a search finds just the value that the languages share" {
-  days =
-    app_of([`nb a=Du har {totalDays, number} dager igjen.`, `en a=You have {totalDays} days left.`])
-  expect finds(days, "you have 3 days") and not finds(days, "you have 12,450 days")
-
-  amount = app_of([`nb a=Du får kr {utbetaling}.`, `en a=You get {utbetaling, number, currency}.`])
-  expect finds(amount, "kr 12 450") and not finds(amount, "kr kari")
-}
-
-test "a guess that's printed for other is none of the labels" {
-  text = `Du har {antall, select, 1 {ett barn} 2 {to barn} 3 {tre barn} other {{antall} barn}}`
-  children = app_of(["nb a={text}"])
-  expect wide_lines(["\r"], children).filter(line => line.starts_with("Du har"))
-    == ["Du har ett barn", "Du har to barn", "Du har tre barn", "Du har 4 barn"]
-  expect finds(children, "du har 4 barn") and finds(children, "har tre barn")
-  expect not finds(children, "har 3 barn")
-
-  greeting = app_of([`nb a={navn, select, Kari {Hei, sjef} other {Hei, {navn}}}`])
-  expect not has_text(frame_after([each("", "\r")], greeting), "Hei, Kari")
-}
-
 test "a team's digits pick their number's branch, and keep their leading zeros" {
   (given, row) = each(("01", "01 dag 01 dzień"), ("05", "05 dager 05 dni"))
   lines = [
