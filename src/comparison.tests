@@ -270,76 +270,6 @@ test "and so is one that comes back to its paragraphs in the opposite order" {
   expect found.all(problem => problem.starts_with("Invents"))
 }
 
-test "the team's count comes first, and the other branches keep their rows" {
-  lines = [`nb a={n, plural, one {én dag} other {# dager}}`]
-  expect rows_of(lines, [("n", :number(14))]) == ["n = 14: 14 dager", "n = 1: én dag"]
-  expect rows_of(lines, [("n", :number(1))]) == ["n = 1: én dag", "n = 2: 2 dager"]
-  expect rows_of(lines, [("n", :word("1"))]) == ["n = 1: én dag", "n = 2: 2 dager"]
-  expect rows_of(lines, [("n", :word("1400"))]) == ["n = 1400: 1400 dager", "n = 1: én dag"]
-  expect rows_of(lines, [("n", :word("noen"))]) == ["n = noen: noen dager", "n = 1: én dag"]
-}
-
-test "a text counts as a number up to 2^56, after any number of zeros" {
-  lines = [`pl a={n, plural, one {one} few {few} many {many} other {other}}`]
-  (digits, form) = each(
-    ("1", "one"),
-    ("9999999999999993", "few"),
-    ("72057594037927936", "many"),
-    ("72057594037927937", "other"),
-    ("99999999999999999999", "other"),
-  )
-  given = "0".repeat(each(0, 40)) + digits
-  expect rows_of(lines, [("n", :word(given))])[0] == "n = {given}: {form}"
-}
-
-test "a team's text that only looks like a fraction picks other" {
-  lines = [`cs a={n, plural, one {# den} few {# dny} many {# dne} other {# dní}}`]
-  expect rows_of(lines, [("n", :word("1.5"))])
-    == ["n = 1.5: 1.5 dní", "n = 1: 1 den", "n = 2: 2 dny", "n = 1.5: 1,5 dne"]
-}
-
-test "an offset is taken off the team's count, even if that's given as a text" {
-  lines = [`nb a={n, plural, offset:1 one {du og # annen av {n}} other {du og # andre}}`]
-  given = each(Value.number(2), Value.word("2"))
-  expect rows_of(lines, [("n", given)]) == ["n = 2: du og 1 annen av 2", "n = 3: du og 2 andre"]
-}
-
-test "a select's other prints the team's value, unless that has its own branch" {
-  lines = [`nb a={s, select, aap {AAP} 2027 {år {s}} other {{s}}}`]
-  expect rows_of(lines, [("s", :word("dagpenger"))])
-    == ["s = other: dagpenger", "s = aap: AAP", "s = 2027: år 2027"]
-  expect rows_of(lines, [("s", :word("aap"))]) == rows_of(lines)
-  expect rows_of(lines, [("s", :number(2027))])
-    == ["s = 2027: år 2\u{a0}027", "s = aap: AAP", "s = other: Kari"]
-}
-
-test "the team's values are shown together, and in each branch that their readers can get" {
-  lines = [
-    `nb a={s, select, mor {{n, plural, one {ett} other {#}} {t, select, x {X} other {Y}}} other {-}}`,
-  ]
-  expect rows_of(lines, [("s", :word("mor")), ("n", :number(4))])[..2]
-    == ["s = mor, n = 4, t = x: 4 X", "s = mor, n = 4, t = other: 4 Y"]
-  expect rows_of(lines, [("s", :word("far")), ("n", :number(4))])
-    .has("s = mor, n = 4, t = other: 4 Y")
-}
-
-test "a problem keeps its example, and that keeps its row, beside the team's" {
-  lines = [`nb a={sum} {n, plural, one {} other {}}`, `en a={n, plural, one {{sum}} other {#}}`]
-  team_values = [("n", Value.number(14)), ("sum", Value.number(5))]
-  expect problems_of(lines, team_values) == [`Drops {sum} when n = 2`]
-  expect rows_of(lines, team_values) == ["n = 14: 14", "n = 1: 5", "n = 2: 2"]
-}
-
-// Only fractions get `other` in Polish, and only whole numbers do in Lithuanian.
-test "a placeholder is flagged if the team's text loses it, though no number does" {
-  lines = [
-    `pl a={n, plural, one {} few {} many {} other {{sum}}}`,
-    `lt a={n, plural, one {} few {} many {{sum}} other {}}`,
-  ]
-  expect problems_of(lines, [("n", :number(10))]).is_empty()
-  expect problems_of(lines, [("n", :word("kilka"))]) == [`Drops {sum} when n = kilka`]
-}
-
 test "a plural with direction marks between its parts has its usual rows" {
   expect rows_of(["en a=\{\u{200e}n, plural, one \{# day}\u{200f} other \{# days}}"])
     == ["n = 1: 1 day", "n = 2: 2 days"]

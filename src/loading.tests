@@ -93,24 +93,3 @@ test "a mistake in a file is refused, with where it is" {
 test "a folder with no messages is refused" {
   expect refusal([("README.md", "")]) == "the folder has no message files, such as nb.json"
 }
-
-fn with_samples(samples: Str) -> Catalog {
-  loaded([("nb.json", `{}`), ("languages.json", `{"samples": ` + samples + "}")])
-}
-
-test "a team's value is a text, even if it's blank or all digits, or a whole number" {
-  (written, value) = each(
-    (`"Nav Grünerløkka"`, Value.word("Nav Grünerløkka")),
-    (`" "`, Value.word(" ")),
-    (`"1000000000"`, Value.word("1000000000")),
-    ("0", Value.number(0)),
-    ("999999999", Value.number(999_999_999)),
-    ("18200.0", Value.number(18_200)),
-    ("1e3", Value.number(1000)),
-  )
-  expect with_samples(`{"beløp": ` + written + "}").team_values == Map.of_pairs([("beløp", value)])
-}
-
-test "the samples are an object that gives each name once" {
-  expect with_samples(each("[]", `"a"`, `{"a": 1, "a": 2}`)) fails LoadError { .. }
-}

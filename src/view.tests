@@ -8,7 +8,7 @@ import ./digests
 import ./fixtures { catalog_of }
 import ./screens {
   app_of, demo_app, demo_files, down, end, escape, finds, frame_after, has_text, left, lines_of,
-  render, right, started, usual_lines, wide_lines,
+  render, right, started, usual_lines,
 }
 
 with Fs, Disk, FileInfo, FileControl = FakeDisk.new()
@@ -359,99 +359,6 @@ test "a message with no problems has an empty menu, and the help has the key" {
   expect has_text(frame_after(["\r", "a"], app), "│ No problems")
   expect frame_after(["\r", "a\r"], app).text() == frame_after(["\r"], app).text()
   expect has_text(frame_after(["?"], app), "a accept a problem")
-}
-
-// Returns a languages.json that has these samples.
-fn giving(samples: Str) -> Text { `{"samples": ` + samples + "}" }
-
-const benefit: [Str] = [
-  `nb a=Du får {ytelse} fra {kontor}.`,
-  `en a=You get {ytelse} from {kontor}.`,
-]
-
-test "the team's values replace the guesses in the list, the open message and the search" {
-  app = app_of(
-    benefit,
-    giving(`{"ytelse": "dagpenger", "kontor": "Nav Grünerløkka", "beløp": 18200}`),
-  )
-  expect wide_lines([], app).has("a · · Du får dagpenger fra Nav Grünerløkka.")
-  expect wide_lines(["\r"], app)
-    .has("Du får dagpenger fra Nav Grünerløkka. You get dagpenger from Nav Grünerløkka.")
-  expect finds(app, "får dagpenger fra nav") and finds(app, `{ytelse}`)
-  expect not finds(app, "får kari")
-}
-
-test "a placeholder keeps its guess unless the team gives its exact name" {
-  (samples, wording) = each(
-    (`{"ytelse": "dagpenger"}`, "Du får dagpenger fra Ola."),
-    (`{"Ytelse": "dagpenger"}`, "Du får Kari fra Ola."),
-    (`{}`, "Du får Kari fra Ola."),
-  )
-  expect wide_lines([], app_of(benefit, giving(samples))).has("a · · {wording}")
-}
-
-test "a team's number has separators and a currency, and its text has neither" {
-  lines = [`nb a=Du får {beløp, number, currency}.`, `en a=You get {beløp, number, currency}.`]
-  app = app_of(lines, giving(`{"beløp": 1234567}`))
-  expect wide_lines(["\r"], app).has("Du får 1_234_567_kr. You get 1,234,567_kr.")
-  expect finds(app, "get 1,234,567 kr")
-  expect wide_lines(["\r"], app_of(lines, giving(`{"beløp": "1234567"}`)))
-    .has("Du får 1234567. You get 1234567.")
-}
-
-test "the team's values come through includes and fallbacks, and their braces mean nothing" {
-  given = each("dagpenger", `{@a} #`)
-  lines = [`nb a=Om {@b}`, `nb b={ytelse} fra {dato, date}`, `en a=About {@b}`]
-  app = app_of(lines, giving(`{"dato": "1. mai", "ytelse": "` + given + `"}`))
-  expect wide_lines([], app).has("a · M Om {given} fra 1. mai")
-  expect wide_lines(["\r"], app).has("Om {given} fra 1. mai About {given} fra 1. mai")
-}
-
-test "a tag in a team's text is plain text" {
-  app = app_of(benefit, giving(`{"ytelse": "<b>AAP</b>"}`))
-  expect finds(app, "får <b>aap</b> fra") and not finds(app, "får aap fra")
-}
-
-test "an acceptance still holds once the team gives a value" {
-  lines = [`nb a=Hei, {navn}!`, "en a=Hello!"]
-  _ = frame_after(["\r", "a\r"], app_of(lines))
-  opened = wide_lines(["\r"], app_of(lines, giving(`{"navn": "Åse"}`)))
-  expect opened.has("Hei, Åse! Hello!") and opened.has(`en Drops {navn} (accepted)`)
-}
-
-test "the team's count picks its branch in the list, and a search finds just the counts shown" {
-  nb = `nb a={rolle, select, mor {Mor} other {Far}} til {n, plural, =0 {ingen} one {ett} other {#}} barn`
-  app = app_of([nb, "en"], giving(`{"rolle": "mor", "n": 7}`))
-  expect wide_lines([], app).has("a · F Mor til 7 barn")
-  expect wide_lines(["\r"], app)[4..6] == ["rolle = mor, n = 7", "Mor til 7 barn Mor til 7 barn"]
-  expect finds(app, "mor til 7 barn") and finds(app, "far til 7") and finds(app, "mor til ett barn")
-  expect not finds(app, "til 2 barn")
-}
-
-test "a team's value that no select names is above its row, and its guess is no longer found" {
-  lines = [`nb a=Om {ytelse, select, aap {AAP} other {{ytelse}}}`, "en"]
-  app = app_of(lines, giving(`{"ytelse": "dagpenger"}`))
-  expect wide_lines(["\r"], app)[4..6]
-    == ["ytelse = dagpenger (other)", "Om dagpenger Om dagpenger"]
-  expect finds(app, "om dagpenger") and finds(app, "om aap") and not finds(app, "om kari")
-}
-
-test "a team's digits don't pick a select's branch that's spelled another way" {
-  app = app_of([`nb a={m, select, 1 {januar} other {måned {m}}}`], giving(`{"m": "01"}`))
-  expect wide_lines([], app).has("a · måned 01")
-  expect wide_lines(["\r"], app)[4..].filter(line => not line.contains("─")).first_items(5)
-    == ["m = 01 (other)", "måned 01", "m = 1", "januar", "No problems"]
-}
-
-test "a team's digits pick their number's branch, and keep their leading zeros" {
-  (given, row) = each(("01", "01 dag 01 dzień"), ("05", "05 dager 05 dni"))
-  lines = [
-    `nb a={n, plural, one {# dag} other {# dager}}`,
-    `pl a={n, plural, one {# dzień} few {# dni} many {# dni} other {# dnia}}`,
-  ]
-  app = app_of(lines, giving(`{"n": "` + given + `"}`))
-  expect wide_lines(["\r"], app)[4..6] == ["n = {given}", row]
-  expect not finds(app, "01 dager") and not finds(app, "05 dnia")
 }
 
 test "a search finds words that have invisible breaks and joiners in them" {
