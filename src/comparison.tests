@@ -179,6 +179,17 @@ test "plural forms" {
     == ["This program doesn't know the language's plural rules"]
 }
 
+test "a plural with direction marks between its parts has its usual rows" {
+  expect rows_of(["en a=\{\u{200e}n, plural, one \{# day}\u{200f} other \{# days}}"])
+    == ["n = 1: 1 day", "n = 2: 2 days"]
+}
+
+test "no number picks a negative branch" {
+  lines = [`nb a={n, plural, =-1 {i går} one {# dag} other {# dager}}`]
+  expect rows_of(lines) == ["n = 1: 1 dag", "n = 2: 2 dager"]
+  expect problems_of(lines) == [`No number picks the branch =-1 of {n}`]
+}
+
 test "a lacking form has a row, even if another language's offset reorders the samples" {
   lines = [`nb a={n, plural, offset:2 other {#}}`, `pl a={n, plural, one {#} many {#} other {#}}`]
   compared = Audience(catalog_of(lines)).compare("a")
@@ -268,15 +279,4 @@ test "and so is one that comes back to its paragraphs in the opposite order" {
   ending = "\{s, select, x \{{either}} other \{{either}}}"
   found = problems_of([`nb a={navn}`, "nn a={paragraphs.join("")}{ending}"])
   expect found.all(problem => problem.starts_with("Invents"))
-}
-
-test "a plural with direction marks between its parts has its usual rows" {
-  expect rows_of(["en a=\{\u{200e}n, plural, one \{# day}\u{200f} other \{# days}}"])
-    == ["n = 1: 1 day", "n = 2: 2 days"]
-}
-
-test "no number picks a negative branch" {
-  lines = [`nb a={n, plural, =-1 {i går} one {# dag} other {# dager}}`]
-  expect rows_of(lines) == ["n = 1: 1 dag", "n = 2: 2 dager"]
-  expect problems_of(lines) == [`No number picks the branch =-1 of {n}`]
 }

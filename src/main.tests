@@ -17,6 +17,25 @@ with Env = FakeEnv { arguments: ["texts"] },
   Stdout, Console = FakeStdout.new(),
   Terminal = FakeTerminal.new()
 
+fn write_files(files: [(Str, Str)]) {
+  for (name, contents) in files { Fs.files["texts/{name}"] = copy contents.bytes }
+}
+
+// Returns the exit code of a run with these options and no terminal, and what it printed.
+fn run_with(options: Str) -> (u8, Text) {
+  Terminal.attached = false
+  Env.arguments = "texts {options}".words().map(word => copy word)
+  start = Stdout.out.size
+  code = main()
+  (code, Stdout.out[start..].utf8_lossy())
+}
+
+// Returns a report's exit code, and the key, the language and the mark of each of its lines.
+fn reported_marks() -> (u8, Text) {
+  (code, printed) = run_with("--report")
+  (code, printed.lines().map(line => line.split('\t').list()[..3].join(" ")).join(", "))
+}
+
 test "q quits, and the terminal is put back" {
   // If the q were lost, the program would rightly keep running.
   run_as_written()
@@ -53,19 +72,6 @@ test "a folder that isn't there is reported" with Env = FakeEnv { arguments: ["n
   expect main() == 1 and Log.lines.any(line => line.contains("no such file or folder"))
 }
 
-fn write_files(files: [(Str, Str)]) {
-  for (name, contents) in files { Fs.files["texts/{name}"] = copy contents.bytes }
-}
-
-// Returns the exit code of a run with these options and no terminal, and what it printed.
-fn run_with(options: Str) -> (u8, Text) {
-  Terminal.attached = false
-  Env.arguments = "texts {options}".words().map(word => copy word)
-  start = Stdout.out.size
-  code = main()
-  (code, Stdout.out[start..].utf8_lossy())
-}
-
 test "a report needs no terminal, can keep to one language, and writes no file" {
   write_files([
     ("nb.json", `{"a": "Hei,\n{navn}!", "b": "Takk"}`),
@@ -87,6 +93,11 @@ test "a report needs no terminal, can keep to one language, and writes no file" 
 }
 
 test "a language can only be chosen for a report" { expect run_with("--language nb") == (2, "") }
+
+test "a report's language is spelled just as its file's name is" {
+  write_files([("nb.json", `{"a": "Hei {@b}"}`), ("en.json", `{"a": "Hi {navn}"}`)])
+  expect run_with("--report --language EN") == (2, "")
+}
 
 test "a line of accepted.txt that can't be understood stops the program" {
   write_files([("accepted.txt", "\n\n\n\n<<<<<<< HEAD\n")])
@@ -127,12 +138,6 @@ test "any other sample value stops the program, with the placeholder's name" {
 test "the smallest and the largest sample numbers are fine" {
   write_files([("languages.json", `{"samples": {"navn": ` + each("0", "999999999") + "}}")])
   expect run_with("--report") == (0, "")
-}
-
-// Returns a report's exit code, and the key, the language and the mark of each of its lines.
-fn reported_marks() -> (u8, Text) {
-  (code, printed) = run_with("--report")
-  (code, printed.lines().map(line => line.split('\t').list()[..3].join(" ")).join(", "))
 }
 
 test "a placeholder that's left unclosed after its style stops a build" {
@@ -184,9 +189,4 @@ test "an original that includes a missing message is still the original" {
     "a\ten\tI\tInvents \{navn}\tHei \{@b}\tHi \{navn}\n",
   ]
   expect run_with("--report") == (3, lines.join(""))
-}
-
-test "a report's language is spelled just as its file's name is" {
-  write_files([("nb.json", `{"a": "Hei {@b}"}`), ("en.json", `{"a": "Hi {navn}"}`)])
-  expect run_with("--report --language EN") == (2, "")
 }
