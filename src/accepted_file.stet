@@ -3,6 +3,7 @@ import io
 import json
 import ./acceptances { Acceptance, Acceptances, Change }
 import ./digests
+import ./language_tags { is_tag }
 import ./loading { LoadError }
 import ./problems { Kind }
 
@@ -52,6 +53,6 @@ fn parse_line(line: [u8]) -> Acceptance? {
   kind = try Kind.all.first_where(kind => kind.mark == subject.cut(' ').0)
   is_digest =
     digest.size == digests.size and digest.bytes.all(byte => byte is '0'..='9' | 'a'..='f')
-  if not (loading.is_tag(tag) and kind.can_be_accepted() and is_digest) { return none }
+  if not (is_tag(tag) and kind.can_be_accepted() and is_digest) { return none }
   Acceptance { key: try json.try_decode<Text>("\"{key}\""), tag, subject, digest }
 }

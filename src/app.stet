@@ -26,7 +26,7 @@ pub type App {
   pub readonly opened: Frozen<Opened>? = none,
   pub accept_menu: AcceptMenu? = none,
   pub first_language: LanguageId = 0,  // The leftmost column, if the languages don't all fit.
-  pub shows_tags: Bool = false,
+  pub shows_origins: Bool = false,
   pub shows_help: Bool = false,
 }
   // The list is never left over from an earlier filter.

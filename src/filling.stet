@@ -2,7 +2,7 @@
 import ./catalog { Catalog, LanguageId }
 import ./clues { picks }
 import ./guesses { Guesses }
-import ./plurals
+import ./language_tags
 import ./reading { Gap, Piece, Reading }
 import ./samples { Sample }
 import ./syntax { Format, Placeholder }
@@ -126,20 +126,6 @@ pub fn gap_text(gap: Gap) -> Text {
   }
 }
 
-// The marks that go between thousands, and before a fraction.
-table separators(name: Str) -> (Str, Str)? {
-  "en" or "so" or "sw" or "am" or "ti" or "ar" or "fa" or "ckb" => (",", ".")
-  "ur" or "hi" or "pa" or "ta" or "th" or "zh" or "ja" or "ko" => (",", ".")
-  "prs" or "he" or "om" or "bn" or "ne" or "my" or "fil" or "tl" => (",", ".")
-  "da" or "de" or "nl" or "is" or "es" or "it" or "pt" or "ro" or "el" => (".", ",")
-  "hr" or "bs" or "sr" or "tr" or "ku" or "ps" or "vi" or "id" => (".", ",")
-  "sl" or "mk" or "kmr" => (".", ",")
-  "pt-pt"               => norwegian_separators
-  else                  => none
-}
-
-const norwegian_separators: (Str, Str) = ("\u{a0}", ",")
-
 fn written(value: Value, placeholder: Placeholder, tag: Str) -> Text {
   // A text is printed as it's written, unless a # has to take an offset off its digits.
   if value is :word(text) and placeholder.offset == 0 { return text }
@@ -150,16 +136,15 @@ fn written(value: Value, placeholder: Placeholder, tag: Str) -> Text {
 }
 
 fn written_number(hundredths: Int, format: Format, tag: Str) -> Text {
-  (thousands, decimal) =
-    plurals.lineage(tag).filter_map(name => separators(name)).first() else norwegian_separators
+  marks = language_tags.separators(tag)
   (whole, rest) = if format is :percent {
     (hundredths, 0)
   } else {
     (hundredths / 100, hundredths % 100)
   }
 
-  fraction = if rest == 0 { "" } else { "{decimal}{rest.zero_pad(2).trim_suffix("0")}" }
-  digits = "{whole.with_commas().replace(",", thousands)}{fraction}"
+  fraction = if rest == 0 { "" } else { "{marks.decimal}{rest.zero_pad(2).trim_suffix("0")}" }
+  digits = "{whole.with_commas().replace(",", marks.thousands)}{fraction}"
   match format {
     :percent => "{digits}\u{a0}%"
     :money(unit) => "{digits}\u{a0}{unit}"

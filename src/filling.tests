@@ -1,4 +1,5 @@
 import ./fixtures { catalog_of, plain_text }
+import ./plurals
 import ./reading { Reader }
 
 // Fills in message "a" for the last language, with `n` as the value of every choice.

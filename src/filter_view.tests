@@ -63,7 +63,7 @@ test "a search finds neither a number that isn't a sample, nor words that no rea
   expect lines_of(frame_after(["/{typed}\r"], demo_app())).has("No messages match.")
 }
 
-test "a message that's found without its tags is still shown with them" {
+test "a message that's found without its markup is still shown with it" {
   app = app_of(["nb a=Du <b>får</b> svar"])
   expect lines_of(frame_after(["/du får svar\r"], app)).has("a · Du <b>får</b> svar")
   expect lines_of(frame_after(["/du får svar\r", "\r"], app)).has("Du <b>får</b> svar")

@@ -137,7 +137,7 @@ test "a year that a select names is found as it's written" {
   expect search(lines, "satser for 2027") == "a"
 }
 
-test "words are found with the tags among them left out, and as they're written" {
+test "words are found with the markup among them left out, and as they're written" {
   lines = [
     `nb a=Du får <b>{n, plural, one {én dag} other {# dager}}</b> til. `
       + "<lenke>Klag her</lenke> hvis sum < 5 og alder > 60.",
@@ -149,19 +149,20 @@ test "words are found with the tags among them left out, and as they're written"
   expect search(lines, each("får til", "sum 60", "får én dager")) == ""
 }
 
-test "a tag needs no partner, and leaves no space" {
-  tag = each("<b>", "</b>", "<H1>", "<a2b>")
-  expect search(["nb a=en{tag}to {tag} tre"], each("ento tre", "en{tag}to", tag[1..])) == "a"
-  expect search(["nb a=en{tag}to {tag} tre"], each("en to", "ento {tag}")) == ""
+test "markup needs no partner, and leaves no space" {
+  markup = each("<b>", "</b>", "<H1>", "<a2b>")
+  expect search(["nb a=en{markup}to {markup} tre"], each("ento tre", "en{markup}to", markup[1..]))
+    == "a"
+  expect search(["nb a=en{markup}to {markup} tre"], each("en to", "ento {markup}")) == ""
 }
 
-test "a tag that breaks the line counts as a space" {
+test "markup that breaks the line counts as a space" {
   lines = ["nb a=Hilsen<br>Nav<br/>Oslo<br />Norge"]
   expect search(lines, each("hilsen nav oslo norge", "nav<br/>oslo")) == "a"
   expect search(lines, each("hilsennav", "navoslo", "oslonorge")) == ""
 }
 
-test "one that's in capitals, or that closes, leaves no space" {
+test "a line break that's in capitals, or that closes, leaves no space" {
   lines = ["nb a=Hilsen<BR>Nav</br>Oslo"]
   expect search(lines, "hilsennavoslo") == "a"
   expect search(lines, each("hilsen nav", "nav oslo")) == ""
@@ -173,7 +174,7 @@ test "anything else in angle brackets is plain text" {
   expect search(["nb a=<i>en</i>{text} to"], "en to") == ""
 }
 
-test "a tag has to be written whole" {
+test "markup has to be written whole" {
   text = each(`<{navn}>`, `<b{s, select, other {>}}`, `<{@b}>`, `<b{@c}>`, "<<i>b>")
   lines = ["nb a=en {text} to", "nb b=b", "nb c="]
   expect search(lines, "> to") == "a" and search(lines, "en to") == ""

@@ -82,7 +82,7 @@ fn mark_cell(kinds: [Kind]) {
 }
 
 fn preview_cell(app: App, entry: Entry, reader: LanguageId) {
-  runs = styles.painted(app.catalog(), entry.previews.value[reader], reader, app.shows_tags)
+  runs = styles.painted(app.catalog(), entry.previews.value[reader], reader, app.shows_origins)
   ui.styled_text(runs.map(run => Run { ..run, text: run.text.replace("\n", "↵") }), wraps: false)
 }
 

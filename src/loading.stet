@@ -3,7 +3,7 @@ import io
 import json { Json }
 import scan
 import ./catalog { Catalog, LanguageId, Translation }
-import ./plurals
+import ./language_tags { is_tag, lineage }
 import ./values { Value }
 
 const setup_file = "languages.json"
@@ -36,13 +36,6 @@ pub fn load(folder: Path) -> Catalog {
 fn tag_of(file: Str) -> Str? {
   tag = try file.strip_suffix(".json")
   if is_tag(tag) { tag } else { none }
-}
-
-pub fn is_tag(tag: Str) -> Bool {
-  code = plurals.language_code(tag)
-  2 <= code.size <= 3
-    and code.bytes.all(byte => byte.is_letter())
-    and tag.bytes.all(byte => byte.is_letter() or byte is '0'..='9' | '-' | '_')
 }
 
 fn catalog_from(files: Map<Text, Text>) -> Catalog {
@@ -118,7 +111,7 @@ fn source_first(tags: [Text], setup: Setup) -> List<Text> {
   }
 
   usual = usual_sources.flat_map(code => {
-    tags.filter(tag => plurals.language_code(tag) == code).sorted_by(tag => tag.size)
+    tags.filter(tag => language_tags.code_of(tag) == code).sorted_by(tag => tag.size)
   })
 
   source = tags[id_of(tags, setup.source else usual.first() else tags[0])]
@@ -128,8 +121,8 @@ fn source_first(tags: [Text], setup: Setup) -> List<Text> {
 // A regional language such as en-GB falls back to en, unless it names its own fallbacks.
 fn fallbacks_of(tags: [Text], tag: Str, setup: Setup) -> List<LanguageId> {
   if setup.fallbacks.get(tag) is some(named) { return named.map(other => id_of(tags, other)) }
-  for general in plurals.lineage(tag)[1..] {
-    if tags.find_where(other => plurals.lineage(other)[0] == general) is some(id) { return [id] }
+  for general in lineage(tag)[1..] {
+    if tags.find_where(other => lineage(other)[0] == general) is some(id) { return [id] }
   }
 
   []

@@ -93,7 +93,7 @@ fn sample_row(app: App, message: Comparison, sample: Sample, columns: Columns) {
 
   columns.row(language => {
     spans = grid.cell(language, sample)
-    ui.styled_text(styles.painted(app.catalog(), spans, language, app.shows_tags))
+    ui.styled_text(styles.painted(app.catalog(), spans, language, app.shows_origins))
     for name in grid.dropped_in(language, sample) { ui.text("! no \{{name}}", style: styles.alarm) }
   })
 

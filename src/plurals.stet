@@ -1,4 +1,5 @@
 // Which plural form a language uses for a number, by the rules of Unicode's CLDR.
+import ./language_tags { code_of, lineage }
 
 pub type Form = zero | one | two | few | many | other
 
@@ -61,22 +62,8 @@ pub type Rules { code: Text, counting: Counting? }
 
 // Returns the rules for a tag such as "nb" or "en-GB". An unknown language only has `other`.
 pub fn Rules.new(tag: Str) -> Rules {
-  Rules {
-    code: language_code(tag),
-    counting: lineage(tag).filter_map(name => counting(name)).first(),
-  }
+  Rules { code: code_of(tag), counting: lineage(tag).filter_map(name => counting(name)).first() }
 }
-
-// Returns a tag in its plainest spelling, and then each more general one. For "sr_Latn_RS", those
-// are "sr-latn-rs", "sr-latn" and "sr".
-pub fn lineage(tag: Str) -> List<Text> {
-  plain = tag.lower_ascii().replace("_", "-")
-  parts = plain.split('-').list()
-  List.filled_by(parts.size, dropped => parts[..parts.size - dropped].join("-"))
-}
-
-// Returns a tag without its region or script, such as "en" for "en-GB".
-pub fn language_code(tag: Str) -> Text { tag.cut('-').0.cut('_').0.lower_ascii() }
 
 pub fn Rules.is_known(self) -> Bool { @counting is not none }
 

@@ -223,6 +223,6 @@ test "the known languages are just those whose forms are checked" {
   letters = "abcdefghijklmnopqrstuvwxyz".char_list().map(char => "{char}")
   pairs = letters.flat_map(first => letters.map(second => first + second))
   codes = pairs + pairs.flat_map(pair => letters.map(third => pair + third))
-  checked = cldr_amounts.flat_map(it => it.0.words().map(tag => language_code(tag)))
+  checked = cldr_amounts.flat_map(it => it.0.words().map(tag => code_of(tag)))
   expect Set.of(codes.filter(code => Rules(code).is_known())) == Set.of(checked)
 }

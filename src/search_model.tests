@@ -10,8 +10,8 @@ import ./worlds { Node, Placeholder, Values, World, random_choice, random_includ
 
 const phrases: List<Text> = ["a", "b ", " É", " ", "A  b", "\ne\u{a0}", "ab", "1", "a b ".repeat(9)]
 
-// Some of these make a tag together, or would if nothing came between them.
-const markup: List<Text> = ["<b>", "</b>", "<A1>", "<", "</", ">", "b>", "<É>", "<1>"]
+// Some of these make markup together, or would if nothing came between them.
+const markup_bits: List<Text> = ["<b>", "</b>", "<A1>", "<", "</", ">", "b>", "<É>", "<1>"]
   + ["<br>", "<br/>", "<br />", "</br>", "<br", "/>"]
 
 // These only say where a line may break, and a reader doesn't see them.
@@ -32,7 +32,7 @@ fn random_nodes(edit rng: Rng, key: Int, depth: Int) -> List<Node> {
   nodes = List.filled_by(count, _ => match rng.below(if depth < 2 { 13 } else { 8 }) {
     0 => random_value(edit rng, ["n", "n", "m", "s", "navn", "sum", "dato"])
     1 => random_include(edit rng, key)
-    2 | 3 => :words(markup[rng.below(markup.size)])
+    2 | 3 => :words(markup_bits[rng.below(markup_bits.size)])
     8..=12 => random_choice(edit rng, ["n", "m", "s", "t", "u"][rng.below(5)], (edit inner) => {
       random_nodes(edit inner, key, depth + 1)
     })
@@ -55,22 +55,22 @@ fn random_nodes(edit rng: Rng, key: Int, depth: Int) -> List<Node> {
   joined
 }
 
-fn is_tag(text: Str) -> Bool {
+fn is_markup(text: Str) -> Bool {
   inside = text.strip_prefix("<")?.strip_suffix(">") else return false
   name = inside.trim_prefix("/").lower_ascii()
   name.get(0) is some('a'..='z') and name.bytes.all(byte => byte is 'a'..='z' | '0'..='9')
 }
 
-fn untagged(text: Str) -> Text {
+fn without_markup(text: Str) -> Text {
   if text.is_empty() { return "" }
   for end in 1..=text.size {
     start = text.slice(0, end) else continue
-    if start is "<br>" | "<br/>" | "<br />" { return " " + untagged(text[end..]) }
-    if is_tag(start) { return untagged(text[end..]) }
+    if start is "<br>" | "<br/>" | "<br />" { return " " + without_markup(text[end..]) }
+    if is_markup(start) { return without_markup(text[end..]) }
   }
 
   first = text.first_chars(1)
-  first + untagged(text[first.size..])
+  first + without_markup(text[first.size..])
 }
 
 const people: List<Text> = ["Kari", "Ola", "Amina", "Piotr", "Máret", "Yusuf", "Olena", "Linh"]
@@ -157,9 +157,9 @@ fn Shown.printed(self, placeholder: Placeholder, value: Str, tag: Str) -> Text {
   guess(placeholder, position, @formats.get(placeholder.name) else [], tag)
 }
 
-fn Shown.written(self, reader: Int, values: Values, has_tags: Bool = true) -> Text {
+fn Shown.written(self, reader: Int, values: Values, keeps_markup: Bool = true) -> Text {
   parts = @world.see(reader, values).map(sight => match sight {
-    :words(_, words) => if has_tags { "{words}" } else { untagged(words) }
+    :words(_, words) => if keeps_markup { "{words}" } else { without_markup(words) }
     :value(id, placeholder) => {
       given = @world.team_values.get(placeholder.name)?.spelling
       value = values.get(placeholder.name) else given else "other"
@@ -246,7 +246,7 @@ test "a search lists a message exactly when some reader can get the words" (seed
   var written = Set<Text>()
   for values in world.all_values(shown.values) {
     for reader in 0..world.languages.size {
-      for has_tags in [true, false] { written.add(shown.written(reader, values, has_tags)) }
+      for keeps_markup in [true, false] { written.add(shown.written(reader, values, keeps_markup)) }
     }
   }
 

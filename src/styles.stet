@@ -43,10 +43,15 @@ spec fn is_painted(span: Span, reader: LanguageId, run: Run) -> Bool {
         == if span.language == reader { :usual } else { language_color(span.language) })
 }
 
-// A reader's own words are plain, so that any color means that a phrase is borrowed. Tags say the
-// same without color, as in "Call [nb: oss]".
-pub fn painted(catalog: Catalog, spans: [Span], reader: LanguageId, has_tags: Bool) -> List<Run> {
-  claim has_tags
+// A reader's own words are plain, so that any color means that a phrase is borrowed. Showing its
+// origin says the same without color, as in "Call [nb: oss]".
+pub fn painted(
+  catalog: Catalog,
+  spans: [Span],
+  reader: LanguageId,
+  shows_origins: Bool,
+) -> List<Run> {
+  claim shows_origins
     or (result.size == spans.size
       and every at, span in spans { is_painted(span, reader, result[at]) })
   claim every span in spans {
@@ -57,13 +62,15 @@ pub fn painted(catalog: Catalog, spans: [Span], reader: LanguageId, has_tags: Bo
   for at, span in spans {
     language = span.language
     style = Style { color: if language == reader { :usual } else { language_color(language) } }
-    is_tagged = has_tags and language != reader
-    if is_tagged and spans.get(at - 1)?.language != language {
+    is_bracketed = shows_origins and language != reader
+    if is_bracketed and spans.get(at - 1)?.language != language {
       runs.push(Run { text: "[{catalog.tag(language)}: ", style })
     }
 
     runs.push(Run { text: span.text, style: span_style(span, style) })
-    if is_tagged and spans.get(at + 1)?.language != language { runs.push(Run { text: "]", style }) }
+    if is_bracketed and spans.get(at + 1)?.language != language {
+      runs.push(Run { text: "]", style })
+    }
   }
 
   runs

@@ -71,7 +71,7 @@ test "the team's values come through includes and fallbacks, and their braces me
   expect wide_lines(["\r"], app).has("Om {given} fra 1. mai About {given} fra 1. mai")
 }
 
-test "a tag in a team's text is plain text" {
+test "markup in a team's text is plain text" {
   app = app_of(benefit, giving(`{"ytelse": "<b>AAP</b>"}`))
   expect finds(app, "får <b>aap</b> fra") and not finds(app, "får aap fra")
 }

@@ -27,7 +27,7 @@ pub fn show(edit app: App, folder: Path) {
 
   if not app.is_searching {
     if ui.is_pressed(:char('t'), help: if opened is none { "" } else { "tag borrowed words" }) {
-      app.shows_tags = not app.shows_tags
+      app.shows_origins = not app.shows_origins
     }
 
     if ui.is_pressed(:char('?'), help: "help") { app.shows_help = true }

@@ -3,11 +3,11 @@ import ./catalog { LanguageId }
 import ./filling
 import ./fingerprints { Fingerprint }
 import ./grid { Grid }
+import ./markup
 import ./outlines { Outline }
 import ./queries { Query }
 import ./reading { Piece, each_piece }
 import ./syntax { Placeholder }
-import ./tags
 
 pub type Wording {
   fixed: List<u8>,  // A line for the key, each placeholder, and each text that never varies.
@@ -21,12 +21,12 @@ pub fn Wording.new(grid: Grid) -> Wording {
   var lines = Set.of(labels.map(label => queries.simplified(label).into_bytes()))
   var varying = Set<Outline>()
   for version in compared.versions {
-    // Readers don't see tags, but the designer does, and may type them.
+    // Readers don't see markup, but the designer does, and may type it.
     pieces = version.reading.pieces
-    for keeps_tags in [false, true] {
-      if keeps_tags and not has_tags(pieces) { continue }
+    for keeps_markup in [false, true] {
+      if keeps_markup and not has_markup(pieces) { continue }
       var outline = Outline()
-      Outliner { grid, keeps_tags }.add_pieces(edit outline, pieces)
+      Outliner { grid, keeps_markup }.add_pieces(edit outline, pieces)
       if outline.varies() { varying.add(outline) } else { lines.add(outline.bytes) }
     }
   }
@@ -54,21 +54,21 @@ pub fn Wording.has(self, query: Query) -> Bool {
     )
 }
 
-fn has_tags(pieces: [Piece]) -> Bool {
+fn has_markup(pieces: [Piece]) -> Bool {
   var found = false
   each_piece(pieces, piece => {
-    if piece.content is :text(text) and tags.left_out(text) != text { found = true }
+    if piece.content is :text(text) and markup.left_out(text) != text { found = true }
   })
 
   found
 }
 
-data Outliner { grid: read Grid, keeps_tags: Bool }
+data Outliner { grid: read Grid, keeps_markup: Bool }
 
 fn Outliner.add_pieces(self, edit outline: Outline, pieces: [Piece]) {
   for piece in pieces {
     match piece.content {
-      :text(text) => outline.add_words(if @keeps_tags { text } else { tags.left_out(text) })
+      :text(text) => outline.add_words(if @keeps_markup { text } else { markup.left_out(text) })
       :gap(gap) => outline.add_words(filling.gap_text(gap))
       :placeholder(placeholder) => @add_placeholder(edit outline, placeholder, piece.language)
       :choice(choice, branches) => {

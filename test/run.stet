@@ -34,8 +34,8 @@ fn write_messages() {
   }
 }
 
-// Each message has tags and one of the team's values, and every fourth has two choices. One more is
-// a letter with sixty optional paragraphs.
+// Each message has markup and one of the team's values, and every fourth has two choices. One more
+// is a letter with sixty optional paragraphs.
 fn write_messages_to_search() {
   io.remove_tree("texts")
   io.make_folders("texts")
