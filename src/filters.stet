@@ -42,7 +42,7 @@ pub fn Filter.apply(self, entries: [Entry]) -> List<Size> {
 
     if is_on_screen(entry, @screen)
         and has_problem(entry, @problem, @language)
-        and has_wording(entry, query) {
+        and entry.wording.has(query) {
       passed.push(at)
     }
   }
@@ -51,8 +51,6 @@ pub fn Filter.apply(self, entries: [Entry]) -> List<Size> {
 }
 
 fn is_on_screen(entry: Entry, screen: Text?) -> Bool { screen is none or screen == entry.screen }
-
-fn has_wording(entry: Entry, query: Query) -> Bool { entry.wording.has(query) }
 
 fn has_problem(entry: Entry, wanted: Wanted, language: LanguageId?) -> Bool {
   match wanted {

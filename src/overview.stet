@@ -51,33 +51,22 @@ spec fn Entry.sums_up(
     and every id in 0..compared.versions.size { judge.are_marks(id, @kinds[id], @has_accepted[id]) }
 }
 
-// Whether each message that any language has gets one entry, which is up to date.
+// Whether each message that any language has gets one entry, which is up to date, and sums up its
+// own comparison.
 pub spec fn are_entries(all: [Entry], audience: Audience, acceptances: Acceptances) -> Bool {
   keys = audience.catalog.keys()
   all.size == keys.size and every at, key in keys {
     all[at].key == key
-      and entry_for(audience, key, acceptances.of(key)) returns _
-      and identical(all[at], entry_for(audience, key, acceptances.of(key)))
+      and entry_for_key(audience, key, acceptances.of(key)) returns _
+      and identical(all[at], entry_for_key(audience, key, acceptances.of(key)))
+      and all[at].sums_up(audience.catalog, audience.compare(key), acceptances.of(key))
   }
 }
 
 pub fn entries(audience: Audience, acceptances: Acceptances = Acceptances()) -> List<Entry> {
   claim are_entries(result, audience, acceptances)
 
-  // Each message that any language has gets one entry, which is made from its own comparison.
-  claim result.map(entry => copy entry.key) == audience.catalog.keys()
-  claim every entry in result {
-    entry.sums_up(audience.catalog, audience.compare(entry.key), acceptances.of(entry.key))
-  }
-
-  keys = audience.catalog.keys()
-  made = keys.map(key => entry_for(audience, key, acceptances.of(key)))
-  prove every at, key in keys {
-    made[at].key == key
-      and made[at].sums_up(audience.catalog, audience.compare(key), acceptances.of(key))
-  }
-
-  made
+  audience.catalog.keys().map(key => entry_for_key(audience, key, acceptances.of(key)))
 }
 
 // Makes the entries again for just the messages whose acceptances differ.
@@ -95,18 +84,18 @@ pub fn updated(
     if accepted == before.of(entry.key) {
       copy entry
     } else {
-      entry_for(audience, entry.key, accepted)
+      entry_for_key(audience, entry.key, accepted)
     }
   })
 }
 
-fn entry_for(audience: Audience, key: Str, accepted: [Acceptance]) -> Entry {
+fn entry_for_key(audience: Audience, key: Str, accepted: [Acceptance]) -> Entry {
   claim result.key == key and result.sums_up(audience.catalog, audience.compare(key), accepted)
 
-  entry_of(audience.catalog, audience.compare(key), accepted)
+  Entry(audience.catalog, audience.compare(key), accepted)
 }
 
-fn entry_of(catalog: Catalog, compared: Comparison, accepted: [Acceptance]) -> Entry {
+fn Entry.new(catalog: Catalog, compared: Comparison, accepted: [Acceptance]) -> Entry {
   claim result.sums_up(catalog, compared, accepted)
 
   judge = Judge { catalog, compared, accepted }
