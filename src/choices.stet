@@ -1,5 +1,5 @@
 // Which branch a value picks, and which values are worth trying.
-import ./plurals { Form, Number, Rules }
+import ./plurals { Form, Rules }
 import ./syntax { Choice, Label }
 import ./values { Value }
 
@@ -7,8 +7,7 @@ import ./values { Value }
 pub data Fork { choice: Choice, rules: Rules }
 
 fn Fork.form(self, value: Value) -> Form {
-  hundredths = value.hundredths_after(@choice.offset) else return :other
-  number = Number { whole: Size(hundredths.abs() / 100), has_half: hundredths % 100 != 0 }
+  number = value.distance_from(@choice.offset) else return :other
   match @choice.kind {
     :plural => @rules.cardinal(number)
     :selectordinal => @rules.ordinal(number)

@@ -1,3 +1,5 @@
+import ./plurals { Number }
+
 // Builds a fork from a kind and its labels, such as "plural, one other".
 fn fork(tag: Str, description: Str) -> Fork {
   words = description.words().map(word => {
@@ -16,6 +18,7 @@ test "an exact number comes before a form, and other comes last, in any order" {
 test "an offset applies to forms, and not to exact numbers" {
   guests = fork("en", "plural, offset:1 =1 one other")
   expect [1, 2, 3].map(n => guests.pick(:number(n))) == [0, 1, 2]
+  expect Value.half_past(0).distance_from(2) == Number { whole: 1, has_half: true }
   expect Value.half_past(0).hundredths_after(2) == -150
 }
 

@@ -1,5 +1,6 @@
 // The values that choices look at. A select goes by a value's spelling, and a plural by its amount.
 // Digits are only ever read as a number, by `count`, and a number is never made into a word.
+import ./plurals { Number }
 
 pub type Value =
   | number(Int)
@@ -33,11 +34,20 @@ pub fn Value.as_number(self) -> Value {
   if self is :word(word) and @count() is some(n) and "{n}" == word { :number(n) } else { self }
 }
 
-// Returns the amount that's left once a plural's offset is taken off, which may be negative. It's
-// in hundredths, as a guessed number is.
-pub fn Value.hundredths_after(self, offset: u32) -> Int? {
-  match self {
-    :half_past(number) => 100 * (number - offset) + 50
-    :number(_) | :word(_) | :unlisted => 100 * ((try @count()) - offset)
+// Returns the number that decides the form in a plural with this offset. It has no sign, so 0 and 2
+// have the same form if the offset is 1.
+pub fn Value.distance_from(self, offset: u32) -> Number? {
+  if self is :half_past(number) {
+    whole = if number >= offset { number - offset } else { offset - number - 1 }
+    return Number { whole: Size(whole), has_half: true }
   }
+
+  Number { whole: Size(((try @count()) - offset).abs()) }
+}
+
+// Returns the amount to print once a plural's offset is taken off, which may be negative. It's in
+// hundredths, as a guessed number is.
+pub fn Value.hundredths_after(self, offset: u32) -> Int? {
+  if self is :half_past(number) { return 100 * (number - offset) + 50 }
+  100 * ((try @count()) - offset)
 }
